@@ -1,0 +1,22 @@
+# Notes
+
+## Open questions
+- **Does a topic with no subscribers keep its messages?** The spec discards what every subscriber
+  has acknowledged, so such a topic keeps nothing. An operator can register a subscriber before it
+  first attaches.
+- **Where does a new subscriber start?** After the topic's last message, so that what it gets
+  doesn't depend on how slow the others are.
+- **Can a subscriber that was cut loose come back?** Yes. When it attaches again it's told what it
+  missed and gets all that's still kept. The skipped messages no longer count toward its lag.
+- **Must publishers and subscribers sign in?** The spec says only that subscribers attach by name,
+  so they don't, and any client can act as any subscriber. Operators need a token.
+
+## Rules that must always hold
+1. My cursor only moves forward, and never passes the topic's last number.
+2. While I'm within my lag cap, no message is removed until I've acknowledged it.
+3. When I resume, I get every kept message after my cursor exactly once and in order, and I'm told
+   of any gap.
+4. A message isn't kept once everyone has acknowledged it or has been cut loose.
+5. A topic numbers its messages 1, 2, 3 and so on, and a number never stands for two messages.
+6. What the broker has confirmed or delivered outlasts a crash or a power failure.
+7. A slow or broken client doesn't hold up the others.
