@@ -1,0 +1,30 @@
+// The lines that clients and the broker exchange. README.md describes them.
+import ./name { Name }
+
+pub const max_message_size = 64 << 10
+
+// This leaves room for the command and the topic's name.
+pub const max_line_size = max_message_size + 256
+
+pub type Request = publish(topic: Name, message: List<u8>)
+
+// Why the broker closes a connection, which it says in a last line.
+pub type Farewell = bad_request | too_long | unavailable | stopping
+
+// Parses a line whose ending has been removed.
+pub fn parse(line: [u8]) -> Request fails Farewell {
+  // Many clients take a CR for the end of a line, so with one a message could forge a second line.
+  if line.has('\r') { fail Farewell.bad_request }
+
+  if line.strip_prefix("PUB ") is some(rest) and rest.cut(' ') is (topic, some(message)) {
+    if message.size > max_message_size { fail Farewell.too_long }
+    return :publish(parse_name(topic), message)
+  }
+
+  fail Farewell.bad_request
+}
+
+fn parse_name(word: [u8]) -> Name fails Farewell {
+  text = word.utf8() else fail Farewell.bad_request
+  Name.of(text) else fail Farewell.bad_request
+}

@@ -1,0 +1,14 @@
+expect parse("PUB orders.eu two  words ") == :publish("orders.eu", copy "two  words ".bytes)
+expect parse("PUB orders ") == :publish("orders", [])
+
+test "a line that isn't a request is refused" {
+  line = each("", "PUB", "PUB orders", "PUB  x", "PUB a/b x", "PUB é x", "pub t x", "PUB t a\rb")
+  expect parse(line) fails :bad_request
+}
+
+test "a name has up to 128 bytes, and a message up to 64 KiB" {
+  longest = "PUB {"n".repeat(128)} {"m".repeat(65_536)}"
+  expect parse(longest) is :publish(_, _) and longest.size <= max_line_size
+  expect parse("{longest}m") fails :too_long
+  expect parse("PUB {"n".repeat(129)} m") fails :bad_request
+}
