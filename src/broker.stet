@@ -41,7 +41,7 @@ pub Broker is state_machine.InRows {
   Row = SavedRow
 
   fn each_row(self, save: fn(take SavedRow)) {
-    for topic_name, topic in @topics { save(:topic(topic_name, topic.last)) }
+    for topic_name, topic in @topics { save(:topic(topic_name, topic.last())) }
   }
 
   fn restore(edit self, row: SavedRow) {
