@@ -3,17 +3,24 @@
 import bytes { Bytes }
 import server/state_machine
 import ./name { Name }
-import ./topic { Number, Topic }
+import ./topic { Batch, Message, Number, Refusal, Subscriber, Topic }
 
 pub type Broker { topics: Map<Name, Topic> = Map() }
 
-pub type Command = publish(topic: Name, message: List<u8>)
+// A name identifies a subscriber only within its topic.
+pub data SubscriberId { topic: Name, name: Name }
+
+pub type Command =
+  | publish(topic: Name, message: Message)
+  | attach(SubscriberId)
+  | acknowledge(SubscriberId, Number)
+
 pub Command is Bytes
 
-pub type Answer = published(Number)
-pub data Refusal {}
-pub data Query {}
-pub data QueryResult {}
+pub type Answer = published(Number) | attached(SubscriberId, cursor: Number) | acknowledged(Number)
+
+pub type Query = read(SubscriberId, sent: Number)
+pub type QueryResult = batch(Batch) | refused(Refusal)
 
 pub shared port Engine = state_machine.Machine<Broker, Command, Query, Answer, Refusal, QueryResult>
 pub type Call = state_machine.Call<Command, Query>
@@ -21,32 +28,70 @@ pub type Reply = state_machine.Reply<Answer, Refusal, QueryResult>
 
 pub fn Broker.new() -> Broker { Broker {} }
 
-pub fn Broker.execute(edit self, command: Command) -> Answer fails Refusal {
+// Only these are refused when memory is short, so that subscribers can still drain the topics.
+pub fn may_grow(command: Command) -> Bool {
   match command {
-    :publish(topic, message) => :published(@open_topic(topic).publish(message))
+    :publish(_, _) => true
+    :attach(_) | :acknowledge(_, _) => false
   }
 }
 
-pub fn Broker.look_up(self, _query: Query) -> QueryResult { QueryResult {} }
+pub fn Broker.execute(edit self, command: Command) -> Answer fails Refusal {
+  match command {
+    :publish(topic, message) => :published(@open_topic(topic).publish(message))
+    :attach(id) => :attached(id, @open_topic(id.topic).attach(id.name))
+    :acknowledge(id, number) => :acknowledged(@topic_of(id).acknowledge(id.name, number))
+  }
+}
+
+pub fn Broker.look_up(self, query: Query) -> QueryResult {
+  match query {
+    :read(id, sent) => {
+      batch = @topic_of(id).read(id.name, sent) catch refusal { return :refused(refusal) }
+      :batch(batch)
+    }
+  }
+}
+
+fn Broker.topic_of(self, id: SubscriberId) -> edit Topic fails Refusal {
+  @topics.get(id.topic) else fail Refusal.unknown_subscriber
+}
 
 // A topic begins when it's first used. It's never removed, or its numbers would be used again.
 fn Broker.open_topic(edit self, topic: Name) -> edit Topic { @topics.get_or_insert(topic, Topic()) }
 
 // ## Snapshots
 
-pub type SavedRow = topic(name: Name, last: Number)
+// A topic's row is followed by its messages in order, and then by its subscribers.
+pub type SavedRow =
+  | topic(name: Name, removed: Number)
+  | message(Message)
+  | subscriber(Name, Subscriber)
+
 pub SavedRow is Bytes
 
 pub Broker is state_machine.InRows {
   Row = SavedRow
 
   fn each_row(self, save: fn(take SavedRow)) {
-    for topic_name, topic in @topics { save(:topic(topic_name, topic.last())) }
+    for topic_name, topic in @topics {
+      save(:topic(topic_name, topic.removed))
+      for message in topic.kept { save(:message(message)) }
+      for subscriber_name, subscriber in topic.subscribers {
+        save(:subscriber(subscriber_name, subscriber))
+      }
+    }
   }
 
   fn restore(edit self, row: SavedRow) {
     match row {
-      :topic(topic, last) => @topics[topic] = Topic(last)
+      :topic(topic, removed) => @topics[topic] = Topic(removed)
+      :message(message) => @newest_topic().restore_message(message)
+      :subscriber(subscriber_name, subscriber) => {
+        @newest_topic().restore_subscriber(subscriber_name, subscriber)
+      }
     }
   }
 }
+
+fn Broker.newest_topic(edit self) -> edit Topic { @topics.value_at(@topics.size - 1) }

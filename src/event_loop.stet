@@ -1,10 +1,13 @@
 // One loop serves every connection. In each round it takes the requests that have arrived, runs
-// them together, so that they share one wait for the disk, and queues what's to be sent.
+// them together, so that they share one wait for the disk, and then gives each subscriber its next
+// batch of messages.
 import conns { Conns }
 import net
 import tasks
 import server/state_machine
-import ./broker { Call, Engine }
+import ./broker { Call, Engine, SubscriberId }
+import ./name { Name }
+import ./protocol { Farewell }
 import ./session { Session }
 
 const limits = conns.Limits {
@@ -34,7 +37,11 @@ pub fn serve(listening: net.ConnId) {
     server.handle_events()
 
     // A round isn't cut short, or its clients wouldn't learn what became of their requests.
-    tasks.uncanceled(forever, () => server.run_requests())
+    tasks.uncanceled(forever, () => {
+      server.run_requests()
+      server.deliver_messages()
+    })
+
     server.flush()
   }
 
@@ -42,7 +49,9 @@ pub fn serve(listening: net.ConnId) {
   tasks.uncanceled(shutdown_timeout, () => server.shut_down())
 }
 
-fn Server.has_work(self) -> Bool { @sessions.any((_, session) => session.has_request()) }
+fn Server.has_work(self) -> Bool {
+  @sessions.any((_, session) => session.has_request() or session.next_read() is not none)
+}
 
 fn Server.handle_events(edit self) {
   while @sockets.next() is some(event) {
@@ -60,19 +69,44 @@ fn Server.handle_events(edit self) {
 }
 
 fn Server.run_requests(edit self) {
-  var askers = List<SessionId>(), calls = List<Call>()
+  var askers = List<SessionId>(), calls = List<Call>(), published_topics = Set<Name>()
   for id, edit session in @sessions {
-    for request in take session.take_requests() {
+    for call in take session.take_calls() {
+      // This goes by the calls and not their replies, since one that fails may still be saved.
+      if call is :execute(:publish(topic_name, _)) { published_topics.add(topic_name) }
       askers.push(id)
-      calls.push(match take request {
-        :publish(topic, message) => :execute(:publish(topic, message))
-      })
+      calls.push(call)
     }
   }
 
+  @call_broker(askers, calls)
+  for _, edit session in @sessions { session.note_publishes(published_topics) }
+}
+
+fn Server.deliver_messages(edit self) {
+  var askers = List<SessionId>(), calls = List<Call>()
+  for id, session in @sessions {
+    query = session.next_read() else continue
+    askers.push(id)
+    calls.push(:look_up(query))
+  }
+
+  @call_broker(askers, calls)
+}
+
+// Makes the calls, and passes each reply to the session at the same place in `askers`.
+fn Server.call_broker(edit self, askers: [SessionId], take calls: List<Call>) {
   if calls.is_empty() { return }
   for index, reply in state_machine.call_all(Engine, calls) {
+    // The newer connection wins, since a client often reconnects before its old one is seen to die.
+    if reply is :answered(:attached(subscriber, _)) { @detach(subscriber, :replaced) }
     @sessions[askers[index]].reply(reply)
+  }
+}
+
+fn Server.detach(edit self, subscriber: SubscriberId, reason: Farewell) {
+  for _, edit session in @sessions {
+    if session.is_attached_as(subscriber) { session.say_goodbye(reason) }
   }
 }
 

@@ -25,6 +25,7 @@ fn main() {
       Engine,
       options.data.path(),
       Broker.new,
+      state_machine.Config<broker.Command> { may_grow: broker.may_grow },
       execute: Broker.execute,
       look_up: Broker.look_up,
       serve: () => serve(options),

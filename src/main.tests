@@ -1,6 +1,6 @@
 // These tests run the real main on a simulated network, disk and clock.
 import tasks
-import server/scenarios { checkpoint, power_loss, send_sigterm, start, write_bytes }
+import server/scenarios { checkpoint, close, power_loss, send_sigterm, start, wait, write_bytes }
 
 with scenarios
 
@@ -33,6 +33,63 @@ test "publishers that send at once each get a different number" {
   with_broker(() => {
     replies = simulate(only: [], () => tasks.map_index(3, i => send("client-{i}", "PUB t x\n")))
     expect replies.sorted() == ["OK 1\n", "OK 2\n", "OK 3\n"]
+  })
+}
+
+// ## Subscribing
+
+test "a subscriber gets its topic's messages as they're published" {
+  with_broker(() => {
+    expect send("ann", "SUB orders ann\n") == "OK 0\n"
+    _ = send("publisher", "PUB orders tea  cups\nPUB mail hello\nPUB orders \n")
+    expect receive("ann") == "MSG 1 tea  cups\nMSG 2 \n"
+    expect send("ann", "ACK 2\nACK 1\nACK 3\n") == "OK 2\nOK 2\nERR past_the_end\n"
+  })
+}
+
+test "a subscriber resumes from its cursor, after an hour away and a restart" {
+  with_broker(() => {
+    _ = send("ann", "SUB t ann\nPUB t a\nPUB t b\n")
+    expect send("ann", "ACK 1\n") == "OK 1\n"
+    close("ann")
+    expect send("publisher", "PUB t c\n") == "OK 3\n"
+    wait(1h, jumps: 4)
+
+    // The first is recovered from the log, and the second from a snapshot.
+    if each(true, false) { power_loss() } else { send_sigterm() }
+    start([])
+    expect send("ann", "SUB t ann\n") == "OK 1\nMSG 2 b\nMSG 3 c\n"
+  })
+}
+
+test "a connection is one subscriber, and its replies come in order" {
+  with_broker(() => {
+    expect send("a", "PUB other x\nACK 0\nSUB t ann\nACK 0\nSUB t bo\nPUB other y\n")
+      == "OK 1\nERR not_attached\nOK 0\nOK 0\nERR attached\nOK 2\n"
+  })
+}
+
+test "of connections that attach at once by one name, only one stays" {
+  with_broker(() => {
+    replies = simulate(only: [], () => tasks.map_index(3, i => send("ann-{i}", "SUB t ann\n")))
+    _ = send("publisher", "PUB t x\n")
+    expect List.filled_by(3, i => replies[i] + receive("ann-{i}")).sorted()
+      == ["OK 0\nBYE replaced\n", "OK 0\nBYE replaced\n", "OK 0\nMSG 1 x\n"]
+  })
+}
+
+test "a subscriber that stops reading delays nobody, and misses nothing" {
+  with_broker(() => {
+    for reader in ["slow", "fast"] { _ = send(reader, "SUB t {reader}\n") }
+    message = "x".repeat(60_000)
+    var all_messages = ""
+    for number in 1..=12 {
+      expect send("publisher", "PUB t {message}\n") == "OK {number}\n"
+      expect receive("fast") == "MSG {number} {message}\n"
+      all_messages.add("MSG {number} {message}\n")
+    }
+
+    expect receive("slow") == all_messages
   })
 }
 

@@ -1,15 +1,20 @@
 // The lines that clients and the broker exchange. README.md describes them.
+import ./broker { SubscriberId }
 import ./name { Name }
+import ./topic { Message, Number }
 
 pub const max_message_size = 64 << 10
 
 // This leaves room for the command and the topic's name.
 pub const max_line_size = max_message_size + 256
 
-pub type Request = publish(topic: Name, message: List<u8>)
+pub type Request =
+  | publish(topic: Name, message: Message)
+  | attach(SubscriberId)
+  | acknowledge(Number)
 
 // Why the broker closes a connection, which it says in a last line.
-pub type Farewell = bad_request | too_long | unavailable | stopping
+pub type Farewell = bad_request | too_long | replaced | unavailable | stopping
 
 // Parses a line whose ending has been removed.
 pub fn parse(line: [u8]) -> Request fails Farewell {
@@ -21,7 +26,19 @@ pub fn parse(line: [u8]) -> Request fails Farewell {
     return :publish(parse_name(topic), message)
   }
 
-  fail Farewell.bad_request
+  match (line.utf8() else fail Farewell.bad_request).words().list() {
+    ["SUB", topic, subscriber] => :attach(parse_id(topic, subscriber))
+    ["ACK", number] => :acknowledge(parse_number(number))
+    else => fail Farewell.bad_request
+  }
+}
+
+fn parse_id(topic: Str, subscriber: Str) -> SubscriberId fails Farewell {
+  SubscriberId { topic: parse_name(topic), name: parse_name(subscriber) }
+}
+
+fn parse_number(word: Str) -> Number fails Farewell {
+  word.parse_digits(10) else fail Farewell.bad_request
 }
 
 fn parse_name(word: [u8]) -> Name fails Farewell {

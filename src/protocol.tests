@@ -12,3 +12,11 @@ test "a name has up to 128 bytes, and a message up to 64 KiB" {
   expect parse("{longest}m") fails :too_long
   expect parse("PUB {"n".repeat(129)} m") fails :bad_request
 }
+
+expect parse("SUB orders ann") == :attach(SubscriberId { topic: "orders", name: "ann" })
+expect parse("ACK 12") == :acknowledge(12)
+
+test "a subscriber's request with a missing or bad word is refused" {
+  line = each("SUB t", "SUB t a b", "SUB t a/b", "ACK", "ACK -1", "ACK 9223372036854775808")
+  expect parse(line) fails :bad_request
+}

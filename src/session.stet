@@ -1,19 +1,31 @@
 // What the broker knows about one connection. Nothing here waits or touches a socket.
-import ./broker { Reply }
+import ./broker { Call, Query, Reply, SubscriberId }
 import ./lines { Lines }
 import ./protocol { Farewell, Request }
+import ./name { Name }
+import ./topic { Batch, Number }
 
 // A client that doesn't read its replies has no more requests taken once this many bytes wait.
 const max_output_size = 256 << 10
 
+// Messages stop sooner, so that a subscriber that reads slowly can still acknowledge.
+const max_output_size_for_messages = 64 << 10
+
 // This keeps a round short, so that a busy client doesn't delay the others for long.
 const max_requests_per_round = 512
+
+type Subscription {
+  id: SubscriberId,
+  sent: Number,  // The client has been sent the messages up to this one, or doesn't need them.
+  may_be_behind: Bool = true,
+}
 
 pub type Session {
   input: Lines = Lines(protocol.max_line_size),
   has_input_ended: Bool = false,
   pub readonly output: List<u8> = [],
   has_said_goodbye: Bool = false,
+  subscription: Subscription? = none,
 }
 
 pub fn Session.new() -> Session { Session {} }
@@ -31,33 +43,97 @@ pub fn Session.has_request(self) -> Bool {
   not @has_said_goodbye and @input.is_ready() and @output.size < max_output_size
 }
 
-// Takes the requests for one round. A bad line ends the session, since the client may be speaking
-// another protocol, as a browser does when a web page posts to this port.
-pub fn Session.take_requests(edit self) -> List<Request> {
-  var requests = List<Request>()
-  while @has_request() and requests.size < max_requests_per_round {
-    requests.push(@peek_request() catch reason {
-      // The line is left for the next round if there are earlier ones to answer first.
-      if requests.is_empty() { @say_goodbye(reason) }
-      break
-    })
+// What a request needs: a call to the broker, a reply that's already known, or the session's end.
+type Plan = call(Call) | reply(Text) | end(Farewell)
+
+// Takes the requests for one round, and returns the calls that they need. Pass the reply to each
+// of those to `reply`, in order.
+pub fn Session.take_calls(edit self) -> List<Call> {
+  var calls = List<Call>()
+  for _ in 0..max_requests_per_round {
+    if not @has_request() { break }
+    plan = @plan_next()
+
+    // Replies go out in order, so one that's known has to wait for the calls before it.
+    if plan is not :call(_) and not calls.is_empty() { break }
+
+    match take plan {
+      :call(call) => calls.push(call)
+      :reply(line) => @say(line)
+      :end(reason) => {
+        @say_goodbye(reason)
+        break
+      }
+    }
 
     @input.advance()
+
+    // What later requests mean depends on whether this one succeeds.
+    if calls.last() is some(:execute(:attach(_))) { break }
   }
 
-  requests
+  calls
 }
 
-fn Session.peek_request(self) -> Request {
-  protocol.parse(@input.peek() else fail Farewell.too_long)
+fn Session.plan_next(self) -> Plan {
+  line = @input.peek() else return :end(:too_long)
+
+  // A bad line ends the session, since the client may be speaking another protocol, as a browser
+  // does when a web page posts to this port.
+  request = protocol.parse(line) catch reason { return :end(reason) }
+  match take request {
+    :publish(topic_name, message) => :call(:execute(:publish(topic_name, message)))
+    :attach(id) => {
+      if @subscription is none { :call(:execute(:attach(id))) } else { :reply("ERR attached") }
+    }
+    :acknowledge(number) => {
+      subscription = @subscription else return :reply("ERR not_attached")
+      :call(:execute(:acknowledge(subscription.id, number)))
+    }
+  }
+}
+
+// ## Delivery
+
+pub fn Session.is_attached_as(self, id: SubscriberId) -> Bool { @subscription?.id == id }
+
+pub fn Session.note_publishes(edit self, topics: Set<Name>) {
+  if edit @subscription is some(subscription) and topics.has(subscription.id.topic) {
+    subscription.may_be_behind = true
+  }
+}
+
+// The query for the next messages, if there may be some and the client has room for them. Its
+// reply has to be passed to `reply` before this is asked again.
+pub fn Session.next_read(self) -> Query? {
+  subscription = try @subscription
+  if not subscription.may_be_behind or @output.size >= max_output_size_for_messages { return none }
+  :read(subscription.id, subscription.sent)
+}
+
+fn Session.deliver(edit self, batch: Batch) {
+  edit subscription = @subscription else panic("only an attached session reads")
+  subscription.sent = batch.after + batch.messages.size
+  subscription.may_be_behind = batch.has_more
+  for index, message in batch.messages {
+    @output.extend("MSG {batch.after + 1 + index} ")
+    @output.extend(message)
+    @output.push('\n')
+  }
 }
 
 // ## Replies
 
 pub fn Session.reply(edit self, reply: Reply) {
+  if @has_said_goodbye { return }
   match reply {
-    :answered(:published(number)) => @say("OK {number}")
-    :refused(_) | :looked_up(_) => panic("a message is never refused")
+    :answered(:published(number)) | :answered(:acknowledged(number)) => @say("OK {number}")
+    :answered(:attached(id, cursor)) => {
+      @say("OK {cursor}")
+      @subscription = Subscription { id, sent: cursor }
+    }
+    :looked_up(:batch(batch)) => @deliver(batch)
+    :refused(refusal) | :looked_up(:refused(refusal)) => @say("ERR {refusal.name}")
     :failed(failure) if failure.status == 507 => @say("ERR full")
     // The command may still be saved, so no reply would be true.
     :failed(_) => @say_goodbye(:unavailable)
@@ -71,11 +147,13 @@ fn Session.say(edit self, line: Str) {
 pub fn Session.say_goodbye(edit self, reason: Farewell) {
   @say("BYE {reason.name}")
   @has_said_goodbye = true
+  @subscription = none
 }
 
 pub fn Session.mark_sent(edit self) { @output = [] }
 
 // Whether nothing more will be added to the output.
 pub fn Session.is_over(self) -> Bool {
-  @has_said_goodbye or (@has_input_ended and not @input.is_ready())
+  is_behind = @subscription?.may_be_behind else false
+  @has_said_goodbye or (@has_input_ended and not @input.is_ready() and not is_behind)
 }

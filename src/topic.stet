@@ -1,8 +1,13 @@
 // One topic, and the rules for changing it. Other modules can't write its fields.
+import bytes { Bytes }
 import ./name { Name }
 
 // Each change to a topic visits all of its subscribers.
-pub const max_subscribers = 10_000
+const max_subscribers = 10_000
+
+// A batch ends once it has reached either of these.
+const max_batch_messages = 1_024
+const max_batch_bytes = 64 << 10
 
 // A message's number, or 0 for the place before the first message.
 pub type Number = Int where it >= 0
@@ -13,6 +18,8 @@ pub type Refusal = unknown_subscriber | past_the_end | too_many_subscribers
 pub data Subscriber {
   cursor: Number,  // It has acknowledged every message up to this one.
 }
+
+pub Subscriber is Bytes
 
 pub type Topic {
   pub readonly removed: Number = 0,  // Messages up to this one are gone, and the rest are kept.
@@ -139,6 +146,39 @@ fn remove_first(edit messages: Deque<Message>, count: Int) {
 
   // A Deque keeps its room as it empties. This copies fewer messages than were just removed.
   if messages.size < count { messages.shrink_to_fit() }
+}
+
+// ## Reading
+
+// Some kept messages, which are numbered from `after + 1`.
+pub data Batch { after: Number, messages: List<Message>, has_more: Bool }
+
+// Returns the next messages for a subscriber whose connection has been sent those up to `sent`.
+pub fn Topic.read(self, subscriber_name: Name, sent: Number) -> Batch fails Refusal {
+  require sent <= @last()
+
+  claim succeeds == @subscribers.has(subscriber_name)
+  claim if succeeds {
+    // It begins at the first kept message that has been neither sent nor acknowledged.
+    result.after == max(max(sent, @subscribers[subscriber_name].cursor), @removed)
+      and result.after + result.messages.size <= @removed + @kept.size
+      and (every index, message in result.messages {
+        message == @kept[result.after - @removed + index]
+      })
+      and result.has_more == (result.after + result.messages.size < @removed + @kept.size)
+      and (result.messages.size > 0 or not result.has_more)
+  }
+
+  subscriber = @subscribers.get(subscriber_name) else fail Refusal.unknown_subscriber
+  after = max(max(sent, subscriber.cursor), @removed)
+  var messages = List<Message>(), size = 0
+  while messages.size < max_batch_messages and size < max_batch_bytes {
+    message = @kept.get(after - @removed + messages.size) else break
+    size += message.size
+    messages.push(message)
+  }
+
+  Batch { after, has_more: after + messages.size < @last(), messages }
 }
 
 // ## Loading a snapshot
