@@ -3,7 +3,7 @@
 import bytes { Bytes }
 import server/state_machine
 import ./name { Name }
-import ./topic { Batch, Message, Number, Refusal, Subscriber, Topic }
+import ./topic { Batch, Cap, Message, Number, Refusal, Skip, Subscriber, Topic }
 
 pub type Broker { topics: Map<Name, Topic> = Map() }
 
@@ -12,12 +12,15 @@ pub data SubscriberId { topic: Name, name: Name }
 
 pub type Command =
   | publish(topic: Name, message: Message)
-  | attach(SubscriberId)
+  | attach(SubscriberId, cap_if_new: Cap)
   | acknowledge(SubscriberId, Number)
 
 pub Command is Bytes
 
-pub type Answer = published(Number) | attached(SubscriberId, cursor: Number) | acknowledged(Number)
+pub type Answer =
+  | published(Number)
+  | attached(SubscriberId, cursor: Number, skip: Skip?)
+  | acknowledged(Number)
 
 pub type Query = read(SubscriberId, sent: Number)
 pub type QueryResult = batch(Batch) | refused(Refusal)
@@ -32,14 +35,18 @@ pub fn Broker.new() -> Broker { Broker {} }
 pub fn may_grow(command: Command) -> Bool {
   match command {
     :publish(_, _) => true
-    :attach(_) | :acknowledge(_, _) => false
+    :attach(_, _) | :acknowledge(_, _) => false
   }
 }
 
 pub fn Broker.execute(edit self, command: Command) -> Answer fails Refusal {
   match command {
     :publish(topic, message) => :published(@open_topic(topic).publish(message))
-    :attach(id) => :attached(id, @open_topic(id.topic).attach(id.name))
+    :attach(id, cap_if_new) => {
+      edit topic = @open_topic(id.topic)
+      cursor = topic.attach(id.name, cap_if_new)
+      :attached(id, cursor, topic.skip_after(cursor))
+    }
     :acknowledge(id, number) => :acknowledged(@topic_of(id).acknowledge(id.name, number))
   }
 }

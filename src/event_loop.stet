@@ -8,7 +8,7 @@ import server/state_machine
 import ./broker { Call, Engine, SubscriberId }
 import ./name { Name }
 import ./protocol { Farewell }
-import ./session { Session }
+import ./session { Policy, Session }
 
 const limits = conns.Limits {
   max_unsent_bytes: 128 << 10,
@@ -23,14 +23,15 @@ const shutdown_timeout = 4s
 type SessionId = Int
 
 type Server {
+  policy: Policy,
   sockets: Conns<SessionId> = Conns<SessionId>.new(limits),
   sessions: Map<SessionId, Session> = Map(),
   next_id: SessionId = 0,
 }
 
 // Serves clients until this task is canceled.
-pub fn serve(listening: net.ConnId) {
-  var server = Server {}
+pub fn serve(listening: net.ConnId, policy: Policy) {
+  var server = Server { policy }
   while not tasks.is_canceled() {
     timeout = if server.has_work() { 0s } else { forever }
     tasks.limit_waits(timeout, () => server.sockets.wait_and_accept([listening]))
@@ -71,7 +72,7 @@ fn Server.handle_events(edit self) {
 fn Server.run_requests(edit self) {
   var askers = List<SessionId>(), calls = List<Call>(), published_topics = Set<Name>()
   for id, edit session in @sessions {
-    for call in take session.take_calls() {
+    for call in take session.take_calls(@policy) {
       // This goes by the calls and not their replies, since one that fails may still be saved.
       if call is :execute(:publish(topic_name, _)) { published_topics.add(topic_name) }
       askers.push(id)
@@ -99,7 +100,7 @@ fn Server.call_broker(edit self, askers: [SessionId], take calls: List<Call>) {
   if calls.is_empty() { return }
   for index, reply in state_machine.call_all(Engine, calls) {
     // The newer connection wins, since a client often reconnects before its old one is seen to die.
-    if reply is :answered(:attached(subscriber, _)) { @detach(subscriber, :replaced) }
+    if reply is :answered(:attached(subscriber, _, _)) { @detach(subscriber, :replaced) }
     @sessions[askers[index]].reply(reply)
   }
 }

@@ -4,8 +4,12 @@ import server/scenarios { checkpoint, close, power_loss, send_sigterm, start, wa
 
 with scenarios
 
-fn with_broker(scene: fn()) {
-  scenarios.run(main, settings: ["--listen", "127.0.0.1:8090", "--data", "data"], scene)
+fn with_broker(default_cap: Int = 100, scene: fn()) {
+  scenarios.run(
+    main,
+    settings: ["--listen", "127.0.0.1:8090", "--data", "data", "--default-cap", "{default_cap}"],
+    scene,
+  )
 }
 
 // Sends text on the named connection, which stays open, and returns what arrives within a second.
@@ -90,6 +94,44 @@ test "a subscriber that stops reading delays nobody, and misses nothing" {
     }
 
     expect receive("slow") == all_messages
+  })
+}
+
+// ## Lag caps
+
+test "a subscriber that was away too long is told of the skip until it acknowledges past it" {
+  with_broker(default_cap: 2, () => {
+    _ = send("away", "SUB t ann\n")
+    close("away")
+    _ = send("publisher", "PUB t a\nPUB t b\nPUB t c\n")
+    expect send("first", "SUB t ann\n") == "OK 0\nSKIP 1 3\n"
+    _ = send("publisher", "PUB t d\n")
+    expect receive("first") == "MSG 4 d\n"
+
+    if each(true, false) { power_loss() } else { send_sigterm() }
+    start([])
+    expect send("late-publisher", "PUB t e\n") == "OK 5\n"
+    expect send("second", "SUB t ann\n") == "OK 0\nSKIP 1 3\nMSG 4 d\nMSG 5 e\n"
+    expect send("second", "ACK 4\n") == "OK 4\n"
+    expect send("third", "SUB t ann\n") == "OK 4\nMSG 5 e\n"
+  })
+}
+
+test "an attached subscriber that falls too far behind is told, and disconnected" {
+  with_broker(default_cap: 2, () => {
+    _ = send("ann", "SUB t ann\n")
+    _ = send("publisher", "PUB t a\nPUB t b\n")
+    expect receive("ann") == "MSG 1 a\nMSG 2 b\n"
+    _ = send("publisher", "PUB t c\nPUB t d\n")
+    reply = write_bytes("ann", "", 1s)
+    expect reply.bytes() == "SKIP 3 4\nBYE cut_loose\n" and reply.is_closed()
+  })
+}
+
+test "messages that a subscriber acknowledges before they're sent aren't a skip" {
+  with_broker(() => {
+    _ = send("ann", "SUB t ann\n")
+    expect send("ann", "PUB t a\nPUB t b\nACK 1\n") == "OK 1\nOK 2\nOK 1\nMSG 2 b\n"
   })
 }
 

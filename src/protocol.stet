@@ -14,7 +14,7 @@ pub type Request =
   | acknowledge(Number)
 
 // Why the broker closes a connection, which it says in a last line.
-pub type Farewell = bad_request | too_long | replaced | unavailable | stopping
+pub type Farewell = bad_request | too_long | replaced | cut_loose | unavailable | stopping
 
 // Parses a line whose ending has been removed.
 pub fn parse(line: [u8]) -> Request fails Farewell {

@@ -3,7 +3,7 @@ import ./broker { Call, Query, Reply, SubscriberId }
 import ./lines { Lines }
 import ./protocol { Farewell, Request }
 import ./name { Name }
-import ./topic { Batch, Number }
+import ./topic { Batch, Cap, Number, Skip }
 
 // A client that doesn't read its replies has no more requests taken once this many bytes wait.
 const max_output_size = 256 << 10
@@ -13,6 +13,9 @@ const max_output_size_for_messages = 64 << 10
 
 // This keeps a round short, so that a busy client doesn't delay the others for long.
 const max_requests_per_round = 512
+
+// What the operator chose at startup.
+pub data Policy { default_cap: Cap }
 
 type Subscription {
   id: SubscriberId,
@@ -48,11 +51,11 @@ type Plan = call(Call) | reply(Text) | end(Farewell)
 
 // Takes the requests for one round, and returns the calls that they need. Pass the reply to each
 // of those to `reply`, in order.
-pub fn Session.take_calls(edit self) -> List<Call> {
+pub fn Session.take_calls(edit self, policy: Policy) -> List<Call> {
   var calls = List<Call>()
   for _ in 0..max_requests_per_round {
     if not @has_request() { break }
-    plan = @plan_next()
+    plan = @plan_next(policy)
 
     // Replies go out in order, so one that's known has to wait for the calls before it.
     if plan is not :call(_) and not calls.is_empty() { break }
@@ -69,13 +72,13 @@ pub fn Session.take_calls(edit self) -> List<Call> {
     @input.advance()
 
     // What later requests mean depends on whether this one succeeds.
-    if calls.last() is some(:execute(:attach(_))) { break }
+    if calls.last() is some(:execute(:attach(_, _))) { break }
   }
 
   calls
 }
 
-fn Session.plan_next(self) -> Plan {
+fn Session.plan_next(self, policy: Policy) -> Plan {
   line = @input.peek() else return :end(:too_long)
 
   // A bad line ends the session, since the client may be speaking another protocol, as a browser
@@ -84,7 +87,8 @@ fn Session.plan_next(self) -> Plan {
   match take request {
     :publish(topic_name, message) => :call(:execute(:publish(topic_name, message)))
     :attach(id) => {
-      if @subscription is none { :call(:execute(:attach(id))) } else { :reply("ERR attached") }
+      if @subscription is not none { return :reply("ERR attached") }
+      :call(:execute(:attach(id, policy.default_cap)))
     }
     :acknowledge(number) => {
       subscription = @subscription else return :reply("ERR not_attached")
@@ -112,6 +116,12 @@ pub fn Session.next_read(self) -> Query? {
 }
 
 fn Session.deliver(edit self, batch: Batch) {
+  // It has been cut loose, and has to attach again before it can hold messages back.
+  if batch.skip is some(skip) {
+    @report(skip)
+    return @say_goodbye(:cut_loose)
+  }
+
   edit subscription = @subscription else panic("only an attached session reads")
   subscription.sent = batch.after + batch.messages.size
   subscription.may_be_behind = batch.has_more
@@ -122,15 +132,18 @@ fn Session.deliver(edit self, batch: Batch) {
   }
 }
 
+fn Session.report(edit self, skip: Skip) { @say("SKIP {skip.first} {skip.last}") }
+
 // ## Replies
 
 pub fn Session.reply(edit self, reply: Reply) {
   if @has_said_goodbye { return }
   match reply {
     :answered(:published(number)) | :answered(:acknowledged(number)) => @say("OK {number}")
-    :answered(:attached(id, cursor)) => {
+    :answered(:attached(id, cursor, skip)) => {
       @say("OK {cursor}")
-      @subscription = Subscription { id, sent: cursor }
+      if skip is some(skipped) { @report(skipped) }
+      @subscription = Subscription { id, sent: skip?.last else cursor }
     }
     :looked_up(:batch(batch)) => @deliver(batch)
     :refused(refusal) | :looked_up(:refused(refusal)) => @say("ERR {refusal.name}")

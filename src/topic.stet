@@ -15,11 +15,22 @@ pub type Message = List<u8>
 
 pub type Refusal = unknown_subscriber | past_the_end | too_many_subscribers
 
+// How many messages a subscriber may be behind.
+pub type Cap = Int where it >= 0
+
 pub data Subscriber {
   cursor: Number,  // It has acknowledged every message up to this one.
+  cap: Cap,
+  skipped_to: Number = 0,  // When it last attached, the messages up to this one were gone.
 }
 
 pub Subscriber is Bytes
+
+// Where its lag is counted from. Without the skip, a subscriber that came back after being cut
+// loose would still be over its cap, and would lose the next messages too.
+fn Subscriber.position(self) -> Number { max(@cursor, @skipped_to) }
+
+pub fn Subscriber.is_within_cap(self, last: Number) -> Bool { last - @position() <= @cap }
 
 pub type Topic {
   pub readonly removed: Number = 0,  // Messages up to this one are gone, and the rest are kept.
@@ -28,6 +39,9 @@ pub type Topic {
 }
   // A cursor never passes the last number.
   claim every _, subscriber in @subscribers { subscriber.cursor <= @removed + @kept.size }
+
+  // A skip covers only messages that are gone.
+  claim every _, subscriber in @subscribers { subscriber.skipped_to <= @removed }
 
   claim every method except [restore_subscriber] { cursors_only_advance(old self, self) }
   claim every method { removes_only_acknowledged(old self, self) }
@@ -40,8 +54,15 @@ spec fn cursors_only_advance(before: Topic, after: Topic) -> Bool {
 }
 
 spec fn removes_only_acknowledged(before: Topic, after: Topic) -> Bool {
-  after.removed == before.removed
-    or every _, subscriber in after.subscribers { after.removed <= subscriber.cursor }
+  after.removed == before.removed or every _, subscriber in after.subscribers {
+    after.removed <= subscriber.cursor or is_too_far_behind(subscriber, after)
+  }
+}
+
+// More messages than its cap come after both its cursor and its last skip.
+spec fn is_too_far_behind(subscriber: Subscriber, topic: Topic) -> Bool {
+  last = topic.removed + topic.kept.size
+  last - subscriber.cursor > subscriber.cap and last - subscriber.skipped_to > subscriber.cap
 }
 
 spec fn numbers_keep_their_messages(before: Topic, after: Topic) -> Bool {
@@ -53,10 +74,11 @@ spec fn numbers_keep_their_messages(before: Topic, after: Topic) -> Bool {
     }
 }
 
-// Someone is still waiting for the oldest kept message.
+// Someone who is within their cap is still waiting for the oldest kept message.
 spec fn keeps_only_needed(topic: Topic) -> Bool {
-  topic.kept.size == 0
-    or any _, subscriber in topic.subscribers { subscriber.cursor <= topic.removed }
+  topic.kept.size == 0 or any _, subscriber in topic.subscribers {
+    subscriber.cursor <= topic.removed and not is_too_far_behind(subscriber, topic)
+  }
 }
 
 pub fn Topic.new(removed: Number = 0) -> Topic { Topic { removed } }
@@ -77,18 +99,24 @@ pub fn Topic.publish(edit self, take message: Message) -> Number {
   @last()
 }
 
-// Returns the subscriber's cursor. A new one starts after the last message.
-pub fn Topic.attach(edit self, subscriber_name: Name) -> Number fails Refusal {
+// Returns the subscriber's cursor. A new one starts after the last message, with `cap_if_new`.
+pub fn Topic.attach(edit self, subscriber_name: Name, cap_if_new: Cap) -> Number fails Refusal {
   claim if (old @subscribers).get(subscriber_name) is some(was) {
-    succeeds and result == was.cursor
+    succeeds and result == was.cursor and @subscribers[subscriber_name].cap == was.cap
   }
 
   claim if succeeds { @subscribers.get(subscriber_name)?.cursor == result }
+  claim @removed == old @removed
 
-  if @subscribers.get(subscriber_name) is some(subscriber) { return subscriber.cursor }
+  subscriber = @find_or_new(subscriber_name, cap_if_new)
+  @subscribers[subscriber_name] = Subscriber { ..subscriber, skipped_to: @removed }
+  subscriber.cursor
+}
+
+fn Topic.find_or_new(self, subscriber_name: Name, cap_if_new: Cap) -> Subscriber fails Refusal {
+  if @subscribers.get(subscriber_name) is some(subscriber) { return subscriber }
   if @subscribers.size >= max_subscribers { fail Refusal.too_many_subscribers }
-  @subscribers[subscriber_name] = Subscriber { cursor: @last() }
-  @last()
+  Subscriber { cursor: @last(), cap: cap_if_new }
 }
 
 // Returns the cursor. A number that's behind it changes nothing, so it's safe to repeat one.
@@ -128,12 +156,19 @@ fn Topic.trim(edit self) {
 // The number up to which nobody needs the messages.
 fn Topic.slowest_position(self) -> Number {
   claim result <= @removed + @kept.size
-  claim every _, subscriber in @subscribers { result <= subscriber.cursor }
-  claim result == @removed + @kept.size
-    or any _, subscriber in @subscribers { result == subscriber.cursor }
+  claim every _, subscriber in @subscribers {
+    result <= subscriber.position() or is_too_far_behind(subscriber, self)
+  }
+
+  claim result == @removed + @kept.size or any _, subscriber in @subscribers {
+    result == subscriber.position() and not is_too_far_behind(subscriber, self)
+  }
 
   var slowest = @last()
-  for _, subscriber in @subscribers { slowest = min(slowest, subscriber.cursor) }
+  for _, subscriber in @subscribers {
+    if subscriber.is_within_cap(@last()) { slowest = min(slowest, subscriber.position()) }
+  }
+
   slowest
 }
 
@@ -150,8 +185,19 @@ fn remove_first(edit messages: Deque<Message>, count: Int) {
 
 // ## Reading
 
-// Some kept messages, which are numbered from `after + 1`.
-pub data Batch { after: Number, messages: List<Message>, has_more: Bool }
+// Messages that a subscriber won't get, because they were removed while it was over its cap.
+pub data Skip { first: Number, last: Number }
+
+// The skip for a subscriber that has all the messages up to `reached`, if its next one is gone.
+pub fn Topic.skip_after(self, reached: Number) -> Skip? {
+  claim (result is none) == (reached >= @removed)
+  claim if result is some(skip) { skip.first == reached + 1 and skip.last == @removed }
+
+  if reached < @removed { Skip { first: reached + 1, last: @removed } } else { none }
+}
+
+// Some kept messages, which are numbered from `after + 1`, and the gap before them.
+pub data Batch { skip: Skip?, after: Number, messages: List<Message>, has_more: Bool }
 
 // Returns the next messages for a subscriber whose connection has been sent those up to `sent`.
 pub fn Topic.read(self, subscriber_name: Name, sent: Number) -> Batch fails Refusal {
@@ -169,8 +215,18 @@ pub fn Topic.read(self, subscriber_name: Name, sent: Number) -> Batch fails Refu
       and (result.messages.size > 0 or not result.has_more)
   }
 
+  // Whatever it passes over is reported.
+  claim if succeeds {
+    spec had = max(sent, @subscribers[subscriber_name].cursor)
+    match result.skip {
+      some(skip) => had + 1 == skip.first <= skip.last and skip.last == result.after
+      none => result.after == had
+    }
+  }
+
   subscriber = @subscribers.get(subscriber_name) else fail Refusal.unknown_subscriber
-  after = max(max(sent, subscriber.cursor), @removed)
+  reached = max(sent, subscriber.cursor)
+  after = max(reached, @removed)
   var messages = List<Message>(), size = 0
   while messages.size < max_batch_messages and size < max_batch_bytes {
     message = @kept.get(after - @removed + messages.size) else break
@@ -178,7 +234,7 @@ pub fn Topic.read(self, subscriber_name: Name, sent: Number) -> Batch fails Refu
     messages.push(message)
   }
 
-  Batch { after, has_more: after + messages.size < @last(), messages }
+  Batch { skip: @skip_after(reached), after, has_more: after + messages.size < @last(), messages }
 }
 
 // ## Loading a snapshot
@@ -186,7 +242,7 @@ pub fn Topic.read(self, subscriber_name: Name, sent: Number) -> Batch fails Refu
 pub fn Topic.restore_message(edit self, take message: Message) { @kept.push_back(message) }
 
 pub fn Topic.restore_subscriber(edit self, subscriber_name: Name, subscriber: Subscriber) {
-  require subscriber.cursor <= @last()
+  require subscriber.cursor <= @last() and subscriber.skipped_to <= @removed
 
   @subscribers[subscriber_name] = subscriber
 }

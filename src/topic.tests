@@ -6,12 +6,12 @@ test "a topic with no subscribers keeps nothing, and a new subscriber starts at 
   var topic = Topic()
   topic.publish_several(3)
   expect topic.removed == 3 and topic.kept.is_empty()
-  expect topic.attach("ann") == 3
+  expect topic.attach("ann", 100) == 3
 }
 
 test "messages are kept from the slowest cursor on" {
   var topic = Topic()
-  expect topic.attach("ann") == 0 and topic.attach("bo") == 0
+  expect topic.attach("ann", 100) == 0 and topic.attach("bo", 100) == 0
   topic.publish_several(5)
   expect topic.acknowledge("ann", 4) == 4 and topic.removed == 0
   expect topic.acknowledge("bo", 2) == 2 and topic.removed == 2
@@ -21,17 +21,53 @@ test "messages are kept from the slowest cursor on" {
 
 test "a cursor doesn't go back, or past the end" {
   var topic = Topic()
-  _ = topic.attach("ann")
+  _ = topic.attach("ann", 100)
   topic.publish_several(3)
   expect topic.acknowledge("ann", 2) == 2 and topic.acknowledge("ann", 1) == 2
   expect topic.acknowledge("ann", 4) fails :past_the_end
   expect topic.acknowledge("bo", 1) fails :unknown_subscriber
-  expect topic.attach("ann") == 2
+  expect topic.attach("ann", 100) == 2
 }
 
 test "a full topic takes no new subscriber, but its own can still attach" {
   var topic = Topic()
-  for index in 0..10_000 { _ = topic.attach("subscriber-{index}") }
-  expect topic.attach("ann") fails :too_many_subscribers
-  expect topic.attach("subscriber-0") == 0
+  for index in 0..10_000 { _ = topic.attach("subscriber-{index}", 100) }
+  expect topic.attach("ann", 100) fails :too_many_subscribers
+  expect topic.attach("subscriber-0", 100) == 0
+}
+
+// ## Lag caps
+
+test "a subscriber holds messages back at its cap, and no longer once it's past it" {
+  var topic = Topic()
+  _ = topic.attach("ann", 2)
+  topic.publish_several(2)
+  expect topic.removed == 0
+  topic.publish_several(1)
+  expect topic.removed == 3
+  topic.publish_several(1)
+  expect topic.removed == 4 and topic.subscribers["ann"].cursor == 0
+}
+
+test "a subscriber that was cut loose still gets what's kept for others" {
+  var topic = Topic()
+  _ = topic.attach("ann", 1)
+  _ = topic.attach("bo", 100)
+  topic.publish_several(4)
+  _ = topic.acknowledge("bo", 2)
+  batch = topic.read("ann", 0)
+  expect batch.skip == Skip { first: 1, last: 2 }
+  expect batch.after == 2
+    and batch.messages.map(message => message.utf8_lossy()) == ["message 3", "message 4"]
+}
+
+test "a subscriber holds messages back again once it has attached or caught up" {
+  var topic = Topic()
+  _ = topic.attach("ann", 2)
+  topic.publish_several(9)
+  _ = if each(true, false) { topic.attach("ann", 100) } else { topic.acknowledge("ann", 9) }
+  topic.publish_several(2)
+  expect topic.removed == 9
+  topic.publish_several(1)
+  expect topic.removed == 12
 }
