@@ -14,6 +14,7 @@ pub type Command =
   | publish(topic: Name, message: Message)
   | attach(SubscriberId, cap_if_new: Cap)
   | acknowledge(SubscriberId, Number)
+  | set_cap(SubscriberId, Cap)
 
 pub Command is Bytes
 
@@ -21,6 +22,7 @@ pub type Answer =
   | published(Number)
   | attached(SubscriberId, cursor: Number, skip: Skip?)
   | acknowledged(Number)
+  | capped(cursor: Number)
 
 pub type Query = read(SubscriberId, sent: Number)
 pub type QueryResult = batch(Batch) | refused(Refusal)
@@ -35,7 +37,7 @@ pub fn Broker.new() -> Broker { Broker {} }
 pub fn may_grow(command: Command) -> Bool {
   match command {
     :publish(_, _) => true
-    :attach(_, _) | :acknowledge(_, _) => false
+    :attach(_, _) | :acknowledge(_, _) | :set_cap(_, _) => false
   }
 }
 
@@ -48,6 +50,7 @@ pub fn Broker.execute(edit self, command: Command) -> Answer fails Refusal {
       :attached(id, cursor, topic.skip_after(cursor))
     }
     :acknowledge(id, number) => :acknowledged(@topic_of(id).acknowledge(id.name, number))
+    :set_cap(id, cap) => :capped(@open_topic(id.topic).set_cap(id.name, cap))
   }
 }
 

@@ -58,7 +58,8 @@ fn Server.handle_events(edit self) {
   while @sockets.next() is some(event) {
     match take event {
       :accepted(socket, _) => {
-        if @sockets.add(@next_id, socket) { @sessions[@next_id] = Session() }
+        session = Session(socket.id())
+        if @sockets.add(@next_id, socket) { @sessions[@next_id] = session }
         @next_id += 1
       }
       :data(id, bytes) => @sessions[id].receive(bytes)

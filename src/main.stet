@@ -1,11 +1,14 @@
 // broker --listen HOST:PORT --data FOLDER --default-cap COUNT
 //
 // A message broker with durable subscriber cursors. README.md describes its protocol.
+// OPERATORS lists who may set lag caps, as `name:token` pairs with commas between them.
 import cli
 import net
 import serving
+import settings
 import system
 import tasks
+import server/config
 import server/state_machine
 import ./broker { Broker, Engine }
 import ./event_loop
@@ -23,6 +26,7 @@ data Options is cli.Cli {
 fn main() {
   system.private_file_modes()  // so that this machine's other users can't read what it saves
   options = cli.read<Options>("broker")
+  policy = Policy { default_cap: options.default_cap, operators: read_operators() }
   with Engine = state_machine.new() {
     state_machine.run(
       Engine,
@@ -31,16 +35,23 @@ fn main() {
       state_machine.Config<broker.Command> { may_grow: broker.may_grow },
       execute: Broker.execute,
       look_up: Broker.look_up,
-      serve: () => serve(options),
+      serve: () => serve(options.listen, policy),
     )
   }
 }
 
-fn serve(options: Options) {
-  policy = Policy { default_cap: options.default_cap }
+fn read_operators() -> config.Tokens {
+  if settings.has("OPERATORS") {
+    config.tokens_from_env("OPERATORS")
+  } else {
+    config.empty_tokens()
+  }
+}
+
+fn serve(address: net.Address, policy: Policy) {
   _serving = serving.begin()
-  listening = net.listen(options.listen.host, options.listen.port)
-  Console.line("listening on {options.listen}")
+  listening = net.listen(address.host, address.port)
+  Console.line("listening on {address}")
   tasks.cancel_when(
     () => event_loop.serve(listening.id(), policy),
     () => { _ = Signal.wait_for_term() },

@@ -4,10 +4,20 @@ import server/scenarios { checkpoint, close, power_loss, send_sigterm, start, wa
 
 with scenarios
 
+const token = "0123456789abcdef"
+
 fn with_broker(default_cap: Int = 100, scene: fn()) {
   scenarios.run(
     main,
-    settings: ["--listen", "127.0.0.1:8090", "--data", "data", "--default-cap", "{default_cap}"],
+    settings: [
+      "--listen",
+      "127.0.0.1:8090",
+      "--data",
+      "data",
+      "--default-cap",
+      "{default_cap}",
+      "OPERATORS=olga:{token}",
+    ],
     scene,
   )
 }
@@ -132,6 +142,29 @@ test "messages that a subscriber acknowledges before they're sent aren't a skip"
   with_broker(() => {
     _ = send("ann", "SUB t ann\n")
     expect send("ann", "PUB t a\nPUB t b\nACK 1\n") == "OK 1\nOK 2\nOK 1\nMSG 2 b\n"
+  })
+}
+
+// ## Operators
+
+test "an operator gives each subscriber its own cap, even before it first attaches" {
+  with_broker(default_cap: 0, () => {
+    expect send("olga", "AUTH {token}\nCAP t ann 1\nCAP t bo 3\n") == "OK\nOK 0\nOK 0\n"
+    _ = send("publisher", "PUB t a\nPUB t b\n")
+    expect send("bo", "SUB t bo\n") == "OK 0\nMSG 1 a\nMSG 2 b\n"
+    expect send("bo", "ACK 1\n") == "OK 1\n"
+    expect send("ann", "SUB t ann\n") == "OK 0\nSKIP 1 1\nMSG 2 b\n"
+  })
+}
+
+test "only an operator may make an operator's requests" {
+  with_broker(() => {
+    request = "CAP t ann 0\n"
+    _ = send("ann", "SUB t ann\nPUB t a\n")
+    expect send("olga", "AUTH {token}\n") == "OK\n"
+    expect send("stranger", request) == "ERR not_operator\n"
+    expect send("stranger", "AUTH wrong\n{request}") == "BYE bad_token\n"
+    expect send("ann-again", "SUB t ann\n") == "OK 0\nMSG 1 a\n"
   })
 }
 

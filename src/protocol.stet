@@ -1,7 +1,7 @@
 // The lines that clients and the broker exchange. README.md describes them.
 import ./broker { SubscriberId }
 import ./name { Name }
-import ./topic { Message, Number }
+import ./topic { Cap, Message, Number }
 
 pub const max_message_size = 64 << 10
 
@@ -12,9 +12,18 @@ pub type Request =
   | publish(topic: Name, message: Message)
   | attach(SubscriberId)
   | acknowledge(Number)
+  | sign_in(token: Text)
+  | set_cap(SubscriberId, Cap)
 
 // Why the broker closes a connection, which it says in a last line.
-pub type Farewell = bad_request | too_long | replaced | cut_loose | unavailable | stopping
+pub type Farewell =
+  | bad_request
+  | too_long
+  | bad_token
+  | replaced
+  | cut_loose
+  | unavailable
+  | stopping
 
 // Parses a line whose ending has been removed.
 pub fn parse(line: [u8]) -> Request fails Farewell {
@@ -29,6 +38,8 @@ pub fn parse(line: [u8]) -> Request fails Farewell {
   match (line.utf8() else fail Farewell.bad_request).words().list() {
     ["SUB", topic, subscriber] => :attach(parse_id(topic, subscriber))
     ["ACK", number] => :acknowledge(parse_number(number))
+    ["AUTH", token] => :sign_in(token)
+    ["CAP", topic, subscriber, cap] => :set_cap(parse_id(topic, subscriber), parse_number(cap))
     else => fail Farewell.bad_request
   }
 }

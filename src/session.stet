@@ -1,4 +1,7 @@
-// What the broker knows about one connection. Nothing here waits or touches a socket.
+// What the broker knows about one connection. Nothing here waits, reads or writes.
+import net
+import server/auth_throttle
+import server/config
 import ./broker { Call, Query, Reply, SubscriberId }
 import ./lines { Lines }
 import ./protocol { Farewell, Request }
@@ -15,7 +18,7 @@ const max_output_size_for_messages = 64 << 10
 const max_requests_per_round = 512
 
 // What the operator chose at startup.
-pub data Policy { default_cap: Cap }
+pub data Policy { default_cap: Cap, operators: config.Tokens }
 
 type Subscription {
   id: SubscriberId,
@@ -24,14 +27,16 @@ type Subscription {
 }
 
 pub type Session {
+  socket: net.ConnId,
   input: Lines = Lines(protocol.max_line_size),
   has_input_ended: Bool = false,
   pub readonly output: List<u8> = [],
   has_said_goodbye: Bool = false,
   subscription: Subscription? = none,
+  is_operator: Bool = false,
 }
 
-pub fn Session.new() -> Session { Session {} }
+pub fn Session.new(socket: net.ConnId) -> Session { Session { socket } }
 
 // ## Requests
 
@@ -46,8 +51,8 @@ pub fn Session.has_request(self) -> Bool {
   not @has_said_goodbye and @input.is_ready() and @output.size < max_output_size
 }
 
-// What a request needs: a call to the broker, a reply that's already known, or the session's end.
-type Plan = call(Call) | reply(Text) | end(Farewell)
+// What a request needs: a call to the broker, or something that the session does by itself.
+type Plan = call(Call) | reply(Text) | sign_in(token: Text) | end(Farewell)
 
 // Takes the requests for one round, and returns the calls that they need. Pass the reply to each
 // of those to `reply`, in order.
@@ -57,12 +62,13 @@ pub fn Session.take_calls(edit self, policy: Policy) -> List<Call> {
     if not @has_request() { break }
     plan = @plan_next(policy)
 
-    // Replies go out in order, so one that's known has to wait for the calls before it.
+    // Replies go out in order, so the session's own have to wait for the calls before them.
     if plan is not :call(_) and not calls.is_empty() { break }
 
     match take plan {
       :call(call) => calls.push(call)
       :reply(line) => @say(line)
+      :sign_in(token) => @sign_in(token, policy)
       :end(reason) => {
         @say_goodbye(reason)
         break
@@ -94,6 +100,23 @@ fn Session.plan_next(self, policy: Policy) -> Plan {
       subscription = @subscription else return :reply("ERR not_attached")
       :call(:execute(:acknowledge(subscription.id, number)))
     }
+    :sign_in(token) => :sign_in(token)
+    :set_cap(id, cap) => @as_operator(:execute(:set_cap(id, cap)))
+  }
+}
+
+fn Session.as_operator(self, take call: Call) -> Plan {
+  if @is_operator { :call(call) } else { :reply("ERR not_operator") }
+}
+
+fn Session.sign_in(edit self, token: Str, policy: Policy) {
+  match auth_throttle.verify_token_text(@socket, token, policy.operators) {
+    :valid(_) => {
+      @is_operator = true
+      @say("OK")
+    }
+    :invalid => @say_goodbye(:bad_token)
+    :try_later => @say_goodbye(:unavailable)
   }
 }
 
@@ -139,7 +162,7 @@ fn Session.report(edit self, skip: Skip) { @say("SKIP {skip.first} {skip.last}")
 pub fn Session.reply(edit self, reply: Reply) {
   if @has_said_goodbye { return }
   match reply {
-    :answered(:published(number)) | :answered(:acknowledged(number)) => @say("OK {number}")
+    :answered(:published(number) | :acknowledged(number) | :capped(number)) => @say("OK {number}")
     :answered(:attached(id, cursor, skip)) => {
       @say("OK {cursor}")
       if skip is some(skipped) { @report(skipped) }

@@ -113,6 +113,25 @@ pub fn Topic.attach(edit self, subscriber_name: Name, cap_if_new: Cap) -> Number
   subscriber.cursor
 }
 
+// Returns the subscriber's cursor. This adds the subscriber if it's new, so that messages are kept
+// for it before it first attaches.
+pub fn Topic.set_cap(edit self, subscriber_name: Name, cap: Cap) -> Number fails Refusal {
+  claim if (old @subscribers).get(subscriber_name) is some(was) {
+    succeeds and result == was.cursor
+  }
+
+  claim if succeeds {
+    @subscribers.get(subscriber_name) is some(now) and now.cap == cap and now.cursor == result
+  }
+
+  claim if succeeds { keeps_only_needed(self) }
+
+  subscriber = @find_or_new(subscriber_name, cap)
+  @subscribers[subscriber_name] = Subscriber { ..subscriber, cap }
+  @trim()
+  subscriber.cursor
+}
+
 fn Topic.find_or_new(self, subscriber_name: Name, cap_if_new: Cap) -> Subscriber fails Refusal {
   if @subscribers.get(subscriber_name) is some(subscriber) { return subscriber }
   if @subscribers.size >= max_subscribers { fail Refusal.too_many_subscribers }

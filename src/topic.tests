@@ -71,3 +71,13 @@ test "a subscriber holds messages back again once it has attached or caught up" 
   topic.publish_several(1)
   expect topic.removed == 12
 }
+
+test "a lower cap cuts a subscriber loose at once, and a higher one takes it back" {
+  var topic = Topic()
+  expect topic.set_cap("ann", 5) == 0
+  topic.publish_several(3)
+  expect topic.set_cap("ann", 2) == 0 and topic.removed == 3
+  expect topic.set_cap("ann", 4) == 0
+  topic.publish_several(1)
+  expect topic.removed == 3 and topic.skip_after(0) == Skip { first: 1, last: 3 }
+}
