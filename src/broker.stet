@@ -15,6 +15,7 @@ pub type Command =
   | attach(SubscriberId, cap_if_new: Cap)
   | acknowledge(SubscriberId, Number)
   | set_cap(SubscriberId, Cap)
+  | drop(SubscriberId)
 
 pub Command is Bytes
 
@@ -23,9 +24,12 @@ pub type Answer =
   | attached(SubscriberId, cursor: Number, skip: Skip?)
   | acknowledged(Number)
   | capped(cursor: Number)
+  | dropped(SubscriberId)
 
-pub type Query = read(SubscriberId, sent: Number)
-pub type QueryResult = batch(Batch) | refused(Refusal)
+pub type Query = read(SubscriberId, sent: Number) | status(topic: Name)
+pub type QueryResult = batch(Batch) | unknown_subscriber | status(Status)
+
+pub data Status { last: Number, kept: Size, subscribers: Map<Name, Subscriber> }
 
 pub shared port Engine = state_machine.Machine<Broker, Command, Query, Answer, Refusal, QueryResult>
 pub type Call = state_machine.Call<Command, Query>
@@ -37,7 +41,7 @@ pub fn Broker.new() -> Broker { Broker {} }
 pub fn may_grow(command: Command) -> Bool {
   match command {
     :publish(_, _) => true
-    :attach(_, _) | :acknowledge(_, _) | :set_cap(_, _) => false
+    :attach(_, _) | :acknowledge(_, _) | :set_cap(_, _) | :drop(_) => false
   }
 }
 
@@ -51,16 +55,26 @@ pub fn Broker.execute(edit self, command: Command) -> Answer fails Refusal {
     }
     :acknowledge(id, number) => :acknowledged(@topic_of(id).acknowledge(id.name, number))
     :set_cap(id, cap) => :capped(@open_topic(id.topic).set_cap(id.name, cap))
+    :drop(id) => {
+      @topic_of(id).drop_subscriber(id.name)
+      :dropped(id)
+    }
   }
 }
 
 pub fn Broker.look_up(self, query: Query) -> QueryResult {
   match query {
     :read(id, sent) => {
-      batch = @topic_of(id).read(id.name, sent) catch refusal { return :refused(refusal) }
+      batch = @topic_of(id).read(id.name, sent) catch _ { return :unknown_subscriber }
       :batch(batch)
     }
+    :status(topic) => :status(@status(topic))
   }
+}
+
+fn Broker.status(self, topic_name: Name) -> Status {
+  topic = @topics.get(topic_name) else return Status { last: 0, kept: 0, subscribers: Map() }
+  Status { last: topic.last(), kept: topic.kept.size, subscribers: topic.subscribers }
 }
 
 fn Broker.topic_of(self, id: SubscriberId) -> edit Topic fails Refusal {

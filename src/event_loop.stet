@@ -102,6 +102,7 @@ fn Server.call_broker(edit self, askers: [SessionId], take calls: List<Call>) {
   for index, reply in state_machine.call_all(Engine, calls) {
     // The newer connection wins, since a client often reconnects before its old one is seen to die.
     if reply is :answered(:attached(subscriber, _, _)) { @detach(subscriber, :replaced) }
+    if reply is :answered(:dropped(subscriber)) { @detach(subscriber, :dropped) }
     @sessions[askers[index]].reply(reply)
   }
 }

@@ -157,9 +157,28 @@ test "an operator gives each subscriber its own cap, even before it first attach
   })
 }
 
+test "a status shows what's kept, and who holds it back" {
+  with_broker(() => {
+    expect send("olga", "AUTH {token}\nSTATUS t\n") == "OK\nOK 0 0 0\n"
+    _ = send("olga", "CAP t bo 9\nCAP t ann 1\nPUB t a\nPUB t b\nPUB t c\nSUB t bo\nACK 1\n")
+    expect send("olga", "STATUS t\n")
+      == "OK 3 2 2\nSUBSCRIBER ann 0 1 loose\nSUBSCRIBER bo 1 9 holding\n"
+  })
+}
+
+test "a dropped subscriber is disconnected, and its messages are released" {
+  with_broker(() => {
+    _ = send("ann", "SUB t ann\nPUB t a\n")
+    expect send("olga", "AUTH {token}\nDROP t ann\nDROP t ann\nSTATUS t\n")
+      == "OK\nOK\nERR unknown_subscriber\nOK 1 0 0\n"
+    expect receive("ann") == "BYE dropped\n"
+    expect send("ann-again", "SUB t ann\n") == "OK 1\n"
+  })
+}
+
 test "only an operator may make an operator's requests" {
   with_broker(() => {
-    request = "CAP t ann 0\n"
+    request = each("CAP t ann 0\n", "DROP t ann\n", "STATUS t\n")
     _ = send("ann", "SUB t ann\nPUB t a\n")
     expect send("olga", "AUTH {token}\n") == "OK\n"
     expect send("stranger", request) == "ERR not_operator\n"

@@ -14,6 +14,8 @@ pub type Request =
   | acknowledge(Number)
   | sign_in(token: Text)
   | set_cap(SubscriberId, Cap)
+  | drop(SubscriberId)
+  | status(topic: Name)
 
 // Why the broker closes a connection, which it says in a last line.
 pub type Farewell =
@@ -22,6 +24,7 @@ pub type Farewell =
   | bad_token
   | replaced
   | cut_loose
+  | dropped
   | unavailable
   | stopping
 
@@ -40,6 +43,8 @@ pub fn parse(line: [u8]) -> Request fails Farewell {
     ["ACK", number] => :acknowledge(parse_number(number))
     ["AUTH", token] => :sign_in(token)
     ["CAP", topic, subscriber, cap] => :set_cap(parse_id(topic, subscriber), parse_number(cap))
+    ["DROP", topic, subscriber] => :drop(parse_id(topic, subscriber))
+    ["STATUS", topic] => :status(parse_name(topic))
     else => fail Farewell.bad_request
   }
 }

@@ -2,7 +2,7 @@
 import net
 import server/auth_throttle
 import server/config
-import ./broker { Call, Query, Reply, SubscriberId }
+import ./broker { Call, Query, Reply, Status, SubscriberId }
 import ./lines { Lines }
 import ./protocol { Farewell, Request }
 import ./name { Name }
@@ -77,8 +77,8 @@ pub fn Session.take_calls(edit self, policy: Policy) -> List<Call> {
 
     @input.advance()
 
-    // What later requests mean depends on whether this one succeeds.
-    if calls.last() is some(:execute(:attach(_, _))) { break }
+    // What later requests mean depends on whether an attach succeeds, and a status may be long.
+    if calls.last() is some(:execute(:attach(_, _)) | :look_up(:status(_))) { break }
   }
 
   calls
@@ -102,6 +102,8 @@ fn Session.plan_next(self, policy: Policy) -> Plan {
     }
     :sign_in(token) => :sign_in(token)
     :set_cap(id, cap) => @as_operator(:execute(:set_cap(id, cap)))
+    :drop(id) => @as_operator(:execute(:drop(id)))
+    :status(topic_name) => @as_operator(:look_up(:status(topic_name)))
   }
 }
 
@@ -168,11 +170,23 @@ pub fn Session.reply(edit self, reply: Reply) {
       if skip is some(skipped) { @report(skipped) }
       @subscription = Subscription { id, sent: skip?.last else cursor }
     }
+    :answered(:dropped(_)) => @say("OK")
     :looked_up(:batch(batch)) => @deliver(batch)
-    :refused(refusal) | :looked_up(:refused(refusal)) => @say("ERR {refusal.name}")
+    :looked_up(:unknown_subscriber) => @say_goodbye(:dropped)
+    :looked_up(:status(status)) => @say_status(status)
+    :refused(refusal) => @say("ERR {refusal.name}")
     :failed(failure) if failure.status == 507 => @say("ERR full")
     // The command may still be saved, so no reply would be true.
     :failed(_) => @say_goodbye(:unavailable)
+  }
+}
+
+fn Session.say_status(edit self, status: Status) {
+  @say("OK {status.last} {status.kept} {status.subscribers.size}")
+  for subscriber_name in status.subscribers.keys().sorted() {
+    subscriber = status.subscribers[subscriber_name]
+    state = if subscriber.is_within_cap(status.last) { "holding" } else { "loose" }
+    @say("SUBSCRIBER {subscriber_name} {subscriber.cursor} {subscriber.cap} {state}")
   }
 }
 

@@ -43,7 +43,9 @@ pub type Topic {
   // A skip covers only messages that are gone.
   claim every _, subscriber in @subscribers { subscriber.skipped_to <= @removed }
 
-  claim every method except [restore_subscriber] { cursors_only_advance(old self, self) }
+  claim every method except [drop_subscriber, restore_subscriber] {
+    cursors_only_advance(old self, self)
+  }
   claim every method { removes_only_acknowledged(old self, self) }
   claim every method { numbers_keep_their_messages(old self, self) }
 
@@ -158,6 +160,20 @@ pub fn Topic.acknowledge(edit self, subscriber_name: Name, number: Number) -> Nu
   @subscribers[subscriber_name] = Subscriber { ..subscriber, cursor }
   @trim()
   cursor
+}
+
+// Forgets a subscriber. If its name is used again, that's a new one.
+pub fn Topic.drop_subscriber(edit self, subscriber_name: Name) fails Refusal {
+  claim succeeds == (old @subscribers).has(subscriber_name)
+  claim not @subscribers.has(subscriber_name)
+  claim if succeeds { keeps_only_needed(self) }
+  claim every other: Name {
+    other == subscriber_name or @subscribers.get(other) == (old @subscribers).get(other)
+  }
+
+  if not @subscribers.has(subscriber_name) { fail Refusal.unknown_subscriber }
+  @subscribers.swap_remove(subscriber_name)
+  @trim()
 }
 
 // Removes the messages that nobody holds back.
