@@ -17,6 +17,9 @@ const limits = conns.Limits {
   write_timeout: 60s,
 }
 
+// A subscriber on a quiet topic would otherwise reach the idle timeout.
+const heartbeat_interval = 1m
+
 // How long a shutdown waits for clients to read what they have been sent.
 const shutdown_timeout = 4s
 
@@ -27,13 +30,14 @@ type Server {
   sockets: Conns<SessionId> = Conns<SessionId>.new(limits),
   sessions: Map<SessionId, Session> = Map(),
   next_id: SessionId = 0,
+  next_heartbeat: MonotonicTime,
 }
 
 // Serves clients until this task is canceled.
 pub fn serve(listening: net.ConnId, policy: Policy) {
-  var server = Server { policy }
+  var server = Server { policy, next_heartbeat: Clock.monotonic() + heartbeat_interval }
   while not tasks.is_canceled() {
-    timeout = if server.has_work() { 0s } else { forever }
+    timeout = if server.has_work() { 0s } else { server.next_heartbeat - Clock.monotonic() }
     tasks.limit_waits(timeout, () => server.sockets.wait_and_accept([listening]))
     server.handle_events()
 
@@ -43,6 +47,7 @@ pub fn serve(listening: net.ConnId, policy: Policy) {
       server.deliver_messages()
     })
 
+    server.send_heartbeats_if_due()
     server.flush()
   }
 
@@ -111,6 +116,13 @@ fn Server.detach(edit self, subscriber: SubscriberId, reason: Farewell) {
   for _, edit session in @sessions {
     if session.is_attached_as(subscriber) { session.say_goodbye(reason) }
   }
+}
+
+fn Server.send_heartbeats_if_due(edit self) {
+  now = Clock.monotonic()
+  if now < @next_heartbeat { return }
+  @next_heartbeat = now + heartbeat_interval
+  for _, edit session in @sessions { session.send_heartbeat() }
 }
 
 // Hands each session's output to its socket, if that has room.

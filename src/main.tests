@@ -203,6 +203,17 @@ test "a line that never ends is refused" {
   })
 }
 
+test "an idle client is disconnected, but heartbeats keep a quiet subscriber attached" {
+  with_broker(() => {
+    _ = send("ann", "SUB t ann\n")
+    _ = send("idle", "PUB other x\n")
+    wait(6m + 30s)
+    expect write_bytes("idle", "", 1s).is_closed()
+    _ = send("publisher", "PUB t a\n")
+    expect receive("ann") == "PING\n".repeat(6) + "MSG 1 a\n"
+  })
+}
+
 test "a shutdown says goodbye, and exits cleanly" {
   with_broker(() => {
     expect send("a", "PUB t x\n") == "OK 1\n"

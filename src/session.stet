@@ -159,6 +159,10 @@ fn Session.deliver(edit self, batch: Batch) {
 
 fn Session.report(edit self, skip: Skip) { @say("SKIP {skip.first} {skip.last}") }
 
+pub fn Session.send_heartbeat(edit self) {
+  if @subscription is not none and @output.is_empty() { @say("PING") }
+}
+
 // ## Replies
 
 pub fn Session.reply(edit self, reply: Reply) {
