@@ -67,8 +67,9 @@ fn Server.handle_events(edit self) {
         if @sockets.add(@next_id, socket) { @sessions[@next_id] = session }
         @next_id += 1
       }
-      :data(id, bytes) => @sessions[id].receive(bytes)
-      :read_closed(id) => @sessions[id].end_input()
+      // A socket outlasts its session while it's closing.
+      :data(id, bytes) => if edit @sessions.get(id) is some(session) { session.receive(bytes) }
+      :read_closed(id) => if edit @sessions.get(id) is some(session) { session.end_input() }
       :writable(_) => {}  // `flush` tries again in every round.
       :closed(id, _) => @sessions.swap_remove(id)
     }
@@ -125,24 +126,27 @@ fn Server.send_heartbeats_if_due(edit self) {
   for _, edit session in @sessions { session.send_heartbeat() }
 }
 
-// Hands each session's output to its socket, if that has room.
+// Hands each session's output to its socket, if that has room, and closes those that are done.
 fn Server.flush(edit self) {
+  var finished = List<SessionId>()
   for id, edit session in @sessions {
     if not session.output.is_empty() and @sockets.send(id, session.output) is not :full {
       session.mark_sent()
     }
 
-    if session.is_over() and session.output.is_empty() {
-      @sockets.close(id)
-    } else {
-      @sockets.pause(id, not session.wants_input())
-    }
+    @sockets.pause(id, not session.wants_input())
+    if session.is_over() and session.output.is_empty() { finished.push(id) }
+  }
+
+  for id in finished {
+    @sockets.close(id)
+    @sessions.swap_remove(id)
   }
 }
 
 fn Server.shut_down(edit self) {
   for _, edit session in @sessions { session.say_goodbye(:stopping) }
-  while not @sessions.is_empty() and not tasks.is_canceled() {
+  while not @sockets.is_empty() and not tasks.is_canceled() {
     @flush()
     @sockets.wait()
     @handle_events()

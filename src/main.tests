@@ -203,6 +203,13 @@ test "a line that never ends is refused" {
   })
 }
 
+test "a client that goes on sending after a bad line still gets its replies" {
+  with_broker(() => {
+    reply = write_bytes("a", "PUB t x\nHELLO\n" + "PUB t y\n".repeat(30_000), 10s)
+    expect reply.bytes() == "OK 1\nBYE bad_request\n" and reply.is_closed()
+  })
+}
+
 test "an idle client is disconnected, but heartbeats keep a quiet subscriber attached" {
   with_broker(() => {
     _ = send("ann", "SUB t ann\n")

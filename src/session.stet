@@ -40,12 +40,15 @@ pub fn Session.new(socket: net.ConnId) -> Session { Session { socket } }
 
 // ## Requests
 
-pub fn Session.receive(edit self, bytes: [u8]) { @input.add(bytes) }
+pub fn Session.receive(edit self, bytes: [u8]) {
+  if not @has_said_goodbye { @input.add(bytes) }
+}
 
 pub fn Session.end_input(edit self) { @has_input_ended = true }
 
-// No more is read while a request waits, which bounds the memory that input takes.
-pub fn Session.wants_input(self) -> Bool { not @input.is_ready() }
+// No more is read while a request waits, which bounds the memory that input takes. After a
+// goodbye it's read and dropped, since closing with unread input could lose the last replies.
+pub fn Session.wants_input(self) -> Bool { @has_said_goodbye or not @input.is_ready() }
 
 pub fn Session.has_request(self) -> Bool {
   not @has_said_goodbye and @input.is_ready() and @output.size < max_output_size
