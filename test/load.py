@@ -1,0 +1,136 @@
+#!/usr/bin/env python3
+"""Runs the built broker on real sockets, at its largest sizes and under load."""
+import os
+import resource
+import socket
+import subprocess
+import time
+from concurrent.futures import ThreadPoolExecutor
+
+PORT = int(os.environ["PORT"])
+TOKEN = "0123456789abcdef"
+LARGEST_MESSAGE = b"x" * 65536
+
+
+class Broker:
+    def __init__(self, data, **settings):
+        self.command = [os.environ["PROGRAM"], "--listen", f"127.0.0.1:{PORT}", "--data", data,
+                        "--default-cap", "1000000"]
+        self.environment = {**os.environ, "OPERATORS": f"olga:{TOKEN}", **settings}
+
+    def start(self):
+        self.process = subprocess.Popen(self.command, env=self.environment, stdout=subprocess.PIPE)
+        assert self.process.stdout.readline().startswith(b"listening on")
+
+    def kill(self):
+        self.process.kill()
+        self.process.wait()
+
+    def stop(self):
+        self.process.terminate()
+        assert self.process.wait(60) == 0
+
+    def __enter__(self):
+        self.start()
+        return self
+
+    def __exit__(self, *_):
+        self.kill()
+
+
+class Client:
+    def __init__(self):
+        self.socket = socket.create_connection(("127.0.0.1", PORT), timeout=60)
+        self.input = self.socket.makefile("rb")
+
+    def line(self):
+        """Returns the next line that isn't a heartbeat."""
+        while (line := self.input.readline()) == b"PING\n":
+            pass
+        return line.removesuffix(b"\n")
+
+    def ask(self, request):
+        self.socket.sendall(request + b"\n")
+        return self.line()
+
+    def publish(self, topic, message, count):
+        """Sends the messages without waiting for each reply, and returns the replies."""
+        with ThreadPoolExecutor(1) as pool:
+            pool.submit(self.socket.sendall, b"PUB %s %s\n" % (topic, message) * count)
+            return [self.line() for _ in range(count)]
+
+
+def subscriber(topic, name, cursor=0):
+    client = Client()
+    assert client.ask(b"SUB %s %s" % (topic, name)) == b"OK %d" % cursor
+    return client
+
+
+def operator():
+    client = Client()
+    assert client.ask(f"AUTH {TOKEN}".encode()) == b"OK"
+    return client
+
+
+def confirmations(first, last):
+    return [b"OK %d" % number for number in range(first, last + 1)]
+
+
+def a_large_backlog_outlasts_a_kill_and_a_shutdown():
+    count = 500_000
+    message = b"m" * 100
+    with Broker("backlog") as broker:
+        assert operator().ask(b"CAP t ann %d" % count) == b"OK 0"
+        assert Client().publish(b"t", message, count) == confirmations(1, count)
+        broker.kill()
+        broker.start()
+        broker.stop()
+        broker.start()
+        ann = subscriber(b"t", b"ann")
+        for number in range(1, count + 1):
+            assert ann.line() == b"MSG %d %s" % (number, message)
+        assert ann.ask(b"ACK %d" % count) == b"OK %d" % count
+        assert operator().ask(b"STATUS t") == b"OK %d 0 1" % count
+
+
+def the_largest_message_reaches_the_most_connections():
+    topic = b"t" * 128
+    with Broker("connections"):
+        readers = [subscriber(topic, b"reader-%d" % index) for index in range(999)]
+        assert Client().publish(topic, LARGEST_MESSAGE, 3) == confirmations(1, 3)
+        for reader in readers:
+            for number in (1, 2, 3):
+                assert reader.line() == b"MSG %d %s" % (number, LARGEST_MESSAGE)
+
+
+def a_topic_takes_the_most_subscribers():
+    with Broker("subscribers"):
+        olga = operator()
+        olga.socket.sendall(b"".join(b"CAP t %0128d 5000\n" % index for index in range(10_001)))
+        assert [olga.line() for _ in range(10_000)] == [b"OK 0"] * 10_000
+        assert olga.line() == b"ERR too_many_subscribers"
+        assert Client().publish(b"t", b"m", 5_000) == confirmations(1, 5_000)
+        assert olga.ask(b"STATUS t") == b"OK 5000 5000 10000"
+        for index in range(10_000):
+            assert olga.line() == b"SUBSCRIBER %0128d 0 5000 holding" % index
+
+
+def a_client_that_has_finished_sending_gets_its_replies():
+    with Broker("half-closed"):
+        client = Client()
+        client.socket.sendall(b"SUB t ann\nPUB t whole\nPUB t unfinis")
+        client.socket.shutdown(socket.SHUT_WR)
+        assert client.input.read() == b"OK 0\nOK 1\nMSG 1 whole\n"
+
+
+_, most_files = resource.getrlimit(resource.RLIMIT_NOFILE)
+resource.setrlimit(resource.RLIMIT_NOFILE, (min(most_files, 4096), most_files))
+for check in [
+    a_large_backlog_outlasts_a_kill_and_a_shutdown,
+    the_largest_message_reaches_the_most_connections,
+    a_topic_takes_the_most_subscribers,
+    a_client_that_has_finished_sending_gets_its_replies,
+]:
+    began = time.monotonic()
+    check()
+    print(f"{check.__name__}: {time.monotonic() - began:.1f} s", flush=True)
