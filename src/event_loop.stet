@@ -6,12 +6,12 @@ import net
 import tasks
 import server/state_machine
 import ./broker { Call, Engine, SubscriberId }
-import ./name { Name }
 import ./protocol { Farewell }
+import ./round { Round }
 import ./session { Policy, Session }
 
 const limits = conns.Limits {
-  max_unsent_bytes: 128 << 10,
+  max_unsent_bytes: 256 << 10,
   max_connections: 1_000,
   idle_timeout: 5m,
   write_timeout: 60s,
@@ -30,6 +30,7 @@ type Server {
   sockets: Conns<SessionId> = Conns<SessionId>.new(limits),
   sessions: Map<SessionId, Session> = Map(),
   next_id: SessionId = 0,
+  round_number: Int = 0,
   next_heartbeat: MonotonicTime,
 }
 
@@ -63,7 +64,7 @@ fn Server.handle_events(edit self) {
   while @sockets.next() is some(event) {
     match take event {
       :accepted(socket, _) => {
-        session = Session(socket.id())
+        session = Session(socket.id(), @round_number)
         if @sockets.add(@next_id, socket) { @sessions[@next_id] = session }
         @next_id += 1
       }
@@ -77,18 +78,24 @@ fn Server.handle_events(edit self) {
 }
 
 fn Server.run_requests(edit self) {
-  var askers = List<SessionId>(), calls = List<Call>(), published_topics = Set<Name>()
-  for id, edit session in @sessions {
-    for call in take session.take_calls(@policy) {
-      // This goes by the calls and not their replies, since one that fails may still be saved.
-      if call is :execute(:publish(topic_name, _)) { published_topics.add(topic_name) }
+  @round_number += 1
+  var round = Round(@round_number), askers = List<SessionId>(), calls = List<Call>()
+  for id in @sessions_in_turn() {
+    for call in take @sessions[id].take_calls(edit round, @policy) {
       askers.push(id)
       calls.push(call)
     }
   }
 
   @call_broker(askers, calls)
-  for _, edit session in @sessions { session.note_publishes(published_topics) }
+  for _, edit session in @sessions { session.note_publishes(round) }
+}
+
+// The sessions that have requests. A round may not have room for them all, so the one that has
+// waited longest comes first.
+fn Server.sessions_in_turn(self) -> List<SessionId> {
+  waiting = @sessions.filter_map((id, session) => if session.has_request() { id } else { none })
+  waiting.sorted_by(id => (@sessions[id].last_turn, id))
 }
 
 fn Server.deliver_messages(edit self) {

@@ -1,6 +1,8 @@
 // These tests run the real main on a simulated network, disk and clock.
 import tasks
-import server/scenarios { checkpoint, close, power_loss, send_sigterm, start, wait, write_bytes }
+import server/scenarios {
+  checkpoint, close, power_loss, send_sigterm, set_disk_fault, start, wait, write_bytes,
+}
 
 with scenarios
 
@@ -142,6 +144,39 @@ test "messages that a subscriber acknowledges before they're sent aren't a skip"
   with_broker(() => {
     _ = send("ann", "SUB t ann\n")
     expect send("ann", "PUB t a\nPUB t b\nACK 1\n") == "OK 1\nOK 2\nOK 1\nMSG 2 b\n"
+  })
+}
+
+// ## Busy topics
+
+// With a slow disk, many requests arrive during each round.
+test "a flood from many publishers doesn't cut loose a subscriber that acknowledges promptly" {
+  with_broker(default_cap: 2_000, () => {
+    _ = send("ann", "SUB t ann\n")
+    for index in 0..6 { _ = receive("publisher-{index}") }  // This opens the connection.
+    set_disk_fault(:slow(1s))
+    for index in 0..6 {
+      _ = write_bytes("publisher-{index}", "PUB t x\n".repeat(500), 0s)
+    }
+
+    var received = 0, acknowledgment = ""
+    for _ in 0..30 {
+      lines = send("ann", acknowledgment)
+      expect not lines.contains("SKIP")
+      received += lines.count("MSG")
+      acknowledgment = if lines.contains("MSG") { "ACK {received}\n" } else { "" }
+    }
+
+    expect received == 3_000
+  })
+}
+
+test "a publisher gets its turn while another floods the topic" {
+  with_broker(() => {
+    for connection in ["flood", "quiet"] { _ = receive(connection) }  // This opens them.
+    set_disk_fault(:slow(1s))
+    _ = write_bytes("flood", "PUB t x\n".repeat(3_000), 0s)
+    expect write_bytes("quiet", "PUB t y\n", 20s).bytes() == "OK 513\n"
   })
 }
 

@@ -4,8 +4,8 @@ import server/auth_throttle
 import server/config
 import ./broker { Call, Query, Reply, Status, SubscriberId }
 import ./lines { Lines }
-import ./protocol { Farewell, Request }
-import ./name { Name }
+import ./protocol { Farewell }
+import ./round { Round, max_requests_per_session }
 import ./topic { Batch, Cap, Number, Skip }
 
 // A client that doesn't read its replies has no more requests taken once this many bytes wait.
@@ -13,9 +13,6 @@ const max_output_size = 256 << 10
 
 // Messages stop sooner, so that a subscriber that reads slowly can still acknowledge.
 const max_output_size_for_messages = 64 << 10
-
-// This keeps a round short, so that a busy client doesn't delay the others for long.
-const max_requests_per_round = 512
 
 // What the operator chose at startup.
 pub data Policy { default_cap: Cap, operators: config.Tokens }
@@ -34,9 +31,12 @@ pub type Session {
   has_said_goodbye: Bool = false,
   subscription: Subscription? = none,
   is_operator: Bool = false,
+  pub readonly last_turn: Int,  // the last round in which it made a call, or the one it began in
 }
 
-pub fn Session.new(socket: net.ConnId) -> Session { Session { socket } }
+pub fn Session.new(socket: net.ConnId, round_number: Int) -> Session {
+  Session { socket, last_turn: round_number }
+}
 
 // ## Requests
 
@@ -59,14 +59,19 @@ type Plan = call(Call) | reply(Text) | sign_in(token: Text) | end(Farewell)
 
 // Takes the requests for one round, and returns the calls that they need. Pass the reply to each
 // of those to `reply`, in order.
-pub fn Session.take_calls(edit self, policy: Policy) -> List<Call> {
+pub fn Session.take_calls(edit self, edit round: Round, policy: Policy) -> List<Call> {
   var calls = List<Call>()
-  for _ in 0..max_requests_per_round {
+  for _ in 0..max_requests_per_session {
     if not @has_request() { break }
     plan = @plan_next(policy)
 
     // Replies go out in order, so the session's own have to wait for the calls before them.
     if plan is not :call(_) and not calls.is_empty() { break }
+
+    if plan is :call(:execute(:publish(topic_name, message)))
+        and not round.admit(topic_name, message.size) {
+      break
+    }
 
     match take plan {
       :call(call) => calls.push(call)
@@ -84,6 +89,7 @@ pub fn Session.take_calls(edit self, policy: Policy) -> List<Call> {
     if calls.last() is some(:execute(:attach(_, _)) | :look_up(:status(_))) { break }
   }
 
+  if not calls.is_empty() { @last_turn = round.number }
   calls
 }
 
@@ -129,8 +135,8 @@ fn Session.sign_in(edit self, token: Str, policy: Policy) {
 
 pub fn Session.is_attached_as(self, id: SubscriberId) -> Bool { @subscription?.id == id }
 
-pub fn Session.note_publishes(edit self, topics: Set<Name>) {
-  if edit @subscription is some(subscription) and topics.has(subscription.id.topic) {
+pub fn Session.note_publishes(edit self, round: Round) {
+  if edit @subscription is some(subscription) and round.has_published_to(subscription.id.topic) {
     subscription.may_be_behind = true
   }
 }

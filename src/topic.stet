@@ -6,8 +6,8 @@ import ./name { Name }
 const max_subscribers = 10_000
 
 // A batch ends once it has reached either of these.
-const max_batch_messages = 1_024
-const max_batch_bytes = 64 << 10
+pub const max_batch_messages = 1_024
+pub const max_batch_bytes = 128 << 10
 
 // A message's number, or 0 for the place before the first message.
 pub type Number = Int where it >= 0

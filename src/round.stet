@@ -1,0 +1,39 @@
+// What one round of the event loop has taken in. A topic takes no more in a round than each of its
+// subscribers can be sent and can acknowledge in one. Otherwise many publishers together would
+// outrun a prompt subscriber, and the broker's own pace would cut it loose.
+import ./name { Name }
+import ./topic
+
+// A topic is full for the round once it has reached either of these. The other half of a batch
+// covers the message that crosses the limit, and lets a subscriber catch up.
+const max_messages = topic.max_batch_messages / 2
+const max_bytes = topic.max_batch_bytes / 2
+
+// This lets a subscriber acknowledge each message of a batch.
+pub const max_requests_per_session = topic.max_batch_messages
+
+data Load { messages: Int = 0, bytes: Int = 0 }
+
+pub type Round { pub readonly number: Int, loads: Map<Name, Load> = Map() }
+
+pub fn Round.new(number: Int) -> Round { Round { number } }
+
+// Counts a message toward its topic, or returns false if it has to wait for a later round.
+pub fn Round.admit(edit self, topic_name: Name, size: Size) -> Bool {
+  edit load = @loads.get_or_insert(topic_name, Load {})
+  if load.messages >= max_messages or load.bytes >= max_bytes { return false }
+  load.messages += 1
+  load.bytes += size
+  true
+}
+
+// This is true even if the publish then failed, since it may still be saved.
+pub fn Round.has_published_to(self, topic_name: Name) -> Bool { @loads.has(topic_name) }
+
+test "a topic that's full for the round doesn't hold up another" {
+  var round = Round(1)
+  expect round.admit("large", 65_535) and round.admit("large", 65_536)
+  for _ in 0..512 { expect round.admit("small", 0) }
+  expect not round.admit("large", 0) and not round.admit("small", 0)
+  expect round.admit("other", 1)
+}
