@@ -12,7 +12,7 @@ pub data SubscriberId { topic: Name, name: Name }
 
 pub type Command =
   | publish(topic: Name, message: Message)
-  | attach(SubscriberId, cap_if_new: Cap)
+  | attach(SubscriberId, cap_if_new: Cap, has_room_if_new: Bool)
   | acknowledge(SubscriberId, Number)
   | set_cap(SubscriberId, Cap)
   | drop(SubscriberId)
@@ -37,18 +37,20 @@ pub type Reply = state_machine.Reply<Answer, Refusal, QueryResult>
 
 pub fn Broker.new() -> Broker { Broker {} }
 
-// Only these are refused when memory is short, so that subscribers can still drain the topics.
+// When memory is short, only publishes are refused outright, so that subscribers and operators can
+// still drain the topics. An attach says for itself whether it may add a subscriber.
 pub fn may_grow(command: Command) -> Bool {
   match command {
     :publish(_, _) => true
-    :attach(_, _) | :acknowledge(_, _) | :set_cap(_, _) | :drop(_) => false
+    :attach(_, _, _) | :acknowledge(_, _) | :set_cap(_, _) | :drop(_) => false
   }
 }
 
 pub fn Broker.execute(edit self, command: Command) -> Answer fails Refusal {
   match command {
     :publish(topic, message) => :published(@open_topic(topic).publish(message))
-    :attach(id, cap_if_new) => {
+    :attach(id, cap_if_new, has_room_if_new) => {
+      if not has_room_if_new and not @has_subscriber(id) { fail Refusal.full }
       edit topic = @open_topic(id.topic)
       cursor = topic.attach(id.name, cap_if_new)
       :attached(id, cursor, topic.skip_after(cursor))
@@ -75,6 +77,10 @@ pub fn Broker.look_up(self, query: Query) -> QueryResult {
 fn Broker.status(self, topic_name: Name) -> Status {
   topic = @topics.get(topic_name) else return Status { last: 0, kept: 0, subscribers: Map() }
   Status { last: topic.last(), kept: topic.kept.size, subscribers: topic.subscribers }
+}
+
+fn Broker.has_subscriber(self, id: SubscriberId) -> Bool {
+  @topics.get(id.topic) is some(topic) and topic.subscribers.has(id.name)
 }
 
 fn Broker.topic_of(self, id: SubscriberId) -> edit Topic fails Refusal {

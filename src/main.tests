@@ -222,6 +222,20 @@ test "only an operator may make an operator's requests" {
   })
 }
 
+// ## A full disk
+
+test "what can't be saved is refused and never delivered, and the broker recovers" {
+  with_broker(() => {
+    _ = send("ann", "SUB t ann\n")
+    set_disk_fault(:full)
+    expect write_bytes("publisher", "PUB t lost\n", 1m).bytes() == "ERR full\n"
+    set_disk_fault(:ok)
+    wait(10s)
+    expect send("publisher", "PUB t saved\n") == "OK 1\n"
+    expect receive("ann") == "MSG 1 saved\n"
+  })
+}
+
 // ## Connections
 
 test "a bad line closes the connection, and only the lines before it are run" {

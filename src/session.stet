@@ -86,7 +86,7 @@ pub fn Session.take_calls(edit self, edit round: Round, policy: Policy) -> List<
     @input.advance()
 
     // What later requests mean depends on whether an attach succeeds, and a status may be long.
-    if calls.last() is some(:execute(:attach(_, _)) | :look_up(:status(_))) { break }
+    if calls.last() is some(:execute(:attach(_, _, _)) | :look_up(:status(_))) { break }
   }
 
   if not calls.is_empty() { @last_turn = round.number }
@@ -103,7 +103,7 @@ fn Session.plan_next(self, policy: Policy) -> Plan {
     :publish(topic_name, message) => :call(:execute(:publish(topic_name, message)))
     :attach(id) => {
       if @subscription is not none { return :reply("ERR attached") }
-      :call(:execute(:attach(id, policy.default_cap)))
+      :call(:execute(:attach(id, policy.default_cap, config.has_memory_for_growth())))
     }
     :acknowledge(number) => {
       subscription = @subscription else return :reply("ERR not_attached")

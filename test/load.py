@@ -115,6 +115,26 @@ def a_topic_takes_the_most_subscribers():
             assert olga.line() == b"SUBSCRIBER %0128d 0 5000 holding" % index
 
 
+def a_full_broker_refuses_more_and_can_be_drained():
+    with Broker("full", STET_MEMORY="128M") as broker:
+        assert operator().ask(b"CAP t ann 1000000") == b"OK 0"
+        publisher = Client()
+        count = 0
+        while (reply := publisher.ask(b"PUB t " + LARGEST_MESSAGE)) != b"ERR full":
+            count += 1
+            assert reply == b"OK %d" % count and count < 2_048
+        assert count > 512
+        assert Client().ask(b"SUB t newcomer") == b"ERR full"
+
+        broker.kill()
+        broker.start()
+        ann = subscriber(b"t", b"ann")
+        for number in range(1, count + 1):
+            assert ann.line() == b"MSG %d %s" % (number, LARGEST_MESSAGE)
+        assert ann.ask(b"ACK %d" % count) == b"OK %d" % count
+        assert Client().publish(b"t", LARGEST_MESSAGE, 100) == confirmations(count + 1, count + 100)
+
+
 def a_client_that_has_finished_sending_gets_its_replies():
     with Broker("half-closed"):
         client = Client()
@@ -129,6 +149,7 @@ for check in [
     a_large_backlog_outlasts_a_kill_and_a_shutdown,
     the_largest_message_reaches_the_most_connections,
     a_topic_takes_the_most_subscribers,
+    a_full_broker_refuses_more_and_can_be_drained,
     a_client_that_has_finished_sending_gets_its_replies,
 ]:
     began = time.monotonic()
