@@ -1,7 +1,8 @@
 // These tests run the real main on a simulated network, disk and clock.
 import tasks
 import server/scenarios {
-  checkpoint, close, power_loss, send_sigterm, set_disk_fault, start, wait, write_bytes,
+  checkpoint, close, count_files_containing, power_loss, send_sigterm, set_disk_fault, start, wait,
+  write_bytes,
 }
 
 with scenarios
@@ -222,7 +223,7 @@ test "only an operator may make an operator's requests" {
   })
 }
 
-// ## A full disk
+// ## Failures
 
 test "what can't be saved is refused and never delivered, and the broker recovers" {
   with_broker(() => {
@@ -233,6 +234,72 @@ test "what can't be saved is refused and never delivered, and the broker recover
     wait(10s)
     expect send("publisher", "PUB t saved\n") == "OK 1\n"
     expect receive("ann") == "MSG 1 saved\n"
+  })
+}
+
+// Each run has a different crash, power failure, full disk or failed sync inside `simulate`.
+test "whatever fails, what was confirmed or delivered is kept, and nothing is skipped" {
+  with_broker(() => {
+    _ = send("ann", "SUB t ann\nPUB t first\nPUB t second\n")
+    (published, seen) = simulate(
+      () => tasks.all(
+        () => send("publisher", "PUB t third\nPUB t fourth\n"),
+        () => send("ann", "ACK 1\n"),
+      )
+    )
+
+    wait(10s)
+    expect send("late-publisher", "PUB other x\n") == "OK 1\n"
+    power_loss()
+    start([])
+
+    resumed = send("ann-again", "SUB t ann\n")
+    was_acknowledged = resumed.starts_with("OK 1\n")
+    expect was_acknowledged or not seen.contains("OK 1\n")
+
+    // A message that wasn't confirmed may be missing, but then its number goes to the next.
+    var expected = if was_acknowledged { "OK 1\n" } else { "OK 0\nMSG 1 first\n" }, number = 2
+    expected.add("MSG 2 second\n")
+    for index, message in ["third", "fourth"] {
+      reply = published.lines().get(index) else ""
+      if not resumed.contains(message) {
+        expect not reply.starts_with("OK")
+        continue
+      }
+
+      number += 1
+      expected.add("MSG {number} {message}\n")
+      expect reply is "" | "BYE unavailable" or reply == "OK {number}"
+    }
+
+    expect resumed == expected
+    for line in seen.lines() {
+      if line.starts_with("MSG") { expect resumed.contains("{line}\n") }
+    }
+  })
+}
+
+test "whatever fails during a snapshot, it loses only the messages that were trimmed" {
+  with_broker(() => {
+    _ = send("olga", "AUTH {token}\nCAP t ann 9\nCAP t bo 9\nCAP t loose 1\n")
+    _ = send("publisher", "PUB t acknowledged-by-all\nPUB t awaited-by-bo\n")
+    _ = send("ann", "SUB t ann\n")
+    expect send("bo", "SUB t bo\nACK 1\n").ends_with("OK 1\n")
+
+    simulate(() => {
+      _ = send("ann", "ACK 2\n")
+      send_sigterm()
+      start([])
+    })
+
+    // The acknowledgment may not have been saved, so ann repeats it.
+    wait(10s)
+    expect send("ann-again", "SUB t ann\nACK 2\n").ends_with("OK 2\n")
+    send_sigterm()
+    start([])
+    expect count_files_containing("acknowledged-by-all") == 0
+    expect count_files_containing("awaited-by-bo") > 0
+    expect send("bo-again", "SUB t bo\n") == "OK 1\nMSG 2 awaited-by-bo\n"
   })
 }
 
