@@ -83,6 +83,12 @@ spec fn keeps_only_needed(topic: Topic) -> Bool {
   }
 }
 
+spec fn leaves_others_alone(before: Topic, after: Topic, subscriber_name: Name) -> Bool {
+  every other: Name {
+    other == subscriber_name or after.subscribers.get(other) == before.subscribers.get(other)
+  }
+}
+
 pub fn Topic.new(removed: Number = 0) -> Topic { Topic { removed } }
 
 pub fn Topic.last(self) -> Number { @removed + @kept.size }
@@ -109,6 +115,7 @@ pub fn Topic.attach(edit self, subscriber_name: Name, cap_if_new: Cap) -> Number
 
   claim if succeeds { @subscribers.get(subscriber_name)?.cursor == result }
   claim @removed == old @removed
+  claim leaves_others_alone(old self, self, subscriber_name)
 
   subscriber = @find_or_new(subscriber_name, cap_if_new)
   @subscribers[subscriber_name] = Subscriber { ..subscriber, skipped_to: @removed }
@@ -127,6 +134,7 @@ pub fn Topic.set_cap(edit self, subscriber_name: Name, cap: Cap) -> Number fails
   }
 
   claim if succeeds { keeps_only_needed(self) }
+  claim leaves_others_alone(old self, self, subscriber_name)
 
   subscriber = @find_or_new(subscriber_name, cap)
   @subscribers[subscriber_name] = Subscriber { ..subscriber, cap }
@@ -142,17 +150,17 @@ fn Topic.find_or_new(self, subscriber_name: Name, cap_if_new: Cap) -> Subscriber
 
 // Returns the cursor. A number that's behind it changes nothing, so it's safe to repeat one.
 pub fn Topic.acknowledge(edit self, subscriber_name: Name, number: Number) -> Number fails Refusal {
-  claim succeeds == ((old @subscribers).has(subscriber_name) and number <= old @last())
+  claim succeeds
+    == ((old @subscribers).has(subscriber_name) and number <= old @removed + old @kept.size)
   claim if fails { identical(self, old self) }
   claim if succeeds {
     result == max((old @subscribers)[subscriber_name].cursor, number)
       and @subscribers[subscriber_name].cursor == result
+      and @subscribers[subscriber_name].cap == (old @subscribers)[subscriber_name].cap
       and keeps_only_needed(self)
   }
 
-  claim every other: Name {
-    other == subscriber_name or @subscribers.get(other) == (old @subscribers).get(other)
-  }
+  claim leaves_others_alone(old self, self, subscriber_name)
 
   subscriber = @subscribers.get(subscriber_name) else fail Refusal.unknown_subscriber
   if number > @last() { fail Refusal.past_the_end }
@@ -167,9 +175,7 @@ pub fn Topic.drop_subscriber(edit self, subscriber_name: Name) fails Refusal {
   claim succeeds == (old @subscribers).has(subscriber_name)
   claim not @subscribers.has(subscriber_name)
   claim if succeeds { keeps_only_needed(self) }
-  claim every other: Name {
-    other == subscriber_name or @subscribers.get(other) == (old @subscribers).get(other)
-  }
+  claim leaves_others_alone(old self, self, subscriber_name)
 
   if not @subscribers.has(subscriber_name) { fail Refusal.unknown_subscriber }
   @subscribers.swap_remove(subscriber_name)
