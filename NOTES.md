@@ -20,3 +20,21 @@
 5. A topic numbers its messages 1, 2, 3 and so on, and a number never stands for two messages.
 6. What the broker has confirmed or delivered outlasts a crash or a power failure.
 7. A slow or broken client doesn't hold up the others.
+
+## Other rules
+- A subscriber exactly at its cap is within it. A cap of 0 holds nothing back.
+- Lag counts every unacknowledged message, sent or not. So a burst larger than the cap can cut loose
+  even an attached subscriber.
+- An attached subscriber that's over its cap is still served from what's kept for others. It's told
+  and disconnected only when a message that it hasn't been sent is removed.
+- A subscriber that's over its cap holds messages back again as soon as an acknowledgment, a higher
+  cap or attaching again brings it within the cap.
+- A skip doesn't move the cursor, so it's reported at each attach until it's acknowledged.
+- A subscriber may acknowledge messages that this connection hasn't been sent. They're then passed
+  over, with no skip.
+- A name that's used again after `DROP` is a new subscriber. A topic is never removed.
+- When publishers flood a topic, they take turns and are slowed to the pace at which a prompt
+  subscriber can be served.
+- A client that closes its sending side still gets its replies and its backlog. An unfinished last
+  line is ignored.
+- While the disk is full, `SUB` and `ACK` are refused too, since they have to be saved.
