@@ -32,6 +32,7 @@
 - A skip doesn't move the cursor, so it's reported at each attach until it's acknowledged.
 - A subscriber may acknowledge messages that this connection hasn't been sent. They're then passed
   over, with no skip.
+- Once a connection has been replaced or dropped, none of its acknowledgments take effect.
 - A name that's used again after `DROP` is a new subscriber. A topic is never removed.
 - When publishers flood a topic, they take turns and are slowed to the pace at which a prompt
   subscriber can be served.

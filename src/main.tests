@@ -95,6 +95,34 @@ test "of connections that attach at once by one name, only one stays" {
   })
 }
 
+// While the disk holds up one round, both requests arrive for the next. The new connection has
+// waited longer, so it goes first.
+test "a replaced connection's last acknowledgment doesn't make its successor miss messages" {
+  with_broker(() => {
+    _ = receive("new")  // This opens the connection.
+    _ = send("old", "SUB t ann\nPUB t a\nPUB t b\nPUB t c\n")
+    set_disk_fault(:slow(1s))
+    _ = write_bytes("publisher", "PUB other x\n", 200ms)
+    _ = write_bytes("old", "ACK 2\n", 0s)
+    expect write_bytes("new", "SUB t ann\n", 10s).bytes() == "OK 0\nMSG 1 a\nMSG 2 b\nMSG 3 c\n"
+    expect receive("old") == "BYE replaced\n"
+  })
+}
+
+test "a dropped connection can't acknowledge for a new subscriber of its name" {
+  with_broker(() => {
+    _ = send("olga", "AUTH {token}\n")
+    _ = send("old", "SUB t ann\n")
+    set_disk_fault(:slow(1s))
+    _ = write_bytes("publisher", "PUB other x\n", 200ms)
+    _ = write_bytes("old", "ACK 1\n", 0s)
+    expect write_bytes("olga", "DROP t ann\nCAP t ann 9\nPUB t a\n", 10s).bytes()
+      == "OK\nOK 0\nOK 1\n"
+    expect receive("old") == "BYE dropped\n"
+    expect write_bytes("new", "SUB t ann\n", 10s).bytes() == "OK 0\nMSG 1 a\n"
+  })
+}
+
 test "a subscriber that stops reading delays nobody, and misses nothing" {
   with_broker(() => {
     for reader in ["slow", "fast"] { _ = send(reader, "SUB t {reader}\n") }

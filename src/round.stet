@@ -1,6 +1,7 @@
 // What one round of the event loop has taken in. A topic takes no more in a round than each of its
 // subscribers can be sent and can acknowledge in one. Otherwise many publishers together would
 // outrun a prompt subscriber, and the broker's own pace would cut it loose.
+import ./broker { Command, SubscriberId }
 import ./name { Name }
 import ./topic
 
@@ -14,12 +15,30 @@ pub const max_requests_per_session = topic.max_batch_messages
 
 data Load { messages: Int = 0, bytes: Int = 0 }
 
-pub type Round { pub readonly number: Int, loads: Map<Name, Load> = Map() }
+pub type Round {
+  pub readonly number: Int,
+  loads: Map<Name, Load> = Map(),
+  detaching: Set<SubscriberId> = Set(),  // An attach or a drop may end their connections.
+}
 
 pub fn Round.new(number: Int) -> Round { Round { number } }
 
-// Counts a message toward its topic, or returns false if it has to wait for a later round.
-pub fn Round.admit(edit self, topic_name: Name, size: Size) -> Bool {
+// Takes a command in, or returns false if it has to wait for a later round.
+pub fn Round.admit(edit self, command: Command) -> Bool {
+  match command {
+    :publish(topic_name, message) => @admit_message(topic_name, message.size)
+    :attach(id, _, _) | :drop(id) => {
+      @detaching.add(id)
+      true
+    }
+    // Its connection may have ended by the time that it ran. It would then move the cursor that the
+    // next connection had just been told, and that one would miss messages with no skip.
+    :acknowledge(id, _) => not @detaching.has(id)
+    :set_cap(_, _) => true
+  }
+}
+
+fn Round.admit_message(edit self, topic_name: Name, size: Size) -> Bool {
   edit load = @loads.get_or_insert(topic_name, Load {})
   if load.messages >= max_messages or load.bytes >= max_bytes { return false }
   load.messages += 1
@@ -32,8 +51,8 @@ pub fn Round.has_published_to(self, topic_name: Name) -> Bool { @loads.has(topic
 
 test "a topic that's full for the round doesn't hold up another" {
   var round = Round(1)
-  expect round.admit("large", 65_535) and round.admit("large", 65_536)
-  for _ in 0..512 { expect round.admit("small", 0) }
-  expect not round.admit("large", 0) and not round.admit("small", 0)
-  expect round.admit("other", 1)
+  expect round.admit_message("large", 65_535) and round.admit_message("large", 65_536)
+  for _ in 0..512 { expect round.admit_message("small", 0) }
+  expect not round.admit_message("large", 0) and not round.admit_message("small", 0)
+  expect round.admit_message("other", 1)
 }

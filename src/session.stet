@@ -68,10 +68,7 @@ pub fn Session.take_calls(edit self, edit round: Round, policy: Policy) -> List<
     // Replies go out in order, so the session's own have to wait for the calls before them.
     if plan is not :call(_) and not calls.is_empty() { break }
 
-    if plan is :call(:execute(:publish(topic_name, message)))
-        and not round.admit(topic_name, message.size) {
-      break
-    }
+    if plan is :call(:execute(command)) and not round.admit(command) { break }
 
     match take plan {
       :call(call) => calls.push(call)
