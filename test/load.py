@@ -124,6 +124,12 @@ def a_full_broker_refuses_more_and_can_be_drained():
             count += 1
             assert reply == b"OK %d" % count and count < 2_048
         assert count > 512
+
+        # The refused message took memory too, so there may be a little room again. An operator's
+        # requests aren't refused, so they can use that up.
+        olga = operator()
+        olga.socket.sendall(b"".join(b"CAP ballast %0128d 0\n" % index for index in range(5_000)))
+        assert [olga.line() for _ in range(5_000)] == [b"OK 0"] * 5_000
         assert Client().ask(b"SUB t newcomer") == b"ERR full"
 
         broker.kill()
