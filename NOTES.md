@@ -10,6 +10,8 @@
   missed and gets all that's still kept. The skipped messages no longer count toward its lag.
 - **Must publishers and subscribers sign in?** The spec says only that subscribers attach by name,
   so they don't, and any client can act as any subscriber. Operators need a token.
+- **Should one client be limited to a share of the connections?** The spec gives no quota, and
+  clients have no identity, so there's none. Rule 7 stops there: see Limits in README.md.
 
 ## Rules that must always hold
 1. My cursor only moves forward, and never passes the topic's last number.
@@ -32,7 +34,7 @@
 - A skip doesn't move the cursor, so it's reported at each attach until it's acknowledged.
 - A subscriber may acknowledge messages that this connection hasn't been sent. They're then passed
   over, with no skip.
-- Once a connection has been replaced or dropped, none of its acknowledgments take effect.
+- Once a connection has been replaced or dropped, no more of its acknowledgments take effect.
 - A name that's used again after `DROP` is a new subscriber. A topic is never removed.
 - When publishers flood a topic, they take turns and are slowed to the pace at which a prompt
   subscriber can be served.

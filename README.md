@@ -54,7 +54,13 @@ that got no reply may or may not have taken effect, so publishing it again may m
 
 ## Limits
 - It's for a trusted network. There's no TLS, and any client can publish or attach by any name.
-- It serves 1,000 connections at once, and further ones wait. A topic can have 10,000 subscribers.
+- A topic can have 10,000 subscribers.
+- It serves 1,000 connections at once, and further ones wait. While all 1,000 are taken, it makes
+  room by resetting the oldest connection that has been open for 2 seconds without a request.
+- A slow or broken client doesn't hold up the others, but that stops at what they all share. There's
+  no quota for each client, so one that makes a request on each of 1,000 connections shuts out new
+  ones until it closes some or they time out. One that floods the broker slows every round of
+  requests, and one that fills its memory or disk gets the others' publishes refused too.
 - It closes a connection that's silent both ways for 5 minutes, or that reads nothing for a minute
   while output is waiting.
 - Kept messages are in memory as well as on disk. At 70% of the memory limit (`STET_MEMORY=2G`, or

@@ -20,6 +20,9 @@ const limits = conns.Limits {
 // A subscriber on a quiet topic would otherwise reach the idle timeout.
 const heartbeat_interval = 1m
 
+// How long a connection that hasn't made a request keeps its place, when all of them are taken.
+const first_request_timeout = 2s
+
 // How long a shutdown waits for clients to read what they have been sent.
 const shutdown_timeout = 4s
 
@@ -38,9 +41,10 @@ type Server {
 pub fn serve(listening: net.ConnId, policy: Policy) {
   var server = Server { policy, next_heartbeat: Clock.monotonic() + heartbeat_interval }
   while not tasks.is_canceled() {
-    timeout = if server.has_work() { 0s } else { server.next_heartbeat - Clock.monotonic() }
+    timeout = if server.has_work() { 0s } else { server.next_deadline() - Clock.monotonic() }
     tasks.limit_waits(timeout, () => server.sockets.wait_and_accept([listening]))
     server.handle_events()
+    server.evict_if_due()
 
     // A round isn't cut short, or its clients wouldn't learn what became of their requests.
     tasks.uncanceled(forever, () => {
@@ -60,11 +64,15 @@ fn Server.has_work(self) -> Bool {
   @sessions.any((_, session) => session.has_request() or session.next_read() is not none)
 }
 
+fn Server.next_deadline(self) -> MonotonicTime {
+  min(@next_heartbeat, @next_eviction()?.due else @next_heartbeat)
+}
+
 fn Server.handle_events(edit self) {
   while @sockets.next() is some(event) {
     match take event {
       :accepted(socket, _) => {
-        session = Session(socket.id(), @round_number)
+        session = Session(socket.id(), @round_number, Clock.monotonic())
         if @sockets.add(@next_id, socket) { @sessions[@next_id] = session }
         @next_id += 1
       }
@@ -74,6 +82,26 @@ fn Server.handle_events(edit self) {
       :writable(_) => {}  // `flush` tries again in every round.
       :closed(id, _) => @sessions.swap_remove(id)
     }
+  }
+}
+
+data Eviction { id: SessionId, due: MonotonicTime }
+
+// When every place is taken, the connection that has been silent longest has to give up its own.
+// Otherwise a client that only opens connections would shut out all new ones.
+fn Server.next_eviction(self) -> Eviction? {
+  if @sessions.size < limits.max_connections { return none }
+  evictions = @sessions.filter_map((id, session) => {
+    session.silent_since.map(since => Eviction { id, due: since + first_request_timeout })
+  })
+
+  evictions.min_by(eviction => eviction.id)
+}
+
+fn Server.evict_if_due(edit self) {
+  if @next_eviction() is some(eviction) and eviction.due <= Clock.monotonic() {
+    @sockets.abort(eviction.id)
+    @sessions.swap_remove(eviction.id)
   }
 }
 

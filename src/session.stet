@@ -32,16 +32,18 @@ pub type Session {
   subscription: Subscription? = none,
   is_operator: Bool = false,
   pub readonly last_turn: Int,  // the last round in which it made a call, or the one it began in
+  pub readonly silent_since: MonotonicTime?,  // when it began, until its first line has arrived
 }
 
-pub fn Session.new(socket: net.ConnId, round_number: Int) -> Session {
-  Session { socket, last_turn: round_number }
+pub fn Session.new(socket: net.ConnId, round_number: Int, now: MonotonicTime) -> Session {
+  Session { socket, last_turn: round_number, silent_since: now }
 }
 
 // ## Requests
 
 pub fn Session.receive(edit self, bytes: [u8]) {
   if not @has_said_goodbye { @input.add(bytes) }
+  if @input.is_ready() { @silent_since = none }
 }
 
 pub fn Session.end_input(edit self) { @has_input_ended = true }

@@ -2,6 +2,7 @@
 """Runs the built broker on real sockets, at its largest sizes and under load."""
 import os
 import resource
+import select
 import socket
 import subprocess
 import time
@@ -103,6 +104,38 @@ def the_largest_message_reaches_the_most_connections():
                 assert reader.line() == b"MSG %d %s" % (number, LARGEST_MESSAGE)
 
 
+def silent_connections_do_not_shut_out_a_new_client():
+    with Broker("silent"):
+        ann = subscriber(b"t", b"ann")
+        publisher = Client()
+        assert publisher.ask(b"PUB other x") == b"OK 1"
+        silent = [Client() for _ in range(1_000)]
+        silent[0].socket.sendall(b"PUB t unfinis")
+
+        # Without an eviction, this would wait five minutes, and so time out.
+        assert Client().ask(b"PUB t a") == b"OK 1"
+        assert publisher.ask(b"PUB t b") == b"OK 2"
+        assert [ann.line(), ann.line()] == [b"MSG 1 a", b"MSG 2 b"]
+
+        # The oldest went first, and no more went than were needed.
+        try:
+            assert silent[0].line() == b""
+        except ConnectionResetError:
+            pass
+        assert silent[4].ask(b"PUB t c") == b"OK 3"
+
+
+def a_new_client_waits_while_every_connection_is_in_use():
+    with Broker("in-use"):
+        clients = [subscriber(b"t", b"reader-%d" % index) for index in range(1_000)]
+        late = Client()
+        late.socket.sendall(b"PUB t a\n")
+        assert select.select([late.socket], [], [], 3)[0] == []
+        clients.pop().socket.shutdown(socket.SHUT_RDWR)
+        assert late.line() == b"OK 1"
+        assert all(client.line() == b"MSG 1 a" for client in clients)
+
+
 def a_topic_takes_the_most_subscribers():
     with Broker("subscribers"):
         olga = operator()
@@ -154,6 +187,8 @@ resource.setrlimit(resource.RLIMIT_NOFILE, (min(most_files, 4096), most_files))
 for check in [
     a_large_backlog_outlasts_a_kill_and_a_shutdown,
     the_largest_message_reaches_the_most_connections,
+    silent_connections_do_not_shut_out_a_new_client,
+    a_new_client_waits_while_every_connection_is_in_use,
     a_topic_takes_the_most_subscribers,
     a_full_broker_refuses_more_and_can_be_drained,
     a_client_that_has_finished_sending_gets_its_replies,
