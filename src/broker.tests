@@ -1,6 +1,7 @@
 import bytes
 import sim
 import tasks
+import ./model { Model, Person, Small, Subject, default_cap, message_text }
 
 fn id(subscriber: Name) -> SubscriberId { SubscriberId { topic: "t", name: subscriber } }
 
@@ -27,97 +28,88 @@ test "a snapshot keeps each topic's messages and subscribers apart" {
 
 // ## A plain model
 
-type Person = ann | bo | cy
-type Small = Int where 0 <= it <= 4
-
 type Step =
   | publish(count: Small)
-  | attach(Person)
+  | attach(Person, has_room: Bool)
   | acknowledge(Person, behind: Small)
   | acknowledge_too_far(Person)
   | set_cap(Person, Small)
   | drop(Person)
   | restart
 
-data Member { cursor: Int, cap: Int, excused: Int = 0 }
-
-// It looks at each message and each subscriber separately.
-type Model { last: Int = 0, kept: List<Int> = [], members: Map<Person, Member> = Map() }
-
-fn Model.is_held(self, number: Int) -> Bool {
-  @members.any((_, member) => {
-    var owed = 0
-    for other in 1..=@last {
-      if other > member.cursor and other > member.excused { owed += 1 }
-    }
-
-    owed <= member.cap and member.cursor < number
-  })
+fn id_in(subject: Subject, person: Person) -> SubscriberId {
+  SubscriberId { topic: subject.name, name: person.name }
 }
 
-fn Model.discard(edit self) { @kept = @kept.filter(number => @is_held(number)) }
-
-fn take_step(edit broker: Broker, edit model: Model, step: Step) {
+fn take_step(edit broker: Broker, edit expected: Model, subject: Subject, step: Step) {
   match step {
     :publish(count) => for _ in 0..count {
-      model.last += 1
-      model.kept.push(model.last)
-      model.discard()
-      expect broker.execute(:publish("t", "m{model.last}".bytes)) == :published(model.last)
+      number = expected.publish()
+      expect broker.execute(:publish(subject.name, message_text(subject, number).bytes))
+        == :published(number)
     }
-    :attach(person) => {
-      edit member = model.members.get_or_insert(person, Member { cursor: model.last, cap: 3 })
-      member.excused = (model.kept.first() else model.last + 1) - 1
-      skip: Skip? = if member.cursor < member.excused {
-        Skip { first: member.cursor + 1, last: member.excused }
+    :attach(person, has_room) => {
+      command: Command = :attach(id_in(subject, person), default_cap, has_room)
+      if has_room or expected.members.has(person) {
+        cursor = expected.attach(person)
+        skip = expected.gap_after(cursor).map(((first, last)) => Skip { first, last })
+        expect broker.execute(command) == :attached(id_in(subject, person), cursor, skip)
       } else {
-        none
+        expect broker.execute(command) fails :full
       }
-
-      expect broker.execute(:attach(id(person.name), 3, true))
-        == :attached(id(person.name), member.cursor, skip)
     }
     :acknowledge(person, behind) => {
-      number = max(model.last - behind, 0)
-      command: Command = :acknowledge(id(person.name), number)
-      if edit model.members.get(person) is some(member) {
-        member.cursor = max(member.cursor, number)
-        expect broker.execute(command) == :acknowledged(member.cursor)
+      number = max(expected.last - behind, 0)
+      command: Command = :acknowledge(id_in(subject, person), number)
+      if expected.members.has(person) {
+        expect broker.execute(command) == :acknowledged(expected.acknowledge(person, number))
       } else {
         expect broker.execute(command) fails :unknown_subscriber
       }
     }
-    :acknowledge_too_far(person) => if model.members.has(person) {
-      expect broker.execute(:acknowledge(id(person.name), model.last + 1)) fails :past_the_end
+    :acknowledge_too_far(person) => if expected.members.has(person) {
+      expect broker.execute(
+        :acknowledge(id_in(subject, person), expected.last + 1)
+      ) fails :past_the_end
     }
     :set_cap(person, cap) => {
-      edit member = model.members.get_or_insert(person, Member { cursor: model.last, cap })
-      member.cap = cap
-      expect broker.execute(:set_cap(id(person.name), cap)) == :capped(member.cursor)
+      expect broker.execute(:set_cap(id_in(subject, person), cap))
+        == :capped(expected.set_cap(person, cap))
     }
-    :drop(person) => if model.members.swap_remove(person) is not none {
-      expect broker.execute(:drop(id(person.name))) == :dropped(id(person.name))
+    :drop(person) => if expected.drop(person) {
+      expect broker.execute(:drop(id_in(subject, person))) == :dropped(id_in(subject, person))
+    } else {
+      expect broker.execute(:drop(id_in(subject, person))) fails :unknown_subscriber
     }
     :restart => broker = broker.reloaded()
   }
-
-  model.discard()
 }
 
-test "the broker agrees with a plain model" (steps: List<Step>) {
-  var broker = Broker(), model = Model {}
-  for step in steps {
-    take_step(edit broker, edit model, step)
-    status = broker.status("t")
-    expect status.last == model.last and status.kept == model.kept.size
-    expect status.subscribers.size == model.members.size
-    for person, member in model.members {
-      :batch(batch) = broker.look_up(:read(id(person.name), 0)) else panic("it's a subscriber")
-      due = model.kept.filter(number => number > member.cursor)
-      expect batch.messages.map(message => message.utf8_lossy()) == due.map(number => "m{number}")
-      expect batch.after == model.last - due.size
-      expect (batch.skip is none) == (batch.after == member.cursor)
+fn compare(broker: Broker, expected: Model, subject: Subject) {
+  status = broker.status(subject.name)
+  expect status.last == expected.last and status.kept == expected.kept.size
+  expect status.subscribers.size == expected.members.size
+  for person in Person.all {
+    found = broker.look_up(:read(id_in(subject, person), 0))
+    member = expected.members.get(person) else {
+      expect found is :unknown_subscriber
+      continue
     }
+
+    :batch(batch) = found else panic("it's a subscriber")
+    due = expected.kept.filter(number => number > member.cursor)
+    expect batch.messages.map(message => message.utf8_lossy())
+      == due.map(number => message_text(subject, number))
+    expect batch.after == expected.last - due.size
+    expect (batch.skip is none) == (batch.after == member.cursor)
+  }
+}
+
+test "the broker agrees with a plain model" (steps: List<(Subject, Step)>) {
+  var broker = Broker(), models = [Model {}, Model {}]
+  for (subject, step) in steps {
+    take_step(edit broker, edit models[Int(subject)], subject, step)
+    for any_subject in Subject.all { compare(broker, models[Int(any_subject)], any_subject) }
   }
 }
 

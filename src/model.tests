@@ -1,0 +1,73 @@
+// A plain model of the broker's rules, for tests to compare it with. It shares no code with the
+// broker, and it looks at each message and each subscriber separately.
+
+pub type Subject = orders | mail
+pub type Person = ann | bo | cy
+pub type Small = Int where 0 <= it <= 4
+
+pub const default_cap = 3
+
+pub data Member { cursor: Int, cap: Int, excused: Int = 0 }
+
+// One topic. A message is known by its number.
+pub data Model { last: Int = 0, kept: List<Int> = [], members: Map<Person, Member> = Map() }
+
+pub fn message_text(subject: Subject, number: Int) -> Text { "{subject.name} #{number}" }
+
+pub fn Model.is_holding(self, member: Member) -> Bool {
+  var owed = 0
+  for number in 1..=@last {
+    if number > member.cursor and number > member.excused { owed += 1 }
+  }
+
+  owed <= member.cap
+}
+
+fn Model.is_held(self, number: Int) -> Bool {
+  @members.any((_, member) => @is_holding(member) and member.cursor < number)
+}
+
+fn Model.discard(edit self) { @kept = @kept.filter(number => @is_held(number)) }
+
+// The first and the last of the messages after this one that are gone.
+pub fn Model.gap_after(self, reached: Int) -> (Int, Int)? {
+  var gone = List<Int>()
+  for number in reached + 1..=@last {
+    if not @kept.has(number) { gone.push(number) }
+  }
+
+  (try gone.first(), try gone.last())
+}
+
+pub fn Model.publish(edit self) -> Int {
+  @last += 1
+  @kept.push(@last)
+  @discard()
+  @last
+}
+
+// This and the next two return the cursor.
+pub fn Model.attach(edit self, person: Person) -> Int {
+  edit member = @members.get_or_insert(person, Member { cursor: @last, cap: default_cap })
+  member.excused = (@kept.first() else @last + 1) - 1
+  member.cursor
+}
+
+pub fn Model.acknowledge(edit self, person: Person, number: Int) -> Int {
+  @members[person].cursor = max(@members[person].cursor, number)
+  @discard()
+  @members[person].cursor
+}
+
+pub fn Model.set_cap(edit self, person: Person, cap: Int) -> Int {
+  @members.get_or_insert(person, Member { cursor: @last, cap }).cap = cap
+  @discard()
+  @members[person].cursor
+}
+
+// Returns whether there was such a subscriber.
+pub fn Model.drop(edit self, person: Person) -> Bool {
+  was_there = @members.swap_remove(person) is not none
+  @discard()
+  was_there
+}
