@@ -4,33 +4,9 @@ import server/scenarios {
   checkpoint, close, count_files_containing, power_loss, send_sigterm, set_disk_fault, start, wait,
   write_bytes,
 }
+import ./scenes { receive, send, token, with_broker }
 
 with scenarios
-
-const token = "0123456789abcdef"
-
-fn with_broker(default_cap: Int = 100, scene: fn()) {
-  scenarios.run(
-    main,
-    settings: [
-      "--listen",
-      "127.0.0.1:8090",
-      "--data",
-      "data",
-      "--default-cap",
-      "{default_cap}",
-      "OPERATORS=olga:{token}",
-    ],
-    scene,
-  )
-}
-
-// Sends text on the named connection, which stays open, and returns what arrives within a second.
-fn send(connection: Str, text: Str) -> Text {
-  write_bytes(connection, text, 1s).bytes().utf8_lossy()
-}
-
-fn receive(connection: Str) -> Text { send(connection, "") }
 
 // ## Publishing
 

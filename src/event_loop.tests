@@ -1,0 +1,184 @@
+// These tests draw what the clients do, and compare each line that the real main sends with the
+// plain model's.
+import random
+import server/scenarios { close, kill, power_loss, send_sigterm, start, write_bytes }
+import ./model { Model, Person, Small, Subject, default_cap, message_text }
+import ./scenes { send, token, with_broker }
+
+with scenarios
+
+type Ending = kill | power_loss | shutdown
+
+type Step =
+  | publish(Subject, count: Small)
+  | attach(Subject, Person)
+  | acknowledge(Subject, Person, behind: Small)
+  | hang_up(Subject, Person)
+  | set_cap(Subject, Person, Small)
+  | drop(Subject, Person)
+  | restart(Ending)
+
+type Steps = List<Step> where it.size <= 20
+
+// A subscriber's connection, and the last message that it has been sent or told of.
+data Link { connection: Text, reached: Int }
+
+type World {
+  models: [Model; 2] = [Model {}, Model {}],
+  links: Map<(Subject, Person), Link> = Map(),
+  operator: Text = "",
+  connections: Int = 0,
+}
+
+// A heartbeat may come between any two lines.
+fn without_heartbeats(lines: Str) -> Text { lines.replace("PING\n", "") }
+
+fn ask(connection: Str, requests: Str) -> Text { without_heartbeats(send(connection, requests)) }
+
+fn World.new_connection(edit self) -> Text {
+  @connections += 1
+  "connection-{@connections}"
+}
+
+fn World.sign_in(edit self) {
+  @operator = @new_connection()
+  expect ask(@operator, "AUTH {token}\n") == "OK\n"
+}
+
+// The lines that a connection is owed, which it's then taken to have had.
+fn World.take_owed(edit self, subject: Subject, person: Person) -> Text {
+  topic = @models[Int(subject)]
+  reached = max(@links[(subject, person)].reached, topic.members[person].cursor)
+  if topic.gap_after(reached) is some((first, last)) {
+    @links.swap_remove((subject, person))
+    return "SKIP {first} {last}\nBYE cut_loose\n"
+  }
+
+  @links[(subject, person)].reached = topic.last
+  due = topic.kept.filter(number => number > reached)
+  due.map(number => "MSG {number} {message_text(subject, number)}\n").join("")
+}
+
+fn World.expect_goodbye(edit self, subject: Subject, person: Person, reason: Str) {
+  link = @links.swap_remove((subject, person)) else return
+  reply = write_bytes(link.connection, "", 1s)
+  expect without_heartbeats(reply.bytes().utf8_lossy()) == "BYE {reason}\n" and reply.is_closed()
+}
+
+fn World.attach(edit self, subject: Subject, person: Person) {
+  connection = @new_connection()
+  reply = ask(connection, "SUB {subject.name} {person.name}\n")
+  @expect_goodbye(subject, person, "replaced")
+
+  var reached = @models[Int(subject)].attach(person)
+  var expected = "OK {reached}\n"
+  if @models[Int(subject)].gap_after(reached) is some((first, last)) {
+    expected.add("SKIP {first} {last}\n")
+    reached = last
+  }
+
+  @links[(subject, person)] = Link { connection, reached }
+  expected.add(@take_owed(subject, person))
+  expect reply == expected
+}
+
+fn World.take_step(edit self, step: Step) {
+  match step {
+    // These are written together, so one round takes them all.
+    :publish(subject, count) => {
+      var requests = "", expected = ""
+      for _ in 0..count {
+        number = @models[Int(subject)].publish()
+        requests.add("PUB {subject.name} {message_text(subject, number)}\n")
+        expected.add("OK {number}\n")
+      }
+
+      expect ask(@operator, requests) == expected
+    }
+    :attach(subject, person) => @attach(subject, person)
+    :acknowledge(subject, person, behind) => if @links.get((subject, person)) is some(link) {
+      number = max(@models[Int(subject)].last - behind, 0)
+      cursor = @models[Int(subject)].acknowledge(person, number)
+      expect ask(link.connection, "ACK {number}\n") == "OK {cursor}\n"
+    }
+    :hang_up(subject, person) => if @links.swap_remove((subject, person)) is some(link) {
+      close(link.connection)
+    }
+    :set_cap(subject, person, cap) => {
+      cursor = @models[Int(subject)].set_cap(person, cap)
+      expect ask(@operator, "CAP {subject.name} {person.name} {cap}\n") == "OK {cursor}\n"
+    }
+    :drop(subject, person) => {
+      expected = if @models[Int(subject)].drop(person) {
+        "OK\n"
+      } else {
+        "ERR unknown_subscriber\n"
+      }
+
+      expect ask(@operator, "DROP {subject.name} {person.name}\n") == expected
+      @expect_goodbye(subject, person, "dropped")
+    }
+    :restart(ending) => {
+      match ending {
+        :kill => kill()
+        :power_loss => power_loss()
+        :shutdown => send_sigterm()
+      }
+
+      start([])
+      @links.clear()
+      @sign_in()
+    }
+  }
+}
+
+fn expected_status(topic: Model) -> Text {
+  var lines = "OK {topic.last} {topic.kept.size} {topic.members.size}\n"
+  for person in Person.all {
+    member = topic.members.get(person) else continue
+    state = if topic.is_holding(member) { "holding" } else { "loose" }
+    lines.add("SUBSCRIBER {person.name} {member.cursor} {member.cap} {state}\n")
+  }
+
+  lines
+}
+
+fn play(steps: [Step]) {
+  with_broker(default_cap, () => {
+    var world = World {}
+    world.sign_in()
+    for step in steps {
+      world.take_step(step)
+      for (subject, person), link in copy world.links {
+        expect ask(link.connection, "") == world.take_owed(subject, person)
+      }
+
+      expect ask(world.operator, "STATUS orders\nSTATUS mail\n")
+        == world.models.map(topic => expected_status(topic)).join("")
+    }
+  })
+}
+
+test "every connection gets just the lines that the plain model says" (steps: Steps) { play(steps) }
+
+// Short lists seldom have a subscriber that's cut loose, comes back and then outlasts a restart.
+test "the same holds through a long, busy run" (seed: u64) {
+  set_time_limit(120s)
+  var rng = random.new(seed)
+  play(List.filled_by(80, _ => draw_step(edit rng)))
+}
+
+fn draw_step(edit rng: random.Rng) -> Step {
+  subject = Subject.all[rng.below(2)]
+  person = Person.all[rng.below(3)]
+  small = rng.below(5)
+  match rng.below(20) {
+    0..=5 => :publish(subject, small)
+    6..=10 => :attach(subject, person)
+    11..=14 => :acknowledge(subject, person, small)
+    15 => :hang_up(subject, person)
+    16..=17 => :set_cap(subject, person, small)
+    18 => :drop(subject, person)
+    else => :restart(Ending.all[rng.below(3)])
+  }
+}

@@ -1,0 +1,28 @@
+// Helpers for the tests that run the real main on a simulated network, disk and clock.
+import server/scenarios { write_bytes }
+import ./main
+
+pub const token = "0123456789abcdef"
+
+pub fn with_broker(default_cap: Int = 100, scene: fn()) {
+  scenarios.run(
+    main.main,
+    settings: [
+      "--listen",
+      "127.0.0.1:8090",
+      "--data",
+      "data",
+      "--default-cap",
+      "{default_cap}",
+      "OPERATORS=olga:{token}",
+    ],
+    scene,
+  )
+}
+
+// Sends text on the named connection, which stays open, and returns what arrives within a second.
+pub fn send(connection: Str, text: Str) -> Text {
+  write_bytes(connection, text, 1s).bytes().utf8_lossy()
+}
+
+pub fn receive(connection: Str) -> Text { send(connection, "") }
