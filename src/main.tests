@@ -307,6 +307,118 @@ test "whatever fails during a snapshot, it loses only the messages that were tri
   })
 }
 
+// What a client can tell from its reply.
+type Fate = saved | refused | unknown
+
+// Makes one request while something fails, in half of the runs with a snapshot after it. Then the
+// power fails, so that what follows sees only what's on the disk.
+fn send_with_faults(connection: Str, request: Str, confirmation: Str) -> Fate {
+  takes_snapshot = each(false, true)
+  reply = simulate(() => {
+    received = send(connection, request)
+    if takes_snapshot {
+      send_sigterm()
+      start([])
+    }
+
+    received
+  })
+
+  wait(10s)
+  expect send("late-publisher", "PUB other x\n") == "OK 1\n"
+  power_loss()
+  start([])
+  expect send("auditor", "AUTH {token}\n") == "OK\n"
+
+  // Some runs stop the broker with SIGTERM, before or after it has answered.
+  answer = reply.trim_suffix("BYE stopping\n")
+  if answer == "ERR full\n" { return :refused }
+  if answer is "" | "BYE unavailable\n" { return :unknown }
+  expect answer == confirmation
+  :saved
+}
+
+// A request with no reply may have gone either way, but never halfway.
+fn Fate.allows(self, found: Str, if_saved: Str, if_lost: Str) -> Bool {
+  match self {
+    :saved => found == if_saved
+    :refused => found == if_lost
+    :unknown => found == if_saved or found == if_lost
+  }
+}
+
+test "whatever fails, a subscriber that was told of its skip holds messages back afterward" {
+  with_broker(() => {
+    _ = send("olga", "AUTH {token}\nCAP t ann 2\nPUB t a\nPUB t b\nPUB t c\n")
+    fate = send_with_faults("ann", "SUB t ann\n", "OK 0\nSKIP 1 3\n")
+    expect send("publisher", "PUB t d\nPUB t e\n") == "OK 4\nOK 5\n"
+    expect fate.allows(
+      send("ann-again", "SUB t ann\n"),
+      if_saved: "OK 0\nSKIP 1 3\nMSG 4 d\nMSG 5 e\n",
+      if_lost: "OK 0\nSKIP 1 5\n",
+    )
+  })
+}
+
+test "whatever fails, a subscriber is cut loose only by a message that's saved" {
+  with_broker(() => {
+    _ = send("olga", "AUTH {token}\nCAP t ann 2\nPUB t a\nPUB t b\n")
+    fate = send_with_faults("publisher", "PUB t c\n", "OK 3\n")
+    expect fate.allows(
+      send("ann", "SUB t ann\n"),
+      if_saved: "OK 0\nSKIP 1 3\n",
+      if_lost: "OK 0\nMSG 1 a\nMSG 2 b\n",
+    )
+  })
+}
+
+test "whatever fails, a higher cap that was confirmed holds messages back" {
+  with_broker(() => {
+    _ = send("olga", "AUTH {token}\nCAP t ann 2\nPUB t a\nPUB t b\n")
+    fate = send_with_faults("olga", "CAP t ann 3\n", "OK 0\n")
+    expect send("publisher", "PUB t c\n") == "OK 3\n"
+    expect fate.allows(
+      send("ann", "SUB t ann\n"),
+      if_saved: "OK 0\nMSG 1 a\nMSG 2 b\nMSG 3 c\n",
+      if_lost: "OK 0\nSKIP 1 3\n",
+    )
+  })
+}
+
+test "whatever fails, a lower cap releases messages only if it's saved" {
+  with_broker(() => {
+    _ = send("olga", "AUTH {token}\nCAP t ann 9\nPUB t a\nCAP t bo 9\nPUB t b\n")
+    fate = send_with_faults("olga", "CAP t ann 1\n", "OK 0\n")
+    expect fate.allows(
+      send("auditor", "STATUS t\n"),
+      if_saved: "OK 2 1 2\nSUBSCRIBER ann 0 1 loose\nSUBSCRIBER bo 1 9 holding\n",
+      if_lost: "OK 2 2 2\nSUBSCRIBER ann 0 9 holding\nSUBSCRIBER bo 1 9 holding\n",
+    )
+    expect send("bo", "SUB t bo\n") == "OK 1\nMSG 2 b\n"
+  })
+}
+
+test "whatever fails, a drop releases messages only if it's saved" {
+  with_broker(() => {
+    _ = send("olga", "AUTH {token}\nCAP t ann 9\nPUB t a\nCAP t bo 9\nPUB t b\n")
+    fate = send_with_faults("olga", "DROP t ann\n", "OK\n")
+    expect fate.allows(
+      send("auditor", "STATUS t\n"),
+      if_saved: "OK 2 1 1\nSUBSCRIBER bo 1 9 holding\n",
+      if_lost: "OK 2 2 2\nSUBSCRIBER ann 0 9 holding\nSUBSCRIBER bo 1 9 holding\n",
+    )
+    expect send("bo", "SUB t bo\n") == "OK 1\nMSG 2 b\n"
+  })
+}
+
+test "whatever fails, a topic that keeps nothing doesn't use a number again" {
+  with_broker(() => {
+    _ = send("olga", "AUTH {token}\nCAP t ann 9\nPUB t a\nPUB t b\n")
+    _ = send_with_faults("olga", "DROP t ann\n", "OK\n")
+    expect send("publisher", "PUB t c\n") == "OK 3\n"
+  })
+}
+
 // ## Connections
 
 test "a bad line closes the connection, and only the lines before it are run" {
