@@ -1,6 +1,7 @@
 // All the topics, as a state machine. Each command is on disk before it's answered, and a restart
 // runs the commands since the last snapshot again.
 import bytes { Bytes }
+import error
 import server/state_machine
 import ./name { Name }
 import ./topic { Batch, Cap, Message, Number, Refusal, Skip, Subscriber, Topic }
@@ -34,6 +35,9 @@ pub data Status { last: Number, kept: Size, subscribers: Map<Name, Subscriber> }
 pub shared port Engine = state_machine.Machine<Broker, Command, Query, Answer, Refusal, QueryResult>
 pub type Call = state_machine.Call<Command, Query>
 pub type Reply = state_machine.Reply<Answer, Refusal, QueryResult>
+
+// A command that failed for lack of room had no effect. After any other failure it may be saved.
+pub fn is_out_of_room(failure: error.Error) -> Bool { failure.status == 507 }
 
 pub fn Broker.new() -> Broker { Broker {} }
 

@@ -140,10 +140,19 @@ fn Server.deliver_messages(edit self) {
 // Makes the calls, and passes each reply to the session at the same place in `askers`.
 fn Server.call_broker(edit self, askers: [SessionId], take calls: List<Call>) {
   if calls.is_empty() { return }
+  drops = calls.map(call => if call is :execute(:drop(subscriber)) { subscriber } else { none })
   for index, reply in state_machine.call_all(Engine, calls) {
     // The newer connection wins, since a client often reconnects before its old one is seen to die.
     if reply is :answered(:attached(subscriber, _, _)) { @detach(subscriber, :replaced) }
     if reply is :answered(:dropped(subscriber)) { @detach(subscriber, :dropped) }
+
+    // If a drop may have been saved, its connection mustn't carry on as a new subscriber.
+    if reply is :failed(failure)
+        and not broker.is_out_of_room(failure)
+        and drops[index] is some(subscriber) {
+      @detach(subscriber, :unavailable)
+    }
+
     @sessions[askers[index]].reply(reply)
   }
 }

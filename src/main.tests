@@ -241,6 +241,35 @@ test "what can't be saved is refused and never delivered, and the broker recover
   })
 }
 
+// Left attached, it would carry on as the next subscriber of its name, past a gap with no skip.
+test "a drop that may have been saved ends the subscriber's connection" {
+  with_broker(() => {
+    _ = send("ann", "SUB t ann\n")
+    message = "x".repeat(60_000)
+    for _ in 0..12 { _ = send("publisher", "PUB t {message}\n") }  // Ann isn't reading these.
+    expect send("olga", "AUTH {token}\n") == "OK\n"
+    set_disk_fault(:error)
+    expect write_bytes("olga", "DROP t ann\n", 10s).bytes() == "BYE unavailable\n"
+    set_disk_fault(:ok)
+    wait(10s)
+    expect send("olga-again", "AUTH {token}\nCAP t ann 9\nPUB t x\n") == "OK\nOK 12\nOK 13\n"
+    expect receive("ann").lines().last() == "BYE unavailable"
+  })
+}
+
+test "a drop that's refused leaves the subscriber attached" {
+  with_broker(() => {
+    _ = send("ann", "SUB t ann\n")
+    expect send("olga", "AUTH {token}\n") == "OK\n"
+    set_disk_fault(:full)
+    expect write_bytes("olga", "DROP t ann\n", 1m).bytes() == "ERR full\n"
+    set_disk_fault(:ok)
+    wait(10s)
+    expect send("publisher", "PUB t a\n") == "OK 1\n"
+    expect receive("ann") == "MSG 1 a\n"
+  })
+}
+
 // Each run has a different crash, power failure, full disk or failed sync inside `simulate`.
 test "whatever fails, what was confirmed or delivered is kept, and nothing is skipped" {
   with_broker(() => {

@@ -187,7 +187,7 @@ pub fn Session.reply(edit self, reply: Reply) {
     :looked_up(:unknown_subscriber) => @say_goodbye(:dropped)
     :looked_up(:status(status)) => @say_status(status)
     :refused(refusal) => @say("ERR {refusal.name}")
-    :failed(failure) if failure.status == 507 => @say("ERR full")
+    :failed(failure) if broker.is_out_of_room(failure) => @say("ERR full")
     // The command may still be saved, so no reply would be true.
     :failed(_) => @say_goodbye(:unavailable)
   }
