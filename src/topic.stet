@@ -48,6 +48,13 @@ pub type Topic {
   }
   claim every method { removes_only_acknowledged(old self, self) }
   claim every method { numbers_keep_their_messages(old self, self) }
+  claim every method except [publish, restore_message] {
+    @removed + @kept.size == old @removed + old @kept.size
+  }
+
+  claim every method except [restore_message, restore_subscriber] {
+    if keeps_only_needed(old self) { keeps_only_needed(self) }
+  }
 
 spec fn cursors_only_advance(before: Topic, after: Topic) -> Bool {
   every subscriber_name, was in before.subscribers {
@@ -89,6 +96,10 @@ spec fn leaves_others_alone(before: Topic, after: Topic, subscriber_name: Name) 
   }
 }
 
+spec fn has_place_for(topic: Topic, subscriber_name: Name) -> Bool {
+  topic.subscribers.has(subscriber_name) or topic.subscribers.size < 10_000
+}
+
 pub fn Topic.new(removed: Number = 0) -> Topic { Topic { removed } }
 
 pub fn Topic.last(self) -> Number { @removed + @kept.size }
@@ -113,7 +124,14 @@ pub fn Topic.attach(edit self, subscriber_name: Name, cap_if_new: Cap) -> Number
     succeeds and result == was.cursor and @subscribers[subscriber_name].cap == was.cap
   }
 
+  claim succeeds == has_place_for(old self, subscriber_name)
+  claim if fails { identical(self, old self) }
+  claim if succeeds and not (old @subscribers).has(subscriber_name) {
+    result == @removed + @kept.size and @subscribers[subscriber_name].cap == cap_if_new
+  }
+
   claim if succeeds { @subscribers.get(subscriber_name)?.cursor == result }
+  claim if succeeds { @subscribers[subscriber_name].skipped_to == @removed }
   claim @removed == old @removed
   claim leaves_others_alone(old self, self, subscriber_name)
 
@@ -126,7 +144,13 @@ pub fn Topic.attach(edit self, subscriber_name: Name, cap_if_new: Cap) -> Number
 // for it before it first attaches.
 pub fn Topic.set_cap(edit self, subscriber_name: Name, cap: Cap) -> Number fails Refusal {
   claim if (old @subscribers).get(subscriber_name) is some(was) {
-    succeeds and result == was.cursor
+    succeeds and result == was.cursor and @subscribers[subscriber_name].skipped_to == was.skipped_to
+  }
+
+  claim succeeds == has_place_for(old self, subscriber_name)
+  claim if fails { identical(self, old self) }
+  claim if succeeds and not (old @subscribers).has(subscriber_name) {
+    result == @removed + @kept.size
   }
 
   claim if succeeds {
@@ -155,8 +179,8 @@ pub fn Topic.acknowledge(edit self, subscriber_name: Name, number: Number) -> Nu
   claim if fails { identical(self, old self) }
   claim if succeeds {
     result == max((old @subscribers)[subscriber_name].cursor, number)
-      and @subscribers[subscriber_name].cursor == result
-      and @subscribers[subscriber_name].cap == (old @subscribers)[subscriber_name].cap
+      and @subscribers[subscriber_name]
+        == Subscriber { ..(old @subscribers)[subscriber_name], cursor: result }
       and keeps_only_needed(self)
   }
 
@@ -173,6 +197,7 @@ pub fn Topic.acknowledge(edit self, subscriber_name: Name, number: Number) -> Nu
 // Forgets a subscriber. If its name is used again, that's a new one.
 pub fn Topic.drop_subscriber(edit self, subscriber_name: Name) fails Refusal {
   claim succeeds == (old @subscribers).has(subscriber_name)
+  claim if fails { identical(self, old self) }
   claim not @subscribers.has(subscriber_name)
   claim if succeeds { keeps_only_needed(self) }
   claim leaves_others_alone(old self, self, subscriber_name)
