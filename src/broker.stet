@@ -6,7 +6,7 @@ import server/state_machine
 import ./name { Name }
 import ./topic { Batch, Cap, Message, Number, Refusal, Skip, Subscriber, Topic }
 
-pub type Broker { topics: Map<Name, Topic> = Map() }
+pub type Broker { pub readonly topics: Map<Name, Topic> = Map() }
 
 // A name identifies a subscriber only within its topic.
 pub data SubscriberId { topic: Name, name: Name }
@@ -51,6 +51,22 @@ pub fn may_grow(command: Command) -> Bool {
 }
 
 pub fn Broker.execute(edit self, command: Command) -> Answer fails Refusal {
+  // A command reaches only the topic that it names, and no topic is removed.
+  claim every other: Name {
+    other == topic_named_by(command) or identical(@topics.get(other), (old @topics).get(other))
+  }
+
+  claim every topic_name, _ in old @topics { @topics.has(topic_name) }
+
+  spec named = topic_named_by(command)
+  spec before = topic_in(old self, named)
+  claim keeps_the_rules(before, topic_in(self, named), command)
+  claim succeeds == is_allowed(before, command)
+  claim if fails { identical(topic_in(self, named), before) }
+  claim if succeeds {
+    was_carried_out(before, topic_in(self, named), command, result)
+  }
+
   match command {
     :publish(topic, message) => :published(@open_topic(topic).publish(message))
     :attach(id, cap_if_new, has_room_if_new) => {
@@ -69,6 +85,22 @@ pub fn Broker.execute(edit self, command: Command) -> Answer fails Refusal {
 }
 
 pub fn Broker.look_up(self, query: Query) -> QueryResult {
+  claim if query is :read(id, sent) {
+    if topic_in(self, id.topic).subscribers.has(id.name) {
+      result is :batch(batch) and batch == @topics[id.topic].read(id.name, sent)
+    } else {
+      result is :unknown_subscriber
+    }
+  }
+
+  claim if query is :status(topic_name) {
+    spec asked = topic_in(self, topic_name)
+    result is :status(status)
+      and status.last == last_of(asked)
+      and status.kept == asked.kept.size
+      and status.subscribers == asked.subscribers
+  }
+
   match query {
     :read(id, sent) => {
       batch = @topic_of(id).read(id.name, sent) catch _ { return :unknown_subscriber }
@@ -93,6 +125,93 @@ fn Broker.topic_of(self, id: SubscriberId) -> edit Topic fails Refusal {
 
 // A topic begins when it's first used. It's never removed, or its numbers would be used again.
 fn Broker.open_topic(edit self, topic: Name) -> edit Topic { @topics.get_or_insert(topic, Topic()) }
+
+// ## What the claims say
+
+// A topic that hasn't been used yet counts as an empty one, whose first number will be 1.
+pub spec fn topic_in(broker: Broker, topic_name: Name) -> Topic {
+  broker.topics.get(topic_name) else Topic()
+}
+
+pub spec fn last_of(state: Topic) -> Int { state.removed + state.kept.size }
+
+spec fn topic_named_by(command: Command) -> Name {
+  match command {
+    :publish(topic_name, _) => topic_name
+    :attach(id, _, _) | :acknowledge(id, _) | :set_cap(id, _) | :drop(id) => id.topic
+  }
+}
+
+// These hold of any command, including one that's added later.
+spec fn keeps_the_rules(before: Topic, after: Topic, command: Command) -> Bool {
+  topic.numbers_keep_their_messages(before, after)
+    and topic.removes_only_acknowledged(before, after)
+    and (command is :drop(_) or topic.cursors_only_advance(before, after))
+    and (command is :publish(_, _) or last_of(after) == last_of(before))
+    and (not topic.keeps_only_needed(before) or topic.keeps_only_needed(after))
+}
+
+spec fn is_allowed(before: Topic, command: Command) -> Bool {
+  match command {
+    :publish(_, _) => true
+    :attach(id, _, has_room) => {
+      before.subscribers.has(id.name) or (has_room and topic.has_place_for(before, id.name))
+    }
+    :acknowledge(id, number) => before.subscribers.has(id.name) and number <= last_of(before)
+    :set_cap(id, _) => topic.has_place_for(before, id.name)
+    :drop(id) => before.subscribers.has(id.name)
+  }
+}
+
+spec fn was_carried_out(before: Topic, after: Topic, command: Command, answer: Answer) -> Bool {
+  match command {
+    :publish(_, message) => {
+      answer is :published(number)
+        and number == last_of(before) + 1
+        and number == last_of(after)
+        and (after.kept.size == 0 or after.kept[after.kept.size - 1] == message)
+        and after.subscribers == before.subscribers
+    }
+    :attach(id, cap_if_new, _) => {
+      answer is :attached(attached, cursor, skip)
+        and attached == id
+        and cursor == cursor_in(before, id.name)
+        and topic.is_gap_after(skip, cursor, before)
+        and after.removed == before.removed
+        and after.subscribers.get(id.name) is some(now)
+        and now.cursor == cursor
+        and now.skipped_to == before.removed
+        and now.cap == (before.subscribers.get(id.name)?.cap else cap_if_new)
+        and topic.leaves_others_alone(before, after, id.name)
+    }
+    :acknowledge(id, number) => {
+      answer is :acknowledged(cursor)
+        and before.subscribers.get(id.name) is some(was)
+        and cursor == max(was.cursor, number)
+        and after.subscribers.get(id.name) == Subscriber { ..was, cursor }
+        and topic.leaves_others_alone(before, after, id.name)
+    }
+    :set_cap(id, cap) => {
+      answer is :capped(cursor)
+        and cursor == cursor_in(before, id.name)
+        and after.subscribers.get(id.name) is some(now)
+        and now.cursor == cursor
+        and now.cap == cap
+        and now.skipped_to == (before.subscribers.get(id.name)?.skipped_to else 0)
+        and topic.leaves_others_alone(before, after, id.name)
+    }
+    :drop(id) => {
+      answer == :dropped(id)
+        and not after.subscribers.has(id.name)
+        and topic.leaves_others_alone(before, after, id.name)
+    }
+  }
+}
+
+// A new subscriber starts after the last message.
+spec fn cursor_in(state: Topic, subscriber_name: Name) -> Int {
+  if state.subscribers.get(subscriber_name) is some(known) { known.cursor } else { last_of(state) }
+}
 
 // ## Snapshots
 

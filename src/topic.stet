@@ -56,13 +56,13 @@ pub type Topic {
     if keeps_only_needed(old self) { keeps_only_needed(self) }
   }
 
-spec fn cursors_only_advance(before: Topic, after: Topic) -> Bool {
+pub spec fn cursors_only_advance(before: Topic, after: Topic) -> Bool {
   every subscriber_name, was in before.subscribers {
     after.subscribers.get(subscriber_name) is some(now) and was.cursor <= now.cursor
   }
 }
 
-spec fn removes_only_acknowledged(before: Topic, after: Topic) -> Bool {
+pub spec fn removes_only_acknowledged(before: Topic, after: Topic) -> Bool {
   after.removed == before.removed or every _, subscriber in after.subscribers {
     after.removed <= subscriber.cursor or is_too_far_behind(subscriber, after)
   }
@@ -74,7 +74,7 @@ spec fn is_too_far_behind(subscriber: Subscriber, topic: Topic) -> Bool {
   last - subscriber.cursor > subscriber.cap and last - subscriber.skipped_to > subscriber.cap
 }
 
-spec fn numbers_keep_their_messages(before: Topic, after: Topic) -> Bool {
+pub spec fn numbers_keep_their_messages(before: Topic, after: Topic) -> Bool {
   after.removed >= before.removed
     and after.removed + after.kept.size >= before.removed + before.kept.size
     and every index in 0..after.kept.size {
@@ -84,19 +84,19 @@ spec fn numbers_keep_their_messages(before: Topic, after: Topic) -> Bool {
 }
 
 // Someone who is within their cap is still waiting for the oldest kept message.
-spec fn keeps_only_needed(topic: Topic) -> Bool {
+pub spec fn keeps_only_needed(topic: Topic) -> Bool {
   topic.kept.size == 0 or any _, subscriber in topic.subscribers {
     subscriber.cursor <= topic.removed and not is_too_far_behind(subscriber, topic)
   }
 }
 
-spec fn leaves_others_alone(before: Topic, after: Topic, subscriber_name: Name) -> Bool {
+pub spec fn leaves_others_alone(before: Topic, after: Topic, subscriber_name: Name) -> Bool {
   every other: Name {
     other == subscriber_name or after.subscribers.get(other) == before.subscribers.get(other)
   }
 }
 
-spec fn has_place_for(topic: Topic, subscriber_name: Name) -> Bool {
+pub spec fn has_place_for(topic: Topic, subscriber_name: Name) -> Bool {
   topic.subscribers.has(subscriber_name) or topic.subscribers.size < 10_000
 }
 
@@ -150,7 +150,7 @@ pub fn Topic.set_cap(edit self, subscriber_name: Name, cap: Cap) -> Number fails
   claim succeeds == has_place_for(old self, subscriber_name)
   claim if fails { identical(self, old self) }
   claim if succeeds and not (old @subscribers).has(subscriber_name) {
-    result == @removed + @kept.size
+    result == @removed + @kept.size and @subscribers[subscriber_name].skipped_to == 0
   }
 
   claim if succeeds {
@@ -253,6 +253,14 @@ fn remove_first(edit messages: Deque<Message>, count: Int) {
 
 // Messages that a subscriber won't get, because they were removed while it was over its cap.
 pub data Skip { first: Number, last: Number }
+
+// The skip is just the messages after `reached` that are gone, and none if there aren't any.
+pub spec fn is_gap_after(skip: Skip?, reached: Int, topic: Topic) -> Bool {
+  match skip {
+    some(gap) => reached + 1 == gap.first <= gap.last and gap.last == topic.removed
+    none => reached >= topic.removed
+  }
+}
 
 // The skip for a subscriber that has all the messages up to `reached`, if its next one is gone.
 pub fn Topic.skip_after(self, reached: Number) -> Skip? {
