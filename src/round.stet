@@ -25,6 +25,11 @@ pub fn Round.new(number: Int) -> Round { Round { number } }
 
 // Takes a command in, or returns false if it has to wait for a later round.
 pub fn Round.admit(edit self, command: Command) -> Bool {
+  claim if result and command is :publish(topic_name, _) { @has_published_to(topic_name) }
+  claim every topic_name: Name {
+    if (old self).has_published_to(topic_name) { @has_published_to(topic_name) }
+  }
+
   match command {
     :publish(topic_name, message) => @admit_message(topic_name, message.size)
     :attach(id, _, _) | :drop(id) => {

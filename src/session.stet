@@ -1,12 +1,14 @@
 // What the broker knows about one connection. Nothing here waits, reads or writes.
+part delivery
+
 import net
 import server/auth_throttle
 import server/config
-import ./broker { Call, Query, Reply, Status, SubscriberId }
+import ./broker { Broker, Call, Command, Query, Reply, Status, SubscriberId }
 import ./lines { Lines }
 import ./protocol { Farewell }
 import ./round { Round, max_requests_per_session }
-import ./topic { Batch, Cap, Number, Skip }
+import ./topic { Batch, Cap, Message, Number, Skip, Topic }
 
 // A client that doesn't read its replies has no more requests taken once this many bytes wait.
 const max_output_size = 256 << 10
@@ -33,6 +35,28 @@ pub type Session {
   is_operator: Bool = false,
   pub readonly last_turn: Int,  // the last round in which it made a call, or the one it began in
   pub readonly silent_since: MonotonicTime?,  // when it began, until its first line has arrived
+}
+  claim not @has_said_goodbye or @subscription is none
+
+  // Only a reply from the broker attaches it, or changes how far it has been sent.
+  claim every method except [reply, deliver] { stays_in_place(old self, self) }
+
+  // Nothing is taken back, and nothing follows a goodbye.
+  claim every method except [mark_sent] { (old @output).is_prefix_of(@output) }
+  claim every method except [mark_sent] {
+    if old @has_said_goodbye { @has_said_goodbye and @output == old @output }
+  }
+
+spec fn stays_in_place(before: Session, after: Session) -> Bool {
+  match after.subscription {
+    some(now) => {
+      before.subscription is some(was)
+        and now.id == was.id
+        and now.sent == was.sent
+        and (now.may_be_behind or not was.may_be_behind)
+    }
+    none => before.subscription is none or after.has_said_goodbye
+  }
 }
 
 pub fn Session.new(socket: net.ConnId, round_number: Int, now: MonotonicTime) -> Session {
@@ -148,7 +172,30 @@ pub fn Session.next_read(self) -> Query? {
   :read(subscription.id, subscription.sent)
 }
 
+// A line for each message, with the numbers that follow `after`.
+spec fn message_lines(after: Int, messages: [Message]) -> [u8] {
+  message = messages.last() else return []
+  message_lines(after, messages[..messages.size - 1])
+    + "MSG ".bytes
+    + signed_decimal(after + messages.size)
+    + [' ']
+    + message
+    + ['\n']
+}
+
+spec fn skip_line(first: Int, last: Int) -> [u8] {
+  "SKIP ".bytes + signed_decimal(first) + [' '] + signed_decimal(last) + ['\n']
+}
+
 fn Session.deliver(edit self, batch: Batch) {
+  claim if batch.skip is none {
+    @output == old @output + message_lines(batch.after, batch.messages)
+      and @subscription is some(now)
+      and now.id == (old @subscription)?.id
+      and now.sent == batch.after + batch.messages.size
+      and now.may_be_behind == batch.has_more
+  }
+
   // It has been cut loose, and has to attach again before it can hold messages back.
   if batch.skip is some(skip) {
     @report(skip)
@@ -159,6 +206,8 @@ fn Session.deliver(edit self, batch: Batch) {
   subscription.sent = batch.after + batch.messages.size
   subscription.may_be_behind = batch.has_more
   for index, message in batch.messages {
+    invariant @output == old @output + message_lines(batch.after, batch.messages[..index])
+
     @output.extend("MSG {batch.after + 1 + index} ")
     @output.extend(message)
     @output.push('\n')
