@@ -6,8 +6,9 @@ import net
 import tasks
 import server/state_machine
 import ./broker { Call, Engine, SubscriberId }
+import ./name { Name }
 import ./protocol { Farewell }
-import ./round { Round }
+import ./round { Round, notes_publishes }
 import ./session { Policy, Session }
 
 const limits = conns.Limits {
@@ -106,16 +107,39 @@ fn Server.evict_if_due(edit self) {
 }
 
 fn Server.run_requests(edit self) {
+  // Whatever became of a publish, it wakes every subscriber of its topic.
+  claim every Server.call_broker(calls: made) returned _ {
+    every call in made {
+      if call is :execute(:publish(topic_name, _)) {
+        every _, client in @sessions { session.is_awake_for(client, topic_name) }
+      }
+    }
+  }
+
   @round_number += 1
   var round = Round(@round_number), askers = List<SessionId>(), calls = List<Call>()
   for id in @sessions_in_turn() {
+    invariant notes_publishes(round, calls)
+
     for call in take @sessions[id].take_calls(edit round, @policy) {
+      invariant notes_publishes(round, calls)
+
       askers.push(id)
       calls.push(call)
     }
   }
 
   @call_broker(askers, calls)
+  @wake_subscribers(round)
+}
+
+fn Server.wake_subscribers(edit self, round: Round) {
+  claim every _, client in @sessions {
+    every topic_name: Name {
+      if round.has_published_to(topic_name) { session.is_awake_for(client, topic_name) }
+    }
+  }
+
   for _, edit session in @sessions { session.note_publishes(round) }
 }
 
@@ -127,6 +151,20 @@ fn Server.sessions_in_turn(self) -> List<SessionId> {
 }
 
 fn Server.deliver_messages(edit self) {
+  // Each session that's due a read makes its own, and only one.
+  claim Server.call_broker.calls.size == 1
+  claim before Server.call_broker(server, readers, reads) {
+    readers.size == reads.size
+      and (every id, client in server.sessions {
+        readers.count_of(id) == if client.next_read() is none { 0 } else { 1 }
+      })
+      and every index, id in readers {
+        reads[index] is :look_up(query)
+          and server.sessions.get(id) is some(client)
+          and client.next_read() == query
+      }
+  }
+
   var askers = List<SessionId>(), calls = List<Call>()
   for id, session in @sessions {
     query = session.next_read() else continue

@@ -1,7 +1,7 @@
 // What one round of the event loop has taken in. A topic takes no more in a round than each of its
 // subscribers can be sent and can acknowledge in one. Otherwise many publishers together would
 // outrun a prompt subscriber, and the broker's own pace would cut it loose.
-import ./broker { Command, SubscriberId }
+import ./broker { Call, Command, SubscriberId }
 import ./name { Name }
 import ./topic
 
@@ -21,14 +21,25 @@ pub type Round {
   detaching: Set<SubscriberId> = Set(),  // An attach or a drop may end their connections.
 }
 
+// The round has noted the topic of each publish among these calls.
+pub spec fn notes_publishes(round: Round, calls: [Call]) -> Bool {
+  every call in calls {
+    if call is :execute(:publish(topic_name, _)) { round.loads.has(topic_name) }
+  }
+}
+
+// A round forgets nothing.
+pub spec fn extends(before: Round, after: Round) -> Bool {
+  (every topic_name, _ in before.loads { after.loads.has(topic_name) })
+    and every id in before.detaching { after.detaching.has(id) }
+}
+
 pub fn Round.new(number: Int) -> Round { Round { number } }
 
 // Takes a command in, or returns false if it has to wait for a later round.
 pub fn Round.admit(edit self, command: Command) -> Bool {
   claim if result and command is :publish(topic_name, _) { @has_published_to(topic_name) }
-  claim every topic_name: Name {
-    if (old self).has_published_to(topic_name) { @has_published_to(topic_name) }
-  }
+  claim extends(old self, self)
 
   match command {
     :publish(topic_name, message) => @admit_message(topic_name, message.size)

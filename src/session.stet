@@ -6,8 +6,9 @@ import server/auth_throttle
 import server/config
 import ./broker { Broker, Call, Command, Query, Reply, Status, SubscriberId }
 import ./lines { Lines }
+import ./name { Name }
 import ./protocol { Farewell }
-import ./round { Round, max_requests_per_session }
+import ./round { Round, extends, max_requests_per_session, notes_publishes }
 import ./topic { Batch, Cap, Message, Number, Skip, Topic }
 
 // A client that doesn't read its replies has no more requests taken once this many bytes wait.
@@ -86,8 +87,12 @@ type Plan = call(Call) | reply(Text) | sign_in(token: Text) | end(Farewell)
 // Takes the requests for one round, and returns the calls that they need. Pass the reply to each
 // of those to `reply`, in order.
 pub fn Session.take_calls(edit self, edit round: Round, policy: Policy) -> List<Call> {
+  claim notes_publishes(round, result) and extends(old round, round)
+
   var calls = List<Call>()
   for _ in 0..max_requests_per_session {
+    invariant notes_publishes(round, calls) and extends(old round, round)
+
     if not @has_request() { break }
     plan = @plan_next(policy)
 
@@ -158,7 +163,20 @@ fn Session.sign_in(edit self, token: Str, policy: Policy) {
 
 pub fn Session.is_attached_as(self, id: SubscriberId) -> Bool { @subscription?.id == id }
 
+// If it's attached to that topic, it will read again as soon as its client has room.
+pub spec fn is_awake_for(session: Session, topic_name: Name) -> Bool {
+  if session.subscription is some(subscription) and subscription.id.topic == topic_name {
+    subscription.may_be_behind
+  } else {
+    true
+  }
+}
+
 pub fn Session.note_publishes(edit self, round: Round) {
+  claim every topic_name: Name {
+    if round.has_published_to(topic_name) { is_awake_for(self, topic_name) }
+  }
+
   if edit @subscription is some(subscription) and round.has_published_to(subscription.id.topic) {
     subscription.may_be_behind = true
   }
