@@ -1,8 +1,8 @@
 // These tests run the real main on a simulated network, disk and clock.
 import tasks
 import server/scenarios {
-  checkpoint, close, count_files_containing, power_loss, send_sigterm, set_disk_fault, start, wait,
-  write_bytes,
+  checkpoint, close, count_files_containing, count_writes_containing, power_loss, send_sigterm,
+  set_disk_fault, start, wait, write_bytes,
 }
 import ./scenes { receive, send, token, with_broker }
 
@@ -225,6 +225,30 @@ test "only an operator may make an operator's requests" {
     expect send("stranger", "AUTH wrong\n{request}") == "BYE bad_token\n"
     expect send("ann-again", "SUB t ann\n") == "OK 0\nMSG 1 a\n"
   })
+}
+
+test "a token goes nowhere, whether it's right or nearly so" {
+  with_broker(() => {
+    since = checkpoint()
+    expect send("olga", "AUTH {token}\nCAP t ann 9\nPUB t saved-text\n") == "OK\nOK 0\nOK 1\n"
+    for index, guess in [token[..15], "{token}0", "olga:{token}"] {
+      expect send("stranger-{index}", "AUTH {guess}\n") == "BYE bad_token\n"
+    }
+
+    send_sigterm()
+    expect count_writes_containing("saved-text") > 0
+    expect count_writes_containing(token[..15]) == 0 and since.places_reached(token[..15]) == []
+  })
+}
+
+test "with no operators set, nobody can sign in" {
+  scenarios.run(
+    main,
+    settings: ["--listen", "127.0.0.1:8090", "--data", "data", "--default-cap", "1"],
+    () => {
+      expect send("a", "PUB t x\nAUTH {token}\n") == "OK 1\nBYE bad_token\n"
+    },
+  )
 }
 
 // ## Failures

@@ -42,6 +42,9 @@ pub type Session {
   // Only a reply from the broker attaches it, or changes how far it has been sent.
   claim every method except [reply, deliver] { stays_in_place(old self, self) }
 
+  // Only a token that the library accepts makes it an operator.
+  claim every method except [take_calls, sign_in] { @is_operator == old @is_operator }
+
   // Nothing is taken back, and nothing follows a goodbye.
   claim every method except [mark_sent] { (old @output).is_prefix_of(@output) }
   claim every method except [mark_sent] {
@@ -61,6 +64,8 @@ spec fn stays_in_place(before: Session, after: Session) -> Bool {
 }
 
 pub fn Session.new(socket: net.ConnId, round_number: Int, now: MonotonicTime) -> Session {
+  claim not result.is_operator and result.subscription is none
+
   Session { socket, last_turn: round_number, silent_since: now }
 }
 
@@ -84,10 +89,27 @@ pub fn Session.has_request(self) -> Bool {
 // What a request needs: a call to the broker, or something that the session does by itself.
 type Plan = call(Call) | reply(Text) | sign_in(token: Text) | end(Farewell)
 
+// It acknowledges only as itself, and its requests never read messages.
+spec fn may_make(session: Session, call: Call) -> Bool {
+  match call {
+    :execute(:publish(_, _)) => true
+    :execute(:attach(_, _, _)) => session.subscription is none
+    :execute(:acknowledge(id, _)) => session.subscription?.id == id
+    :execute(:set_cap(_, _) | :drop(_)) | :look_up(:status(_)) => session.is_operator
+    :look_up(:read(_, _)) => false
+  }
+}
+
 // Takes the requests for one round, and returns the calls that they need. Pass the reply to each
 // of those to `reply`, in order.
 pub fn Session.take_calls(edit self, edit round: Round, policy: Policy) -> List<Call> {
   claim notes_publishes(round, result) and extends(old round, round)
+  claim every call in result { may_make(self, call) }
+  claim if @is_operator {
+    old @is_operator or auth_throttle.verify_token_text returned :valid(_)
+  }
+
+  claim before auth_throttle.verify_token_text(_, _, tokens) { identical(tokens, policy.operators) }
 
   var calls = List<Call>()
   for _ in 0..max_requests_per_session {
@@ -149,6 +171,11 @@ fn Session.as_operator(self, take call: Call) -> Plan {
 }
 
 fn Session.sign_in(edit self, token: Str, policy: Policy) {
+  // The reply can't give away a token, or whose it is.
+  claim any line in ["", "OK\n", "BYE bad_token\n", "BYE unavailable\n"] {
+    @output == old @output + line.bytes
+  }
+
   match auth_throttle.verify_token_text(@socket, token, policy.operators) {
     :valid(_) => {
       @is_operator = true
