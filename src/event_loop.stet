@@ -8,7 +8,7 @@ import server/state_machine
 import ./broker { Call, Engine, SubscriberId }
 import ./name { Name }
 import ./protocol { Farewell }
-import ./round { Round, notes_publishes }
+import ./round { Round, has_no_stale_acknowledgment, notes_detaches, notes_publishes }
 import ./session { Policy, Session }
 
 const limits = conns.Limits {
@@ -37,6 +37,12 @@ type Server {
   round_number: Int = 0,
   next_heartbeat: MonotonicTime,
 }
+  // No two connections are attached as one subscriber, so they can't both be sent its messages.
+  claim every one_id, one in @sessions {
+    every other_id, other in @sessions {
+      one_id == other_id or one.attached_as() is none or one.attached_as() != other.attached_as()
+    }
+  }
 
 // Serves clients until this task is canceled.
 pub fn serve(listening: net.ConnId, policy: Policy) {
@@ -107,6 +113,8 @@ fn Server.evict_if_due(edit self) {
 }
 
 fn Server.run_requests(edit self) {
+  claim before Server.call_broker(_, _, made) { has_no_stale_acknowledgment(made) }
+
   // Whatever became of a publish, it wakes every subscriber of its topic.
   claim every Server.call_broker(calls: made) returned _ {
     every call in made {
@@ -119,14 +127,12 @@ fn Server.run_requests(edit self) {
   @round_number += 1
   var round = Round(@round_number), askers = List<SessionId>(), calls = List<Call>()
   for id in @sessions_in_turn() {
-    invariant notes_publishes(round, calls)
+    invariant notes_publishes(round, calls) and notes_detaches(round, calls)
+    invariant has_no_stale_acknowledgment(calls)
 
-    for call in take @sessions[id].take_calls(edit round, @policy) {
-      invariant notes_publishes(round, calls)
-
-      askers.push(id)
-      calls.push(call)
-    }
+    taken = @sessions[id].take_calls(edit round, @policy)
+    askers.grow_by(taken.size, id)
+    calls.append(taken)
   }
 
   @call_broker(askers, calls)
@@ -196,8 +202,10 @@ fn Server.call_broker(edit self, askers: [SessionId], take calls: List<Call>) {
 }
 
 fn Server.detach(edit self, subscriber: SubscriberId, reason: Farewell) {
+  claim every _, client in @sessions { client.attached_as() != subscriber }
+
   for _, edit session in @sessions {
-    if session.is_attached_as(subscriber) { session.say_goodbye(reason) }
+    if session.attached_as() == subscriber { session.say_goodbye(reason) }
   }
 }
 

@@ -28,6 +28,34 @@ pub spec fn notes_publishes(round: Round, calls: [Call]) -> Bool {
   }
 }
 
+// Whether the call may end the connection that's attached as that subscriber.
+pub spec fn may_detach(call: Call, id: SubscriberId) -> Bool {
+  call is :execute(:attach(other, _, _) | :drop(other)) and other == id
+}
+
+// No acknowledgment comes after a call that may have ended its connection.
+pub spec fn has_no_stale_acknowledgment(calls: [Call]) -> Bool {
+  every index, call in calls {
+    if call is :execute(:acknowledge(id, _)) {
+      every earlier in 0..index { not may_detach(calls[earlier], id) }
+    }
+  }
+}
+
+// The round has noted each subscriber that these calls may detach.
+pub spec fn notes_detaches(round: Round, calls: [Call]) -> Bool {
+  every call in calls {
+    if call is :execute(:attach(id, _, _) | :drop(id)) { round.detaching.has(id) }
+  }
+}
+
+// None of these calls acknowledges for a subscriber that the round may detach.
+pub spec fn avoids_detached(round: Round, calls: [Call]) -> Bool {
+  every call in calls {
+    if call is :execute(:acknowledge(id, _)) { not round.detaching.has(id) }
+  }
+}
+
 // A round forgets nothing.
 pub spec fn extends(before: Round, after: Round) -> Bool {
   (every topic_name, _ in before.loads { after.loads.has(topic_name) })

@@ -8,7 +8,10 @@ import ./broker { Broker, Call, Command, Query, Reply, Status, SubscriberId }
 import ./lines { Lines }
 import ./name { Name }
 import ./protocol { Farewell }
-import ./round { Round, extends, max_requests_per_session, notes_publishes }
+import ./round {
+  Round, avoids_detached, extends, has_no_stale_acknowledgment, max_requests_per_session,
+  notes_detaches, notes_publishes,
+}
 import ./topic { Batch, Cap, Message, Number, Skip, Topic }
 
 // A client that doesn't read its replies has no more requests taken once this many bytes wait.
@@ -104,6 +107,8 @@ spec fn may_make(session: Session, call: Call) -> Bool {
 // of those to `reply`, in order.
 pub fn Session.take_calls(edit self, edit round: Round, policy: Policy) -> List<Call> {
   claim notes_publishes(round, result) and extends(old round, round)
+  claim notes_detaches(round, result) and avoids_detached(old round, result)
+  claim has_no_stale_acknowledgment(result)
   claim every call in result { may_make(self, call) }
   claim if @is_operator {
     old @is_operator or auth_throttle.verify_token_text returned :valid(_)
@@ -114,6 +119,8 @@ pub fn Session.take_calls(edit self, edit round: Round, policy: Policy) -> List<
   var calls = List<Call>()
   for _ in 0..max_requests_per_session {
     invariant notes_publishes(round, calls) and extends(old round, round)
+    invariant notes_detaches(round, calls) and avoids_detached(old round, calls)
+    invariant has_no_stale_acknowledgment(calls)
 
     if not @has_request() { break }
     plan = @plan_next(policy)
@@ -188,7 +195,7 @@ fn Session.sign_in(edit self, token: Str, policy: Policy) {
 
 // ## Delivery
 
-pub fn Session.is_attached_as(self, id: SubscriberId) -> Bool { @subscription?.id == id }
+pub fn Session.attached_as(self) -> SubscriberId? { @subscription?.id }
 
 // If it's attached to that topic, it will read again as soon as its client has room.
 pub spec fn is_awake_for(session: Session, topic_name: Name) -> Bool {
@@ -268,6 +275,10 @@ pub fn Session.send_heartbeat(edit self) {
 // ## Replies
 
 pub fn Session.reply(edit self, reply: Reply) {
+  claim if @attached_as() is some(id) {
+    (old self).attached_as() == id or (reply is :answered(:attached(named, _, _)) and named == id)
+  }
+
   if @has_said_goodbye { return }
   match reply {
     :answered(:published(number) | :acknowledged(number) | :capped(number)) => @say("OK {number}")
