@@ -6,6 +6,7 @@ pub type Lines {
   start: Size = 0,  // where the next line begins
   end: Size = 0,    // where its LF is, or the buffer's size if that hasn't arrived
 } where start <= end <= buffer.size
+  claim not @buffer[@start..@end].has('\n')
 
 pub fn Lines.new(max_size: Size) -> Lines { Lines { max_size } }
 
@@ -20,6 +21,9 @@ pub fn Lines.is_ready(self) -> Bool { @end < @buffer.size or @is_too_long() }
 // Returns the next line without its LF or CR LF, or none if it's too long.
 pub fn Lines.peek(self) -> [u8]? {
   require @is_ready()
+
+  // A message with an LF in it could forge a line for its subscribers.
+  claim if result is some(found) { not found.has('\n') }
 
   if @is_too_long() { return none }
   line = @buffer[@start..@end]

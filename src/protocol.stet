@@ -30,6 +30,10 @@ pub type Farewell =
 
 // Parses a line whose ending has been removed.
 pub fn parse(line: [u8]) -> Request fails Farewell {
+  claim if succeeds and result is :publish(topic, message) {
+    line == "PUB ".bytes + topic.bytes + [' '] + message and not message.has('\r')
+  }
+
   // Many clients take a CR for the end of a line, so with one a message could forge a second line.
   if line.has('\r') { fail Farewell.bad_request }
 

@@ -20,3 +20,9 @@ test "a subscriber's request with a missing or bad word is refused" {
   line = each("SUB t", "SUB t a b", "SUB t a/b", "ACK", "ACK -1", "ACK 9223372036854775808")
   expect parse(line) fails :bad_request
 }
+
+test "only a message may have bytes that aren't UTF-8" {
+  expect parse(concat(["PUB t ", [0xff]])) == :publish("t", [0xff])
+  expect parse(concat(["PUB ", [0xff], " x"])) fails :bad_request
+  expect parse(concat(["SUB t ", [0xff]])) fails :bad_request
+}

@@ -275,6 +275,10 @@ pub fn Session.send_heartbeat(edit self) {
 // ## Replies
 
 pub fn Session.reply(edit self, reply: Reply) {
+  claim if reply is :answered(:published(number) | :acknowledged(number) | :capped(number)) {
+    @has_said_goodbye or @output == old @output + "OK ".bytes + signed_decimal(number) + ['\n']
+  }
+
   claim if @attached_as() is some(id) {
     (old self).attached_as() == id or (reply is :answered(:attached(named, _, _)) and named == id)
   }
