@@ -145,6 +145,23 @@ test "an attached subscriber that falls too far behind is told, and disconnected
   })
 }
 
+test "a slow reader that's cut loose gets whole messages, and then a skip from the next" {
+  with_broker(default_cap: 12, () => {
+    _ = send("slow", "SUB t ann\n")
+    message = "x".repeat(60_000)
+    for number in 1..=13 {
+      expect send("publisher", "PUB t {message}\n") == "OK {number}\n"
+    }
+
+    received = receive("slow")
+    count = received.count("MSG")
+    expect 0 < count < 12
+    var expected = ""
+    for number in 1..=count { expected.add("MSG {number} {message}\n") }
+    expect received == "{expected}SKIP {count + 1} 13\nBYE cut_loose\n"
+  })
+}
+
 test "messages that a subscriber acknowledges before they're sent aren't a skip" {
   with_broker(() => {
     _ = send("ann", "SUB t ann\n")
@@ -173,6 +190,24 @@ test "a flood from many publishers doesn't cut loose a subscriber that acknowled
     }
 
     expect received == 3_000
+  })
+}
+
+test "a backlog of several batches joins up with what's published meanwhile" {
+  with_broker(() => {
+    _ = send("olga", "AUTH {token}\nCAP t ann 9000\n")
+    var requests = "", expected = "OK 0\n"
+    for number in 1..=2_100 {
+      requests.add("PUB t {number}\n")
+      expected.add("MSG {number} {number}\n")
+    }
+
+    expect send("publisher", requests).ends_with("OK 2100\n")
+    (received, _) = simulate(
+      only: [],
+      () => tasks.all(() => send("ann", "SUB t ann\n"), () => send("publisher", "PUB t late\n")),
+    )
+    expect received + receive("ann") == "{expected}MSG 2101 late\n"
   })
 }
 
@@ -479,6 +514,22 @@ test "a bad line closes the connection, and only the lines before it are run" {
     reply = write_bytes("a", "PUB t x\nPOST / HTTP/1.1\nPUB t y\n", 1s)
     expect reply.bytes() == "OK 1\nBYE bad_request\n" and reply.is_closed()
     expect send("b", "PUB t z\n") == "OK 2\n"
+  })
+}
+
+test "a client that never reads its replies delays nobody, and is disconnected" {
+  with_broker(() => {
+    var caps = ""
+    for index in 0..100 { caps.add("CAP wide {index.zero_pad(128)} 1\n") }
+    _ = send("deaf", "AUTH {token}\n{caps}")
+
+    // The replies would come to 3 MB, so it's held up before it reaches the publish.
+    _ = write_bytes("deaf", "STATUS wide\n".repeat(200) + "PUB t never\n", 0s)
+    wait(10s)
+    expect send("ann", "SUB t ann\nPUB t a\n") == "OK 0\nOK 1\nMSG 1 a\n"
+    wait(90s)
+    expect write_bytes("deaf", "", 1s).is_closed()
+    expect receive("ann") == "PING\n"
   })
 }
 
