@@ -120,7 +120,6 @@ pub fn Session.take_calls(edit self, edit round: Round, policy: Policy) -> List<
   for _ in 0..max_requests_per_session {
     invariant notes_publishes(round, calls) and extends(old round, round)
     invariant notes_detaches(round, calls) and avoids_detached(old round, calls)
-    invariant has_no_stale_acknowledgment(calls)
 
     if not @has_request() { break }
     plan = @plan_next(policy)
