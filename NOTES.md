@@ -35,8 +35,8 @@
 - A subscriber may acknowledge messages that this connection hasn't been sent. They're then passed
   over, with no skip.
 - Once a connection has been replaced or dropped, no more of its acknowledgments take effect.
-- If a failing disk leaves it unknown whether a `DROP` was saved, the subscriber is disconnected with
-  `BYE unavailable`, as the operator is.
+- If a failing disk leaves it unknown whether a `DROP` was saved, the subscriber is disconnected
+  with `BYE unavailable`, as the operator is.
 - A name that's used again after `DROP` is a new subscriber. A topic is never removed.
 - When publishers flood a topic, they take turns and are slowed to the pace at which a prompt
   subscriber can be served.

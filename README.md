@@ -68,18 +68,54 @@ that got no reply may or may not have taken effect, so publishing it again may m
   Clients wait while a snapshot is made, which took half a second for a backlog of 1 GB.
 
 ## What's proved
-These are about the changes and reads of one topic, in src/topic.stet.
+The proofs are about calls that return, so they don't rule out a panic.
+
+**Topics and commands** (src/topic.stet, src/broker.stet), for every command that the engine runs:
 - A cursor never moves back and never passes the last number. An acknowledgment moves it to just
   that number, and a request about one subscriber leaves the others' cursors and caps alone.
+  A new subscriber starts at the end.
 - A message is removed only if every subscriber has acknowledged it or is over its cap. Messages
   that were already gone when a subscriber last attached don't count toward its lag.
-- After a publish, an acknowledgment, a new cap or a drop, messages are kept only if a subscriber
-  within its cap has yet to acknowledge the oldest of them.
-- Each message gets the next number, and a kept message never changes.
-- A read returns consecutive kept messages, from the first that was neither sent nor acknowledged,
-  and at least one if there is one. If any before that are gone, it reports exactly those as a skip.
+- Messages are kept only if a subscriber within its cap has yet to acknowledge the oldest of them.
+- Each message gets the next number, and a kept message never changes. A topic is never removed or
+  begun again.
+- A command or a query reaches the topic that it names, and a command leaves all others alone.
+- The rules refuse a command only for an unknown subscriber, a number past the end, or a new
+  subscriber that there's no room for, and it then changes nothing.
 
-The rest is only tested. That includes that a connection sends each read once and in order, that
-requests reach the right topic, who may act as an operator, that a slow client delays nobody, and
-that confirmed and delivered messages and cursors outlast crashes, power failures and a bad disk.
-A snapshot's cursors are checked against its messages as it's loaded.
+These stop at the state in memory. Saving it and loading it again are only tested.
+
+**Delivery** (src/delivery.stet, src/session.stet, src/event_loop.stet), down to the bytes that a
+connection's session writes:
+- An attach writes the cursor, and a `SKIP` of just the messages after it that are gone.
+- Each read writes the kept messages that come next after those that were sent, skipped or
+  acknowledged, in order and under their own numbers, and at least one if there is one. If the next
+  is gone, it writes the exact `SKIP` and `BYE cut_loose`. So no message is repeated or left out.
+- A publish wakes its topic's subscribers, and one rests only once it has been sent everything. In
+  a round of delivery, each that's awake and has under 64 KiB of output waiting makes one read.
+- No two connections are attached as one subscriber. A connection acknowledges only as itself, and
+  not after a `SUB` or `DROP` of its name in the same round.
+- A message is the rest of its `PUB` line, and has no CR or LF with which to forge another line.
+
+These are proved step by step, with a session calling the broker directly. It's only tested that the
+loop takes those steps in order, that the engine's replies reach the sessions that asked, that a
+drop ends its subscriber's connection, and that the output reaches the socket.
+
+**Operators** (src/session.stet):
+- A connection makes a `CAP`, `DROP` or `STATUS` only once the token library has accepted a token
+  from it. The reply to `AUTH` is one of three fixed lines, so it can't show a token.
+
+That the right tokens are accepted, and that none reaches the log or the disk, is only tested.
+
+## What's only tested
+Besides the parts named above:
+- That what was confirmed or delivered outlasts crashes, power failures and a bad disk. That covers
+  messages, cursors, caps, drops and what a skip excuses (src/main.tests).
+- That every line on every connection agrees with a plain model, over two topics and restarts
+  (src/event_loop.tests).
+- That nothing is trimmed too soon while clients act at once and the broker fails. `always` checks
+  the engine's state as it's seen between rounds (src/trimming.tests).
+- That a slow, silent or broken client doesn't hold up the others, as far as Limits says.
+- Parsing, apart from a message's bytes, and the sizes and limits above (test/load.py).
+
+As a snapshot is loaded, its cursors and skips are checked against its messages at run time.
