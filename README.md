@@ -98,8 +98,9 @@ connection's session writes:
 - A message is the rest of its `PUB` line, and has no CR or LF with which to forge another line.
 
 These are proved step by step, with a session calling the broker directly. It's only tested that the
-loop takes those steps in order, that the engine's replies reach the sessions that asked, that a
-drop ends its subscriber's connection, and that the output reaches the socket.
+loop takes those steps in order, that a parsed request becomes the matching command, that the
+engine's replies reach the sessions that asked, that a drop ends its subscriber's connection, and
+that the output reaches the socket.
 
 **Operators** (src/session.stet):
 - A connection makes a `CAP`, `DROP` or `STATUS` only once the token library has accepted a token
