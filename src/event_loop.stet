@@ -11,11 +11,13 @@ import ./protocol { Farewell }
 import ./round { Round, has_no_stale_acknowledgment, notes_detaches, notes_publishes }
 import ./session { Policy, Session }
 
-const limits = conns.Limits {
-  max_unsent_bytes: 256 << 10,
-  max_connections: 1_000,
-  idle_timeout: 5m,
-  write_timeout: 60s,
+fn socket_limits(max_connections: Size) -> conns.Limits {
+  conns.Limits {
+    max_unsent_bytes: 256 << 10,
+    max_connections,
+    idle_timeout: 5m,
+    write_timeout: 60s,
+  }
 }
 
 // A subscriber on a quiet topic would otherwise reach the idle timeout.
@@ -31,7 +33,8 @@ type SessionId = Int
 
 type Server {
   policy: Policy,
-  sockets: Conns<SessionId> = Conns<SessionId>.new(limits),
+  max_connections: Size,
+  sockets: Conns<SessionId>,
   sessions: Map<SessionId, Session> = Map(),
   next_id: SessionId = 0,
   round_number: Int = 0,
@@ -45,8 +48,14 @@ type Server {
   }
 
 // Serves clients until this task is canceled.
-pub fn serve(listening: net.ConnId, policy: Policy) {
-  var server = Server { policy, next_heartbeat: Clock.monotonic() + heartbeat_interval }
+pub fn serve(listening: net.ConnId, policy: Policy, max_connections: Size) {
+  var server = Server {
+    policy,
+    max_connections,
+    sockets: Conns<SessionId>.new(socket_limits(max_connections)),
+    next_heartbeat: Clock.monotonic() + heartbeat_interval,
+  }
+
   while not tasks.is_canceled() {
     timeout = if server.has_work() { 0s } else { server.next_deadline() - Clock.monotonic() }
     tasks.limit_waits(timeout, () => server.sockets.wait_and_accept([listening]))
@@ -97,7 +106,7 @@ data Eviction { id: SessionId, due: MonotonicTime }
 // When every place is taken, the connection that has been silent longest has to give up its own.
 // Otherwise a client that only opens connections would shut out all new ones.
 fn Server.next_eviction(self) -> Eviction? {
-  if @sessions.size < limits.max_connections { return none }
+  if @sessions.size < @max_connections { return none }
   evictions = @sessions.filter_map((id, session) => {
     session.silent_since.map(since => Eviction { id, due: since + first_request_timeout })
   })

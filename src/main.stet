@@ -23,7 +23,9 @@ data Options is cli.Cli {
 
 // The exit code is 2 for a bad option, 3 if the data is in use, 4 if it's damaged, and 1 for any
 // other failure.
-fn main() {
+fn main() { run(max_connections: 1_000) }
+
+pub fn run(max_connections: Size) {
   system.private_file_modes()  // so that this machine's other users can't read what it saves
   options = cli.read<Options>("broker")
   policy = Policy { default_cap: options.default_cap, operators: read_operators() }
@@ -35,7 +37,7 @@ fn main() {
       state_machine.Config<broker.Command> { may_grow: broker.may_grow },
       execute: Broker.execute,
       look_up: Broker.look_up,
-      serve: () => serve(options.listen, policy),
+      serve: () => serve(options.listen, policy, max_connections),
     )
   }
 }
@@ -48,12 +50,12 @@ fn read_operators() -> config.Tokens {
   }
 }
 
-fn serve(address: net.Address, policy: Policy) {
+fn serve(address: net.Address, policy: Policy, max_connections: Size) {
   _serving = serving.begin()
   listening = net.listen(address.host, address.port)
   Console.line("listening on {address}")
   tasks.cancel_when(
-    () => event_loop.serve(listening.id(), policy),
+    () => event_loop.serve(listening.id(), policy, max_connections),
     () => { _ = Signal.wait_for_term() },
   )
 }

@@ -4,20 +4,20 @@ import ./main
 
 pub const token = "0123456789abcdef"
 
+pub fn settings(default_cap: Int) -> List<Text> {
+  [
+    "--listen",
+    "127.0.0.1:8090",
+    "--data",
+    "data",
+    "--default-cap",
+    "{default_cap}",
+    "OPERATORS=olga:{token}",
+  ]
+}
+
 pub fn with_broker(default_cap: Int = 100, scene: fn()) {
-  scenarios.run(
-    main.main,
-    settings: [
-      "--listen",
-      "127.0.0.1:8090",
-      "--data",
-      "data",
-      "--default-cap",
-      "{default_cap}",
-      "OPERATORS=olga:{token}",
-    ],
-    scene,
-  )
+  scenarios.run(main.main, settings: settings(default_cap), scene)
 }
 
 // Sends text on the named connection, which stays open, and returns what arrives within a second.

@@ -110,7 +110,7 @@ fn main() {
       look_up: Broker.look_up,
       serve: () => {
         listening = net.listen("127.0.0.1", 8090)
-        tasks.cancel_when(() => event_loop.serve(listening.id(), policy), () => watch_engine())
+        tasks.cancel_when(() => event_loop.serve(listening.id(), policy, 100), () => watch_engine())
       },
     )
   }

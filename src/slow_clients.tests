@@ -1,0 +1,45 @@
+// These tests run the real program with clients that read slowly or not at all. They use the
+// simulated network directly, since a scene's own connections read whenever they write.
+import net
+import server/scenarios { wait, write_bytes }
+import ./main as program
+import ./scenes { send, settings }
+
+with scenarios
+
+// A thousand simulated connections would be slow. test/load.py tries the real number.
+const places = 8
+
+fn main() { program.run(max_connections: places) }
+
+fn with_broker(scene: fn()) {
+  scenarios.run(main, settings: settings(default_cap: 1_000), scene)
+}
+
+// Opens a connection and sends the requests, without reading anything.
+fn open(requests: Str) -> net.Conn {
+  connection = net.connect("127.0.0.1", 8090)
+  expect Net.write(connection, requests) is :sent
+  wait(100ms)
+  connection
+}
+
+fn publish(count: Int, size: Int) {
+  expect send("publisher", "PUB t {"x".repeat(size)}\n".repeat(count)).count("OK") == count
+}
+
+// ## Places
+
+// Takes every place that's left with silent connections, and then makes a request on one more.
+fn expect_room_among_silent_connections() {
+  _silent = List.filled_by(places, _ => open(""))
+  expect write_bytes("newcomer", "PUB other x\n", 5s).bytes() == "OK 1\n"
+}
+
+test "silent connections make room for a new client" {
+  with_broker(() => {
+    expect send("ann", "SUB t ann\n") == "OK 0\n"
+    expect_room_among_silent_connections()
+    expect send("ann", "PUB t a\n") == "OK 1\nMSG 1 a\n"
+  })
+}
