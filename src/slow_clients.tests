@@ -43,3 +43,12 @@ test "silent connections make room for a new client" {
     expect send("ann", "PUB t a\n") == "OK 1\nMSG 1 a\n"
   })
 }
+
+test "they do so while a replaced connection has yet to read its goodbye" {
+  with_broker(() => {
+    _old = open("SUB t ann\n")
+    publish(3, 60_000)
+    _ = send("new", "SUB t ann\n")
+    expect_room_among_silent_connections()
+  })
+}
