@@ -3,7 +3,7 @@
 import net
 import server/scenarios { wait, write_bytes }
 import ./main as program
-import ./scenes { send, settings }
+import ./scenes { send, settings, token }
 
 with scenarios
 
@@ -49,6 +49,29 @@ test "they do so while a replaced connection has yet to read its goodbye" {
     _old = open("SUB t ann\n")
     publish(3, 60_000)
     _ = send("new", "SUB t ann\n")
+    expect_room_among_silent_connections()
+  })
+}
+
+type Ending = replaced | dropped | cut_loose | bad_request | finished_sending
+
+fn end(connection: net.Conn, ending: Ending) {
+  match ending {
+    :replaced => _ = send("successor", "SUB t ann\n")
+    :dropped => _ = send("olga", "AUTH {token}\nDROP t ann\n")
+    :cut_loose => _ = send("olga", "AUTH {token}\nCAP t ann 0\nPUB t x\n")
+    :bad_request => expect Net.write(connection, "HELLO\n") is :sent
+    :finished_sending => Net.shutdown(connection)
+  }
+}
+
+// The backlogs reach into each buffer between the broker and the client, and past them all.
+test "they do so however another connection is ending, and whatever it has left unread" {
+  with_broker(() => {
+    ann = open("SUB t ann\n")
+    publish(each(1, 3, 6, 12), 60_000)
+    end(ann, each(Ending.all))
+    wait(each(0s, 10s))
     expect_room_among_silent_connections()
   })
 }
