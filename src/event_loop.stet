@@ -35,7 +35,7 @@ type Server {
   policy: Policy,
   max_connections: Size,
   sockets: Conns<SessionId>,
-  sessions: Map<SessionId, Session> = Map(),
+  sessions: Map<SessionId, Session> = Map(),  // one for each socket, even while it's closing
   next_id: SessionId = 0,
   round_number: Int = 0,
   next_heartbeat: MonotonicTime,
@@ -92,7 +92,7 @@ fn Server.handle_events(edit self) {
         if @sockets.add(@next_id, socket) { @sessions[@next_id] = session }
         @next_id += 1
       }
-      // A socket outlasts its session while it's closing.
+      // A socket that was reset may still have events, after its session has gone.
       :data(id, bytes) => if edit @sessions.get(id) is some(session) { session.receive(bytes) }
       :read_closed(id) => if edit @sessions.get(id) is some(session) { session.end_input() }
       :writable(_) => {}  // `flush` tries again in every round.
@@ -227,19 +227,16 @@ fn Server.send_heartbeats_if_due(edit self) {
 
 // Hands each session's output to its socket, if that has room, and closes those that are done.
 fn Server.flush(edit self) {
-  var finished = List<SessionId>()
   for id, edit session in @sessions {
     if not session.output.is_empty() and @sockets.send(id, session.output) is not :full {
       session.mark_sent()
     }
 
     @sockets.pause(id, not session.wants_input())
-    if session.is_over() and session.output.is_empty() { finished.push(id) }
-  }
-
-  for id in finished {
-    @sockets.close(id)
-    @sessions.swap_remove(id)
+    if session.is_due_to_close() {
+      @sockets.close(id)
+      session.mark_closing()
+    }
   }
 }
 

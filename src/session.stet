@@ -35,6 +35,7 @@ pub type Session {
   has_input_ended: Bool = false,
   pub readonly output: List<u8> = [],
   has_said_goodbye: Bool = false,
+  is_closing: Bool = false,
   subscription: Subscription? = none,
   is_operator: Bool = false,
   pub readonly last_turn: Int,  // the last round in which it made a call, or the one it began in
@@ -322,8 +323,18 @@ pub fn Session.say_goodbye(edit self, reason: Farewell) {
 
 pub fn Session.mark_sent(edit self) { @output = [] }
 
-// Whether nothing more will be added to the output.
-pub fn Session.is_over(self) -> Bool {
+// ## Closing
+
+// Whether the socket has been handed all the output that there will be, and has yet to be closed.
+pub fn Session.is_due_to_close(self) -> Bool {
   is_behind = @subscription?.may_be_behind else false
-  @has_said_goodbye or (@has_input_ended and not @input.is_ready() and not is_behind)
+  is_over = @has_said_goodbye or (@has_input_ended and not @input.is_ready() and not is_behind)
+  is_over and @output.is_empty() and not @is_closing
+}
+
+// If the client ended the session, the close is all the goodbye that it gets.
+pub fn Session.mark_closing(edit self) {
+  @is_closing = true
+  @has_said_goodbye = true
+  @subscription = none
 }
