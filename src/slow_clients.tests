@@ -1,7 +1,9 @@
 // These tests run the real program with clients that read slowly or not at all. They use the
 // simulated network directly, since a scene's own connections read whenever they write.
 import net
+import tasks
 import server/scenarios { wait, write_bytes }
+import ./lines { Lines }
 import ./main as program
 import ./scenes { send, settings, token }
 
@@ -26,6 +28,48 @@ fn open(requests: Str) -> net.Conn {
 
 fn publish(count: Int, size: Int) {
   expect send("publisher", "PUB t {"x".repeat(size)}\n".repeat(count)).count("OK") == count
+}
+
+// ## Slow subscribers
+
+// It reads a bufferful, and works through all of that before it reads again. So it may go a long
+// time between reads, as a real client seems to, whose system reports them in large steps.
+type Worker { connection: net.Conn, input: Lines = Lines(1 << 20), done: Int = 0 }
+
+fn Worker.new() -> Worker { Worker { connection: open("SUB t ann\n") } }
+
+// The next line that isn't a reply or a heartbeat, or none if the connection has ended.
+fn Worker.next_line(edit self) -> Text? {
+  loop {
+    while not @input.is_ready() {
+      var bytes = List<u8>()
+      if tasks.limit_waits(5s, () => Net.read(@connection, edit bytes, 64 << 10)) is not :ok(_) {
+        return none
+      }
+
+      @input.add(bytes)
+    }
+
+    line = (@input.peek() else panic("no line is that long")).utf8_lossy()
+    @input.advance()
+    if line != "PING" and not line.starts_with("OK ") { return line }
+  }
+}
+
+// Spends this long on the next message, and acknowledges it.
+fn Worker.work(edit self, pause: Duration) {
+  expect (@next_line() else "the end").starts_with("MSG {@done + 1} ")
+  @done += 1
+  wait(pause)
+  expect Net.write(@connection, "ACK {@done}\n") is :sent
+}
+
+test "a subscriber that works slowly through a backlog stays attached" {
+  with_broker(() => {
+    var ann = Worker()
+    publish(200, 1_000)
+    for _ in 0..200 { ann.work(2s) }
+  })
 }
 
 // ## Places
