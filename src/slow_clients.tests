@@ -15,7 +15,7 @@ const places = 8
 fn main() { program.run(max_connections: places) }
 
 fn with_broker(scene: fn()) {
-  scenarios.run(main, settings: settings(default_cap: 1_000), scene)
+  scenarios.run(main, settings: settings(default_cap: 10_000), scene)
 }
 
 // Opens a connection and sends the requests, without reading anything.
@@ -56,10 +56,14 @@ fn Worker.next_line(edit self) -> Text? {
   }
 }
 
-// Spends this long on the next message, and acknowledges it.
-fn Worker.work(edit self, pause: Duration) {
+fn Worker.take_message(edit self) {
   expect (@next_line() else "the end").starts_with("MSG {@done + 1} ")
   @done += 1
+}
+
+// Spends this long on the next message, and acknowledges it.
+fn Worker.work(edit self, pause: Duration) {
+  @take_message()
   wait(pause)
   expect Net.write(@connection, "ACK {@done}\n") is :sent
 }
@@ -69,6 +73,48 @@ test "a subscriber that works slowly through a backlog stays attached" {
     var ann = Worker()
     publish(200, 1_000)
     for _ in 0..200 { ann.work(2s) }
+  })
+}
+
+type MessageSize = Int where 200 <= it <= 65_536
+type Seconds = Int where 1 <= it <= 59
+
+// It's more than all the buffers between the broker and a client hold.
+const backlog_size = 900_000
+
+test "whatever its pace, one that acknowledges each minute gets every message" (
+  size: MessageSize,
+  seconds: Seconds,
+) {
+  with_broker(() => {
+    var ann = Worker()
+    count = backlog_size / size
+    publish(count, size)
+    for _ in 0..min(count, 150.ceil_div(seconds)) { ann.work(1s * seconds) }
+    while ann.done < count { ann.take_message() }
+  })
+}
+
+test "so does one that reads each minute and never acknowledges" {
+  with_broker(() => {
+    var ann = Worker()
+    publish(15, 60_000)
+    while ann.done < 15 {
+      ann.take_message()
+      wait(25s)
+    }
+  })
+}
+
+test "one that does neither is reset after a minute" {
+  with_broker(() => {
+    var ann = Worker()
+    publish(each(3, 15), 60_000)
+    ann.work(each(0s, 45s))
+    wait(55s)
+    expect Net.peek(ann.connection) is :has_input
+    wait(20s)
+    expect Net.peek(ann.connection) is :broken
   })
 }
 
