@@ -61,8 +61,10 @@ that got no reply may or may not have taken effect, so publishing it again may m
   no quota for each client, so one that makes a request on each of 1,000 connections shuts out new
   ones until it closes some or they time out. One that floods the broker slows every round of
   requests, and one that fills its memory or disk gets the others' publishes refused too.
-- It closes a connection that's silent both ways for 5 minutes, or that reads nothing for a minute
-  while output is waiting.
+- It closes a connection that's silent both ways for 5 minutes, or that shows no progress for a
+  minute while output is waiting. A client's system reports reading only in steps of 64 KB or more,
+  so a subscriber's requests count as progress too. One that works slowly through a backlog should
+  send an `ACK` at least once a minute, even if it repeats the last.
 - Kept messages are in memory as well as on disk. At 70% of the memory limit (`STET_MEMORY=2G`, or
   else the machine's), publishes and new subscribers are refused until subscribers catch up.
   Clients wait while a snapshot is made, which took half a second for a backlog of 1 GB.

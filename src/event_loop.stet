@@ -16,7 +16,7 @@ fn socket_limits(max_connections: Size) -> conns.Limits {
     max_unsent_bytes: 256 << 10,
     max_connections,
     idle_timeout: 5m,
-    write_timeout: 60s,
+    write_timeout: forever,  // `reset_stalled_if_due` takes its place.
   }
 }
 
@@ -25,6 +25,11 @@ const heartbeat_interval = 1m
 
 // How long a connection that hasn't made a request keeps its place, when all of them are taken.
 const first_request_timeout = 2s
+
+// How long a client may show no progress while output waits for it. Its system reports what it has
+// read only in large steps, so a subscriber's requests count as progress too.
+const stall_timeout = 1m
+const stall_check_interval = 5s
 
 // How long a shutdown waits for clients to read what they have been sent.
 const shutdown_timeout = 4s
@@ -39,6 +44,8 @@ type Server {
   next_id: SessionId = 0,
   round_number: Int = 0,
   next_heartbeat: MonotonicTime,
+  stalls: Map<SessionId, Stall> = Map(),
+  next_stall_check: MonotonicTime,
 }
   // No two connections are attached as one subscriber, so they can't both be sent its messages.
   claim every one_id, one in @sessions {
@@ -54,6 +61,7 @@ pub fn serve(listening: net.ConnId, policy: Policy, max_connections: Size) {
     max_connections,
     sockets: Conns<SessionId>.new(socket_limits(max_connections)),
     next_heartbeat: Clock.monotonic() + heartbeat_interval,
+    next_stall_check: Clock.monotonic(),
   }
 
   while not tasks.is_canceled() {
@@ -61,6 +69,7 @@ pub fn serve(listening: net.ConnId, policy: Policy, max_connections: Size) {
     tasks.limit_waits(timeout, () => server.sockets.wait_and_accept([listening]))
     server.handle_events()
     server.evict_if_due()
+    server.reset_stalled_if_due()
 
     // A round isn't cut short, or its clients wouldn't learn what became of their requests.
     tasks.uncanceled(forever, () => {
@@ -81,7 +90,8 @@ fn Server.has_work(self) -> Bool {
 }
 
 fn Server.next_deadline(self) -> MonotonicTime {
-  min(@next_heartbeat, @next_eviction()?.due else @next_heartbeat)
+  next_timer = min(@next_heartbeat, @next_stall_check)
+  min(next_timer, @next_eviction()?.due else next_timer)
 }
 
 fn Server.handle_events(edit self) {
@@ -93,7 +103,10 @@ fn Server.handle_events(edit self) {
         @next_id += 1
       }
       // A socket that was reset may still have events, after its session has gone.
-      :data(id, bytes) => if edit @sessions.get(id) is some(session) { session.receive(bytes) }
+      :data(id, bytes) => if edit @sessions.get(id) is some(session) {
+        session.receive(bytes)
+        if session.attached_as() is not none { @stalls.swap_remove(id) }
+      }
       :read_closed(id) => if edit @sessions.get(id) is some(session) { session.end_input() }
       :writable(_) => {}  // `flush` tries again in every round.
       :closed(id, _) => @sessions.swap_remove(id)
@@ -116,9 +129,36 @@ fn Server.next_eviction(self) -> Eviction? {
 
 fn Server.evict_if_due(edit self) {
   if @next_eviction() is some(eviction) and eviction.due <= Clock.monotonic() {
-    @sockets.abort(eviction.id)
-    @sessions.swap_remove(eviction.id)
+    @reset(eviction.id)
   }
+}
+
+// Output is waiting for a client, whose system has taken this many bytes in all.
+data Stall { bytes_taken: Int, since: MonotonicTime }
+
+fn Server.reset_stalled_if_due(edit self) {
+  now = Clock.monotonic()
+  if now < @next_stall_check { return }
+  @next_stall_check = now + stall_check_interval
+
+  earlier = replace(edit @stalls, Map())
+  for id, session in @sessions {
+    if @sockets.unsent_bytes(id) == 0 { continue }
+    bytes_taken = Net.bytes_written(session.socket) - Net.unacked_bytes(session.socket)
+    @stalls[id] = match earlier.get(id) {
+      some(stall) if stall.bytes_taken == bytes_taken => stall
+      else => Stall { bytes_taken, since: now }
+    }
+  }
+
+  for id, stall in copy @stalls {
+    if now - stall.since >= stall_timeout { @reset(id) }
+  }
+}
+
+fn Server.reset(edit self, id: SessionId) {
+  @sockets.abort(id)
+  @sessions.swap_remove(id)
 }
 
 fn Server.run_requests(edit self) {

@@ -30,7 +30,7 @@ type Subscription {
 }
 
 pub type Session {
-  socket: net.ConnId,
+  pub readonly socket: net.ConnId,
   input: Lines = Lines(protocol.max_line_size),
   has_input_ended: Bool = false,
   pub readonly output: List<u8> = [],
