@@ -118,6 +118,18 @@ test "one that does neither is reset after a minute" {
   })
 }
 
+// ## Goodbyes
+
+test "a subscriber that's cut loose while it works through its messages is told of the skip" {
+  with_broker(() => {
+    var ann = Worker()
+    publish(100, 1_000)
+    _ = send("olga", "AUTH {token}\nCAP t ann 100\nPUB t x\n")
+    for _ in 0..100 { ann.work(100ms) }
+    expect ann.next_line() == "SKIP 101 101" and ann.next_line() == "BYE cut_loose"
+  })
+}
+
 // ## Places
 
 // Takes every place that's left with silent connections, and then makes a request on one more.
