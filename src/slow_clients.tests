@@ -130,6 +130,57 @@ test "a subscriber that's cut loose while it works through its messages is told 
   })
 }
 
+type Ending = replaced | dropped | cut_loose | bad_request | finished_sending
+
+fn end(connection: net.Conn, ending: Ending) {
+  match ending {
+    :replaced => _ = send("successor", "SUB t ann\n")
+    :dropped => _ = send("olga", "AUTH {token}\nDROP t ann\n")
+    :cut_loose => _ = send("olga", "AUTH {token}\nCAP t ann 0\nPUB t x\n")
+    :bad_request => expect Net.write(connection, "HELLO\n") is :sent
+    :finished_sending => Net.shutdown(connection)
+  }
+}
+
+// A client that took a drop or a replacement for a broken connection would attach again.
+test "however a slow subscriber is ended, it gets whole messages in order, and then the reason" {
+  with_broker(() => {
+    var ann = Worker()
+    publish(each(3, 10, 90), 10_000)
+    ending = each(Ending.replaced, Ending.dropped, Ending.cut_loose, Ending.bad_request)
+    end(ann.connection, ending)
+
+    pause = each(1s, 20s)
+    var line = ann.next_line() else "the end"
+    while line.starts_with("MSG") {
+      ann.done += 1
+      expect line == "MSG {ann.done} {"x".repeat(10_000)}"
+      wait(pause)
+      expect Net.write(ann.connection, "ACK 0\n") is :sent
+      line = ann.next_line() else "the end"
+    }
+
+    if ending is :cut_loose {
+      expect line.starts_with("SKIP {ann.done + 1} ")
+      line = ann.next_line() else "the end"
+    }
+
+    expect line == "BYE {ending.name}" and ann.next_line() is none
+  })
+}
+
+test "any other client that goes on sending after its goodbye is soon reset" {
+  with_broker(() => {
+    client = open("HELLO\n")
+    for _ in 0..4 {
+      _ = Net.write(client, "PUB t x\n")
+      wait(1s)
+    }
+
+    expect Net.write(client, "PUB t x\n") is :closed
+  })
+}
+
 // ## Places
 
 // Takes every place that's left with silent connections, and then makes a request on one more.
@@ -155,20 +206,15 @@ test "they do so while a replaced connection has yet to read its goodbye" {
   })
 }
 
-type Ending = replaced | dropped | cut_loose | bad_request | finished_sending
-
-fn end(connection: net.Conn, ending: Ending) {
-  match ending {
-    :replaced => _ = send("successor", "SUB t ann\n")
-    :dropped => _ = send("olga", "AUTH {token}\nDROP t ann\n")
-    :cut_loose => _ = send("olga", "AUTH {token}\nCAP t ann 0\nPUB t x\n")
-    :bad_request => expect Net.write(connection, "HELLO\n") is :sent
-    :finished_sending => Net.shutdown(connection)
-  }
+test "connections that have had their goodbye make room too, even if they stay open" {
+  with_broker(() => {
+    _replaced = List.filled_by(places, _ => open("SUB t ann\n"))
+    expect write_bytes("newcomer", "PUB other x\n", 5s).bytes() == "OK 1\n"
+  })
 }
 
 // The backlogs reach into each buffer between the broker and the client, and past them all.
-test "they do so however another connection is ending, and whatever it has left unread" {
+test "there's room however another connection is ending, and whatever it has left unread" {
   with_broker(() => {
     ann = open("SUB t ann\n")
     publish(each(1, 3, 6, 12), 60_000)
