@@ -51,12 +51,15 @@ are `past_the_end`, `not_attached`, `attached` (a connection can be only one sub
 `too_long`, `bad_token`, `replaced` (another connection attached by your name), `cut_loose` (it
 follows a `SKIP`, and you can attach again), `dropped`, `unavailable` and `stopping`. A request
 that got no reply may or may not have taken effect, so publishing it again may make a duplicate.
+A subscriber's connection stays open until it has read that far and closes it, within the limits
+below. What it sends after the `BYE` was written is ignored.
 
 ## Limits
 - It's for a trusted network. There's no TLS, and any client can publish or attach by any name.
 - A topic can have 10,000 subscribers.
 - It serves 1,000 connections at once, and further ones wait. While all 1,000 are taken, it makes
-  room by resetting the oldest connection that has been open for 2 seconds without a request.
+  room by resetting the connection that has waited longest, and at least 2 seconds, before its
+  first request or after its `BYE`.
 - A slow or broken client doesn't hold up the others, but that stops at what they all share. There's
   no quota for each client, so one that makes a request on each of 1,000 connections shuts out new
   ones until it closes some or they time out. One that floods the broker slows every round of
@@ -65,6 +68,7 @@ that got no reply may or may not have taken effect, so publishing it again may m
   minute while output is waiting. A client's system reports reading only in steps of 64 KB or more,
   so a subscriber's requests count as progress too. One that works slowly through a backlog should
   send an `ACK` at least once a minute, even if it repeats the last.
+- A shutdown gives clients up to 4 seconds to read what they have been sent.
 - Kept messages are in memory as well as on disk. At 70% of the memory limit (`STET_MEMORY=2G`, or
   else the machine's), publishes and new subscribers are refused until subscribers catch up.
   Clients wait while a snapshot is made, which took half a second for a backlog of 1 GB.

@@ -23,8 +23,9 @@ fn socket_limits(max_connections: Size) -> conns.Limits {
 // A subscriber on a quiet topic would otherwise reach the idle timeout.
 const heartbeat_interval = 1m
 
-// How long a connection that hasn't made a request keeps its place, when all of them are taken.
-const first_request_timeout = 2s
+// How long a connection keeps its place before its first request or after its goodbye, when all of
+// them are taken.
+const unused_timeout = 2s
 
 // How long a client may show no progress while output waits for it. Its system reports what it has
 // read only in large steps, so a subscriber's requests count as progress too.
@@ -105,7 +106,7 @@ fn Server.handle_events(edit self) {
       // A socket that was reset may still have events, after its session has gone.
       :data(id, bytes) => if edit @sessions.get(id) is some(session) {
         session.receive(bytes)
-        if session.attached_as() is not none { @stalls.swap_remove(id) }
+        if session.has_attached { @stalls.swap_remove(id) }
       }
       :read_closed(id) => if edit @sessions.get(id) is some(session) { session.end_input() }
       :writable(_) => {}  // `flush` tries again in every round.
@@ -116,15 +117,15 @@ fn Server.handle_events(edit self) {
 
 data Eviction { id: SessionId, due: MonotonicTime }
 
-// When every place is taken, the connection that has been silent longest has to give up its own.
+// When every place is taken, the connection that has been unused longest has to give up its own.
 // Otherwise a client that only opens connections would shut out all new ones.
 fn Server.next_eviction(self) -> Eviction? {
   if @sessions.size < @max_connections { return none }
   evictions = @sessions.filter_map((id, session) => {
-    session.silent_since.map(since => Eviction { id, due: since + first_request_timeout })
+    session.unused_since.map(since => Eviction { id, due: since + unused_timeout })
   })
 
-  evictions.min_by(eviction => eviction.id)
+  evictions.min_by(eviction => (eviction.due, eviction.id))
 }
 
 fn Server.evict_if_due(edit self) {
@@ -274,8 +275,10 @@ fn Server.flush(edit self) {
 
     @sockets.pause(id, not session.wants_input())
     if session.is_due_to_close() {
-      @sockets.close(id)
-      session.mark_closing()
+      // A subscriber may have many messages to work through before it reaches its goodbye. Once the
+      // socket was closed, its next acknowledgment would draw a reset. So it closes first.
+      if session.has_attached { @sockets.shutdown(id) } else { @sockets.close(id) }
+      session.mark_closing(Clock.monotonic())
     }
   }
 }

@@ -37,9 +37,12 @@ pub type Session {
   has_said_goodbye: Bool = false,
   is_closing: Bool = false,
   subscription: Subscription? = none,
+  pub readonly has_attached: Bool = false,  // This stays true after its goodbye.
   is_operator: Bool = false,
   pub readonly last_turn: Int,  // the last round in which it made a call, or the one it began in
-  pub readonly silent_since: MonotonicTime?,  // when it began, until its first line has arrived
+
+  // When it began, until its first line has arrived. Later, when its goodbye was sent.
+  pub readonly unused_since: MonotonicTime?,
 }
   claim not @has_said_goodbye or @subscription is none
 
@@ -70,14 +73,15 @@ spec fn stays_in_place(before: Session, after: Session) -> Bool {
 pub fn Session.new(socket: net.ConnId, round_number: Int, now: MonotonicTime) -> Session {
   claim not result.is_operator and result.subscription is none
 
-  Session { socket, last_turn: round_number, silent_since: now }
+  Session { socket, last_turn: round_number, unused_since: now }
 }
 
 // ## Requests
 
 pub fn Session.receive(edit self, bytes: [u8]) {
-  if not @has_said_goodbye { @input.add(bytes) }
-  if @input.is_ready() { @silent_since = none }
+  if @has_said_goodbye { return }
+  @input.add(bytes)
+  if @input.is_ready() { @unused_since = none }
 }
 
 pub fn Session.end_input(edit self) { @has_input_ended = true }
@@ -290,6 +294,7 @@ pub fn Session.reply(edit self, reply: Reply) {
       @say("OK {cursor}")
       if skip is some(skipped) { @report(skipped) }
       @subscription = Subscription { id, sent: skip?.last else cursor }
+      @has_attached = true
     }
     :answered(:dropped(_)) => @say("OK")
     :looked_up(:batch(batch)) => @deliver(batch)
@@ -333,7 +338,8 @@ pub fn Session.is_due_to_close(self) -> Bool {
 }
 
 // If the client ended the session, the close is all the goodbye that it gets.
-pub fn Session.mark_closing(edit self) {
+pub fn Session.mark_closing(edit self, now: MonotonicTime) {
+  if @has_said_goodbye { @unused_since = now }
   @is_closing = true
   @has_said_goodbye = true
   @subscription = none

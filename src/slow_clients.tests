@@ -169,6 +169,17 @@ test "however a slow subscriber is ended, it gets whole messages in order, and t
   })
 }
 
+test "an ended subscriber that never closes is closed once it has been silent for five minutes" {
+  with_broker(() => {
+    ann = open("SUB t ann\n")
+    end(ann, :replaced)
+    wait(5m + 10s)
+    _ = Net.write(ann, "ACK 0\n")
+    wait(1s)
+    expect Net.write(ann, "ACK 0\n") is :closed
+  })
+}
+
 test "any other client that goes on sending after its goodbye is soon reset" {
   with_broker(() => {
     client = open("HELLO\n")
