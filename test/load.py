@@ -158,15 +158,15 @@ def a_full_broker_refuses_more_and_can_be_drained():
             assert reply == b"OK %d" % count and count < 2_048
         assert count > 512
 
-        # The refused message took memory too, so there may be a little room again. An operator's
-        # requests aren't refused, so they can use that up.
-        olga = operator()
-        olga.socket.sendall(b"".join(b"CAP ballast %0128d 0\n" % index for index in range(5_000)))
-        assert [olga.line() for _ in range(5_000)] == [b"OK 0"] * 5_000
-        assert Client().ask(b"SUB t newcomer") == b"ERR full"
-
+        # The refused message took memory too, so there may be a little room again. With a lower
+        # limit there's none.
         broker.kill()
+        broker.environment["STET_MEMORY"] = "120M"
         broker.start()
+        assert Client().ask(b"SUB t newcomer") == b"ERR full"
+        assert operator().ask(b"CAP t newcomer 9") == b"ERR full"
+        assert operator().ask(b"CAP t ann 2000000") == b"OK 0"
+
         ann = subscriber(b"t", b"ann")
         for number in range(1, count + 1):
             assert ann.line() == b"MSG %d %s" % (number, LARGEST_MESSAGE)
