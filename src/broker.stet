@@ -67,6 +67,11 @@ pub fn Broker.execute(edit self, command: Command) -> Answer fails Refusal {
     was_carried_out(before, topic_in(self, named), command, result)
   }
 
+  // Any command that can run while memory is short adds no topic, message or subscriber.
+  claim if not may_grow(command) and not has_found_room(command) {
+    @topics.has(named) == (old @topics).has(named) and adds_nothing(before, topic_in(self, named))
+  }
+
   match command {
     :publish(topic, message) => :published(@open_topic(topic).publish(message))
     :attach(id, cap_if_new, has_room_if_new) => {
@@ -149,6 +154,13 @@ spec fn keeps_the_rules(before: Topic, after: Topic, command: Command) -> Bool {
     and (command is :drop(_) or topic.cursors_only_advance(before, after))
     and (command is :publish(_, _) or last_of(after) == last_of(before))
     and (not topic.keeps_only_needed(before) or topic.keeps_only_needed(after))
+}
+
+spec fn has_found_room(command: Command) -> Bool { command is :attach(_, _, true) }
+
+spec fn adds_nothing(before: Topic, after: Topic) -> Bool {
+  after.kept.size <= before.kept.size
+    and every subscriber_name, _ in after.subscribers { before.subscribers.has(subscriber_name) }
 }
 
 spec fn is_allowed(before: Topic, command: Command) -> Bool {
