@@ -17,6 +17,7 @@ pub type Command =
   | acknowledge(SubscriberId, Number)
   | set_cap(SubscriberId, Cap)
   | drop(SubscriberId)
+  | change_cap(SubscriberId, Cap)  // This is `set_cap` when there's no room for a new subscriber.
 
 pub Command is Bytes
 
@@ -42,11 +43,11 @@ pub fn is_out_of_room(failure: error.Error) -> Bool { failure.status == 507 }
 pub fn Broker.new() -> Broker { Broker {} }
 
 // When memory is short, only publishes are refused outright, so that subscribers and operators can
-// still drain the topics. An attach says for itself whether it may add a subscriber.
+// still drain the topics. The others say for themselves whether they may add a subscriber.
 pub fn may_grow(command: Command) -> Bool {
   match command {
     :publish(_, _) => true
-    :attach(_, _, _) | :acknowledge(_, _) | :set_cap(_, _) | :drop(_) => false
+    :attach(_, _, _) | :acknowledge(_, _) | :set_cap(_, _) | :change_cap(_, _) | :drop(_) => false
   }
 }
 
@@ -82,6 +83,10 @@ pub fn Broker.execute(edit self, command: Command) -> Answer fails Refusal {
     }
     :acknowledge(id, number) => :acknowledged(@topic_of(id).acknowledge(id.name, number))
     :set_cap(id, cap) => :capped(@open_topic(id.topic).set_cap(id.name, cap))
+    :change_cap(id, cap) => {
+      if not @has_subscriber(id) { fail Refusal.full }
+      :capped(@topic_of(id).set_cap(id.name, cap))
+    }
     :drop(id) => {
       @topic_of(id).drop_subscriber(id.name)
       :dropped(id)
@@ -143,7 +148,8 @@ pub spec fn last_of(state: Topic) -> Int { state.removed + state.kept.size }
 spec fn topic_named_by(command: Command) -> Name {
   match command {
     :publish(topic_name, _) => topic_name
-    :attach(id, _, _) | :acknowledge(id, _) | :set_cap(id, _) | :drop(id) => id.topic
+    :attach(id, _, _) | :acknowledge(id, _) | :drop(id) => id.topic
+    :set_cap(id, _) | :change_cap(id, _) => id.topic
   }
 }
 
@@ -156,7 +162,10 @@ spec fn keeps_the_rules(before: Topic, after: Topic, command: Command) -> Bool {
     and (not topic.keeps_only_needed(before) or topic.keeps_only_needed(after))
 }
 
-spec fn has_found_room(command: Command) -> Bool { command is :attach(_, _, true) }
+// A session makes these only while there's memory to spare.
+pub spec fn has_found_room(command: Command) -> Bool {
+  command is :attach(_, _, true) | :set_cap(_, _)
+}
 
 spec fn adds_nothing(before: Topic, after: Topic) -> Bool {
   after.kept.size <= before.kept.size
@@ -171,7 +180,7 @@ spec fn is_allowed(before: Topic, command: Command) -> Bool {
     }
     :acknowledge(id, number) => before.subscribers.has(id.name) and number <= last_of(before)
     :set_cap(id, _) => topic.has_place_for(before, id.name)
-    :drop(id) => before.subscribers.has(id.name)
+    :change_cap(id, _) | :drop(id) => before.subscribers.has(id.name)
   }
 }
 
@@ -203,7 +212,7 @@ spec fn was_carried_out(before: Topic, after: Topic, command: Command, answer: A
         and after.subscribers.get(id.name) == Subscriber { ..was, cursor }
         and topic.leaves_others_alone(before, after, id.name)
     }
-    :set_cap(id, cap) => {
+    :set_cap(id, cap) | :change_cap(id, cap) => {
       answer is :capped(cursor)
         and cursor == cursor_in(before, id.name)
         and after.subscribers.get(id.name) is some(now)

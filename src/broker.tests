@@ -34,6 +34,7 @@ type Step =
   | acknowledge(Person, behind: Small)
   | acknowledge_too_far(Person)
   | set_cap(Person, Small)
+  | change_cap(Person, Small)
   | drop(Person)
   | restart
 
@@ -75,6 +76,14 @@ fn take_step(edit broker: Broker, edit expected: Model, subject: Subject, step: 
     :set_cap(person, cap) => {
       expect broker.execute(:set_cap(id_in(subject, person), cap))
         == :capped(expected.set_cap(person, cap))
+    }
+    :change_cap(person, cap) => {
+      command: Command = :change_cap(id_in(subject, person), cap)
+      if expected.members.has(person) {
+        expect broker.execute(command) == :capped(expected.set_cap(person, cap))
+      } else {
+        expect broker.execute(command) fails :full
+      }
     }
     :drop(person) => if expected.drop(person) {
       expect broker.execute(:drop(id_in(subject, person))) == :dropped(id_in(subject, person))

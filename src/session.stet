@@ -103,7 +103,8 @@ spec fn may_make(session: Session, call: Call) -> Bool {
     :execute(:publish(_, _)) => true
     :execute(:attach(_, _, _)) => session.subscription is none
     :execute(:acknowledge(id, _)) => session.subscription?.id == id
-    :execute(:set_cap(_, _) | :drop(_)) | :look_up(:status(_)) => session.is_operator
+    :execute(:set_cap(_, _) | :change_cap(_, _) | :drop(_)) | :look_up(:status(_)) =>
+      session.is_operator
     :look_up(:read(_, _)) => false
   }
 }
@@ -155,6 +156,10 @@ pub fn Session.take_calls(edit self, edit round: Round, policy: Policy) -> List<
 }
 
 fn Session.plan_next(self, policy: Policy) -> Plan {
+  claim if result is :call(:execute(command)) and broker.has_found_room(command) {
+    config.has_memory_for_growth returned true
+  }
+
   line = @input.peek() else return :end(:too_long)
 
   // A bad line ends the session, since the client may be speaking another protocol, as a browser
@@ -171,7 +176,8 @@ fn Session.plan_next(self, policy: Policy) -> Plan {
       :call(:execute(:acknowledge(subscription.id, number)))
     }
     :sign_in(token) => :sign_in(token)
-    :set_cap(id, cap) => @as_operator(:execute(:set_cap(id, cap)))
+    :set_cap(id, cap) if config.has_memory_for_growth() => @as_operator(:execute(:set_cap(id, cap)))
+    :set_cap(id, cap) => @as_operator(:execute(:change_cap(id, cap)))
     :drop(id) => @as_operator(:execute(:drop(id)))
     :status(topic_name) => @as_operator(:look_up(:status(topic_name)))
   }
