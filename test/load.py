@@ -174,6 +174,22 @@ def a_full_broker_refuses_more_and_can_be_drained():
         assert Client().publish(b"t", LARGEST_MESSAGE, 100) == confirmations(count + 1, count + 100)
 
 
+def a_broker_full_of_small_messages_has_room_once_most_are_acknowledged():
+    with Broker("small", STET_MEMORY="32M"):
+        olga = operator()
+        assert olga.ask(b"CAP t ann 1000000") == b"OK 0"
+        while olga.publish(b"t", b"", 10_000)[-1] != b"ERR full":
+            pass
+        count = int(operator().ask(b"STATUS t").split()[1])
+
+        ann = subscriber(b"t", b"ann")
+        for number in range(1, count + 1):
+            assert ann.line() == b"MSG %d " % number
+        for number in range(100, count - 200, 100):
+            assert ann.ask(b"ACK %d" % number) == b"OK %d" % number
+        assert olga.publish(b"t", LARGEST_MESSAGE, 20) == confirmations(count + 1, count + 20)
+
+
 def a_client_that_has_finished_sending_gets_its_replies():
     with Broker("half-closed"):
         client = Client()
@@ -191,6 +207,7 @@ for check in [
     a_new_client_waits_while_every_connection_is_in_use,
     a_topic_takes_the_most_subscribers,
     a_full_broker_refuses_more_and_can_be_drained,
+    a_broker_full_of_small_messages_has_room_once_most_are_acknowledged,
     a_client_that_has_finished_sending_gets_its_replies,
 ]:
     began = time.monotonic()
