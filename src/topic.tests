@@ -1,3 +1,5 @@
+import tasks
+
 fn Topic.publish_several(edit self, count: Int) {
   for _ in 0..count { _ = @publish("message {@last() + 1}".bytes) }
 }
@@ -80,4 +82,45 @@ test "a lower cap cuts a subscriber loose at once, and a higher one takes it bac
   expect topic.set_cap("ann", 4) == 0
   topic.publish_several(1)
   expect topic.removed == 3 and topic.skip_after(0) == Skip { first: 1, last: 3 }
+}
+
+// ## Memory
+
+type Stride = Int where 1 <= it <= 5_000
+type Remnant = Int where 0 <= it <= 200
+
+// Makes forty topics in turn, and returns whether they fit in the memory that a few full ones take.
+fn fit_together(make_topic: fn() -> Topic) -> Bool {
+  tasks.isolated(
+    limits: tasks.Limits { memory: 4 << 20 },
+    () => List.filled_by(40, _ => make_topic()).size == 40,
+  ) catch _ {
+    false
+  }
+}
+
+test "a topic gives back a backlog's memory, however it's acknowledged" (
+  stride: Stride,
+  remnant: Remnant,
+) {
+  expect fit_together(() => {
+    var topic = Topic()
+    _ = topic.attach("ann", 10_000)
+    for _ in 0..10_000 { _ = topic.publish([]) }
+    while topic.kept.size > remnant {
+      _ = topic.acknowledge("ann", min(topic.removed + stride, 10_000 - remnant))
+    }
+
+    topic
+  })
+}
+
+test "a topic gives back the memory of the subscribers that it drops" {
+  remnant = each(0, 1, 100)
+  expect fit_together(() => {
+    var topic = Topic()
+    for index in 0..2_000 { _ = topic.attach("s{index}", 1) }
+    for index in remnant..2_000 { topic.drop_subscriber("s{index}") }
+    topic
+  })
 }
