@@ -36,6 +36,7 @@ pub type Topic {
   pub readonly removed: Number = 0,  // Messages up to this one are gone, and the rest are kept.
   pub readonly kept: Deque<Message> = Deque(),
   pub readonly subscribers: Map<Name, Subscriber> = Map(),
+  most_kept: Size = 0,  // the longest that `kept` has been as it was trimmed, since it last shrank
 }
   // A cursor never passes the last number.
   claim every _, subscriber in @subscribers { subscriber.cursor <= @removed + @kept.size }
@@ -204,6 +205,9 @@ pub fn Topic.drop_subscriber(edit self, subscriber_name: Name) fails Refusal {
 
   if not @subscribers.has(subscriber_name) { fail Refusal.unknown_subscriber }
   @subscribers.swap_remove(subscriber_name)
+
+  // A Map keeps its room as it empties, so shrink it each time that it halves.
+  if u64(@subscribers.size).count_ones() <= 1 { @subscribers.shrink_to_fit() }
   @trim()
 }
 
@@ -215,8 +219,15 @@ fn Topic.trim(edit self) {
 
   floor = @slowest_position()
   if floor <= @removed { return }
+  @most_kept = max(@most_kept, @kept.size)
   remove_first(edit @kept, floor - @removed)
   @removed = floor
+
+  // A Deque keeps its room as it empties. This copies fewer messages than were removed meanwhile.
+  if @kept.size <= @most_kept / 4 {
+    @kept.shrink_to_fit()
+    @most_kept = @kept.size
+  }
 }
 
 // The number up to which nobody needs the messages.
@@ -244,9 +255,6 @@ fn remove_first(edit messages: Deque<Message>, count: Int) {
   claim every index in 0..messages.size { messages[index] == (old messages)[index + count] }
 
   for _ in 0..count { messages.pop_front() }
-
-  // A Deque keeps its room as it empties. This copies fewer messages than were just removed.
-  if messages.size < count { messages.shrink_to_fit() }
 }
 
 // ## Reading
