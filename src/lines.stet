@@ -7,12 +7,18 @@ pub type Lines {
   end: Size = 0,    // where its LF is, or the buffer's size if that hasn't arrived
 } where start <= end <= buffer.size
   claim not @buffer[@start..@end].has('\n')
+  claim @end == @buffer.size or @buffer[@end] == '\n'
+
+// The input that has arrived and hasn't been dropped.
+spec fn unread(lines: Lines) -> [u8] { lines.buffer[lines.start..] }
 
 pub fn Lines.new(max_size: Size) -> Lines { Lines { max_size } }
 
 pub fn Lines.add(edit self, bytes: [u8]) {
+  claim unread(self) == unread(old self) + bytes
+
   @buffer.extend(bytes)
-  @find_end()
+  @end = find_end(@buffer, @end)
 }
 
 // Whether the next line has all arrived, or is already too long.
@@ -24,6 +30,9 @@ pub fn Lines.peek(self) -> [u8]? {
 
   // A message with an LF in it could forge a line for its subscribers.
   claim if result is some(found) { not found.has('\n') }
+  claim if result is some(found) {
+    (found + ['\n']).is_prefix_of(unread(self)) or (found + ['\r', '\n']).is_prefix_of(unread(self))
+  }
 
   if @is_too_long() { return none }
   line = @buffer[@start..@end]
@@ -32,15 +41,18 @@ pub fn Lines.peek(self) -> [u8]? {
 
 // Drops the line that `peek` returned.
 pub fn Lines.advance(edit self) {
-  @end += 1
-  @start = @end
-  if @start > @buffer.size / 2 {
-    self = Lines { max_size: @max_size, buffer: copy @buffer[@start..] }
-  }
+  claim unread(old self) == old @buffer[@start..@end] + ['\n'] + unread(self)
 
-  @find_end()
+  start = @end + 1
+  if start > @buffer.size / 2 {
+    buffer = copy @buffer[start..]
+    self = Lines { max_size: @max_size, end: find_end(buffer, 0), buffer }
+  } else {
+    @end = find_end(@buffer, start)
+    @start = start
+  }
 }
 
 fn Lines.is_too_long(self) -> Bool { @end - @start > @max_size }
 
-fn Lines.find_end(edit self) { @end += @buffer[@end..].find_or_end('\n') }
+fn find_end(buffer: [u8], from: Size) -> Size { from + buffer[from..].find_or_end('\n') }

@@ -229,6 +229,9 @@ pub fn Session.note_publishes(edit self, round: Round) {
 // The query for the next messages, if there may be some and the client has room for them. Its
 // reply has to be passed to `reply` before this is asked again.
 pub fn Session.next_read(self) -> Query? {
+  // So sessions that aren't attached as the same subscriber can't be sent the same one's messages.
+  claim if result is some(:read(id, _)) { @attached_as() == id }
+
   subscription = try @subscription
   if not subscription.may_be_behind or @output.size >= max_output_size_for_messages { return none }
   :read(subscription.id, subscription.sent)
