@@ -12,6 +12,13 @@
   so they don't, and any client can act as any subscriber. Operators need a token.
 - **Should one client be limited to a share of the connections?** The spec gives no quota, and
   clients have no identity, so there's none. Rule 7 stops there: see Limits in README.md.
+- **May an unused topic be removed, or the number of topics be limited?** A removed topic would use
+  its numbers again, against rule 5, so all are kept. Any client can therefore fill the broker for
+  good by publishing to new names. The alternative is that only an operator creates a topic.
+- **Should fewer connections be served when memory is small?** The spec gives no sizes, so it's
+  always 1,000, and their buffers can take the broker past a limit under 2 GB.
+- **Should a full disk leave room for draining?** It doesn't, since a `SUB`, `ACK` or `DROP` has to
+  be saved (rule 6). The alternative is a limit on the data's size, at which only publishes stop.
 
 ## Rules that must always hold
 1. My cursor only moves forward, and never passes the topic's last number.
@@ -42,4 +49,4 @@
   subscriber can be served.
 - A client that closes its sending side still gets its replies and its backlog. An unfinished last
   line is ignored.
-- While the disk is full, `SUB` and `ACK` are refused too, since they have to be saved.
+- While memory is full, an operator can still change a cap or drop a subscriber, but can't add one.

@@ -63,7 +63,9 @@ below. What it sends after the `BYE` was written is ignored.
 - A slow or broken client doesn't hold up the others, but that stops at what they all share. There's
   no quota for each client, so one that makes a request on each of 1,000 connections shuts out new
   ones until it closes some or they time out. One that floods the broker slows every round of
-  requests, and one that fills its memory or disk gets the others' publishes refused too.
+  requests, and one that fills its memory gets the others' publishes refused too.
+- A publish or an `ACK` takes time for each subscriber of its topic. When 900 subscribers each sent
+  1,000 `ACK`s at once, every client waited 3.5 seconds. One `ACK` for many messages avoids that.
 - It closes a connection that's silent both ways for 5 minutes, or that shows no progress for a
   minute while output is waiting. A client's system reports reading only in steps of 64 KB or more,
   so a subscriber's requests count as progress too. One that works slowly through a backlog should
@@ -72,6 +74,13 @@ below. What it sends after the `BYE` was written is ignored.
 - Kept messages are in memory as well as on disk. At 70% of the memory limit (`STET_MEMORY=2G`, or
   else the machine's), publishes and new subscribers are refused until subscribers catch up.
   Clients wait while a snapshot is made, which took half a second for a backlog of 1 GB.
+- Millions of tiny messages in one topic can lower that 70% until the next start, as the log says.
+- A topic takes memory for good, even with nothing kept. Half a million filled a broker of 128 MB,
+  and only a higher limit then lets it take publishes again. So don't make a topic for each job.
+- A subscriber that's behind takes about half a megabyte of buffers. They count toward the 70%, but
+  aren't stopped by it, so give 1,000 subscribers a limit of at least 2 GB.
+- While the disk is full, every request that changes anything is refused, even `SUB`, `ACK` and
+  `DROP`. So clients can't drain it, and someone has to free some room.
 
 ## What's proved
 The proofs are about calls that return, so they don't rule out a panic.
@@ -88,6 +97,8 @@ The proofs are about calls that return, so they don't rule out a panic.
 - A command or a query reaches the topic that it names, and a command leaves all others alone.
 - The rules refuse a command only for an unknown subscriber, a number past the end, or a new
   subscriber that there's no room for, and it then changes nothing.
+- A `SUB` or `CAP` adds a topic or a subscriber only if there was memory to spare as the request was
+  taken. Refusing publishes, and giving memory back, are only tested.
 
 These stop at the state in memory. Saving it and loading it again are only tested.
 
@@ -101,12 +112,13 @@ connection's session writes:
   a round of delivery, each that's awake and has under 64 KiB of output waiting makes one read.
 - No two connections are attached as one subscriber. A connection acknowledges only as itself, and
   not after a `SUB` or `DROP` of its name in the same round.
-- A message is the rest of its `PUB` line, and has no CR or LF with which to forge another line.
+- Input is split into lines without losing or changing a byte. A message is the rest of its `PUB`
+  line, and has no CR or LF with which to forge another line.
 
 These are proved step by step, with a session calling the broker directly. It's only tested that the
-loop takes those steps in order, that a parsed request becomes the matching command, that the
-engine's replies reach the sessions that asked, that a drop ends its subscriber's connection, and
-that the output reaches the socket.
+loop takes those steps in order, that each request gets its turn and becomes the matching command,
+that the engine's replies reach the sessions that asked, that a drop ends its subscriber's
+connection, and that the output reaches the socket.
 
 **Operators** (src/session.stet):
 - A connection makes a `CAP`, `DROP` or `STATUS` only once the token library has accepted a token
@@ -123,6 +135,7 @@ Besides the parts named above:
 - That nothing is trimmed too soon while clients act at once and the broker fails. `always` checks
   the engine's state as it's seen between rounds (src/trimming.tests).
 - That a slow, silent or broken client doesn't hold up the others, as far as Limits says.
+- That a slow subscriber stays attached, and gets to read its goodbye (src/slow_clients.tests).
 - Parsing, apart from a message's bytes, and the sizes and limits above (test/load.py).
 
 As a snapshot is loaded, its cursors and skips are checked against its messages at run time.
