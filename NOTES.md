@@ -1,24 +1,7 @@
 # Notes
 
 ## Open questions
-- **Does a topic with no subscribers keep its messages?** The spec discards what every subscriber
-  has acknowledged, so such a topic keeps nothing. An operator can register a subscriber before it
-  first attaches.
-- **Where does a new subscriber start?** After the topic's last message, so that what it gets
-  doesn't depend on how slow the others are.
-- **Can a subscriber that was cut loose come back?** Yes. When it attaches again it's told what it
-  missed and gets all that's still kept. The skipped messages no longer count toward its lag.
-- **Must publishers and subscribers sign in?** The spec says only that subscribers attach by name,
-  so they don't, and any client can act as any subscriber. Operators need a token.
-- **Should one client be limited to a share of the connections?** The spec gives no quota, and
-  clients have no identity, so there's none. Rule 7 stops there: see Limits in README.md.
-- **May an unused topic be removed, or the number of topics be limited?** A removed topic would use
-  its numbers again, against rule 5, so all are kept. Any client can therefore fill the broker for
-  good by publishing to new names. The alternative is that only an operator creates a topic.
-- **Should fewer connections be served when memory is small?** The spec gives no sizes, so it's
-  always 1,000, and their buffers can take the broker past a limit under 2 GB.
-- **Should a full disk leave room for draining?** It doesn't, since a `SUB`, `ACK` or `DROP` has to
-  be saved (rule 6). The alternative is a limit on the data's size, at which only publishes stop.
+There are none.
 
 ## Rules that must always hold
 1. My cursor only moves forward, and never passes the topic's last number.
@@ -31,6 +14,9 @@
 7. A slow or broken client doesn't hold up the others.
 
 ## Other rules
+- A topic with no subscribers keeps nothing. An operator can add a subscriber before it attaches.
+- A subscriber that was cut loose may come back. It's told what it missed and gets all that's still
+  kept, and the skipped messages no longer count toward its lag.
 - A subscriber exactly at its cap is within it. A cap of 0 holds nothing back.
 - Lag counts every unacknowledged message, sent or not. So a burst larger than the cap can cut loose
   even an attached subscriber.
