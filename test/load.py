@@ -54,11 +54,14 @@ class Client:
         self.socket.sendall(request + b"\n")
         return self.line()
 
-    def publish(self, topic, message, count):
-        """Sends the messages without waiting for each reply, and returns the replies."""
+    def ask_all(self, requests):
+        """Sends the requests without waiting for each reply, and returns the replies."""
         with ThreadPoolExecutor(1) as pool:
-            pool.submit(self.socket.sendall, b"PUB %s %s\n" % (topic, message) * count)
-            return [self.line() for _ in range(count)]
+            pool.submit(self.socket.sendall, b"\n".join(requests) + b"\n")
+            return [self.line() for _ in requests]
+
+    def publish(self, topic, message, count):
+        return self.ask_all([b"PUB %s %s" % (topic, message)] * count)
 
 
 def subscriber(topic, name, cursor=0):
@@ -190,6 +193,15 @@ def a_broker_full_of_small_messages_has_room_once_most_are_acknowledged():
         assert olga.publish(b"t", LARGEST_MESSAGE, 20) == confirmations(count + 1, count + 20)
 
 
+def a_topic_for_each_job_does_not_fill_the_broker():
+    with Broker("jobs", STET_MEMORY="128M"):
+        client = Client()
+        assert client.ask(b"PUB orders x") == b"OK 1"
+        replies = client.ask_all([b"PUB job-%d x" % index for index in range(600_000)])
+        assert client.ask(b"PUB orders y") == b"OK 2"
+        assert replies == [b"OK 1"] * 99_999 + [b"ERR too_many_topics"] * 500_001
+
+
 def a_client_that_has_finished_sending_gets_its_replies():
     with Broker("half-closed"):
         client = Client()
@@ -208,6 +220,7 @@ for check in [
     a_topic_takes_the_most_subscribers,
     a_full_broker_refuses_more_and_can_be_drained,
     a_broker_full_of_small_messages_has_room_once_most_are_acknowledged,
+    a_topic_for_each_job_does_not_fill_the_broker,
     a_client_that_has_finished_sending_gets_its_replies,
 ]:
     began = time.monotonic()
