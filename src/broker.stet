@@ -68,6 +68,9 @@ pub fn Broker.execute(edit self, command: Command) -> Answer fails Refusal {
     was_carried_out(before, topic_in(self, named), command, result)
   }
 
+  // Only an operator's command takes the number of topics past the limit.
+  claim command is :set_cap(_, _) or @topics.size <= max(old @topics.size, 100_000)
+
   // Any command that can run while memory is short adds no topic, message or subscriber.
   claim if not may_grow(command) and not has_found_room(command) {
     @topics.has(named) == (old @topics).has(named) and adds_nothing(before, topic_in(self, named))
