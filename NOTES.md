@@ -10,8 +10,11 @@ There are none.
    of any gap.
 4. A message isn't kept once everyone has acknowledged it or has been cut loose.
 5. A topic numbers its messages 1, 2, 3 and so on, and a number never stands for two messages.
-6. What the broker has confirmed or delivered outlasts a crash or a power failure.
+6. What the broker has confirmed or delivered outlasts a crash or a power failure, and what it
+   refused stays undone, whatever options it restarts with.
 7. A slow or broken client doesn't hold up the others.
+8. Only an operator can take the number of topics past the limit, and the limit never stops a topic
+   that exists.
 
 ## Other rules
 - A topic with no subscribers keeps nothing. An operator can add a subscriber before it attaches.

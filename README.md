@@ -9,6 +9,8 @@ lag cap is cut loose, and is told what it missed. A change is on disk before any
     OPERATORS=olga:change-this-token tmp/main --listen 127.0.0.1:7000 --data data --default-cap 100000
 
 `--default-cap` is the lag cap, in messages, that a new subscriber has until an operator changes it.
+`--max-topics` is 100,000 if it's left out. While the broker has that many topics or more, only an
+operator's `CAP` can begin another, so 0 leaves that to operators alone.
 `OPERATORS` is optional, and has `name:token` pairs with commas between them. SIGTERM stops the
 broker cleanly. Stop it that way before you run a new build on the same data.
 
@@ -45,7 +47,8 @@ Between replies, an attached subscriber also gets:
 
 `ERR reason` means that the request changed nothing, though later ones are still run. The reasons
 are `past_the_end`, `not_attached`, `attached` (a connection can be only one subscriber),
-`not_operator`, `unknown_subscriber`, `too_many_subscribers`, and `full` (of memory or disk).
+`not_operator`, `unknown_subscriber`, `too_many_subscribers`, `too_many_topics`, and `full` (of
+memory or disk). `attached` and `full` come before `too_many_topics`.
 
 `BYE reason` comes just before the broker closes the connection. The reasons are `bad_request`,
 `too_long`, `bad_token`, `replaced` (another connection attached by your name), `cut_loose` (it
@@ -75,8 +78,8 @@ below. What it sends after the `BYE` was written is ignored.
   else the machine's), publishes and new subscribers are refused until subscribers catch up.
   Clients wait while a snapshot is made, which took half a second for a backlog of 1 GB.
 - Millions of tiny messages in one topic can lower that 70% until the next start, as the log says.
-- A topic takes memory for good, even with nothing kept. Half a million filled a broker of 128 MB,
-  and only a higher limit then lets it take publishes again. So don't make a topic for each job.
+- A topic is never removed, so it takes memory and counts toward `--max-topics` for good, even with
+  nothing kept. So don't make a topic for each job.
 - A subscriber that's behind takes about half a megabyte of buffers. They count toward the 70%, but
   aren't stopped by it, so give 1,000 subscribers a limit of at least 2 GB.
 - While the disk is full, every request that changes anything is refused, even `SUB`, `ACK` and
@@ -96,7 +99,9 @@ The proofs are about calls that return, so they don't rule out a panic.
   begun again.
 - A command or a query reaches the topic that it names, and a command leaves all others alone.
 - The rules refuse a command only for an unknown subscriber, a number past the end, or a new
-  subscriber that there's no room for, and it then changes nothing.
+  subscriber or topic that there's no room for, and it then changes nothing.
+- Only a `CAP` takes the number of topics past the limit that a command is saved with, and the limit
+  never stops a topic that exists. That it's the limit from `--max-topics` is only tested.
 - A `SUB` or `CAP` adds a topic or a subscriber only if there was memory to spare as the request was
   taken. Refusing publishes, and giving memory back, are only tested.
 
@@ -129,9 +134,10 @@ That the right tokens are accepted, and that none reaches the log or the disk, i
 ## What's only tested
 Besides the parts named above:
 - That what was confirmed or delivered outlasts crashes, power failures and a bad disk. That covers
-  messages, cursors, caps, drops and what a skip excuses (src/main.tests).
-- That every line on every connection agrees with a plain model, over two topics and restarts
-  (src/event_loop.tests).
+  messages, cursors, caps, drops and what a skip excuses, and that a restart with another
+  `--max-topics` brings in nothing that was refused (src/main.tests).
+- That every line on every connection agrees with a plain model, over two topics, and restarts with
+  other limits (src/event_loop.tests).
 - That nothing is trimmed too soon while clients act at once and the broker fails. `always` checks
   the engine's state as it's seen between rounds (src/trimming.tests).
 - That a slow, silent or broken client doesn't hold up the others, as far as Limits says.

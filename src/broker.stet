@@ -21,6 +21,21 @@ pub type Command =
 
 pub Command is Bytes
 
+// How many topics there may be before only an operator can begin another.
+pub type TopicLimit = Int where it >= 0
+
+pub const no_topic_limit = Int.max_value()
+
+// What the log holds. A command is saved with the limit that it ran under, so that it has the same
+// outcome when it's run again, whatever options the broker has restarted with.
+pub data Entry { command: Command, max_topics: TopicLimit }
+
+pub Entry is Bytes {
+  is_saved = true
+  version = 2
+  fn upgrade(take old: Command) -> Entry { Entry { command: old, max_topics: no_topic_limit } }
+}
+
 pub type Answer =
   | published(Number)
   | attached(SubscriberId, cursor: Number, skip: Skip?)
@@ -33,25 +48,50 @@ pub type QueryResult = batch(Batch) | unknown_subscriber | status(Status)
 
 pub data Status { last: Number, kept: Size, subscribers: Map<Name, Subscriber> }
 
-pub shared port Engine = state_machine.Machine<Broker, Command, Query, Answer, Refusal, QueryResult>
+pub shared port Engine = state_machine.Machine<Broker, Entry, Query, Answer, Refusal, QueryResult>
 pub type Call = state_machine.Call<Command, Query>
 pub type Reply = state_machine.Reply<Answer, Refusal, QueryResult>
 
 // A command that failed for lack of room had no effect. After any other failure it may be saved.
 pub fn is_out_of_room(failure: error.Error) -> Bool { failure.status == 507 }
 
+// The call as the engine takes it.
+pub fn with_limit(take call: Call, max_topics: TopicLimit) -> state_machine.Call<Entry, Query> {
+  claim match old call {
+    :execute(command) => result == :execute(Entry { command, max_topics })
+    :look_up(query) => result == :look_up(query)
+  }
+
+  match take call {
+    :execute(command) => :execute(Entry { command, max_topics })
+    :look_up(query) => :look_up(query)
+  }
+}
+
 pub fn Broker.new() -> Broker { Broker {} }
 
 // When memory is short, only publishes are refused outright, so that subscribers and operators can
 // still drain the topics. The others say for themselves whether they may add a subscriber.
-pub fn may_grow(command: Command) -> Bool {
-  match command {
+pub fn may_grow(entry: Entry) -> Bool {
+  match entry.command {
     :publish(_, _) => true
     :attach(_, _, _) | :acknowledge(_, _) | :set_cap(_, _) | :change_cap(_, _) | :drop(_) => false
   }
 }
 
-pub fn Broker.execute(edit self, command: Command) -> Answer fails Refusal {
+pub fn Broker.execute_entry(edit self, entry: Entry) -> Answer fails Refusal {
+  claim before Broker.execute(_, command, max_topics) {
+    command == entry.command and max_topics == entry.max_topics
+  }
+
+  @execute(entry.command, entry.max_topics)
+}
+
+pub fn Broker.execute(
+  edit self,
+  command: Command,
+  max_topics: TopicLimit = no_topic_limit,
+) -> Answer fails Refusal {
   // A command reaches only the topic that it names, and no topic is removed.
   claim every other: Name {
     other == topic_named_by(command) or identical(@topics.get(other), (old @topics).get(other))
@@ -61,25 +101,38 @@ pub fn Broker.execute(edit self, command: Command) -> Answer fails Refusal {
 
   spec named = topic_named_by(command)
   spec before = topic_in(old self, named)
+  spec is_over_limit = command is :publish(_, _) | :attach(_, _, _)
+    and not (old @topics).has(named)
+    and old @topics.size >= max_topics
   claim keeps_the_rules(before, topic_in(self, named), command)
-  claim succeeds == is_allowed(before, command)
-  claim if fails { identical(topic_in(self, named), before) }
+  claim succeeds == (is_allowed(before, command) and not is_over_limit)
+  claim if fails {
+    identical(topic_in(self, named), before) and @topics.size == old @topics.size
+  }
+
   claim if succeeds {
     was_carried_out(before, topic_in(self, named), command, result)
   }
 
   // Only an operator's command takes the number of topics past the limit.
-  claim command is :set_cap(_, _) or @topics.size <= max(old @topics.size, 100_000)
+  claim command is :set_cap(_, _) or @topics.size <= max(old @topics.size, max_topics)
+
+  // The limit never stops a topic that exists.
+  claim if (old @topics).has(named) { succeeds == is_allowed(before, command) }
 
   // Any command that can run while memory is short adds no topic, message or subscriber.
-  claim if not may_grow(command) and not has_found_room(command) {
+  claim if not may_grow(Entry { command, max_topics }) and not has_found_room(command) {
     @topics.has(named) == (old @topics).has(named) and adds_nothing(before, topic_in(self, named))
   }
 
   match command {
-    :publish(topic, message) => :published(@open_topic(topic).publish(message))
+    :publish(topic, message) => {
+      if not @may_open(topic, max_topics) { fail Refusal.too_many_topics }
+      :published(@open_topic(topic).publish(message))
+    }
     :attach(id, cap_if_new, has_room_if_new) => {
       if not has_room_if_new and not @has_subscriber(id) { fail Refusal.full }
+      if not @may_open(id.topic, max_topics) { fail Refusal.too_many_topics }
       edit topic = @open_topic(id.topic)
       cursor = topic.attach(id.name, cap_if_new)
       :attached(id, cursor, topic.skip_after(cursor))
@@ -134,6 +187,10 @@ fn Broker.has_subscriber(self, id: SubscriberId) -> Bool {
 
 fn Broker.topic_of(self, id: SubscriberId) -> edit Topic fails Refusal {
   @topics.get(id.topic) else fail Refusal.unknown_subscriber
+}
+
+fn Broker.may_open(self, topic: Name, max_topics: TopicLimit) -> Bool {
+  @topics.size < max_topics or @topics.has(topic)
 }
 
 // A topic begins when it's first used. It's never removed, or its numbers would be used again.

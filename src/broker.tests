@@ -1,7 +1,7 @@
 import bytes
 import sim
 import tasks
-import ./model { Model, Person, Small, Subject, default_cap, message_text }
+import ./model { Model, Person, Small, Subject, default_cap, is_one_too_many, message_text }
 
 fn id(subscriber: Name) -> SubscriberId { SubscriberId { topic: "t", name: subscriber } }
 
@@ -26,6 +26,12 @@ test "a snapshot keeps each topic's messages and subscribers apart" {
   expect broker.reloaded().topics == broker.topics
 }
 
+test "a command that was saved before there was a limit on topics runs with none" {
+  command: Command = :publish("t", "x".bytes)
+  expect bytes.try_decode<Entry>(bytes.encode(command))
+    == Entry { command, max_topics: no_topic_limit }
+}
+
 // ## A plain model
 
 type Step =
@@ -42,11 +48,26 @@ fn id_in(subject: Subject, person: Person) -> SubscriberId {
   SubscriberId { topic: subject.name, name: person.name }
 }
 
-fn take_step(edit broker: Broker, edit expected: Model, subject: Subject, step: Step) {
+fn take_step(
+  edit broker: Broker,
+  edit models: [Model; 2],
+  subject: Subject,
+  step: Step,
+  limit: Small,
+) {
+  is_refused = is_one_too_many(models, subject, limit)
+  edit expected = models[Int(subject)]
   match step {
+    :publish(_) if is_refused => {
+      expect broker.execute(:publish(subject.name, []), limit) fails :too_many_topics
+    }
+    :attach(person, true) if is_refused => {
+      command: Command = :attach(id_in(subject, person), default_cap, true)
+      expect broker.execute(command, limit) fails :too_many_topics
+    }
     :publish(count) => for _ in 0..count {
       number = expected.publish()
-      expect broker.execute(:publish(subject.name, message_text(subject, number).bytes))
+      expect broker.execute(:publish(subject.name, message_text(subject, number).bytes), limit)
         == :published(number)
     }
     :attach(person, has_room) => {
@@ -54,41 +75,43 @@ fn take_step(edit broker: Broker, edit expected: Model, subject: Subject, step: 
       if has_room or expected.members.has(person) {
         cursor = expected.attach(person)
         skip = expected.gap_after(cursor).map(((first, last)) => Skip { first, last })
-        expect broker.execute(command) == :attached(id_in(subject, person), cursor, skip)
+        expect broker.execute(command, limit) == :attached(id_in(subject, person), cursor, skip)
       } else {
-        expect broker.execute(command) fails :full
+        expect broker.execute(command, limit) fails :full
       }
     }
     :acknowledge(person, behind) => {
       number = max(expected.last - behind, 0)
       command: Command = :acknowledge(id_in(subject, person), number)
       if expected.members.has(person) {
-        expect broker.execute(command) == :acknowledged(expected.acknowledge(person, number))
+        expect broker.execute(command, limit) == :acknowledged(expected.acknowledge(person, number))
       } else {
-        expect broker.execute(command) fails :unknown_subscriber
+        expect broker.execute(command, limit) fails :unknown_subscriber
       }
     }
     :acknowledge_too_far(person) => if expected.members.has(person) {
       expect broker.execute(
-        :acknowledge(id_in(subject, person), expected.last + 1)
+        :acknowledge(id_in(subject, person), expected.last + 1),
+        limit,
       ) fails :past_the_end
     }
     :set_cap(person, cap) => {
-      expect broker.execute(:set_cap(id_in(subject, person), cap))
+      expect broker.execute(:set_cap(id_in(subject, person), cap), limit)
         == :capped(expected.set_cap(person, cap))
     }
     :change_cap(person, cap) => {
       command: Command = :change_cap(id_in(subject, person), cap)
       if expected.members.has(person) {
-        expect broker.execute(command) == :capped(expected.set_cap(person, cap))
+        expect broker.execute(command, limit) == :capped(expected.set_cap(person, cap))
       } else {
-        expect broker.execute(command) fails :full
+        expect broker.execute(command, limit) fails :full
       }
     }
     :drop(person) => if expected.drop(person) {
-      expect broker.execute(:drop(id_in(subject, person))) == :dropped(id_in(subject, person))
+      expect broker.execute(:drop(id_in(subject, person)), limit)
+        == :dropped(id_in(subject, person))
     } else {
-      expect broker.execute(:drop(id_in(subject, person))) fails :unknown_subscriber
+      expect broker.execute(:drop(id_in(subject, person)), limit) fails :unknown_subscriber
     }
     :restart => broker = broker.reloaded()
   }
@@ -114,10 +137,11 @@ fn compare(broker: Broker, expected: Model, subject: Subject) {
   }
 }
 
-test "the broker agrees with a plain model" (steps: List<(Subject, Step)>) {
+test "the broker agrees with a plain model" (steps: List<(Subject, Step, Small)>) {
   var broker = Broker(), models = [Model {}, Model {}]
-  for (subject, step) in steps {
-    take_step(edit broker, edit models[Int(subject)], subject, step)
+  for (subject, step, max_topics) in steps {
+    take_step(edit broker, edit models, subject, step, max_topics)
+    expect broker.topics.size == models.count(model => model.has_begun)
     for any_subject in Subject.all { compare(broker, models[Int(any_subject)], any_subject) }
   }
 }

@@ -27,6 +27,7 @@ pub fn attach_step(
   id: SubscriberId,
   cap: Cap,
   has_room: Bool,
+  max_topics: TopicLimit,
 ) {
   proved require not session.has_said_goodbye
 
@@ -41,17 +42,23 @@ pub fn attach_step(
       and is_in_step(session, state)
   }
 
-  session.reply(:answered(state.execute(:attach(id, cap, has_room))))
+  session.reply(:answered(state.execute(:attach(id, cap, has_room), max_topics)))
 }
 
 // This is any client's command.
-pub fn command_step(session: Session, edit state: Broker, round: Round, command: Command) {
+pub fn command_step(
+  session: Session,
+  edit state: Broker,
+  round: Round,
+  command: Command,
+  max_topics: TopicLimit,
+) {
   proved require is_in_step_during(round, session, state)
   proved require if command is :publish(topic_name, _) { round.has_published_to(topic_name) }
 
   claim is_in_step_during(round, session, state)
 
-  _ = state.execute(command)
+  _ = state.execute(command, max_topics)
 }
 
 pub fn wake_step(edit session: Session, state: Broker, round: Round) {

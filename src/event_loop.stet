@@ -5,7 +5,7 @@ import conns { Conns }
 import net
 import tasks
 import server/state_machine
-import ./broker { Call, Engine, SubscriberId }
+import ./broker { Call, Engine, Entry, Query, SubscriberId }
 import ./name { Name }
 import ./protocol { Farewell }
 import ./round { Round, has_no_stale_acknowledgment, notes_detaches, notes_publishes }
@@ -235,7 +235,9 @@ fn Server.deliver_messages(edit self) {
 fn Server.call_broker(edit self, askers: [SessionId], take calls: List<Call>) {
   if calls.is_empty() { return }
   drops = calls.map(call => if call is :execute(:drop(subscriber)) { subscriber } else { none })
-  for index, reply in state_machine.call_all(Engine, calls) {
+  var limited = List<state_machine.Call<Entry, Query>>()
+  for call in take calls { limited.push(broker.with_limit(call, @policy.max_topics)) }
+  for index, reply in state_machine.call_all(Engine, limited) {
     // The newer connection wins, since a client often reconnects before its old one is seen to die.
     if reply is :answered(:attached(subscriber, _, _)) { @detach(subscriber, :replaced) }
     if reply is :answered(:dropped(subscriber)) { @detach(subscriber, :dropped) }

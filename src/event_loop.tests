@@ -2,8 +2,8 @@
 // plain model's.
 import random
 import server/scenarios { close, kill, power_loss, send_sigterm, start, write_bytes }
-import ./model { Model, Person, Small, Subject, default_cap, message_text }
-import ./scenes { send, token, with_broker }
+import ./model { Model, Person, Small, Subject, default_cap, is_one_too_many, message_text }
+import ./scenes { send, settings, token, with_broker }
 
 with scenarios
 
@@ -16,7 +16,7 @@ type Step =
   | hang_up(Subject, Person)
   | set_cap(Subject, Person, Small)
   | drop(Subject, Person)
-  | restart(Ending)
+  | restart(Ending, max_topics: Small)
 
 type Steps = List<Step> where it.size <= 20
 
@@ -24,6 +24,7 @@ type Steps = List<Step> where it.size <= 20
 data Link { connection: Text, reached: Int }
 
 type World {
+  max_topics: Small,
   models: [Model; 2] = [Model {}, Model {}],
   links: Map<(Subject, Person), Link> = Map(),
   operator: Text = "",
@@ -84,6 +85,12 @@ fn World.attach(edit self, subject: Subject, person: Person) {
 
 fn World.take_step(edit self, step: Step) {
   match step {
+    :publish(subject, _) if is_one_too_many(@models, subject, @max_topics) => {
+      expect ask(@operator, "PUB {subject.name} refused\n") == "ERR too_many_topics\n"
+    }
+    :attach(subject, person) if is_one_too_many(@models, subject, @max_topics) => {
+      expect ask(@operator, "SUB {subject.name} {person.name}\n") == "ERR too_many_topics\n"
+    }
     // These are written together, so one round takes them all.
     :publish(subject, count) => {
       var requests = "", expected = ""
@@ -118,14 +125,15 @@ fn World.take_step(edit self, step: Step) {
       expect ask(@operator, "DROP {subject.name} {person.name}\n") == expected
       @expect_goodbye(subject, person, "dropped")
     }
-    :restart(ending) => {
+    :restart(ending, max_topics) => {
       match ending {
         :kill => kill()
         :power_loss => power_loss()
         :shutdown => send_sigterm()
       }
 
-      start([])
+      @max_topics = max_topics
+      start(settings(default_cap, ["--max-topics", "{max_topics}"]))
       @links.clear()
       @sign_in()
     }
@@ -143,9 +151,9 @@ fn expected_status(topic: Model) -> Text {
   lines
 }
 
-fn play(steps: [Step]) {
-  with_broker(default_cap, () => {
-    var world = World {}
+fn play(max_topics: Small, steps: [Step]) {
+  with_broker(default_cap, ["--max-topics", "{max_topics}"], () => {
+    var world = World { max_topics }
     world.sign_in()
     for step in steps {
       world.take_step(step)
@@ -159,13 +167,18 @@ fn play(steps: [Step]) {
   })
 }
 
-test "every connection gets just the lines that the plain model says" (steps: Steps) { play(steps) }
+test "every connection gets just the lines that the plain model says" (
+  max_topics: Small,
+  steps: Steps,
+) {
+  play(max_topics, steps)
+}
 
 // Short lists seldom have a subscriber that's cut loose, comes back and then outlasts a restart.
 test "the same holds through a long, busy run" (seed: u64) {
   set_time_limit(120s)
   var rng = random.new(seed)
-  play(List.filled_by(80, _ => draw_step(edit rng)))
+  play(rng.below(5), List.filled_by(80, _ => draw_step(edit rng)))
 }
 
 fn draw_step(edit rng: random.Rng) -> Step {
@@ -179,6 +192,6 @@ fn draw_step(edit rng: random.Rng) -> Step {
     15 => :hang_up(subject, person)
     16..=17 => :set_cap(subject, person, small)
     18 => :drop(subject, person)
-    else => :restart(Ending.all[rng.below(3)])
+    else => :restart(Ending.all[rng.below(3)], small)
   }
 }

@@ -1,4 +1,4 @@
-// broker --listen HOST:PORT --data FOLDER --default-cap COUNT
+// broker --listen HOST:PORT --data FOLDER --default-cap COUNT [--max-topics COUNT]
 //
 // A message broker with durable subscriber cursors. README.md describes its protocol.
 // OPERATORS lists who may set lag caps, as `name:token` pairs with commas between them.
@@ -10,15 +10,16 @@ import system
 import tasks
 import server/config
 import server/state_machine
-import ./broker { Broker, Engine }
+import ./broker { Broker, Engine, TopicLimit }
 import ./event_loop
 import ./session { Policy }
 import ./topic { Cap }
 
 data Options is cli.Cli {
-  listen: net.Address,  // where clients connect
-  data: cli.File,       // the folder that holds the topics and cursors
-  default_cap: Cap,     // the lag cap that a new subscriber starts with, in messages
+  listen: net.Address,               // where clients connect
+  data: cli.File,                    // the folder that holds the topics and cursors
+  default_cap: Cap,                  // the lag cap that a new subscriber starts with, in messages
+  max_topics: TopicLimit = 100_000,  // from this many on, only an operator can begin a topic
 }
 
 // The exit code is 2 for a bad option, 3 if the data is in use, 4 if it's damaged, and 1 for any
@@ -28,14 +29,19 @@ fn main() { run(max_connections: 1_000) }
 pub fn run(max_connections: Size) {
   system.private_file_modes()  // so that this machine's other users can't read what it saves
   options = cli.read<Options>("broker")
-  policy = Policy { default_cap: options.default_cap, operators: read_operators() }
+  policy = Policy {
+    default_cap: options.default_cap,
+    max_topics: options.max_topics,
+    operators: read_operators(),
+  }
+
   with Engine = state_machine.new() {
     state_machine.run(
       Engine,
       options.data.path(),
       Broker.new,
-      state_machine.Config<broker.Command> { may_grow: broker.may_grow },
-      execute: Broker.execute,
+      state_machine.Config<broker.Entry> { may_grow: broker.may_grow },
+      execute: Broker.execute_entry,
       look_up: Broker.look_up,
       serve: () => serve(options.listen, policy, max_connections),
     )

@@ -10,7 +10,12 @@ pub const default_cap = 3
 pub data Member { cursor: Int, cap: Int, excused: Int = 0 }
 
 // One topic. A message is known by its number.
-pub data Model { last: Int = 0, kept: List<Int> = [], members: Map<Person, Member> = Map() }
+pub data Model {
+  has_begun: Bool = false,
+  last: Int = 0,
+  kept: List<Int> = [],
+  members: Map<Person, Member> = Map(),
+}
 
 pub fn message_text(subject: Subject, number: Int) -> Text { "{subject.name} #{number}" }
 
@@ -39,7 +44,13 @@ pub fn Model.gap_after(self, reached: Int) -> (Int, Int)? {
   (try gone.first(), try gone.last())
 }
 
+// Whether a publish or an attach is refused, since it would begin one topic too many.
+pub fn is_one_too_many(models: [Model], subject: Subject, max_topics: Int) -> Bool {
+  not models[Int(subject)].has_begun and models.count(model => model.has_begun) >= max_topics
+}
+
 pub fn Model.publish(edit self) -> Int {
+  @has_begun = true
   @last += 1
   @kept.push(@last)
   @discard()
@@ -48,6 +59,7 @@ pub fn Model.publish(edit self) -> Int {
 
 // This and the next two return the cursor.
 pub fn Model.attach(edit self, person: Person) -> Int {
+  @has_begun = true
   edit member = @members.get_or_insert(person, Member { cursor: @last, cap: default_cap })
   member.excused = (@kept.first() else @last + 1) - 1
   member.cursor
@@ -60,6 +72,7 @@ pub fn Model.acknowledge(edit self, person: Person, number: Int) -> Int {
 }
 
 pub fn Model.set_cap(edit self, person: Person, cap: Int) -> Int {
+  @has_begun = true
   @members.get_or_insert(person, Member { cursor: @last, cap }).cap = cap
   @discard()
   @members[person].cursor

@@ -4,7 +4,7 @@ import ./main
 
 pub const token = "0123456789abcdef"
 
-pub fn settings(default_cap: Int) -> List<Text> {
+pub fn settings(default_cap: Int, options: [Text] = []) -> List<Text> {
   [
     "--listen",
     "127.0.0.1:8090",
@@ -13,11 +13,11 @@ pub fn settings(default_cap: Int) -> List<Text> {
     "--default-cap",
     "{default_cap}",
     "OPERATORS=olga:{token}",
-  ]
+  ] + options
 }
 
-pub fn with_broker(default_cap: Int = 100, scene: fn()) {
-  scenarios.run(main.main, settings: settings(default_cap), scene)
+pub fn with_broker(default_cap: Int = 100, options: [Text] = [], scene: fn()) {
+  scenarios.run(main.main, settings: settings(default_cap, options), scene)
 }
 
 // Sends text on the named connection, which stays open, and returns what arrives within a second.

@@ -4,7 +4,7 @@ part delivery
 import net
 import server/auth_throttle
 import server/config
-import ./broker { Broker, Call, Command, Query, Reply, Status, SubscriberId }
+import ./broker { Broker, Call, Command, Query, Reply, Status, SubscriberId, TopicLimit }
 import ./lines { Lines }
 import ./name { Name }
 import ./protocol { Farewell }
@@ -21,7 +21,7 @@ const max_output_size = 256 << 10
 const max_output_size_for_messages = 64 << 10
 
 // What the operator chose at startup.
-pub data Policy { default_cap: Cap, operators: config.Tokens }
+pub data Policy { default_cap: Cap, max_topics: TopicLimit, operators: config.Tokens }
 
 type Subscription {
   id: SubscriberId,

@@ -100,13 +100,13 @@ fn Ledger.keeps_the_rules(self) -> Bool {
 // It runs what the real main does, with a task beside the event loop, since `always` can't call the
 // engine.
 fn main() {
-  policy = Policy { default_cap: 0, operators: config.tokens_from_env("OPERATORS") }
+  policy = Policy { default_cap: 0, max_topics: 1, operators: config.tokens_from_env("OPERATORS") }
   with Engine = state_machine.new() {
     state_machine.run(
       Engine,
       "data",
       Broker.new,
-      execute: Broker.execute,
+      execute: Broker.execute_entry,
       look_up: Broker.look_up,
       serve: () => {
         listening = net.listen("127.0.0.1", 8090)

@@ -165,7 +165,9 @@ def a_full_broker_refuses_more_and_can_be_drained():
         # limit there's none.
         broker.kill()
         broker.environment["STET_MEMORY"] = "120M"
+        broker.command += ["--max-topics", "1"]
         broker.start()
+        assert Client().ask_all([b"PUB new x", b"SUB new ann"]) == [b"ERR full"] * 2
         assert Client().ask(b"SUB t newcomer") == b"ERR full"
         assert operator().ask(b"CAP t newcomer 9") == b"ERR full"
         assert operator().ask(b"CAP t ann 2000000") == b"OK 0"
