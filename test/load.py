@@ -5,8 +5,10 @@ import resource
 import select
 import socket
 import subprocess
+import threading
 import time
 from concurrent.futures import ThreadPoolExecutor
+from contextlib import contextmanager
 
 PORT = int(os.environ["PORT"])
 TOKEN = "0123456789abcdef"
@@ -57,7 +59,7 @@ class Client:
     def ask_all(self, requests):
         """Sends the requests without waiting for each reply, and returns the replies."""
         with ThreadPoolExecutor(1) as pool:
-            pool.submit(self.socket.sendall, b"\n".join(requests) + b"\n")
+            pool.submit(self.socket.sendall, b"".join(request + b"\n" for request in requests))
             return [self.line() for _ in requests]
 
     def publish(self, topic, message, count):
@@ -78,6 +80,34 @@ def operator():
 
 def confirmations(first, last):
     return [b"OK %d" % number for number in range(first, last + 1)]
+
+
+@contextmanager
+def a_quiet_publisher_is_served(topic=b"quiet"):
+    """Publishes every 20 ms meanwhile, and expects each reply within half a second."""
+    client = Client()
+    is_done = threading.Event()
+
+    def longest_wait():
+        waits = []
+        while not waits or not is_done.wait(0.02):
+            began = time.monotonic()
+            assert client.ask(b"PUB %s x" % topic).startswith(b"OK ")
+            waits.append(time.monotonic() - began)
+        return max(waits)
+
+    with ThreadPoolExecutor(1) as pool:
+        longest = pool.submit(longest_wait)
+        try:
+            yield
+        finally:
+            is_done.set()
+        assert longest.result() < 0.5, f"a quiet publisher waited {longest.result():.1f} s"
+
+
+def add_subscribers(topic, count):
+    caps = [b"CAP %s away-%d 1000000" % (topic, index) for index in range(count)]
+    assert operator().ask_all(caps) == [b"OK 0"] * count
 
 
 def a_large_backlog_outlasts_a_kill_and_a_shutdown():
@@ -204,6 +234,24 @@ def a_topic_for_each_job_does_not_fill_the_broker():
         assert replies == [b"OK 1"] * 99_999 + [b"ERR too_many_topics"] * 500_001
 
 
+def acknowledging_each_message_stalls_nobody():
+    messages = [b"MSG %d m" % number for number in range(1, 1_001)]
+    acknowledgments = b"".join(b"ACK %d\n" % number for number in range(1, 1_001))
+    replies = confirmations(1, 1_000)
+    for attached, away in [(900, 0), (500, 9_500)]:
+        with Broker(f"acknowledging-{attached}"):
+            add_subscribers(b"t", away)
+            readers = [subscriber(b"t", b"reader-%d" % index) for index in range(attached)]
+            with a_quiet_publisher_is_served():
+                assert Client().publish(b"t", b"m", 1_000) == replies
+                for reader in readers:
+                    assert [reader.line() for _ in messages] == messages
+                for reader in readers:
+                    reader.socket.sendall(acknowledgments)
+                for reader in readers:
+                    assert [reader.line() for _ in replies] == replies
+
+
 def a_client_that_has_finished_sending_gets_its_replies():
     with Broker("half-closed"):
         client = Client()
@@ -223,6 +271,7 @@ for check in [
     a_full_broker_refuses_more_and_can_be_drained,
     a_broker_full_of_small_messages_has_room_once_most_are_acknowledged,
     a_topic_for_each_job_does_not_fill_the_broker,
+    acknowledging_each_message_stalls_nobody,
     a_client_that_has_finished_sending_gets_its_replies,
 ]:
     began = time.monotonic()
