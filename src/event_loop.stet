@@ -165,6 +165,11 @@ fn Server.reset(edit self, id: SessionId) {
 fn Server.run_requests(edit self) {
   claim before Server.call_broker(_, _, made) { has_no_stale_acknowledgment(made) }
 
+  // However much its clients have sent, a round is short.
+  claim before Server.call_broker(server, _, made) {
+    made.size <= 16_384 + 16 * server.sessions.size
+  }
+
   // Whatever became of a publish, it wakes every subscriber of its topic.
   claim every Server.call_broker(calls: made) returned _ {
     every call in made {

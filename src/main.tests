@@ -275,6 +275,37 @@ test "a flood from many publishers doesn't cut loose a subscriber that acknowled
   })
 }
 
+// Acknowledges each message as it arrives, until the last has been confirmed.
+fn acknowledge_each(connection: Str, last: Int) {
+  var received = 0, confirmed = 0, acknowledgments = ""
+  while confirmed < last {
+    reply = write_bytes(connection, acknowledgments, 10s)
+    expect not reply.is_closed() and not reply.bytes().is_empty()
+    acknowledgments.clear()
+    for line in reply.bytes().utf8_lossy().lines() {
+      if line.starts_with("OK") {
+        confirmed += 1
+        expect line == "OK {confirmed}"
+      } else if line != "PING" {
+        received += 1
+        expect line == "MSG {received} x"
+        acknowledgments.add("ACK {received}\n")
+      }
+    }
+  }
+}
+
+test "nor does it cut loose any of a crowd that acknowledges each message" {
+  set_time_limit(120s)
+  with_broker(default_cap: 1_600, () => {
+    names = List.filled_by(70, index => "reader-{index}")
+    for name in names { _ = send(name, "SUB t {name}\n") }
+    set_disk_fault(:slow(300ms))
+    _ = write_bytes("publisher", "PUB t x\n".repeat(4_000), 0s)
+    _ = tasks.map(names, name => acknowledge_each(name, 4_000))
+  })
+}
+
 test "a backlog of several batches joins up with what's published meanwhile" {
   with_broker(() => {
     _ = send("olga", "AUTH {token}\nCAP t ann 9000\n")

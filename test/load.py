@@ -252,6 +252,41 @@ def acknowledging_each_message_stalls_nobody():
                     assert [reader.line() for _ in replies] == replies
 
 
+def no_kind_of_flood_holds_up_a_quiet_client():
+    status = b"OK 0 0 10000\n" + b"".join(
+        sorted(b"SUBSCRIBER away-%d 0 1000000 holding\n" % index for index in range(10_000)))
+    numbers = b"".join(b"OK %d\n" % number for number in range(1, 1_001))
+
+    # Each has its number of clients, what they send with # for their own number, and what they get.
+    floods = {
+        "publishes": (900, b"PUB own-# m\n" * 1_000, numbers),
+        "caps": (300, b"CAP wide away-# 1000000\n" * 1_000, b"OK 0\n" * 1_000),
+        "drops": (900, b"CAP t s# 1\nDROP t s#\n" * 300, b"OK 0\nOK\n" * 300),
+        "statuses": (300, b"STATUS wide\n", status),
+        "mistakes": (900, b"ACK 0\n" * 1_000, b"ERR not_attached\n" * 1_000),
+    }
+    for kind, (count, requests, replies) in floods.items():
+        with Broker(kind):
+            add_subscribers(b"wide", 10_000)
+            clients = [operator() for _ in range(count)]
+            with a_quiet_publisher_is_served():
+                for index, client in enumerate(clients):
+                    client.socket.sendall(requests.replace(b"#", b"%d" % index))
+                for client in clients:
+                    assert client.input.read(len(replies)) == replies, kind
+
+
+def a_flood_of_its_own_topic_does_not_hold_up_a_quiet_publisher():
+    with Broker("shared"):
+        clients = [operator() for _ in range(900)]
+        with a_quiet_publisher_is_served(b"t"):
+            for client in clients:
+                client.socket.sendall(b"PUB t m\n" * 1_000)
+            for client in clients:
+                numbers = [int(client.line().removeprefix(b"OK ")) for _ in range(1_000)]
+                assert numbers == sorted(set(numbers))
+
+
 def a_client_that_has_finished_sending_gets_its_replies():
     with Broker("half-closed"):
         client = Client()
@@ -272,6 +307,8 @@ for check in [
     a_broker_full_of_small_messages_has_room_once_most_are_acknowledged,
     a_topic_for_each_job_does_not_fill_the_broker,
     acknowledging_each_message_stalls_nobody,
+    no_kind_of_flood_holds_up_a_quiet_client,
+    a_flood_of_its_own_topic_does_not_hold_up_a_quiet_publisher,
     a_client_that_has_finished_sending_gets_its_replies,
 ]:
     began = time.monotonic()
