@@ -67,8 +67,8 @@ below. What it sends after the `BYE` was written is ignored.
   no quota for each client, so one that makes a request on each of 1,000 connections shuts out new
   ones until it closes some or they time out. One that floods the broker slows every round of
   requests, and one that fills its memory gets the others' publishes refused too.
-- A publish or an `ACK` takes time for each subscriber of its topic. When 900 subscribers each sent
-  1,000 `ACK`s at once, every client waited 3.5 seconds. One `ACK` for many messages avoids that.
+- A request that lets a topic's oldest message go takes time for each of its subscribers, about
+  20 microseconds for 10,000. One `ACK` for many messages is cheaper than one for each.
 - It closes a connection that's silent both ways for 5 minutes, or that shows no progress for a
   minute while output is waiting. A client's system reports reading only in steps of 64 KB or more,
   so a subscriber's requests count as progress too. One that works slowly through a backlog should

@@ -2,7 +2,7 @@
 import bytes { Bytes }
 import ./name { Name }
 
-// Each change to a topic visits all of its subscribers.
+// A change to a topic may visit all of its subscribers.
 const max_subscribers = 10_000
 
 // A batch ends once it has reached either of these.
@@ -37,6 +37,7 @@ pub type Topic {
   pub readonly kept: Deque<Message> = Deque(),
   pub readonly subscribers: Map<Name, Subscriber> = Map(),
   most_kept: Size = 0,  // the longest that `kept` has been as it was trimmed, since it last shrank
+  slowest_index: Size = 0,  // where the slowest subscriber was last found, which is only a hint
 }
   // A cursor never passes the last number.
   claim every _, subscriber in @subscribers { subscriber.cursor <= @removed + @kept.size }
@@ -217,7 +218,9 @@ fn Topic.trim(edit self) {
   claim @removed + @kept.size == old @removed + old @kept.size
   claim keeps_only_needed(self)
 
-  floor = @slowest_position()
+  if @kept.is_empty() or @holds_oldest(@slowest_index) { return }
+  (floor, slowest_index) = @find_slowest()
+  @slowest_index = slowest_index
   if floor <= @removed { return }
   @most_kept = max(@most_kept, @kept.size)
   remove_first(edit @kept, floor - @removed)
@@ -230,23 +233,35 @@ fn Topic.trim(edit self) {
   }
 }
 
-// The number up to which nobody needs the messages.
-fn Topic.slowest_position(self) -> Number {
-  claim result <= @removed + @kept.size
+// Whether there's a subscriber at that index, and it holds back every kept message.
+fn Topic.holds_oldest(self, index: Size) -> Bool {
+  if index >= @subscribers.size { return false }
+  subscriber = @subscribers.value_at(index)
+  subscriber.position() <= @removed and subscriber.is_within_cap(@last())
+}
+
+// The number up to which nobody needs the messages, and the index of a subscriber that needs the
+// next, if any does.
+fn Topic.find_slowest(self) -> (Number, Size) {
+  claim result.0 <= @removed + @kept.size
   claim every _, subscriber in @subscribers {
-    result <= subscriber.position() or is_too_far_behind(subscriber, self)
+    result.0 <= subscriber.position() or is_too_far_behind(subscriber, self)
   }
 
-  claim result == @removed + @kept.size or any _, subscriber in @subscribers {
-    result == subscriber.position() and not is_too_far_behind(subscriber, self)
+  claim result.0 == @removed + @kept.size or any _, subscriber in @subscribers {
+    result.0 == subscriber.position() and not is_too_far_behind(subscriber, self)
   }
 
-  var slowest = @last()
-  for _, subscriber in @subscribers {
-    if subscriber.is_within_cap(@last()) { slowest = min(slowest, subscriber.position()) }
+  var slowest = @last(), slowest_index = 0
+  for index in 0..@subscribers.size {
+    subscriber = @subscribers.value_at(index)
+    if subscriber.is_within_cap(@last()) and subscriber.position() < slowest {
+      slowest = subscriber.position()
+      slowest_index = index
+    }
   }
 
-  slowest
+  (slowest, slowest_index)
 }
 
 fn remove_first(edit messages: Deque<Message>, count: Int) {

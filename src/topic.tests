@@ -21,6 +21,21 @@ test "messages are kept from the slowest cursor on" {
   expect topic.kept[0] == "message 5"
 }
 
+test "messages are released when the slowest is dropped, and another takes its place" {
+  var topic = Topic()
+  names: List<Name> = ["ann", "bo", "cy"]
+  slowest = each(0..3)
+  for name in names { _ = topic.attach(name, 100) }
+  topic.publish_several(5)
+  for index, name in names {
+    _ = topic.acknowledge(name, if index == slowest { 1 } else { 4 })
+  }
+
+  expect topic.removed == 1
+  topic.drop_subscriber(names[slowest])
+  expect topic.removed == 4
+}
+
 test "a cursor doesn't go back, or past the end" {
   var topic = Topic()
   _ = topic.attach("ann", 100)
