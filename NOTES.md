@@ -12,7 +12,7 @@ There are none.
 5. A topic numbers its messages 1, 2, 3 and so on, and a number never stands for two messages.
 6. What the broker has confirmed or delivered outlasts a crash or a power failure, and what it
    refused stays undone, whatever options it restarts with.
-7. A slow or broken client doesn't hold up the others.
+7. A slow or broken client doesn't hold up the others, and nor does a flood of requests.
 8. Only an operator can take the number of topics past the limit, and the limit never stops a topic
    that exists.
 
@@ -35,7 +35,8 @@ There are none.
   with `BYE unavailable`, as the operator is.
 - A name that's used again after `DROP` is a new subscriber. A topic is never removed.
 - When publishers flood a topic, they take turns and are slowed to the pace at which a prompt
-  subscriber can be served.
+  subscriber can be served and can acknowledge. While the broker is too busy to keep up with a
+  subscriber's requests, its topic takes only 8 messages in a round.
 - A client that closes its sending side still gets its replies and its backlog. An unfinished last
   line is ignored.
 - While memory is full, an operator can still change a cap or drop a subscriber, but can't add one.

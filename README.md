@@ -65,8 +65,10 @@ below. What it sends after the `BYE` was written is ignored.
   first request or after its `BYE`.
 - A slow or broken client doesn't hold up the others, but that stops at what they all share. There's
   no quota for each client, so one that makes a request on each of 1,000 connections shuts out new
-  ones until it closes some or they time out. One that floods the broker slows every round of
-  requests, and one that fills its memory gets the others' publishes refused too.
+  ones until it closes some or they time out. One that fills its memory gets the others'
+  publishes refused too.
+- Requests are run in rounds of at most about 32,000, and every connection has a turn in each. While
+  900 subscribers each sent 1,000 `ACK`s at once, another client waited at most 0.2 seconds.
 - A request that lets a topic's oldest message go takes time for each of its subscribers, about
   20 microseconds for 10,000. One `ACK` for many messages is cheaper than one for each.
 - It closes a connection that's silent both ways for 5 minutes, or that shows no progress for a
@@ -125,6 +127,10 @@ loop takes those steps in order, that each request gets its turn and becomes the
 that the engine's replies reach the sessions that asked, that a drop ends its subscriber's
 connection, and that the output reaches the socket.
 
+**Rounds** (src/event_loop.stet, src/round.stet):
+- A round gives the engine at most 16,384 requests and 16 more for each connection. How long those
+  take, and that every connection gets its turn, are only tested.
+
 **Operators** (src/session.stet):
 - A connection makes a `CAP`, `DROP` or `STATUS` only once the token library has accepted a token
   from it. The reply to `AUTH` is one of three fixed lines, so it can't show a token.
@@ -140,7 +146,9 @@ Besides the parts named above:
   other limits (src/event_loop.tests).
 - That nothing is trimmed too soon while clients act at once and the broker fails. `always` checks
   the engine's state as it's seen between rounds (src/trimming.tests).
-- That a slow, silent or broken client doesn't hold up the others, as far as Limits says.
+- That a slow, silent or broken client doesn't hold up the others, as far as Limits says, and
+  nor does a flood of requests (test/load.py).
+- That publishers don't outrun subscribers that acknowledge promptly (src/main.tests).
 - That a slow subscriber stays attached, and gets to read its goodbye (src/slow_clients.tests).
 - Parsing, apart from a message's bytes, and the sizes and limits above (test/load.py).
 

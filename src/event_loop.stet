@@ -43,7 +43,7 @@ type Server {
   sockets: Conns<SessionId>,
   sessions: Map<SessionId, Session> = Map(),  // one for each socket, even while it's closing
   next_id: SessionId = 0,
-  round_number: Int = 0,
+  last_round: Round = Round(0),
   next_heartbeat: MonotonicTime,
   stalls: Map<SessionId, Stall> = Map(),
   next_stall_check: MonotonicTime,
@@ -99,7 +99,7 @@ fn Server.handle_events(edit self) {
   while @sockets.next() is some(event) {
     match take event {
       :accepted(socket, _) => {
-        session = Session(socket.id(), @round_number, Clock.monotonic())
+        session = Session(socket.id(), @last_round.number, Clock.monotonic())
         if @sockets.add(@next_id, socket) { @sessions[@next_id] = session }
         @next_id += 1
       }
@@ -179,9 +179,9 @@ fn Server.run_requests(edit self) {
     }
   }
 
-  @round_number += 1
-  var round = Round(@round_number), askers = List<SessionId>(), calls = List<Call>()
-  for id in @sessions_in_turn() {
+  var round = @last_round.next(), askers = List<SessionId>(), calls = List<Call>()
+  for index, id in @sessions_in_turn() {
+    invariant calls.size <= round.requests <= 16_384 + 16 * index
     invariant notes_publishes(round, calls) and notes_detaches(round, calls)
     invariant has_no_stale_acknowledgment(calls)
 
@@ -192,6 +192,7 @@ fn Server.run_requests(edit self) {
 
   @call_broker(askers, calls)
   @wake_subscribers(round)
+  @last_round = round
 }
 
 fn Server.wake_subscribers(edit self, round: Round) {
@@ -205,10 +206,10 @@ fn Server.wake_subscribers(edit self, round: Round) {
 }
 
 // The sessions that have requests. A round may not have room for them all, so the one that has
-// waited longest comes first.
+// waited longest comes first. Those that are served in every round take turns at a long turn.
 fn Server.sessions_in_turn(self) -> List<SessionId> {
   waiting = @sessions.filter_map((id, session) => if session.has_request() { id } else { none })
-  waiting.sorted_by(id => (@sessions[id].last_turn, id))
+  waiting.sorted_by(id => (@sessions[id].last_turn, @sessions[id].last_long_turn, id))
 }
 
 fn Server.deliver_messages(edit self) {

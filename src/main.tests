@@ -300,9 +300,13 @@ test "nor does it cut loose any of a crowd that acknowledges each message" {
   with_broker(default_cap: 1_600, () => {
     names = List.filled_by(70, index => "reader-{index}")
     for name in names { _ = send(name, "SUB t {name}\n") }
+    for index in 0..100 { _ = receive("publisher-{index}") }  // This opens the connection.
     set_disk_fault(:slow(300ms))
-    _ = write_bytes("publisher", "PUB t x\n".repeat(4_000), 0s)
-    _ = tasks.map(names, name => acknowledge_each(name, 4_000))
+    for index in 0..100 {
+      _ = write_bytes("publisher-{index}", "PUB t x\n".repeat(50), 0s)
+    }
+
+    _ = tasks.map(names, name => acknowledge_each(name, 5_000))
   })
 }
 
@@ -330,6 +334,24 @@ test "a publisher gets its turn while another floods the topic" {
     set_disk_fault(:slow(1s))
     _ = write_bytes("flood", "PUB t x\n".repeat(3_000), 0s)
     expect write_bytes("quiet", "PUB t y\n", 20s).bytes() == "OK 513\n"
+  })
+}
+
+// A round has room for sixteen long turns, and the slow disk makes each round take a second.
+test "a crowd's clients are each served in every round, and take turns at a long turn" {
+  with_broker(() => {
+    names = List.filled_by(20, index => "reader-{index}")
+    for name in names { _ = send(name, "SUB t {name}\n") }
+    set_disk_fault(:slow(1s))
+    _ = write_bytes("publisher", "PUB other x\n", 200ms)
+    for name in names { _ = write_bytes(name, "ACK 0\n".repeat(2_100), 0s) }
+    turns = tasks.map(names, name => {
+      List.filled_by(2, _ => write_bytes(name, "", 10s).bytes().utf8_lossy().count("OK 0\n"))
+    })
+
+    expect turns.all(sizes => sizes.min() == 16 or sizes.min() == 1_024)
+    expect turns.all(sizes => sizes.max() == 1_024)
+    expect turns.count(sizes => sizes[0] == 1_024) == 16
   })
 }
 

@@ -1,6 +1,9 @@
-// What one round of the event loop has taken in. A topic takes no more in a round than each of its
-// subscribers can be sent and can acknowledge in one. Otherwise many publishers together would
-// outrun a prompt subscriber, and the broker's own pace would cut it loose.
+// What one round of the event loop has taken in. Every client waits for a whole round, so a round
+// is kept short.
+//
+// A topic takes no more in a round than each of its subscribers can be sent and can acknowledge in
+// one. Otherwise many publishers together would outrun a prompt subscriber, and the broker's own
+// pace would cut it loose.
 import ./broker { Call, Command, SubscriberId }
 import ./name { Name }
 import ./topic
@@ -11,14 +14,27 @@ const max_messages = topic.max_batch_messages / 2
 const max_bytes = topic.max_batch_bytes / 2
 
 // This lets a subscriber acknowledge each message of a batch.
-pub const max_requests_per_session = topic.max_batch_messages
+const long_turn = topic.max_batch_messages
+
+// A round is crowded once it has taken this many requests. The remaining sessions get short turns.
+const crowded_at = 16_384
+pub const short_turn = 16
+
+// A topic takes only this many messages in a round while a crowd delays one of its subscribers.
+const max_messages_when_slowed = short_turn / 2
+
+// A subscriber's socket isn't read until its waiting requests have been taken. So it's two rounds
+// before the loop can tell whether a subscriber that was delayed has caught up.
+const slowed_rounds = 2
 
 data Load { messages: Int = 0, bytes: Int = 0 }
 
 pub type Round {
   pub readonly number: Int,
+  pub readonly requests: Size = 0,
   loads: Map<Name, Load> = Map(),
   detaching: Set<SubscriberId> = Set(),  // An attach or a drop may end their connections.
+  slowed_until: Map<Name, Int> = Map(),  // the last round in which each of these topics is slowed
 }
 
 // The round has noted the topic of each publish among these calls.
@@ -64,6 +80,22 @@ pub spec fn extends(before: Round, after: Round) -> Bool {
 
 pub fn Round.new(number: Int) -> Round { Round { number } }
 
+pub fn Round.next(self) -> Round {
+  var next = Round { number: @number + 1, slowed_until: @slowed_until }
+  next.slowed_until.retain((_, last_round) => last_round > @number)
+  next
+}
+
+// How many requests the next session may take.
+pub fn Round.turn_size(self) -> Size { (crowded_at - @requests).clamp(short_turn, long_turn) }
+
+pub fn Round.count_requests(edit self, count: Size) { @requests += count }
+
+// One of the topic's subscribers has had its turn, and still has requests waiting.
+pub fn Round.note_waiting_subscriber(edit self, topic_name: Name) {
+  if @requests >= crowded_at { @slowed_until[topic_name] = @number + slowed_rounds }
+}
+
 // Takes a command in, or returns false if it has to wait for a later round.
 pub fn Round.admit(edit self, command: Command) -> Bool {
   claim if result and command is :publish(topic_name, _) { @has_published_to(topic_name) }
@@ -83,8 +115,9 @@ pub fn Round.admit(edit self, command: Command) -> Bool {
 }
 
 fn Round.admit_message(edit self, topic_name: Name, size: Size) -> Bool {
+  limit = if @slowed_until.has(topic_name) { max_messages_when_slowed } else { max_messages }
   edit load = @loads.get_or_insert(topic_name, Load {})
-  if load.messages >= max_messages or load.bytes >= max_bytes { return false }
+  if load.messages >= limit or load.bytes >= max_bytes { return false }
   load.messages += 1
   load.bytes += size
   true
@@ -99,4 +132,17 @@ test "a topic that's full for the round doesn't hold up another" {
   for _ in 0..512 { expect round.admit_message("small", 0) }
   expect not round.admit_message("large", 0) and not round.admit_message("small", 0)
   expect round.admit_message("other", 1)
+}
+
+test "a topic is slowed only when a crowd delays its subscriber, and not for long" {
+  var round = Round(1)
+  round.note_waiting_subscriber("early")
+  round.count_requests(16_384)
+  round.note_waiting_subscriber("delayed")
+  for expected in [8, 8, 8, 512] {
+    for _ in 0..expected { expect round.admit_message("delayed", 0) }
+    for _ in 0..512 { expect round.admit_message("early", 0) }
+    expect not round.admit_message("delayed", 0)
+    round = round.next()
+  }
 }

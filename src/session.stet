@@ -9,8 +9,8 @@ import ./lines { Lines }
 import ./name { Name }
 import ./protocol { Farewell }
 import ./round {
-  Round, avoids_detached, extends, has_no_stale_acknowledgment, max_requests_per_session,
-  notes_detaches, notes_publishes,
+  Round, avoids_detached, extends, has_no_stale_acknowledgment, notes_detaches, notes_publishes,
+  short_turn,
 }
 import ./topic { Batch, Cap, Message, Number, Skip, Topic }
 
@@ -39,7 +39,9 @@ pub type Session {
   subscription: Subscription? = none,
   pub readonly has_attached: Bool = false,  // This stays true after its goodbye.
   is_operator: Bool = false,
-  pub readonly last_turn: Int,  // the last round in which it made a call, or the one it began in
+  // the last round that took a request from it, or the one it began in
+  pub readonly last_turn: Int,
+  pub readonly last_long_turn: Int = 0,  // the last that took more than a short turn's requests
 
   // When it began, until its first line has arrived. Later, when its goodbye was sent.
   pub readonly unused_since: MonotonicTime?,
@@ -116,14 +118,15 @@ pub fn Session.take_calls(edit self, edit round: Round, policy: Policy) -> List<
   claim notes_detaches(round, result) and avoids_detached(old round, result)
   claim has_no_stale_acknowledgment(result)
   claim every call in result { may_make(self, call) }
+  claim result.size <= round.requests - old round.requests <= (old round).turn_size()
   claim if @is_operator {
     old @is_operator or auth_throttle.verify_token_text returned :valid(_)
   }
 
   claim before auth_throttle.verify_token_text(_, _, tokens) { identical(tokens, policy.operators) }
 
-  var calls = List<Call>()
-  for _ in 0..max_requests_per_session {
+  var calls = List<Call>(), taken = 0
+  for _ in 0..round.turn_size() {
     invariant notes_publishes(round, calls) and extends(old round, round)
     invariant notes_detaches(round, calls) and avoids_detached(old round, calls)
 
@@ -146,12 +149,16 @@ pub fn Session.take_calls(edit self, edit round: Round, policy: Policy) -> List<
     }
 
     @input.advance()
+    taken += 1
 
     // What later requests mean depends on whether an attach succeeds, and a status may be long.
     if calls.last() is some(:execute(:attach(_, _, _)) | :look_up(:status(_))) { break }
   }
 
-  if not calls.is_empty() { @last_turn = round.number }
+  round.count_requests(taken)
+  if taken > 0 { @last_turn = round.number }
+  if taken > short_turn { @last_long_turn = round.number }
+  if @has_request() and @attached_as() is some(id) { round.note_waiting_subscriber(id.topic) }
   calls
 }
 
