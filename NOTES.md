@@ -37,6 +37,7 @@ There are none.
 - When publishers flood a topic, they take turns and are slowed to the pace at which a prompt
   subscriber can be served and can acknowledge. While the broker is too busy to keep up with a
   subscriber's requests, its topic takes only 8 messages in a round.
+- A client with a single request goes ahead of those that flood its topic, in every other round.
 - A client that closes its sending side still gets its replies and its backlog. An unfinished last
   line is ignored.
 - While memory is full, an operator can still change a cap or drop a subscriber, but can't add one.

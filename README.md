@@ -69,6 +69,8 @@ below. What it sends after the `BYE` was written is ignored.
   publishes refused too.
 - Requests are run in rounds of at most about 32,000, and every connection has a turn in each. While
   900 subscribers each sent 1,000 `ACK`s at once, another client waited at most 0.2 seconds.
+  A round has room for only 16 `STATUS`es, and for 512 messages or about 64 KB on each topic, so
+  clients that want more than that take turns.
 - A request that lets a topic's oldest message go takes time for each of its subscribers, about
   20 microseconds for 10,000. One `ACK` for many messages is cheaper than one for each.
 - It closes a connection that's silent both ways for 5 minutes, or that shows no progress for a

@@ -209,7 +209,15 @@ fn Server.wake_subscribers(edit self, round: Round) {
 // waited longest comes first. Those that are served in every round take turns at a long turn.
 fn Server.sessions_in_turn(self) -> List<SessionId> {
   waiting = @sessions.filter_map((id, session) => if session.has_request() { id } else { none })
-  waiting.sorted_by(id => (@sessions[id].last_turn, @sessions[id].last_long_turn, id))
+
+  // A client with one request needn't wait for everyone who floods its topic. It goes ahead only in
+  // every other round, so that many such clients can't shut out the rest.
+  lone_go_first = @last_round.number % 2 == 0
+  waiting.sorted_by(id => {
+    client = @sessions[id]
+    goes_first = lone_go_first and client.is_lone_request_waiting
+    (not goes_first, client.last_turn, client.last_long_turn, id)
+  })
 }
 
 fn Server.deliver_messages(edit self) {

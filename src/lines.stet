@@ -24,6 +24,9 @@ pub fn Lines.add(edit self, bytes: [u8]) {
 // Whether the next line has all arrived, or is already too long.
 pub fn Lines.is_ready(self) -> Bool { @end < @buffer.size or @is_too_long() }
 
+// Whether the next line has all arrived, with nothing after it.
+pub fn Lines.has_just_one(self) -> Bool { @end + 1 == @buffer.size }
+
 // Returns the next line without its LF or CR LF, or none if it's too long.
 pub fn Lines.peek(self) -> [u8]? {
   require @is_ready()

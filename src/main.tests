@@ -337,6 +337,36 @@ test "a publisher gets its turn while another floods the topic" {
   })
 }
 
+test "one with a single request doesn't wait for all who flood the topic" {
+  with_broker(() => {
+    names = List.filled_by(10, index => "flood-{index}")
+    for name in names + ["quiet"] { _ = receive(name) }  // This opens them.
+    set_disk_fault(:slow(1s))
+    for name in names { _ = write_bytes(name, "PUB t x\n".repeat(1_100), 0s) }
+    wait(each(500ms, 1500ms))
+
+    // It waits for the round that's under way, the one that turns it away, and at most two more.
+    expect write_bytes("quiet", "PUB t y\n", 4s).bytes().starts_with("OK ")
+  })
+}
+
+// Two of these messages fill the topic for a round.
+test "and clients that keep making single requests don't shut out one that makes many" {
+  with_broker(() => {
+    names = List.filled_by(8, index => "single-{index}")
+    for name in names + ["many"] { _ = receive(name) }  // This opens them.
+    set_disk_fault(:slow(1s))
+    request = "PUB t {"x".repeat(40_000)}\n"
+    _ = tasks.all(
+      () => tasks.map(names, name => for _ in 0..5 { _ = write_bytes(name, request, 1m) }),
+      () => {
+        wait(2500ms)
+        expect write_bytes("many", "PUB t a\nPUB t b\n", 10s).bytes().starts_with("OK ")
+      },
+    )
+  })
+}
+
 // A round has room for sixteen long turns, and the slow disk makes each round take a second.
 test "a crowd's clients are each served in every round, and take turns at a long turn" {
   with_broker(() => {

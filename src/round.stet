@@ -27,11 +27,15 @@ const max_messages_when_slowed = short_turn / 2
 // before the loop can tell whether a subscriber that was delayed has caught up.
 const slowed_rounds = 2
 
+// A status has a line for each of a topic's subscribers, so it can take milliseconds.
+const max_statuses = 16
+
 data Load { messages: Int = 0, bytes: Int = 0 }
 
 pub type Round {
   pub readonly number: Int,
   pub readonly requests: Size = 0,
+  statuses: Size = 0,
   loads: Map<Name, Load> = Map(),
   detaching: Set<SubscriberId> = Set(),  // An attach or a drop may end their connections.
   slowed_until: Map<Name, Int> = Map(),  // the last round in which each of these topics is slowed
@@ -120,6 +124,12 @@ fn Round.admit_message(edit self, topic_name: Name, size: Size) -> Bool {
   if load.messages >= limit or load.bytes >= max_bytes { return false }
   load.messages += 1
   load.bytes += size
+  true
+}
+
+pub fn Round.admit_status(edit self) -> Bool {
+  if @statuses >= max_statuses { return false }
+  @statuses += 1
   true
 }
 

@@ -42,6 +42,7 @@ pub type Session {
   // the last round that took a request from it, or the one it began in
   pub readonly last_turn: Int,
   pub readonly last_long_turn: Int = 0,  // the last that took more than a short turn's requests
+  pub readonly is_lone_request_waiting: Bool = false,  // A round had no room for its only request.
 
   // When it began, until its first line has arrived. Later, when its goodbye was sent.
   pub readonly unused_since: MonotonicTime?,
@@ -137,6 +138,7 @@ pub fn Session.take_calls(edit self, edit round: Round, policy: Policy) -> List<
     if plan is not :call(_) and not calls.is_empty() { break }
 
     if plan is :call(:execute(command)) and not round.admit(command) { break }
+    if plan is :call(:look_up(:status(_))) and not round.admit_status() { break }
 
     match take plan {
       :call(call) => calls.push(call)
@@ -158,6 +160,7 @@ pub fn Session.take_calls(edit self, edit round: Round, policy: Policy) -> List<
   round.count_requests(taken)
   if taken > 0 { @last_turn = round.number }
   if taken > short_turn { @last_long_turn = round.number }
+  @is_lone_request_waiting = taken == 0 and @input.has_just_one()
   if @has_request() and @attached_as() is some(id) { round.note_waiting_subscriber(id.topic) }
   calls
 }
