@@ -16,9 +16,9 @@ LARGEST_MESSAGE = b"x" * 65536
 
 
 class Broker:
-    def __init__(self, data, **settings):
+    def __init__(self, data, *options, **settings):
         self.command = [os.environ["PROGRAM"], "--listen", f"127.0.0.1:{PORT}", "--data", data,
-                        "--default-cap", "1000000"]
+                        "--default-cap", "1000000", *options]
         self.environment = {**os.environ, "OPERATORS": f"olga:{TOKEN}", **settings}
 
     def start(self):
@@ -169,6 +169,25 @@ def a_new_client_waits_while_every_connection_is_in_use():
         assert all(client.line() == b"MSG 1 a" for client in clients)
 
 
+def stuck_subscribers_do_not_fill_a_small_broker():
+    with Broker("stuck", "--max-connections", "256", STET_MEMORY="512M"):
+        publisher = operator()
+        stuck = [Client() for _ in range(990)]
+        for index, client in enumerate(stuck):
+            client.socket.sendall(b"SUB t reader-%d\n" % index)
+        assert all(client.line() == b"OK 0" for client in stuck[:255])
+        assert publisher.publish(b"t", b"m" * 1_000, 20_000) == confirmations(1, 20_000)
+        assert publisher.ask(b"PUB other x") == b"OK 1"
+        assert publisher.ask(b"STATUS t") == b"OK 20000 20000 255"
+
+
+def silent_connections_make_room_when_files_are_few():
+    with Broker("files", "--max-connections", "480") as broker:
+        resource.prlimit(broker.process.pid, resource.RLIMIT_NOFILE, (512, 512))
+        _silent = [Client() for _ in range(600)]
+        assert Client().ask(b"PUB t a") == b"OK 1"
+
+
 def a_topic_takes_the_most_subscribers():
     with Broker("subscribers"):
         olga = operator()
@@ -302,6 +321,8 @@ for check in [
     the_largest_message_reaches_the_most_connections,
     silent_connections_do_not_shut_out_a_new_client,
     a_new_client_waits_while_every_connection_is_in_use,
+    stuck_subscribers_do_not_fill_a_small_broker,
+    silent_connections_make_room_when_files_are_few,
     a_topic_takes_the_most_subscribers,
     a_full_broker_refuses_more_and_can_be_drained,
     a_broker_full_of_small_messages_has_room_once_most_are_acknowledged,
