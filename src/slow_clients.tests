@@ -2,7 +2,7 @@
 // simulated network directly, since a scene's own connections read whenever they write.
 import net
 import tasks
-import server/scenarios { wait, write_bytes }
+import server/scenarios { close, wait, write_bytes }
 import ./lines { Lines }
 import ./main as program
 import ./scenes { send, settings, token }
@@ -198,6 +198,40 @@ test "any other client that goes on sending after its goodbye is soon reset" {
 fn expect_room_among_silent_connections() {
   _silent = List.filled_by(places, _ => open(""))
   expect write_bytes("newcomer", "PUB other x\n", 5s).bytes() == "OK 1\n"
+}
+
+type Places = Int where 1 <= it <= 12
+
+test "whatever the limit, just that many are served, and the next waits for a place" (
+  limit: Places,
+) {
+  scenes.with_broker(options: ["--max-connections", "{limit}"], () => {
+    for index in 0..limit {
+      expect send("client-{index}", "PUB t x\n") == "OK {index + 1}\n"
+    }
+
+    expect write_bytes("late", "PUB t x\n", 10s).bytes().is_empty()
+    close("client-0")
+    expect send("late", "") == "OK {limit + 1}\n"
+  })
+}
+
+test "whatever the limit, a silent connection gives up the last place after two seconds" (
+  limit: Places,
+) {
+  scenes.with_broker(options: ["--max-connections", "{limit}"], () => {
+    for index in 1..limit {
+      expect send("reader-{index}", "SUB t s{index}\n") == "OK 0\n"
+    }
+
+    silent = open("")
+    expect write_bytes("late", "PUB t x\n", 1800ms).bytes().is_empty()
+    expect write_bytes("late", "", 300ms).bytes() == "OK 1\n"
+    expect Net.peek(silent) is :broken
+    for index in 1..limit {
+      expect send("reader-{index}", "ACK 1\n") == "MSG 1 x\nOK 1\n"
+    }
+  })
 }
 
 test "silent connections make room for a new client" {
