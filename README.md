@@ -8,11 +8,14 @@ lag cap is cut loose, and is told what it missed. A change is on disk before any
     stet build
     OPERATORS=olga:change-this-token tmp/main --listen 127.0.0.1:7000 --data data --default-cap 100000
 
-`--default-cap` is the lag cap, in messages, that a new subscriber has until an operator changes it.
-`--max-topics` is 100,000 if it's left out. While the broker has that many topics or more, only an
-operator's `CAP` can begin another, so 0 leaves that to operators alone.
+| Option | If it's left out | Meaning |
+|-|-|-|
+| `--default-cap` | It's required | The lag cap, in messages, that a new subscriber has until an operator changes it |
+| `--max-topics` | 100,000 | While there are this many topics or more, only an operator's `CAP` can begin another. It may be 0 |
+| `--max-connections` | 1,000 | How many connections are served at once, from 1 to 1,000 |
+
 `OPERATORS` is optional, and has `name:token` pairs with commas between them. SIGTERM stops the
-broker cleanly. Stop it that way before you run a new build on the same data.
+broker cleanly. Stop it that way before you run another build on the same data.
 
 Then, in bash:
 
@@ -21,6 +24,29 @@ Then, in bash:
     printf 'ACK 1\n' >&3; head -n 1 <&3
 
 That prints `OK 0`, `OK 1`, `MSG 1 two teas` and `OK 1`.
+
+## Sizing it
+The memory limit is set as in `STET_MEMORY=2G`, and is otherwise the machine's.
+
+**Connections.** Set `--max-connections` to the smaller of these, if that's under 1,000:
+- One for each 2 MB of the memory limit, so 256 for 512 MB. A subscriber that reads nothing took
+  about 0.5 MB of buffers, and 0.8 MB if it kept sending too. Those count toward the 70% at which
+  publishes are refused, but aren't stopped by it, so this leaves the messages nearly half of that.
+- The limit on open files, less 32, so 480 for `ulimit -n 512`. Each connection takes one, and the
+  broker had 12 of its own. It raises its soft limit to the hard one (`ulimit -Hn`). If files run
+  out before places do, new clients wait, and no room is made for them.
+
+**Topics.** 100,000 empty ones took about 20 MB, or up to 45 MB with long names.
+
+**Disk.** Allow three times the memory limit. The data is two files, each with a snapshot and the
+changes since. These are the most that they took, as the broker was filled with messages of 64 KB,
+kept busy while nearly full, and killed and restarted. Smaller messages took less.
+
+| Memory limit | Messages kept | Most disk used |
+|-|-|-|
+| 128 MB | 83 MB | 327 MB |
+| 512 MB | 336 MB | 1,313 MB |
+| 2,048 MB | 1,346 MB | 5,263 MB |
 
 ## The protocol
 A request is one line, ending in LF or CR LF. You may send many without waiting, and the replies
@@ -60,12 +86,12 @@ below. What it sends after the `BYE` was written is ignored.
 ## Limits
 - It's for a trusted network. There's no TLS, and any client can publish or attach by any name.
 - A topic can have 10,000 subscribers.
-- It serves 1,000 connections at once, and further ones wait. While all 1,000 are taken, it makes
-  room by resetting the connection that has waited longest, and at least 2 seconds, before its
-  first request or after its `BYE`.
+- It serves `--max-connections` connections at once, and further ones wait. While all the places are
+  taken, it makes room by resetting the connection that has waited longest, and at least 2 seconds,
+  before its first request or after its `BYE`.
 - A slow or broken client doesn't hold up the others, but that stops at what they all share. There's
-  no quota for each client, so one that makes a request on each of 1,000 connections shuts out new
-  ones until it closes some or they time out. One that fills its memory gets the others'
+  no quota for each client, so one that takes every place and makes a request on each shuts out new
+  ones until it closes some or they time out. One that fills the broker's memory gets the others'
   publishes refused too.
 - Requests are run in rounds of at most about 32,000, and every connection has a turn in each. While
   900 subscribers each sent 1,000 `ACK`s at once, another client waited at most 0.2 seconds.
@@ -78,14 +104,12 @@ below. What it sends after the `BYE` was written is ignored.
   so a subscriber's requests count as progress too. One that works slowly through a backlog should
   send an `ACK` at least once a minute, even if it repeats the last.
 - A shutdown gives clients up to 4 seconds to read what they have been sent.
-- Kept messages are in memory as well as on disk. At 70% of the memory limit (`STET_MEMORY=2G`, or
-  else the machine's), publishes and new subscribers are refused until subscribers catch up.
-  Clients wait while a snapshot is made, which took half a second for a backlog of 1 GB.
+- Kept messages are in memory as well as on disk. At 70% of the memory limit, publishes and new
+  subscribers are refused until subscribers catch up. Clients wait while a snapshot is made, which
+  took half a second for a backlog of 1 GB.
 - Millions of tiny messages in one topic can lower that 70% until the next start, as the log says.
 - A topic is never removed, so it takes memory and counts toward `--max-topics` for good, even with
   nothing kept. So don't make a topic for each job.
-- A subscriber that's behind takes about half a megabyte of buffers. They count toward the 70%, but
-  aren't stopped by it, so give 1,000 subscribers a limit of at least 2 GB.
 - While the disk is full, every request that changes anything is refused, even `SUB`, `ACK` and
   `DROP`. So clients can't drain it, and someone has to free some room.
 

@@ -1,4 +1,5 @@
 // broker --listen HOST:PORT --data FOLDER --default-cap COUNT [--max-topics COUNT]
+//        [--max-connections COUNT]
 //
 // A message broker with durable subscriber cursors. README.md describes its protocol.
 // OPERATORS lists who may set lag caps, as `name:token` pairs with commas between them.
@@ -15,18 +16,19 @@ import ./event_loop
 import ./session { Policy }
 import ./topic { Cap }
 
+type ConnectionLimit = Int where 1 <= it <= 1_000
+
 data Options is cli.Cli {
-  listen: net.Address,               // where clients connect
-  data: cli.File,                    // the folder that holds the topics and cursors
-  default_cap: Cap,                  // the lag cap that a new subscriber starts with, in messages
+  listen: net.Address,  // where clients connect
+  data: cli.File,  // the folder that holds the topics and cursors
+  default_cap: Cap,  // the lag cap that a new subscriber starts with, in messages
   max_topics: TopicLimit = 100_000,  // from this many on, only an operator can begin a topic
+  max_connections: ConnectionLimit = 1_000,  // how many clients are served at once
 }
 
 // The exit code is 2 for a bad option, 3 if the data is in use, 4 if it's damaged, and 1 for any
 // other failure.
-fn main() { run(max_connections: 1_000) }
-
-pub fn run(max_connections: Size) {
+fn main() {
   system.private_file_modes()  // so that this machine's other users can't read what it saves
   options = cli.read<Options>("broker")
   policy = Policy {
@@ -43,7 +45,7 @@ pub fn run(max_connections: Size) {
       state_machine.Config<broker.Entry> { may_grow: broker.may_grow },
       execute: Broker.execute_entry,
       look_up: Broker.look_up,
-      serve: () => serve(options.listen, policy, max_connections),
+      serve: () => serve(options.listen, policy, options.max_connections),
     )
   }
 }

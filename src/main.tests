@@ -244,7 +244,13 @@ test "whatever fails, a restart with another limit keeps what was confirmed and 
 }
 
 test "a bad limit ends the program" {
-  option = each("--max-topics -1", "--max-topics many", "--max-topics 1.5")
+  option = each(
+    "--max-topics -1",
+    "--max-topics many",
+    "--max-topics 1.5",
+    "--max-connections 0",
+    "--max-connections 1001",
+  )
   scenarios.run(main, autostart: false, () => {
     result = run_command("--listen 127.0.0.1:8090 --data data --default-cap 1 {option}")
     expect result.exit_code == 2 and result.stderr.contains(option.cut(' ').0)

@@ -4,18 +4,15 @@ import net
 import tasks
 import server/scenarios { close, wait, write_bytes }
 import ./lines { Lines }
-import ./main as program
-import ./scenes { send, settings, token }
+import ./scenes { send, token }
 
 with scenarios
 
 // A thousand simulated connections would be slow. test/load.py tries the real number.
 const places = 8
 
-fn main() { program.run(max_connections: places) }
-
 fn with_broker(scene: fn()) {
-  scenarios.run(main, settings: settings(default_cap: 10_000), scene)
+  scenes.with_broker(default_cap: 10_000, options: ["--max-connections", "{places}"], scene)
 }
 
 // Opens a connection and sends the requests, without reading anything.
