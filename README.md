@@ -98,7 +98,8 @@ below. What it sends after the `BYE` was written is ignored.
   A round has room for only 16 `STATUS`es, and for 512 messages or about 64 KB on each topic, so
   clients that want more than that take turns.
 - A request that lets a topic's oldest message go takes time for each of its subscribers, about
-  20 microseconds for 10,000. One `ACK` for many messages is cheaper than one for each.
+  20 microseconds for 10,000. So floods on dozens of such topics at once can still make
+  a round long.
 - It closes a connection that's silent both ways for 5 minutes, or that shows no progress for a
   minute while output is waiting. A client's system reports reading only in steps of 64 KB or more,
   so a subscriber's requests count as progress too. One that works slowly through a backlog should

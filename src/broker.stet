@@ -57,11 +57,6 @@ pub fn is_out_of_room(failure: error.Error) -> Bool { failure.status == 507 }
 
 // The call as the engine takes it.
 pub fn with_limit(take call: Call, max_topics: TopicLimit) -> state_machine.Call<Entry, Query> {
-  claim match old call {
-    :execute(command) => result == :execute(Entry { command, max_topics })
-    :look_up(query) => result == :look_up(query)
-  }
-
   match take call {
     :execute(command) => :execute(Entry { command, max_topics })
     :look_up(query) => :look_up(query)

@@ -39,8 +39,7 @@ pub type Session {
   subscription: Subscription? = none,
   pub readonly has_attached: Bool = false,  // This stays true after its goodbye.
   is_operator: Bool = false,
-  // the last round that took a request from it, or the one it began in
-  pub readonly last_turn: Int,
+  pub readonly last_turn: Int,  // the last round that took its requests, or the one it began in
   pub readonly last_long_turn: Int = 0,  // the last that took more than a short turn's requests
   pub readonly is_lone_request_waiting: Bool = false,  // A round had no room for its only request.
 
