@@ -94,9 +94,10 @@ below. What it sends after the `BYE` was written is ignored.
   ones until it closes some or they time out. One that fills the broker's memory gets the others'
   publishes refused too.
 - Requests are run in rounds of at most about 32,000, and every connection has a turn in each. While
-  900 subscribers each sent 1,000 `ACK`s at once, another client waited at most 0.2 seconds.
+  900 subscribers each sent 1,000 `ACK`s at once, another client waited about 0.2 seconds.
   A round has room for only 16 `STATUS`es, and for 512 messages or about 64 KB on each topic, so
-  clients that want more than that take turns.
+  clients that want more than that take turns. It still has to save all that it takes, so when 998
+  clients each sent the largest messages to a topic of their own, another waited 0.7 seconds.
 - A request that lets a topic's oldest message go takes time for each of its subscribers, about
   20 microseconds for 10,000. So floods on dozens of such topics at once can still make
   a round long.

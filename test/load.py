@@ -1,11 +1,11 @@
 #!/usr/bin/env python3
 """Runs the built broker on real sockets, at its largest sizes and under load."""
+import multiprocessing
 import os
 import resource
 import select
 import socket
 import subprocess
-import threading
 import time
 from concurrent.futures import ThreadPoolExecutor
 from contextlib import contextmanager
@@ -86,23 +86,27 @@ def confirmations(first, last):
 def a_quiet_publisher_is_served(topic=b"quiet"):
     """Publishes every 20 ms meanwhile, and expects each reply within half a second."""
     client = Client()
-    is_done = threading.Event()
+    forking = multiprocessing.get_context("fork")
+    is_done = forking.Event()
 
-    def longest_wait():
-        waits = []
-        while not waits or not is_done.wait(0.02):
+    def publish():
+        while True:
             began = time.monotonic()
             assert client.ask(b"PUB %s x" % topic).startswith(b"OK ")
-            waits.append(time.monotonic() - began)
-        return max(waits)
+            waited = time.monotonic() - began
+            assert waited < 0.5, f"a quiet publisher waited {waited:.1f} s"
+            if is_done.wait(0.02):
+                return
 
-    with ThreadPoolExecutor(1) as pool:
-        longest = pool.submit(longest_wait)
-        try:
-            yield
-        finally:
-            is_done.set()
-        assert longest.result() < 0.5, f"a quiet publisher waited {longest.result():.1f} s"
+    # A thread would also wait for the interpreter, which the busy clients keep in use.
+    publisher = forking.Process(target=publish)
+    publisher.start()
+    try:
+        yield
+    finally:
+        is_done.set()
+        publisher.join()
+    assert publisher.exitcode == 0
 
 
 def add_subscribers(topic, count):
