@@ -15,6 +15,9 @@ There are none.
 7. A slow or broken client doesn't hold up the others, and nor does a flood of requests.
 8. Only an operator can take the number of topics past the limit, and the limit never stops a topic
    that exists.
+9. If I go on from the serial that I'm told, each of my messages is published exactly once and in my
+   order, through crashes, lost connections and another connection's taking my name.
+10. Every rule that holds for a `PUB` holds for a `SEND`.
 
 ## Other rules
 - A topic with no subscribers keeps nothing. An operator can add a subscriber before it attaches.
@@ -30,9 +33,10 @@ There are none.
 - A skip doesn't move the cursor, so it's reported at each attach until it's acknowledged.
 - A subscriber may acknowledge messages that this connection hasn't been sent. They're then passed
   over, with no skip.
-- Once a connection has been replaced or dropped, no more of its acknowledgments take effect.
-- If a failing disk leaves it unknown whether a `DROP` was saved, the subscriber is disconnected
-  with `BYE unavailable`, as the operator is.
+- Once a connection has been replaced or dropped, as a subscriber or as a publisher, no more of its
+  acknowledgments take effect.
+- If a failing disk leaves it unknown whether a `DROP` or a `FORGET` was saved, the subscriber or
+  publisher is disconnected with `BYE unavailable`, as the operator is.
 - A name that's used again after `DROP` is a new subscriber. A topic is never removed.
 - When publishers flood a topic, they take turns and are slowed to the pace at which a prompt
   subscriber can be served and can acknowledge. While the broker is too busy to keep up with a
@@ -41,3 +45,5 @@ There are none.
 - A client that closes its sending side still gets its replies and its backlog. An unfinished last
   line is ignored.
 - While memory is full, an operator can still change a cap or drop a subscriber, but can't add one.
+- An `AS` that's refused leaves its connection free to try again, and replaces nobody.
+- An operator that forgets its own connection's name gets `OK`, and then `BYE dropped`.
