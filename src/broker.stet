@@ -1,12 +1,20 @@
-// All the topics, as a state machine. Each command is on disk before it's answered, and a restart
-// runs the commands since the last snapshot again.
+// All the topics and publishers, as a state machine. Each command is on disk before it's answered,
+// and a restart runs the commands since the last snapshot again.
 import bytes { Bytes }
 import error
 import server/state_machine
 import ./name { Name }
 import ./topic { Batch, Cap, Message, Number, Refusal, Skip, Subscriber, Topic }
 
-pub type Broker { pub readonly topics: Map<Name, Topic> = Map() }
+const max_publishers = 10_000
+
+// A publisher numbers its messages 1, 2, 3 and so on, across all topics. 0 is before the first.
+pub type Serial = Int where it >= 0
+
+pub type Broker {
+  pub readonly topics: Map<Name, Topic> = Map(),
+  pub readonly publishers: Map<Name, Serial> = Map(),  // the last that was published for each
+}
 
 // A name identifies a subscriber only within its topic.
 pub data SubscriberId { topic: Name, name: Name }
@@ -18,6 +26,7 @@ pub type Command =
   | set_cap(SubscriberId, Cap)
   | drop(SubscriberId)
   | change_cap(SubscriberId, Cap)  // This is `set_cap` when there's no room for a new subscriber.
+  | register(publisher: Name, has_room_if_new: Bool)
 
 pub Command is Bytes
 
@@ -42,6 +51,7 @@ pub type Answer =
   | acknowledged(Number)
   | capped(cursor: Number)
   | dropped(SubscriberId)
+  | registered(publisher: Name, last: Serial)
 
 pub type Query = read(SubscriberId, sent: Number) | status(topic: Name)
 pub type QueryResult = batch(Batch) | unknown_subscriber | status(Status)
@@ -66,11 +76,12 @@ pub fn with_limit(take call: Call, max_topics: TopicLimit) -> state_machine.Call
 pub fn Broker.new() -> Broker { Broker {} }
 
 // When memory is short, only publishes are refused outright, so that subscribers and operators can
-// still drain the topics. The others say for themselves whether they may add a subscriber.
+// still drain the topics. The others say for themselves whether they may add a name.
 pub fn may_grow(entry: Entry) -> Bool {
   match entry.command {
     :publish(_, _) => true
     :attach(_, _, _) | :acknowledge(_, _) | :set_cap(_, _) | :change_cap(_, _) | :drop(_) => false
+    :register(_, _) => false
   }
 }
 
@@ -89,35 +100,48 @@ pub fn Broker.execute(
 ) -> Answer fails Refusal {
   // A command reaches only the topic that it names, and no topic is removed.
   claim every other: Name {
-    other == topic_named_by(command) or identical(@topics.get(other), (old @topics).get(other))
+    topic_named_by(command) == other or identical(@topics.get(other), (old @topics).get(other))
   }
 
   claim every topic_name, _ in old @topics { @topics.has(topic_name) }
 
-  spec named = topic_named_by(command)
-  spec before = topic_in(old self, named)
-  spec is_over_limit = command is :publish(_, _) | :attach(_, _, _)
-    and not (old @topics).has(named)
-    and old @topics.size >= max_topics
-  claim keeps_the_rules(before, topic_in(self, named), command)
-  claim succeeds == (is_allowed(before, command) and not is_over_limit)
+  spec before = topic_for(old self, command)
+  spec is_new_topic = lacks_topic_for(old self, command)
+  spec is_over_limit =
+    command is :publish(_, _) | :attach(_, _, _) and is_new_topic and old @topics.size >= max_topics
+  spec is_permitted = is_allowed(before, command) and publishers_allow(old @publishers, command)
+  claim keeps_the_rules(before, topic_for(self, command), command)
+  claim succeeds == (is_permitted and not is_over_limit)
   claim if fails {
-    identical(topic_in(self, named), before) and @topics.size == old @topics.size
+    identical(topic_for(self, command), before)
+      and @topics.size == old @topics.size
+      and identical(@publishers, old @publishers)
   }
 
   claim if succeeds {
-    was_carried_out(before, topic_in(self, named), command, result)
+    was_carried_out(before, topic_for(self, command), command, result)
   }
+
+  claim if succeeds { was_recorded(old @publishers, @publishers, command, result) }
+
+  // A command reaches only the publisher that it names.
+  claim every other: Name {
+    publisher_named_by(command) == other or @publishers.get(other) == (old @publishers).get(other)
+  }
+
+  claim @publishers.size <= max(old @publishers.size, 10_000)
 
   // Only an operator's command takes the number of topics past the limit.
   claim command is :set_cap(_, _) or @topics.size <= max(old @topics.size, max_topics)
 
   // The limit never stops a topic that exists.
-  claim if (old @topics).has(named) { succeeds == is_allowed(before, command) }
+  claim if not is_new_topic { succeeds == is_permitted }
 
-  // Any command that can run while memory is short adds no topic, message or subscriber.
+  // Any command that can run while memory is short adds no topic, message, subscriber or publisher.
   claim if not may_grow(Entry { command, max_topics }) and not has_found_room(command) {
-    @topics.has(named) == (old @topics).has(named) and adds_nothing(before, topic_in(self, named))
+    lacks_topic_for(self, command) == is_new_topic
+      and adds_nothing(before, topic_for(self, command))
+      and @publishers.size <= old @publishers.size
   }
 
   match command {
@@ -141,6 +165,14 @@ pub fn Broker.execute(
     :drop(id) => {
       @topic_of(id).drop_subscriber(id.name)
       :dropped(id)
+    }
+    :register(publisher, has_room_if_new) => {
+      if not @publishers.has(publisher) {
+        if not has_room_if_new { fail Refusal.full }
+        if @publishers.size >= max_publishers { fail Refusal.too_many_publishers }
+      }
+
+      :registered(publisher, @publishers.get_or_insert(publisher, 0))
     }
   }
 }
@@ -200,12 +232,22 @@ pub spec fn topic_in(broker: Broker, topic_name: Name) -> Topic {
 
 pub spec fn last_of(state: Topic) -> Int { state.removed + state.kept.size }
 
-spec fn topic_named_by(command: Command) -> Name {
+spec fn topic_named_by(command: Command) -> Name? {
   match command {
     :publish(topic_name, _) => topic_name
     :attach(id, _, _) | :acknowledge(id, _) | :drop(id) => id.topic
     :set_cap(id, _) | :change_cap(id, _) => id.topic
+    :register(_, _) => none
   }
+}
+
+// The topic that the command names, or an empty one if it names none.
+spec fn topic_for(broker: Broker, command: Command) -> Topic {
+  if topic_named_by(command) is some(named) { topic_in(broker, named) } else { Topic() }
+}
+
+spec fn lacks_topic_for(broker: Broker, command: Command) -> Bool {
+  topic_named_by(command) is some(named) and not broker.topics.has(named)
 }
 
 // These hold of any command, including one that's added later.
@@ -219,7 +261,7 @@ spec fn keeps_the_rules(before: Topic, after: Topic, command: Command) -> Bool {
 
 // A session makes these only while there's memory to spare.
 pub spec fn has_found_room(command: Command) -> Bool {
-  command is :attach(_, _, true) | :set_cap(_, _)
+  command is :attach(_, _, true) | :set_cap(_, _) | :register(_, true)
 }
 
 spec fn adds_nothing(before: Topic, after: Topic) -> Bool {
@@ -229,7 +271,7 @@ spec fn adds_nothing(before: Topic, after: Topic) -> Bool {
 
 spec fn is_allowed(before: Topic, command: Command) -> Bool {
   match command {
-    :publish(_, _) => true
+    :publish(_, _) | :register(_, _) => true
     :attach(id, _, has_room) => {
       before.subscribers.has(id.name) or (has_room and topic.has_place_for(before, id.name))
     }
@@ -281,12 +323,41 @@ spec fn was_carried_out(before: Topic, after: Topic, command: Command, answer: A
         and not after.subscribers.has(id.name)
         and topic.leaves_others_alone(before, after, id.name)
     }
+    :register(_, _) => true
   }
 }
 
 // A new subscriber starts after the last message.
 spec fn cursor_in(state: Topic, subscriber_name: Name) -> Int {
   if state.subscribers.get(subscriber_name) is some(known) { known.cursor } else { last_of(state) }
+}
+
+spec fn publisher_named_by(command: Command) -> Name? {
+  if command is :register(publisher, _) { publisher } else { none }
+}
+
+spec fn publishers_allow(before: Map<Name, Serial>, command: Command) -> Bool {
+  match command {
+    :register(publisher, has_room) => before.has(publisher) or (has_room and before.size < 10_000)
+    else => true
+  }
+}
+
+spec fn was_recorded(
+  before: Map<Name, Serial>,
+  after: Map<Name, Serial>,
+  command: Command,
+  answer: Answer,
+) -> Bool {
+  match command {
+    :register(publisher, _) => {
+      answer is :registered(registered, last)
+        and registered == publisher
+        and last == (before.get(publisher) else 0)
+        and after.get(publisher) == last
+    }
+    else => true
+  }
 }
 
 // ## Snapshots
@@ -296,6 +367,7 @@ pub type SavedRow =
   | topic(name: Name, removed: Number)
   | message(Message)
   | subscriber(Name, Subscriber)
+  | publisher(Name, Serial)
 
 pub SavedRow is Bytes
 
@@ -310,6 +382,8 @@ pub Broker is state_machine.InRows {
         save(:subscriber(subscriber_name, subscriber))
       }
     }
+
+    for publisher, serial in @publishers { save(:publisher(publisher, serial)) }
   }
 
   fn restore(edit self, row: SavedRow) {
@@ -319,6 +393,7 @@ pub Broker is state_machine.InRows {
       :subscriber(subscriber_name, subscriber) => {
         @newest_topic().restore_subscriber(subscriber_name, subscriber)
       }
+      :publisher(publisher, serial) => @publishers[publisher] = serial
     }
   }
 }

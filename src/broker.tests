@@ -32,6 +32,19 @@ test "a command that was saved before there was a limit on topics runs with none
     == Entry { command, max_topics: no_topic_limit }
 }
 
+test "past 10,000 publishers only a known one registers, and full memory is reported first" {
+  var broker = Broker()
+  expect broker.execute(:register("p1", false)) fails :full
+  for index in 1..=10_000 {
+    expect broker.execute(:register("p{index}", true)) == :registered("p{index}", 0)
+  }
+
+  if each(true, false) { broker = broker.reloaded() }
+  expect broker.execute(:register("more", true)) fails :too_many_publishers
+  expect broker.execute(:register("more", false)) fails :full
+  expect broker.execute(:register("p1", each(true, false))) == :registered("p1", 0)
+}
+
 // ## A plain model
 
 type Step =

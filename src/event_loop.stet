@@ -55,6 +55,15 @@ type Server {
     }
   }
 
+  // Nor do two have one publisher's name.
+  claim every one_id, one in @sessions {
+    every other_id, other in @sessions {
+      every publisher: Name {
+        one_id == other_id or not one.is_named(publisher) or not other.is_named(publisher)
+      }
+    }
+  }
+
 // Serves clients until this task is canceled.
 pub fn serve(listening: net.ConnId, policy: Policy, max_connections: Size) {
   var server = Server {
@@ -254,6 +263,7 @@ fn Server.call_broker(edit self, askers: [SessionId], take calls: List<Call>) {
   for index, reply in state_machine.call_all(Engine, limited) {
     // The newer connection wins, since a client often reconnects before its old one is seen to die.
     if reply is :answered(:attached(subscriber, _, _)) { @detach(subscriber, :replaced) }
+    if reply is :answered(:registered(publisher, _)) { @dismiss(publisher, :replaced) }
     if reply is :answered(:dropped(subscriber)) { @detach(subscriber, :dropped) }
 
     // If a drop may have been saved, its connection mustn't carry on as a new subscriber.
@@ -272,6 +282,14 @@ fn Server.detach(edit self, subscriber: SubscriberId, reason: Farewell) {
 
   for _, edit session in @sessions {
     if session.attached_as() == subscriber { session.say_goodbye(reason) }
+  }
+}
+
+fn Server.dismiss(edit self, publisher: Name, reason: Farewell) {
+  claim every _, client in @sessions { not client.is_named(publisher) }
+
+  for _, edit session in @sessions {
+    if session.is_named(publisher) { session.say_goodbye(reason) }
   }
 }
 

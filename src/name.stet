@@ -1,4 +1,4 @@
-// The names of topics and subscribers.
+// The names of topics, subscribers and publishers.
 
 const max_size = 128
 

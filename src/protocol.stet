@@ -16,6 +16,7 @@ pub type Request =
   | set_cap(SubscriberId, Cap)
   | drop(SubscriberId)
   | status(topic: Name)
+  | register(publisher: Name)
 
 // Why the broker closes a connection, which it says in a last line.
 pub type Farewell =
@@ -49,6 +50,7 @@ pub fn parse(line: [u8]) -> Request fails Farewell {
     ["CAP", topic, subscriber, cap] => :set_cap(parse_id(topic, subscriber), parse_number(cap))
     ["DROP", topic, subscriber] => :drop(parse_id(topic, subscriber))
     ["STATUS", topic] => :status(parse_name(topic))
+    ["AS", publisher] => :register(parse_name(publisher))
     else => fail Farewell.bad_request
   }
 }

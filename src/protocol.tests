@@ -26,3 +26,10 @@ test "only a message may have bytes that aren't UTF-8" {
   expect parse(concat(["PUB ", [0xff], " x"])) fails :bad_request
   expect parse(concat(["SUB t ", [0xff]])) fails :bad_request
 }
+
+expect parse("AS shop") == :register("shop")
+
+test "a publisher's request with a missing or bad word is refused" {
+  line = each("AS", "AS a/b", "AS a b", "AS {"n".repeat(129)}")
+  expect parse(line) fails :bad_request
+}

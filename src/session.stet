@@ -38,6 +38,7 @@ pub type Session {
   is_closing: Bool = false,
   subscription: Subscription? = none,
   pub readonly has_attached: Bool = false,  // This stays true after its goodbye.
+  publisher: Name? = none,
   is_operator: Bool = false,
   pub readonly last_turn: Int,  // the last round that took its requests, or the one it began in
   pub readonly last_long_turn: Int = 0,  // the last that took more than a short turn's requests
@@ -50,6 +51,9 @@ pub type Session {
 
   // Only a reply from the broker attaches it, or changes how far it has been sent.
   claim every method except [reply, deliver] { stays_in_place(old self, self) }
+
+  // Only a reply from the broker names it.
+  claim every method except [reply] { @publisher == old @publisher }
 
   // Only a token that the library accepts makes it an operator.
   claim every method except [take_calls, sign_in] { @is_operator == old @is_operator }
@@ -73,7 +77,7 @@ spec fn stays_in_place(before: Session, after: Session) -> Bool {
 }
 
 pub fn Session.new(socket: net.ConnId, round_number: Int, now: MonotonicTime) -> Session {
-  claim not result.is_operator and result.subscription is none
+  claim not result.is_operator and result.subscription is none and result.publisher is none
 
   Session { socket, last_turn: round_number, unused_since: now }
 }
@@ -104,6 +108,7 @@ spec fn may_make(session: Session, call: Call) -> Bool {
   match call {
     :execute(:publish(_, _)) => true
     :execute(:attach(_, _, _)) => session.subscription is none
+    :execute(:register(_, _)) => session.publisher is none
     :execute(:acknowledge(id, _)) => session.subscription?.id == id
     :execute(:set_cap(_, _) | :change_cap(_, _) | :drop(_)) | :look_up(:status(_)) =>
       session.is_operator
@@ -152,8 +157,8 @@ pub fn Session.take_calls(edit self, edit round: Round, policy: Policy) -> List<
     @input.advance()
     taken += 1
 
-    // What later requests mean depends on whether an attach succeeds, and a status may be long.
-    if calls.last() is some(:execute(:attach(_, _, _)) | :look_up(:status(_))) { break }
+    // What later requests mean depends on whether it gets a name, and a status may be long.
+    if calls.last() is some(:execute(:attach(_, _, _) | :register(_, _)) | :look_up(_)) { break }
   }
 
   round.count_requests(taken)
@@ -189,7 +194,15 @@ fn Session.plan_next(self, policy: Policy) -> Plan {
     :set_cap(id, cap) => @as_operator(:execute(:change_cap(id, cap)))
     :drop(id) => @as_operator(:execute(:drop(id)))
     :status(topic_name) => @as_operator(:look_up(:status(topic_name)))
+    :register(publisher) => {
+      if @publisher is not none { return :reply("ERR named") }
+      :call(:execute(:register(publisher, config.has_memory_for_growth())))
+    }
   }
+}
+
+pub fn Session.is_named(self, publisher: Name) -> Bool {
+  not @has_said_goodbye and @publisher is some(own) and own == publisher
 }
 
 fn Session.as_operator(self, take call: Call) -> Plan {
@@ -305,6 +318,13 @@ pub fn Session.reply(edit self, reply: Reply) {
     (old self).attached_as() == id or (reply is :answered(:attached(named, _, _)) and named == id)
   }
 
+  // A publisher is told the serial that the broker has for it.
+  claim if reply is :answered(:registered(named, last)) and not @has_said_goodbye {
+    @publisher == named and @output == old @output + "OK ".bytes + signed_decimal(last) + ['\n']
+  }
+
+  claim reply is :answered(:registered(_, _)) or @publisher == old @publisher
+
   if @has_said_goodbye { return }
   match reply {
     :answered(:published(number) | :acknowledged(number) | :capped(number)) => @say("OK {number}")
@@ -315,6 +335,10 @@ pub fn Session.reply(edit self, reply: Reply) {
       @has_attached = true
     }
     :answered(:dropped(_)) => @say("OK")
+    :answered(:registered(publisher, last)) => {
+      @say("OK {last}")
+      @publisher = publisher
+    }
     :looked_up(:batch(batch)) => @deliver(batch)
     :looked_up(:unknown_subscriber) => @say_goodbye(:dropped)
     :looked_up(:status(status)) => @say_status(status)

@@ -13,7 +13,13 @@ pub const max_batch_bytes = 128 << 10
 pub type Number = Int where it >= 0
 pub type Message = List<u8>
 
-pub type Refusal = unknown_subscriber | past_the_end | too_many_subscribers | too_many_topics | full
+pub type Refusal =
+  | unknown_subscriber
+  | past_the_end
+  | too_many_subscribers
+  | too_many_topics
+  | full
+  | too_many_publishers
 
 // How many messages a subscriber may be behind.
 pub type Cap = Int where it >= 0
