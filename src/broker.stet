@@ -27,6 +27,7 @@ pub type Command =
   | drop(SubscriberId)
   | change_cap(SubscriberId, Cap)  // This is `set_cap` when there's no room for a new subscriber.
   | register(publisher: Name, has_room_if_new: Bool)
+  | send(publisher: Name, Serial, topic: Name, message: Message)
 
 pub Command is Bytes
 
@@ -79,7 +80,7 @@ pub fn Broker.new() -> Broker { Broker {} }
 // still drain the topics. The others say for themselves whether they may add a name.
 pub fn may_grow(entry: Entry) -> Bool {
   match entry.command {
-    :publish(_, _) => true
+    :publish(_, _) | :send(_, _, _, _) => true
     :attach(_, _, _) | :acknowledge(_, _) | :set_cap(_, _) | :change_cap(_, _) | :drop(_) => false
     :register(_, _) => false
   }
@@ -107,8 +108,9 @@ pub fn Broker.execute(
 
   spec before = topic_for(old self, command)
   spec is_new_topic = lacks_topic_for(old self, command)
-  spec is_over_limit =
-    command is :publish(_, _) | :attach(_, _, _) and is_new_topic and old @topics.size >= max_topics
+  spec is_over_limit = command is :publish(_, _) | :send(_, _, _, _) | :attach(_, _, _)
+    and is_new_topic
+    and old @topics.size >= max_topics
   spec is_permitted = is_allowed(before, command) and publishers_allow(old @publishers, command)
   claim keeps_the_rules(before, topic_for(self, command), command)
   claim succeeds == (is_permitted and not is_over_limit)
@@ -131,6 +133,21 @@ pub fn Broker.execute(
 
   claim @publishers.size <= max(old @publishers.size, 10_000)
 
+  // A serial moves just when a message of that publisher's is published, and then by one. So what a
+  // publisher is told is the count of its messages, with none lost or repeated.
+  claim every publisher, was in old @publishers {
+    spec is_its_own = command is :send(sender, _, _, _) and sender == publisher
+    spec added = if is_its_own { last_of(topic_for(self, command)) - last_of(before) } else { 0 }
+    @publishers.get(publisher) is some(now) and now == was + added
+  }
+
+  // A wrong serial is reported ahead of the limit on topics.
+  claim if command is :send(publisher, serial, _, _)
+      and (old @publishers).get(publisher) is some(last) {
+    (if serial <= last { fails Refusal.duplicate })
+      and (if serial > last + 1 { fails Refusal.out_of_order })
+  }
+
   // Only an operator's command takes the number of topics past the limit.
   claim command is :set_cap(_, _) or @topics.size <= max(old @topics.size, max_topics)
 
@@ -145,9 +162,14 @@ pub fn Broker.execute(
   }
 
   match command {
-    :publish(topic, message) => {
-      if not @may_open(topic, max_topics) { fail Refusal.too_many_topics }
-      :published(@open_topic(topic).publish(message))
+    :publish(topic, message) => :published(@publish(topic, message, max_topics))
+    :send(publisher, serial, topic, message) => {
+      last = @publishers.get(publisher) else fail Refusal.unknown_publisher
+      if serial <= last { fail Refusal.duplicate }
+      if serial - last > 1 { fail Refusal.out_of_order }
+      number = @publish(topic, message, max_topics)
+      @publishers[publisher] = serial
+      :published(number)
     }
     :attach(id, cap_if_new, has_room_if_new) => {
       if not has_room_if_new and not @has_subscriber(id) { fail Refusal.full }
@@ -175,6 +197,12 @@ pub fn Broker.execute(
       :registered(publisher, @publishers.get_or_insert(publisher, 0))
     }
   }
+}
+
+fn Broker.publish(edit self, topic: Name, take message: Message, max_topics: TopicLimit) -> Number
+    fails Refusal {
+  if not @may_open(topic, max_topics) { fail Refusal.too_many_topics }
+  @open_topic(topic).publish(message)
 }
 
 pub fn Broker.look_up(self, query: Query) -> QueryResult {
@@ -234,7 +262,7 @@ pub spec fn last_of(state: Topic) -> Int { state.removed + state.kept.size }
 
 spec fn topic_named_by(command: Command) -> Name? {
   match command {
-    :publish(topic_name, _) => topic_name
+    :publish(topic_name, _) | :send(_, _, topic_name, _) => topic_name
     :attach(id, _, _) | :acknowledge(id, _) | :drop(id) => id.topic
     :set_cap(id, _) | :change_cap(id, _) => id.topic
     :register(_, _) => none
@@ -255,7 +283,7 @@ spec fn keeps_the_rules(before: Topic, after: Topic, command: Command) -> Bool {
   topic.numbers_keep_their_messages(before, after)
     and topic.removes_only_acknowledged(before, after)
     and (command is :drop(_) or topic.cursors_only_advance(before, after))
-    and (command is :publish(_, _) or last_of(after) == last_of(before))
+    and (command is :publish(_, _) | :send(_, _, _, _) or last_of(after) == last_of(before))
     and (not topic.keeps_only_needed(before) or topic.keeps_only_needed(after))
 }
 
@@ -271,7 +299,7 @@ spec fn adds_nothing(before: Topic, after: Topic) -> Bool {
 
 spec fn is_allowed(before: Topic, command: Command) -> Bool {
   match command {
-    :publish(_, _) | :register(_, _) => true
+    :publish(_, _) | :send(_, _, _, _) | :register(_, _) => true
     :attach(id, _, has_room) => {
       before.subscribers.has(id.name) or (has_room and topic.has_place_for(before, id.name))
     }
@@ -283,7 +311,7 @@ spec fn is_allowed(before: Topic, command: Command) -> Bool {
 
 spec fn was_carried_out(before: Topic, after: Topic, command: Command, answer: Answer) -> Bool {
   match command {
-    :publish(_, message) => {
+    :publish(_, message) | :send(_, _, _, message) => {
       answer is :published(number)
         and number == last_of(before) + 1
         and number == last_of(after)
@@ -333,12 +361,13 @@ spec fn cursor_in(state: Topic, subscriber_name: Name) -> Int {
 }
 
 spec fn publisher_named_by(command: Command) -> Name? {
-  if command is :register(publisher, _) { publisher } else { none }
+  if command is :register(publisher, _) | :send(publisher, _, _, _) { publisher } else { none }
 }
 
 spec fn publishers_allow(before: Map<Name, Serial>, command: Command) -> Bool {
   match command {
     :register(publisher, has_room) => before.has(publisher) or (has_room and before.size < 10_000)
+    :send(publisher, serial, _, _) => before.get(publisher) is some(last) and serial == last + 1
     else => true
   }
 }
@@ -356,6 +385,7 @@ spec fn was_recorded(
         and last == (before.get(publisher) else 0)
         and after.get(publisher) == last
     }
+    :send(publisher, serial, _, _) => after.get(publisher) == serial
     else => true
   }
 }

@@ -54,7 +54,9 @@ pub fn command_step(
   max_topics: TopicLimit,
 ) {
   proved require is_in_step_during(round, session, state)
-  proved require if command is :publish(topic_name, _) { round.has_published_to(topic_name) }
+  proved require if command is :publish(topic_name, _) | :send(_, _, topic_name, _) {
+    round.has_published_to(topic_name)
+  }
 
   claim is_in_step_during(round, session, state)
 

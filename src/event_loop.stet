@@ -8,7 +8,10 @@ import server/state_machine
 import ./broker { Call, Engine, Entry, Query, SubscriberId }
 import ./name { Name }
 import ./protocol { Farewell }
-import ./round { Round, has_no_stale_acknowledgment, notes_detaches, notes_publishes }
+import ./round {
+  Round, has_no_stale_acknowledgment, has_no_stale_send, notes_detaches, notes_dismissals,
+  notes_publishes,
+}
 import ./session { Policy, Session }
 
 fn socket_limits(max_connections: Size) -> conns.Limits {
@@ -173,6 +176,7 @@ fn Server.reset(edit self, id: SessionId) {
 
 fn Server.run_requests(edit self) {
   claim before Server.call_broker(_, _, made) { has_no_stale_acknowledgment(made) }
+  claim before Server.call_broker(_, _, made) { has_no_stale_send(made) }
 
   // However much its clients have sent, a round is short.
   claim before Server.call_broker(server, _, made) {
@@ -182,7 +186,7 @@ fn Server.run_requests(edit self) {
   // Whatever became of a publish, it wakes every subscriber of its topic.
   claim every Server.call_broker(calls: made) returned _ {
     every call in made {
-      if call is :execute(:publish(topic_name, _)) {
+      if call is :execute(:publish(topic_name, _) | :send(_, _, topic_name, _)) {
         every _, client in @sessions { session.is_awake_for(client, topic_name) }
       }
     }
@@ -193,6 +197,7 @@ fn Server.run_requests(edit self) {
     invariant calls.size <= round.requests <= 16_384 + 16 * index
     invariant notes_publishes(round, calls) and notes_detaches(round, calls)
     invariant has_no_stale_acknowledgment(calls)
+    invariant notes_dismissals(round, calls) and has_no_stale_send(calls)
 
     taken = @sessions[id].take_calls(edit round, @policy)
     askers.grow_by(taken.size, id)

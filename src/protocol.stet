@@ -1,11 +1,11 @@
 // The lines that clients and the broker exchange. README.md describes them.
-import ./broker { SubscriberId }
+import ./broker { Serial, SubscriberId }
 import ./name { Name }
 import ./topic { Cap, Message, Number }
 
 pub const max_message_size = 64 << 10
 
-// This leaves room for the command and the topic's name.
+// This leaves room for the command, a serial and the topic's name.
 pub const max_line_size = max_message_size + 256
 
 pub type Request =
@@ -17,6 +17,7 @@ pub type Request =
   | drop(SubscriberId)
   | status(topic: Name)
   | register(publisher: Name)
+  | send(Serial, topic: Name, message: Message)
 
 // Why the broker closes a connection, which it says in a last line.
 pub type Farewell =
@@ -35,12 +36,22 @@ pub fn parse(line: [u8]) -> Request fails Farewell {
     line == "PUB ".bytes + topic.bytes + [' '] + message and not message.has('\r')
   }
 
+  claim if succeeds and result is :send(_, topic, message) {
+    spec serial = line[5..].cut(' ').0
+    line == "SEND ".bytes + serial + [' '] + topic.bytes + [' '] + message and not message.has('\r')
+  }
+
   // Many clients take a CR for the end of a line, so with one a message could forge a second line.
   if line.has('\r') { fail Farewell.bad_request }
 
-  if line.strip_prefix("PUB ") is some(rest) and rest.cut(' ') is (topic, some(message)) {
-    if message.size > max_message_size { fail Farewell.too_long }
+  if line.strip_prefix("PUB ") is some(rest) {
+    (topic, message) = split_message(rest)
     return :publish(parse_name(topic), message)
+  }
+
+  if line.strip_prefix("SEND ") is some(numbered) and numbered.cut(' ') is (serial, some(rest)) {
+    (topic, message) = split_message(rest)
+    return :send(parse_number(serial), parse_name(topic), message)
   }
 
   match (line.utf8() else fail Farewell.bad_request).words().list() {
@@ -55,11 +66,18 @@ pub fn parse(line: [u8]) -> Request fails Farewell {
   }
 }
 
+// Splits the end of a line into a topic's name and a message.
+fn split_message(rest: [u8]) -> ([u8], [u8]) fails Farewell {
+  (topic, some(message)) = rest.cut(' ') else fail Farewell.bad_request
+  if message.size > max_message_size { fail Farewell.too_long }
+  (topic, message)
+}
+
 fn parse_id(topic: Str, subscriber: Str) -> SubscriberId fails Farewell {
   SubscriberId { topic: parse_name(topic), name: parse_name(subscriber) }
 }
 
-fn parse_number(word: Str) -> Number fails Farewell {
+fn parse_number(word: [u8]) -> Number fails Farewell {
   word.parse_digits(10) else fail Farewell.bad_request
 }
 

@@ -28,6 +28,21 @@ test "only a message may have bytes that aren't UTF-8" {
 }
 
 expect parse("AS shop") == :register("shop")
+expect parse("SEND 12 orders two  words ") == :send(12, "orders", copy "two  words ".bytes)
+expect parse("SEND 0 orders ") == :send(0, "orders", [])
+expect parse(concat(["SEND 1 t ", [0xff]])) == :send(1, "t", [0xff])
+
+test "a SEND without a serial, a topic and a message is refused" {
+  rest = each("", "1", "1 t", "t m", "x t m", "-1 t m", "+1 t m", " 1 t m", "1 a/b m", "1 t a\rb")
+  expect parse("SEND {rest}") fails :bad_request
+  expect parse("SEND 9223372036854775808 t m") fails :bad_request
+}
+
+test "the longest SEND fits in a line" {
+  longest = "SEND 9223372036854775807 {"n".repeat(128)} {"m".repeat(65_536)}"
+  expect parse(longest) is :send(_, _, _) and "{longest}\r".size <= max_line_size
+  expect parse("{longest}m") fails :too_long
+}
 
 test "a publisher's request with a missing or bad word is refused" {
   line = each("AS", "AS a/b", "AS a b", "AS {"n".repeat(129)}")

@@ -1,7 +1,7 @@
 // These tests run the real main with publishers that have names.
 import tasks
-import server/scenarios { set_disk_fault, wait, write_bytes }
-import ./scenes { receive, send, with_broker }
+import server/scenarios { kill, power_loss, send_sigterm, set_disk_fault, start, wait, write_bytes }
+import ./scenes { receive, send, settings, token, with_broker }
 
 with scenarios
 
@@ -35,5 +35,130 @@ test "a connection that's refused a name replaces nobody, and may ask again" {
     expect send("old", "PUB t x\n") == "OK 1\n"
     expect send("new", "AS shop\n") == "OK 0\n"
     expect receive("old") == "BYE replaced\n"
+  })
+}
+
+// ## Serials
+
+test "a publisher's messages are taken once and in order, and it resumes after a kill" {
+  with_broker(default_cap: 10, options: ["--max-topics", "2"], () => {
+    expect send("s", "SUB orders billing\n") == "OK 0\n"
+    for (request, reply) in [
+      ("SEND 1 orders tea", "ERR not_named"),
+      ("AS shop", "OK 0"),
+      ("AS till", "ERR named"),
+      ("SEND 1 orders tea", "OK 1"),
+      ("PUB orders milk", "OK 2"),
+      ("SEND 1 job-1 other", "ERR duplicate"),
+      ("SEND 3 job-1 jam", "ERR out_of_order"),
+      ("SEND 2 audit sold two", "OK 1"),
+    ] {
+      expect send("a", "{request}\n") == "{reply}\n"
+    }
+
+    expect receive("s") == "MSG 1 tea\nMSG 2 milk\n"
+
+    expect send("a", "SEND 3 job-1 a\nSEND 4 orders jam\nSEND 3 orders bun\nSEND 4 orders jam\n")
+      == "ERR too_many_topics\nERR out_of_order\nOK 3\nOK 4\n"
+    expect receive("s") == "MSG 3 bun\nMSG 4 jam\n"
+    expect send("s", "ACK 4\n") == "OK 4\n"
+
+    kill()
+    start(settings(10, ["--max-topics", "5"]))
+    expect send("b", "AS shop\nSEND 4 orders jam\nSEND 5 job-1 a\n")
+      == "OK 4\nERR duplicate\nOK 1\n"
+    expect send("c", "AS shop\n") == "OK 5\n"
+    expect receive("b") == "BYE replaced\n"
+  })
+}
+
+test "a serial outlasts a restart, even on a topic that keeps nothing" {
+  with_broker(() => {
+    expect send("a", "AS shop\nSEND 0 t x\nSEND 9223372036854775807 t x\nSEND 1 t x\n")
+      == "OK 0\nERR duplicate\nERR out_of_order\nOK 1\n"
+    if each(true, false) { power_loss() } else { send_sigterm() }
+    start([])
+    expect send("b", "AS shop\nSEND 1 t x\nSEND 2 t x\n") == "OK 1\nERR duplicate\nOK 2\n"
+  })
+}
+
+test "a full disk is reported whatever the serial, and uses none up" {
+  with_broker(() => {
+    expect send("a", "AS shop\nSEND 1 t x\n") == "OK 0\nOK 1\n"
+    set_disk_fault(:full)
+    expect write_bytes("a", "SEND {each(1, 2, 3)} t x\n", 1m).bytes() == "ERR full\n"
+    set_disk_fault(:ok)
+    wait(10s)
+    expect send("a", "SEND 3 t x\nSEND 2 t x\n") == "ERR out_of_order\nOK 2\n"
+  })
+}
+
+test "a SEND has the limits of a PUB, and a bad line ends a connection with or without a name" {
+  with_broker(() => {
+    longest = "{"t".repeat(128)} {"m".repeat(65_536)}"
+    expect send("a", "AS shop\nSEND 1 {longest}\n") == "OK 0\nOK 1\n"
+    expect send("a", "SEND 2 {longest}m\n") == "BYE too_long\n"
+    for line in ["SEND x t m", "SEND -1 t m", "SEND 1 t", "AS a/b"] {
+      expect send("unnamed {line}", "{line}\n") == "BYE bad_request\n"
+      expect send("named {line}", "AS shop\n{line}\n") == "OK 1\nBYE bad_request\n"
+    }
+  })
+}
+
+// ## Taking a name over
+
+// Holds up a round on the disk, so that the requests that come next arrive for the same one. The
+// connection that has waited longest goes first in it.
+fn hold_up_a_round() {
+  set_disk_fault(:slow(1s))
+  _ = write_bytes("bystander", "PUB other x\n", 200ms)
+}
+
+test "a message that comes just before its name is taken is counted" {
+  with_broker(() => {
+    _ = send("old", "AS shop\n")
+    _ = send("new", "PUB other x\n")
+    hold_up_a_round()
+    _ = write_bytes("old", "SEND 1 t old\n", 0s)
+    expect write_bytes("new", "AS shop\n", 10s).bytes() == "OK 1\n"
+    expect receive("old") == "OK 1\nBYE replaced\n"
+  })
+}
+
+test "one that comes just after never takes effect, and nor does an acknowledgment" {
+  with_broker(() => {
+    _ = receive("new")  // This opens the connection.
+    _ = send("old", "AS shop\nSUB t ann\nPUB t first\n")
+    hold_up_a_round()
+    _ = write_bytes("old", each("SEND 1 t old\n", "ACK 1\n"), 0s)
+    expect write_bytes("new", "AS shop\n", 10s).bytes() == "OK 0\n"
+    set_disk_fault(:ok)
+    expect receive("old") == "BYE replaced\n"
+    expect send("new", "SEND 1 t new\nSUB t ann\n") == "OK 2\nOK 0\nMSG 1 first\nMSG 2 new\n"
+  })
+}
+
+// The lines that send these serials to the topic t, each as its own message.
+fn sends(first: Int, last: Int) -> Text {
+  var lines = ""
+  for serial in first..=last { lines.add("SEND {serial} t {serial}\n") }
+  lines
+}
+
+test "a stream takes turns with other publishers, and ends where its successor is told" {
+  with_broker(() => {
+    for connection in ["old", "quiet", "new"] { _ = receive(connection) }  // This opens them.
+    _ = send("old", "AS shop\n")
+    _ = send("quiet", "PUB other x\n")
+    set_disk_fault(:slow(1s))
+    _ = write_bytes("old", sends(1, 3_000), 0s)
+    wait(200ms)
+    expect write_bytes("quiet", "PUB t y\n", 20s).bytes() == "OK 513\n"
+    expect write_bytes("new", "AS shop\n", 20s).bytes() == "OK 1535\n"
+    set_disk_fault(:ok)
+    expect receive("old").ends_with("OK 1536\nBYE replaced\n")
+    expect send("new", sends(1_536, 1_536)) == "OK 1537\n"
+    wait(10s)
+    expect send("olga", "AUTH {token}\nSTATUS t\n") == "OK\nOK 1537 0 0\n"
   })
 }

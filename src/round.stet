@@ -38,13 +38,16 @@ pub type Round {
   statuses: Size = 0,
   loads: Map<Name, Load> = Map(),
   detaching: Set<SubscriberId> = Set(),  // An attach or a drop may end their connections.
+  dismissing: Set<Name> = Set(),         // These publishers' connections may be ended too.
   slowed_until: Map<Name, Int> = Map(),  // the last round in which each of these topics is slowed
 }
 
 // The round has noted the topic of each publish among these calls.
 pub spec fn notes_publishes(round: Round, calls: [Call]) -> Bool {
   every call in calls {
-    if call is :execute(:publish(topic_name, _)) { round.loads.has(topic_name) }
+    if call is :execute(:publish(topic_name, _) | :send(_, _, topic_name, _)) {
+      round.loads.has(topic_name)
+    }
   }
 }
 
@@ -76,10 +79,38 @@ pub spec fn avoids_detached(round: Round, calls: [Call]) -> Bool {
   }
 }
 
+// No message is sent by a name after a call that may have ended the connection that had it.
+pub spec fn has_no_stale_send(calls: [Call]) -> Bool {
+  every index, call in calls {
+    if call is :execute(:send(publisher, _, _, _)) {
+      every earlier in 0..index { dismissed_by(calls[earlier]) != publisher }
+    }
+  }
+}
+
+spec fn dismissed_by(call: Call) -> Name? {
+  if call is :execute(:register(publisher, _)) { publisher } else { none }
+}
+
+// The round has noted each publisher that these calls may dismiss.
+pub spec fn notes_dismissals(round: Round, calls: [Call]) -> Bool {
+  every call in calls {
+    if dismissed_by(call) is some(publisher) { round.dismissing.has(publisher) }
+  }
+}
+
+// None of these calls sends for a publisher that the round may dismiss.
+pub spec fn avoids_dismissed(round: Round, calls: [Call]) -> Bool {
+  every call in calls {
+    if call is :execute(:send(publisher, _, _, _)) { not round.dismissing.has(publisher) }
+  }
+}
+
 // A round forgets nothing.
 pub spec fn extends(before: Round, after: Round) -> Bool {
   (every topic_name, _ in before.loads { after.loads.has(topic_name) })
-    and every id in before.detaching { after.detaching.has(id) }
+    and (every id in before.detaching { after.detaching.has(id) })
+    and every publisher in before.dismissing { after.dismissing.has(publisher) }
 }
 
 pub fn Round.new(number: Int) -> Round { Round { number } }
@@ -102,11 +133,16 @@ pub fn Round.note_waiting_subscriber(edit self, topic_name: Name) {
 
 // Takes a command in, or returns false if it has to wait for a later round.
 pub fn Round.admit(edit self, command: Command) -> Bool {
-  claim if result and command is :publish(topic_name, _) { @has_published_to(topic_name) }
+  claim if result and command is :publish(topic_name, _) | :send(_, _, topic_name, _) {
+    @has_published_to(topic_name)
+  }
+
   claim extends(old self, self)
 
   match command {
-    :publish(topic_name, message) => @admit_message(topic_name, message.size)
+    :publish(topic_name, message) | :send(_, _, topic_name, message) => {
+      @admit_message(topic_name, message.size)
+    }
     :attach(id, _, _) | :drop(id) => {
       @detaching.add(id)
       true
@@ -114,7 +150,11 @@ pub fn Round.admit(edit self, command: Command) -> Bool {
     // Its connection may have ended by the time that it ran. It would then move the cursor that the
     // next connection had just been told, and that one would miss messages with no skip.
     :acknowledge(id, _) => not @detaching.has(id)
-    :set_cap(_, _) | :change_cap(_, _) | :register(_, _) => true
+    :set_cap(_, _) | :change_cap(_, _) => true
+    :register(publisher, _) => {
+      @dismissing.add(publisher)
+      true
+    }
   }
 }
 
@@ -132,6 +172,9 @@ pub fn Round.admit_status(edit self) -> Bool {
   @statuses += 1
   true
 }
+
+// Whether a command that's been taken in may end the connection that has this name.
+pub fn Round.may_dismiss(self, publisher: Name) -> Bool { @dismissing.has(publisher) }
 
 // This is true even if the publish then failed, since it may still be saved.
 pub fn Round.has_published_to(self, topic_name: Name) -> Bool { @loads.has(topic_name) }

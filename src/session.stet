@@ -9,8 +9,8 @@ import ./lines { Lines }
 import ./name { Name }
 import ./protocol { Farewell }
 import ./round {
-  Round, avoids_detached, extends, has_no_stale_acknowledgment, notes_detaches, notes_publishes,
-  short_turn,
+  Round, avoids_detached, avoids_dismissed, extends, has_no_stale_acknowledgment, has_no_stale_send,
+  notes_detaches, notes_dismissals, notes_publishes, short_turn,
 }
 import ./topic { Batch, Cap, Message, Number, Skip, Topic }
 
@@ -103,12 +103,13 @@ pub fn Session.has_request(self) -> Bool {
 // What a request needs: a call to the broker, or something that the session does by itself.
 type Plan = call(Call) | reply(Text) | sign_in(token: Text) | end(Farewell)
 
-// It acknowledges only as itself, and its requests never read messages.
+// It sends and acknowledges only as itself, and its requests never read messages.
 spec fn may_make(session: Session, call: Call) -> Bool {
   match call {
     :execute(:publish(_, _)) => true
     :execute(:attach(_, _, _)) => session.subscription is none
     :execute(:register(_, _)) => session.publisher is none
+    :execute(:send(publisher, _, _, _)) => session.publisher == publisher
     :execute(:acknowledge(id, _)) => session.subscription?.id == id
     :execute(:set_cap(_, _) | :change_cap(_, _) | :drop(_)) | :look_up(:status(_)) =>
       session.is_operator
@@ -122,6 +123,9 @@ pub fn Session.take_calls(edit self, edit round: Round, policy: Policy) -> List<
   claim notes_publishes(round, result) and extends(old round, round)
   claim notes_detaches(round, result) and avoids_detached(old round, result)
   claim has_no_stale_acknowledgment(result)
+  claim notes_dismissals(round, result) and avoids_dismissed(old round, result)
+  claim has_no_stale_send(result)
+  claim if @publisher is some(own) and (old round).may_dismiss(own) { result.is_empty() }
   claim every call in result { may_make(self, call) }
   claim result.size <= round.requests - old round.requests <= (old round).turn_size()
   claim if @is_operator {
@@ -134,8 +138,14 @@ pub fn Session.take_calls(edit self, edit round: Round, policy: Policy) -> List<
   for _ in 0..round.turn_size() {
     invariant notes_publishes(round, calls) and extends(old round, round)
     invariant notes_detaches(round, calls) and avoids_detached(old round, calls)
+    invariant notes_dismissals(round, calls) and avoids_dismissed(old round, calls)
 
     if not @has_request() { break }
+
+    // Its connection may have ended by the time that its request ran. A message would then be
+    // missing from the serial that the next connection had just been told.
+    if @publisher is some(own) and round.may_dismiss(own) { break }
+
     plan = @plan_next(policy)
 
     // Replies go out in order, so the session's own have to wait for the calls before them.
@@ -197,6 +207,10 @@ fn Session.plan_next(self, policy: Policy) -> Plan {
     :register(publisher) => {
       if @publisher is not none { return :reply("ERR named") }
       :call(:execute(:register(publisher, config.has_memory_for_growth())))
+    }
+    :send(serial, topic_name, message) => {
+      publisher = @publisher else return :reply("ERR not_named")
+      :call(:execute(:send(publisher, serial, topic_name, message)))
     }
   }
 }

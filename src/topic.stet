@@ -20,6 +20,9 @@ pub type Refusal =
   | too_many_topics
   | full
   | too_many_publishers
+  | unknown_publisher
+  | duplicate
+  | out_of_order
 
 // How many messages a subscriber may be behind.
 pub type Cap = Int where it >= 0
