@@ -28,6 +28,7 @@ pub type Command =
   | change_cap(SubscriberId, Cap)  // This is `set_cap` when there's no room for a new subscriber.
   | register(publisher: Name, has_room_if_new: Bool)
   | send(publisher: Name, Serial, topic: Name, message: Message)
+  | forget(publisher: Name)
 
 pub Command is Bytes
 
@@ -53,9 +54,15 @@ pub type Answer =
   | capped(cursor: Number)
   | dropped(SubscriberId)
   | registered(publisher: Name, last: Serial)
+  | forgotten(publisher: Name)
 
-pub type Query = read(SubscriberId, sent: Number) | status(topic: Name)
-pub type QueryResult = batch(Batch) | unknown_subscriber | status(Status)
+pub type Query = read(SubscriberId, sent: Number) | status(topic: Name) | publishers
+
+pub type QueryResult =
+  | batch(Batch)
+  | unknown_subscriber
+  | status(Status)
+  | publishers(Map<Name, Serial>)
 
 pub data Status { last: Number, kept: Size, subscribers: Map<Name, Subscriber> }
 
@@ -82,7 +89,7 @@ pub fn may_grow(entry: Entry) -> Bool {
   match entry.command {
     :publish(_, _) | :send(_, _, _, _) => true
     :attach(_, _, _) | :acknowledge(_, _) | :set_cap(_, _) | :change_cap(_, _) | :drop(_) => false
-    :register(_, _) => false
+    :register(_, _) | :forget(_) => false
   }
 }
 
@@ -138,7 +145,8 @@ pub fn Broker.execute(
   claim every publisher, was in old @publishers {
     spec is_its_own = command is :send(sender, _, _, _) and sender == publisher
     spec added = if is_its_own { last_of(topic_for(self, command)) - last_of(before) } else { 0 }
-    @publishers.get(publisher) is some(now) and now == was + added
+    (command is :forget(forgotten) and forgotten == publisher)
+      or (@publishers.get(publisher) is some(now) and now == was + added)
   }
 
   // A wrong serial is reported ahead of the limit on topics.
@@ -196,6 +204,11 @@ pub fn Broker.execute(
 
       :registered(publisher, @publishers.get_or_insert(publisher, 0))
     }
+    :forget(publisher) => {
+      if not @publishers.has(publisher) { fail Refusal.unknown_publisher }
+      @publishers.swap_remove(publisher)
+      :forgotten(publisher)
+    }
   }
 }
 
@@ -222,12 +235,15 @@ pub fn Broker.look_up(self, query: Query) -> QueryResult {
       and status.subscribers == asked.subscribers
   }
 
+  claim if query is :publishers { result is :publishers(serials) and serials == @publishers }
+
   match query {
     :read(id, sent) => {
       batch = @topic_of(id).read(id.name, sent) catch _ { return :unknown_subscriber }
       :batch(batch)
     }
     :status(topic) => :status(@status(topic))
+    :publishers => :publishers(@publishers)
   }
 }
 
@@ -265,7 +281,7 @@ spec fn topic_named_by(command: Command) -> Name? {
     :publish(topic_name, _) | :send(_, _, topic_name, _) => topic_name
     :attach(id, _, _) | :acknowledge(id, _) | :drop(id) => id.topic
     :set_cap(id, _) | :change_cap(id, _) => id.topic
-    :register(_, _) => none
+    :register(_, _) | :forget(_) => none
   }
 }
 
@@ -299,7 +315,7 @@ spec fn adds_nothing(before: Topic, after: Topic) -> Bool {
 
 spec fn is_allowed(before: Topic, command: Command) -> Bool {
   match command {
-    :publish(_, _) | :send(_, _, _, _) | :register(_, _) => true
+    :publish(_, _) | :send(_, _, _, _) | :register(_, _) | :forget(_) => true
     :attach(id, _, has_room) => {
       before.subscribers.has(id.name) or (has_room and topic.has_place_for(before, id.name))
     }
@@ -351,7 +367,7 @@ spec fn was_carried_out(before: Topic, after: Topic, command: Command, answer: A
         and not after.subscribers.has(id.name)
         and topic.leaves_others_alone(before, after, id.name)
     }
-    :register(_, _) => true
+    :register(_, _) | :forget(_) => true
   }
 }
 
@@ -361,13 +377,17 @@ spec fn cursor_in(state: Topic, subscriber_name: Name) -> Int {
 }
 
 spec fn publisher_named_by(command: Command) -> Name? {
-  if command is :register(publisher, _) | :send(publisher, _, _, _) { publisher } else { none }
+  match command {
+    :register(publisher, _) | :send(publisher, _, _, _) | :forget(publisher) => publisher
+    else => none
+  }
 }
 
 spec fn publishers_allow(before: Map<Name, Serial>, command: Command) -> Bool {
   match command {
     :register(publisher, has_room) => before.has(publisher) or (has_room and before.size < 10_000)
     :send(publisher, serial, _, _) => before.get(publisher) is some(last) and serial == last + 1
+    :forget(publisher) => before.has(publisher)
     else => true
   }
 }
@@ -386,6 +406,7 @@ spec fn was_recorded(
         and after.get(publisher) == last
     }
     :send(publisher, serial, _, _) => after.get(publisher) == serial
+    :forget(publisher) => answer == :forgotten(publisher) and not after.has(publisher)
     else => true
   }
 }

@@ -43,6 +43,8 @@ test "past 10,000 publishers only a known one registers, and full memory is repo
   expect broker.execute(:register("more", true)) fails :too_many_publishers
   expect broker.execute(:register("more", false)) fails :full
   expect broker.execute(:register("p1", each(true, false))) == :registered("p1", 0)
+  expect broker.execute(:forget("p2")) == :forgotten("p2")
+  expect broker.execute(:register("more", true)) == :registered("more", 0)
 }
 
 // ## A plain model

@@ -263,6 +263,8 @@ fn Server.deliver_messages(edit self) {
 fn Server.call_broker(edit self, askers: [SessionId], take calls: List<Call>) {
   if calls.is_empty() { return }
   drops = calls.map(call => if call is :execute(:drop(subscriber)) { subscriber } else { none })
+  forgets =
+    calls.map(call => if call is :execute(:forget(publisher)) { copy publisher } else { none })
   var limited = List<state_machine.Call<Entry, Query>>()
   for call in take calls { limited.push(broker.with_limit(call, @policy.max_topics)) }
   for index, reply in state_machine.call_all(Engine, limited) {
@@ -271,14 +273,16 @@ fn Server.call_broker(edit self, askers: [SessionId], take calls: List<Call>) {
     if reply is :answered(:registered(publisher, _)) { @dismiss(publisher, :replaced) }
     if reply is :answered(:dropped(subscriber)) { @detach(subscriber, :dropped) }
 
-    // If a drop may have been saved, its connection mustn't carry on as a new subscriber.
-    if reply is :failed(failure)
-        and not broker.is_out_of_room(failure)
-        and drops[index] is some(subscriber) {
-      @detach(subscriber, :unavailable)
+    // If a name may have been removed, its connection mustn't carry on as the next to have it.
+    if reply is :failed(failure) and not broker.is_out_of_room(failure) {
+      if drops[index] is some(subscriber) { @detach(subscriber, :unavailable) }
+      if forgets[index] is some(publisher) { @dismiss(publisher, :unavailable) }
     }
 
     @sessions[askers[index]].reply(reply)
+
+    // This follows the reply, since an operator may forget its own name.
+    if reply is :answered(:forgotten(publisher)) { @dismiss(publisher, :dropped) }
   }
 }
 

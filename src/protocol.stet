@@ -18,6 +18,8 @@ pub type Request =
   | status(topic: Name)
   | register(publisher: Name)
   | send(Serial, topic: Name, message: Message)
+  | publishers
+  | forget(publisher: Name)
 
 // Why the broker closes a connection, which it says in a last line.
 pub type Farewell =
@@ -62,6 +64,8 @@ pub fn parse(line: [u8]) -> Request fails Farewell {
     ["DROP", topic, subscriber] => :drop(parse_id(topic, subscriber))
     ["STATUS", topic] => :status(parse_name(topic))
     ["AS", publisher] => :register(parse_name(publisher))
+    ["PUBLISHERS"] => :publishers
+    ["FORGET", publisher] => :forget(parse_name(publisher))
     else => fail Farewell.bad_request
   }
 }

@@ -28,6 +28,8 @@ test "only a message may have bytes that aren't UTF-8" {
 }
 
 expect parse("AS shop") == :register("shop")
+expect parse("FORGET shop") == :forget("shop")
+expect parse("PUBLISHERS") == :publishers
 expect parse("SEND 12 orders two  words ") == :send(12, "orders", copy "two  words ".bytes)
 expect parse("SEND 0 orders ") == :send(0, "orders", [])
 expect parse(concat(["SEND 1 t ", [0xff]])) == :send(1, "t", [0xff])
@@ -45,6 +47,7 @@ test "the longest SEND fits in a line" {
 }
 
 test "a publisher's request with a missing or bad word is refused" {
-  line = each("AS", "AS a/b", "AS a b", "AS {"n".repeat(129)}")
+  line =
+    each("AS", "AS a/b", "AS a b", "AS {"n".repeat(129)}", "FORGET", "FORGET a/b", "PUBLISHERS a")
   expect parse(line) fails :bad_request
 }

@@ -40,7 +40,7 @@ test "a connection that's refused a name replaces nobody, and may ask again" {
 
 // ## Serials
 
-test "a publisher's messages are taken once and in order, and it resumes after a kill" {
+test "a publisher's messages are taken once and in order, through a kill, until it's forgotten" {
   with_broker(default_cap: 10, options: ["--max-topics", "2"], () => {
     expect send("s", "SUB orders billing\n") == "OK 0\n"
     for (request, reply) in [
@@ -69,6 +69,15 @@ test "a publisher's messages are taken once and in order, and it resumes after a
       == "OK 4\nERR duplicate\nOK 1\n"
     expect send("c", "AS shop\n") == "OK 5\n"
     expect receive("b") == "BYE replaced\n"
+
+    expect send("d", "AS billing\nPUBLISHERS\n") == "OK 0\nERR not_operator\n"
+    expect send("olga", "AUTH {token}\nPUBLISHERS\n")
+      == "OK\nOK 2\nPUBLISHER billing 0\nPUBLISHER shop 5\n"
+    expect send("olga", "FORGET shop\nFORGET shop\n") == "OK\nERR unknown_publisher\n"
+    expect receive("c") == "BYE dropped\n"
+    send_sigterm()
+    start([])
+    expect send("e", "AS shop\nSEND 1 orders new\n") == "OK 0\nOK 5\n"
   })
 }
 
@@ -160,5 +169,52 @@ test "a stream takes turns with other publishers, and ends where its successor i
     expect send("new", sends(1_536, 1_536)) == "OK 1537\n"
     wait(10s)
     expect send("olga", "AUTH {token}\nSTATUS t\n") == "OK\nOK 1537 0 0\n"
+  })
+}
+
+// ## Operators
+
+test "a forgotten connection can't send for the next publisher of its name" {
+  with_broker(() => {
+    _ = send("olga", "AUTH {token}\n")
+    _ = send("old", "AS shop\n")
+    hold_up_a_round()
+    _ = write_bytes("old", "SEND 1 t old\n", 0s)
+    expect write_bytes("olga", "FORGET shop\nAS shop\nSEND 1 t new\n", 10s).bytes() == "OK\nOK 0\n"
+    expect write_bytes("olga", "", 10s).bytes() == "OK 1\n"
+    expect receive("old") == "BYE dropped\n"
+  })
+}
+
+test "an operator that forgets its own name is answered, and its messages stay" {
+  with_broker(() => {
+    expect send("olga", "AUTH {token}\nCAP t ann 9\nAS shop\nSEND 1 t a\nFORGET shop\nPUB t b\n")
+      == "OK\nOK 0\nOK 0\nOK 1\nOK\nBYE dropped\n"
+    expect send("ann", "SUB t ann\n") == "OK 0\nMSG 1 a\n"
+  })
+}
+
+test "a FORGET ends the publisher's connection if it may have been saved, and not if it's refused" {
+  with_broker(() => {
+    _ = send("shop", "AS shop\n")
+    _ = send("olga", "AUTH {token}\n")
+    is_refused = each(true, false)
+    set_disk_fault(if is_refused { :full } else { :error })
+    expect write_bytes("olga", "FORGET shop\n", 10s).bytes()
+      == if is_refused { "ERR full\n" } else { "BYE unavailable\n" }
+    set_disk_fault(:ok)
+    wait(10s)
+    expect send("shop", if is_refused { "SEND 1 t a\n" } else { "" })
+      == if is_refused { "OK 1\n" } else { "BYE unavailable\n" }
+  })
+}
+
+test "a flood of PUBLISHERS doesn't hold up a status" {
+  with_broker(() => {
+    names = List.filled_by(20, index => "flood-{index}")
+    for name in names + ["olga"] { _ = send(name, "AUTH {token}\n") }
+    hold_up_a_round()
+    for name in names { _ = write_bytes(name, "PUBLISHERS\n".repeat(100), 0s) }
+    expect write_bytes("olga", "STATUS t\n", 2s).bytes() == "OK 0 0 0\n"
   })
 }

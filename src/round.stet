@@ -30,12 +30,16 @@ const slowed_rounds = 2
 // A status has a line for each of a topic's subscribers, so it can take milliseconds.
 const max_statuses = 16
 
+// So can a list of the publishers. These are counted apart, or a flood would hold up statuses.
+const max_listings = 4
+
 data Load { messages: Int = 0, bytes: Int = 0 }
 
 pub type Round {
   pub readonly number: Int,
   pub readonly requests: Size = 0,
   statuses: Size = 0,
+  listings: Size = 0,
   loads: Map<Name, Load> = Map(),
   detaching: Set<SubscriberId> = Set(),  // An attach or a drop may end their connections.
   dismissing: Set<Name> = Set(),         // These publishers' connections may be ended too.
@@ -89,7 +93,7 @@ pub spec fn has_no_stale_send(calls: [Call]) -> Bool {
 }
 
 spec fn dismissed_by(call: Call) -> Name? {
-  if call is :execute(:register(publisher, _)) { publisher } else { none }
+  if call is :execute(:register(publisher, _) | :forget(publisher)) { publisher } else { none }
 }
 
 // The round has noted each publisher that these calls may dismiss.
@@ -151,7 +155,7 @@ pub fn Round.admit(edit self, command: Command) -> Bool {
     // next connection had just been told, and that one would miss messages with no skip.
     :acknowledge(id, _) => not @detaching.has(id)
     :set_cap(_, _) | :change_cap(_, _) => true
-    :register(publisher, _) => {
+    :register(publisher, _) | :forget(publisher) => {
       @dismissing.add(publisher)
       true
     }
@@ -170,6 +174,12 @@ fn Round.admit_message(edit self, topic_name: Name, size: Size) -> Bool {
 pub fn Round.admit_status(edit self) -> Bool {
   if @statuses >= max_statuses { return false }
   @statuses += 1
+  true
+}
+
+pub fn Round.admit_listing(edit self) -> Bool {
+  if @listings >= max_listings { return false }
+  @listings += 1
   true
 }
 

@@ -4,7 +4,7 @@ part delivery
 import net
 import server/auth_throttle
 import server/config
-import ./broker { Broker, Call, Command, Query, Reply, Status, SubscriberId, TopicLimit }
+import ./broker { Broker, Call, Command, Query, Reply, Serial, Status, SubscriberId, TopicLimit }
 import ./lines { Lines }
 import ./name { Name }
 import ./protocol { Farewell }
@@ -113,6 +113,7 @@ spec fn may_make(session: Session, call: Call) -> Bool {
     :execute(:acknowledge(id, _)) => session.subscription?.id == id
     :execute(:set_cap(_, _) | :change_cap(_, _) | :drop(_)) | :look_up(:status(_)) =>
       session.is_operator
+    :execute(:forget(_)) | :look_up(:publishers) => session.is_operator
     :look_up(:read(_, _)) => false
   }
 }
@@ -153,6 +154,7 @@ pub fn Session.take_calls(edit self, edit round: Round, policy: Policy) -> List<
 
     if plan is :call(:execute(command)) and not round.admit(command) { break }
     if plan is :call(:look_up(:status(_))) and not round.admit_status() { break }
+    if plan is :call(:look_up(:publishers)) and not round.admit_listing() { break }
 
     match take plan {
       :call(call) => calls.push(call)
@@ -167,7 +169,7 @@ pub fn Session.take_calls(edit self, edit round: Round, policy: Policy) -> List<
     @input.advance()
     taken += 1
 
-    // What later requests mean depends on whether it gets a name, and a status may be long.
+    // What later requests mean depends on whether it gets a name, and a query's reply may be long.
     if calls.last() is some(:execute(:attach(_, _, _) | :register(_, _)) | :look_up(_)) { break }
   }
 
@@ -212,6 +214,8 @@ fn Session.plan_next(self, policy: Policy) -> Plan {
       publisher = @publisher else return :reply("ERR not_named")
       :call(:execute(:send(publisher, serial, topic_name, message)))
     }
+    :publishers => @as_operator(:look_up(:publishers))
+    :forget(publisher) => @as_operator(:execute(:forget(publisher)))
   }
 }
 
@@ -348,7 +352,7 @@ pub fn Session.reply(edit self, reply: Reply) {
       @subscription = Subscription { id, sent: skip?.last else cursor }
       @has_attached = true
     }
-    :answered(:dropped(_)) => @say("OK")
+    :answered(:dropped(_) | :forgotten(_)) => @say("OK")
     :answered(:registered(publisher, last)) => {
       @say("OK {last}")
       @publisher = publisher
@@ -356,6 +360,7 @@ pub fn Session.reply(edit self, reply: Reply) {
     :looked_up(:batch(batch)) => @deliver(batch)
     :looked_up(:unknown_subscriber) => @say_goodbye(:dropped)
     :looked_up(:status(status)) => @say_status(status)
+    :looked_up(:publishers(serials)) => @say_publishers(serials)
     :refused(refusal) => @say("ERR {refusal.name}")
     :failed(failure) if broker.is_out_of_room(failure) => @say("ERR full")
     // The command may still be saved, so no reply would be true.
@@ -370,6 +375,11 @@ fn Session.say_status(edit self, status: Status) {
     state = if subscriber.is_within_cap(status.last) { "holding" } else { "loose" }
     @say("SUBSCRIBER {subscriber_name} {subscriber.cursor} {subscriber.cap} {state}")
   }
+}
+
+fn Session.say_publishers(edit self, serials: Map<Name, Serial>) {
+  @say("OK {serials.size}")
+  for publisher in serials.keys().sorted() { @say("PUBLISHER {publisher} {serials[publisher]}") }
 }
 
 fn Session.say(edit self, line: Str) {
