@@ -35,8 +35,8 @@ There are none.
   over, with no skip.
 - Once a connection has been replaced or dropped, as a subscriber or as a publisher, no more of its
   acknowledgments take effect.
-- If a failing disk leaves it unknown whether a `DROP` or a `FORGET` was saved, the subscriber or
-  publisher is disconnected with `BYE unavailable`, as the operator is.
+- If a failing disk leaves it unknown whether a `DROP`, a `FORGET` or an `AS` was saved, the
+  connection that had the name is disconnected with `BYE unavailable`, as the one that asked is.
 - A name that's used again after `DROP` is a new subscriber. A topic is never removed.
 - When publishers flood a topic, they take turns and are slowed to the pace at which a prompt
   subscriber can be served and can acknowledge. While the broker is too busy to keep up with a

@@ -4,16 +4,12 @@ import bytes { Bytes }
 import error
 import server/state_machine
 import ./name { Name }
+import ./roster { Permit, Publisher, Roster, Serial, serial_of }
 import ./topic { Batch, Cap, Message, Number, Refusal, Skip, Subscriber, Topic }
-
-const max_publishers = 10_000
-
-// A publisher numbers its messages 1, 2, 3 and so on, across all topics. 0 is before the first.
-pub type Serial = Int where it >= 0
 
 pub type Broker {
   pub readonly topics: Map<Name, Topic> = Map(),
-  pub readonly publishers: Map<Name, Serial> = Map(),  // the last that was published for each
+  pub readonly roster: Roster = Roster(),
 }
 
 // A name identifies a subscriber only within its topic.
@@ -27,7 +23,7 @@ pub type Command =
   | drop(SubscriberId)
   | change_cap(SubscriberId, Cap)  // This is `set_cap` when there's no room for a new subscriber.
   | register(publisher: Name, has_room_if_new: Bool)
-  | send(publisher: Name, Serial, topic: Name, message: Message)
+  | send(Permit, Serial, topic: Name, message: Message)
   | forget(publisher: Name)
 
 pub Command is Bytes
@@ -53,7 +49,7 @@ pub type Answer =
   | acknowledged(Number)
   | capped(cursor: Number)
   | dropped(SubscriberId)
-  | registered(publisher: Name, last: Serial)
+  | registered(publisher: Name, Permit, last: Serial)
   | forgotten(publisher: Name)
 
 pub type Query = read(SubscriberId, sent: Number) | status(topic: Name) | publishers
@@ -62,7 +58,7 @@ pub type QueryResult =
   | batch(Batch)
   | unknown_subscriber
   | status(Status)
-  | publishers(Map<Name, Serial>)
+  | publishers(List<Publisher>)
 
 pub data Status { last: Number, kept: Size, subscribers: Map<Name, Subscriber> }
 
@@ -118,42 +114,43 @@ pub fn Broker.execute(
   spec is_over_limit = command is :publish(_, _) | :send(_, _, _, _) | :attach(_, _, _)
     and is_new_topic
     and old @topics.size >= max_topics
-  spec is_permitted = is_allowed(before, command) and publishers_allow(old @publishers, command)
+  spec is_permitted = is_allowed(before, command) and roster_allows(old @roster, command)
   claim keeps_the_rules(before, topic_for(self, command), command)
   claim succeeds == (is_permitted and not is_over_limit)
   claim if fails {
     identical(topic_for(self, command), before)
       and @topics.size == old @topics.size
-      and identical(@publishers, old @publishers)
+      and identical(@roster, old @roster)
   }
 
   claim if succeeds {
     was_carried_out(before, topic_for(self, command), command, result)
   }
 
-  claim if succeeds { was_recorded(old @publishers, @publishers, command, result) }
+  claim if succeeds { was_recorded(old @roster, @roster, command, result) }
+  claim @roster.permits.size <= max(old @roster.permits.size, 10_000)
+  claim roster.revives_no_permit(old @roster, @roster)
 
-  // A command reaches only the publisher that it names.
+  // A name is added or removed, or gets a new permit, only by a command about it.
   claim every other: Name {
-    publisher_named_by(command) == other or @publishers.get(other) == (old @publishers).get(other)
+    (command is :register(publisher, _) | :forget(publisher) and publisher == other)
+      or @roster.permits.get(other) == (old @roster).permits.get(other)
   }
-
-  claim @publishers.size <= max(old @publishers.size, 10_000)
 
   // A serial moves just when a message of that publisher's is published, and then by one. So what a
   // publisher is told is the count of its messages, with none lost or repeated.
-  claim every publisher, was in old @publishers {
-    spec is_its_own = command is :send(sender, _, _, _) and sender == publisher
+  claim every permit, was in (old @roster).holders {
+    spec is_its_own = command is :send(sender, _, _, _) and sender == permit
     spec added = if is_its_own { last_of(topic_for(self, command)) - last_of(before) } else { 0 }
-    (command is :forget(forgotten) and forgotten == publisher)
-      or (@publishers.get(publisher) is some(now) and now == was + added)
+    (command is :forget(forgotten) and forgotten == was.name)
+      or (serial_of(@roster, was.name) is some(now) and now == was.last + added)
   }
 
   // A wrong serial is reported ahead of the limit on topics.
-  claim if command is :send(publisher, serial, _, _)
-      and (old @publishers).get(publisher) is some(last) {
-    (if serial <= last { fails Refusal.duplicate })
-      and (if serial > last + 1 { fails Refusal.out_of_order })
+  claim if command is :send(permit, serial, _, _)
+      and (old @roster).holders.get(permit) is some(was) {
+    (if serial <= was.last { fails Refusal.duplicate })
+      and (if serial > was.last + 1 { fails Refusal.out_of_order })
   }
 
   // Only an operator's command takes the number of topics past the limit.
@@ -166,17 +163,15 @@ pub fn Broker.execute(
   claim if not may_grow(Entry { command, max_topics }) and not has_found_room(command) {
     lacks_topic_for(self, command) == is_new_topic
       and adds_nothing(before, topic_for(self, command))
-      and @publishers.size <= old @publishers.size
+      and @roster.permits.size <= old @roster.permits.size
   }
 
   match command {
     :publish(topic, message) => :published(@publish(topic, message, max_topics))
-    :send(publisher, serial, topic, message) => {
-      last = @publishers.get(publisher) else fail Refusal.unknown_publisher
-      if serial <= last { fail Refusal.duplicate }
-      if serial - last > 1 { fail Refusal.out_of_order }
+    :send(permit, serial, topic, message) => {
+      @roster.check_next(permit, serial)
       number = @publish(topic, message, max_topics)
-      @publishers[publisher] = serial
+      @roster.count_message(permit)
       :published(number)
     }
     :attach(id, cap_if_new, has_room_if_new) => {
@@ -197,16 +192,11 @@ pub fn Broker.execute(
       :dropped(id)
     }
     :register(publisher, has_room_if_new) => {
-      if not @publishers.has(publisher) {
-        if not has_room_if_new { fail Refusal.full }
-        if @publishers.size >= max_publishers { fail Refusal.too_many_publishers }
-      }
-
-      :registered(publisher, @publishers.get_or_insert(publisher, 0))
+      (permit, last) = @roster.register(publisher, has_room_if_new)
+      :registered(publisher, permit, last)
     }
     :forget(publisher) => {
-      if not @publishers.has(publisher) { fail Refusal.unknown_publisher }
-      @publishers.swap_remove(publisher)
+      @roster.forget(publisher)
       :forgotten(publisher)
     }
   }
@@ -235,7 +225,9 @@ pub fn Broker.look_up(self, query: Query) -> QueryResult {
       and status.subscribers == asked.subscribers
   }
 
-  claim if query is :publishers { result is :publishers(serials) and serials == @publishers }
+  claim if query is :publishers {
+    result is :publishers(listed) and listed == @roster.holders.values()
+  }
 
   match query {
     :read(id, sent) => {
@@ -243,7 +235,7 @@ pub fn Broker.look_up(self, query: Query) -> QueryResult {
       :batch(batch)
     }
     :status(topic) => :status(@status(topic))
-    :publishers => :publishers(@publishers)
+    :publishers => :publishers(@roster.holders.values())
   }
 }
 
@@ -376,49 +368,52 @@ spec fn cursor_in(state: Topic, subscriber_name: Name) -> Int {
   if state.subscribers.get(subscriber_name) is some(known) { known.cursor } else { last_of(state) }
 }
 
-spec fn publisher_named_by(command: Command) -> Name? {
+spec fn roster_allows(before: Roster, command: Command) -> Bool {
   match command {
-    :register(publisher, _) | :send(publisher, _, _, _) | :forget(publisher) => publisher
-    else => none
-  }
-}
-
-spec fn publishers_allow(before: Map<Name, Serial>, command: Command) -> Bool {
-  match command {
-    :register(publisher, has_room) => before.has(publisher) or (has_room and before.size < 10_000)
-    :send(publisher, serial, _, _) => before.get(publisher) is some(last) and serial == last + 1
-    :forget(publisher) => before.has(publisher)
+    :register(publisher, has_room) => {
+      before.permits.has(publisher) or (has_room and before.permits.size < 10_000)
+    }
+    :send(permit, serial, _, _) =>
+      before.holders.get(permit) is some(was) and serial == was.last + 1
+    :forget(publisher) => before.permits.has(publisher)
     else => true
   }
 }
 
-spec fn was_recorded(
-  before: Map<Name, Serial>,
-  after: Map<Name, Serial>,
-  command: Command,
-  answer: Answer,
-) -> Bool {
+spec fn was_recorded(before: Roster, after: Roster, command: Command, answer: Answer) -> Bool {
   match command {
     :register(publisher, _) => {
-      answer is :registered(registered, last)
+      answer is :registered(registered, permit, last)
         and registered == publisher
-        and last == (before.get(publisher) else 0)
-        and after.get(publisher) == last
+        and last == (serial_of(before, publisher) else 0)
+        and after.holders.get(permit) == Publisher { name: publisher, last }
+        and has_ended_permit(before, after, publisher)
     }
-    :send(publisher, serial, _, _) => after.get(publisher) == serial
-    :forget(publisher) => answer == :forgotten(publisher) and not after.has(publisher)
+    :send(permit, serial, _, _) => after.holders.get(permit)?.last == serial
+    :forget(publisher) => {
+      answer == :forgotten(publisher)
+        and not after.permits.has(publisher)
+        and has_ended_permit(before, after, publisher)
+    }
     else => true
   }
+}
+
+// So no later message from the connection that had the name takes effect.
+spec fn has_ended_permit(before: Roster, after: Roster, publisher: Name) -> Bool {
+  if before.permits.get(publisher) is some(ended) { not after.holders.has(ended) } else { true }
 }
 
 // ## Snapshots
 
-// A topic's row is followed by its messages in order, and then by its subscribers.
+// A topic's row is followed by its messages in order, and then by its subscribers. The roster's is
+// followed by its publishers.
 pub type SavedRow =
   | topic(name: Name, removed: Number)
   | message(Message)
   | subscriber(Name, Subscriber)
-  | publisher(Name, Serial)
+  | roster(issued: Permit)
+  | publisher(Permit, Publisher)
 
 pub SavedRow is Bytes
 
@@ -434,7 +429,9 @@ pub Broker is state_machine.InRows {
       }
     }
 
-    for publisher, serial in @publishers { save(:publisher(publisher, serial)) }
+    // Until a name is used, a build from before there were publishers can still read the snapshot.
+    if @roster.issued > 0 { save(:roster(@roster.issued)) }
+    for permit, holder in @roster.holders { save(:publisher(permit, holder)) }
   }
 
   fn restore(edit self, row: SavedRow) {
@@ -444,7 +441,8 @@ pub Broker is state_machine.InRows {
       :subscriber(subscriber_name, subscriber) => {
         @newest_topic().restore_subscriber(subscriber_name, subscriber)
       }
-      :publisher(publisher, serial) => @publishers[publisher] = serial
+      :roster(issued) => @roster = Roster(issued)
+      :publisher(permit, holder) => @roster.restore(permit, holder)
     }
   }
 }

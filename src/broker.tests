@@ -36,15 +36,24 @@ test "past 10,000 publishers only a known one registers, and full memory is repo
   var broker = Broker()
   expect broker.execute(:register("p1", false)) fails :full
   for index in 1..=10_000 {
-    expect broker.execute(:register("p{index}", true)) == :registered("p{index}", 0)
+    expect broker.execute(:register("p{index}", true)) is :registered(_, _, 0)
   }
 
   if each(true, false) { broker = broker.reloaded() }
   expect broker.execute(:register("more", true)) fails :too_many_publishers
   expect broker.execute(:register("more", false)) fails :full
-  expect broker.execute(:register("p1", each(true, false))) == :registered("p1", 0)
+  expect broker.execute(:register("p1", each(true, false))) is :registered("p1", _, 0)
   expect broker.execute(:forget("p2")) == :forgotten("p2")
-  expect broker.execute(:register("more", true)) == :registered("more", 0)
+  expect broker.execute(:register("more", true)) is :registered("more", _, 0)
+}
+
+test "a permit that has ended stays so, and a snapshot doesn't change which one comes next" {
+  var broker = Broker()
+  :registered(_, ended, _) = broker.execute(:register("shop", true)) else panic("there's room")
+  _ = broker.execute(if each(true, false) { :register("shop", true) } else { :forget("shop") })
+  var loaded = broker.reloaded()
+  expect loaded.execute(:register("shop", true)) == broker.execute(:register("shop", true))
+  expect loaded.execute(:send(ended, 1, "t", [])) fails :unknown_publisher
 }
 
 // ## A plain model

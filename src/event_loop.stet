@@ -8,10 +8,7 @@ import server/state_machine
 import ./broker { Call, Engine, Entry, Query, SubscriberId }
 import ./name { Name }
 import ./protocol { Farewell }
-import ./round {
-  Round, has_no_stale_acknowledgment, has_no_stale_send, notes_detaches, notes_dismissals,
-  notes_publishes,
-}
+import ./round { Round, has_no_stale_acknowledgment, notes_detaches, notes_publishes }
 import ./session { Policy, Session }
 
 fn socket_limits(max_connections: Size) -> conns.Limits {
@@ -176,7 +173,6 @@ fn Server.reset(edit self, id: SessionId) {
 
 fn Server.run_requests(edit self) {
   claim before Server.call_broker(_, _, made) { has_no_stale_acknowledgment(made) }
-  claim before Server.call_broker(_, _, made) { has_no_stale_send(made) }
 
   // However much its clients have sent, a round is short.
   claim before Server.call_broker(server, _, made) {
@@ -197,7 +193,6 @@ fn Server.run_requests(edit self) {
     invariant calls.size <= round.requests <= 16_384 + 16 * index
     invariant notes_publishes(round, calls) and notes_detaches(round, calls)
     invariant has_no_stale_acknowledgment(calls)
-    invariant notes_dismissals(round, calls) and has_no_stale_send(calls)
 
     taken = @sessions[id].take_calls(edit round, @policy)
     askers.grow_by(taken.size, id)
@@ -263,20 +258,20 @@ fn Server.deliver_messages(edit self) {
 fn Server.call_broker(edit self, askers: [SessionId], take calls: List<Call>) {
   if calls.is_empty() { return }
   drops = calls.map(call => if call is :execute(:drop(subscriber)) { subscriber } else { none })
-  forgets =
-    calls.map(call => if call is :execute(:forget(publisher)) { copy publisher } else { none })
+  dismissals = calls.map(call => dismissed_by(call))
   var limited = List<state_machine.Call<Entry, Query>>()
   for call in take calls { limited.push(broker.with_limit(call, @policy.max_topics)) }
   for index, reply in state_machine.call_all(Engine, limited) {
     // The newer connection wins, since a client often reconnects before its old one is seen to die.
     if reply is :answered(:attached(subscriber, _, _)) { @detach(subscriber, :replaced) }
-    if reply is :answered(:registered(publisher, _)) { @dismiss(publisher, :replaced) }
+    if reply is :answered(:registered(publisher, _, _)) { @dismiss(publisher, :replaced) }
     if reply is :answered(:dropped(subscriber)) { @detach(subscriber, :dropped) }
 
-    // If a name may have been removed, its connection mustn't carry on as the next to have it.
+    // If a drop may have been saved, its connection mustn't carry on as a new subscriber. Nor can a
+    // publisher's, if its permit may have ended.
     if reply is :failed(failure) and not broker.is_out_of_room(failure) {
       if drops[index] is some(subscriber) { @detach(subscriber, :unavailable) }
-      if forgets[index] is some(publisher) { @dismiss(publisher, :unavailable) }
+      if dismissals[index] is some(publisher) { @dismiss(publisher, :unavailable) }
     }
 
     @sessions[askers[index]].reply(reply)
@@ -292,6 +287,11 @@ fn Server.detach(edit self, subscriber: SubscriberId, reason: Farewell) {
   for _, edit session in @sessions {
     if session.attached_as() == subscriber { session.say_goodbye(reason) }
   }
+}
+
+// The publisher whose connection is ended if the call succeeds.
+fn dismissed_by(call: Call) -> Name? {
+  if call is :execute(:register(publisher, _) | :forget(publisher)) { publisher } else { none }
 }
 
 fn Server.dismiss(edit self, publisher: Name, reason: Farewell) {

@@ -1,6 +1,7 @@
 // The lines that clients and the broker exchange. README.md describes them.
-import ./broker { Serial, SubscriberId }
+import ./broker { SubscriberId }
 import ./name { Name }
+import ./roster { Serial }
 import ./topic { Cap, Message, Number }
 
 pub const max_message_size = 64 << 10

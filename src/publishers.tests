@@ -194,13 +194,13 @@ test "an operator that forgets its own name is answered, and its messages stay" 
   })
 }
 
-test "a FORGET ends the publisher's connection if it may have been saved, and not if it's refused" {
+test "a FORGET or an AS ends the name's connection if it may have been saved, but not if refused" {
   with_broker(() => {
     _ = send("shop", "AS shop\n")
     _ = send("olga", "AUTH {token}\n")
     is_refused = each(true, false)
     set_disk_fault(if is_refused { :full } else { :error })
-    expect write_bytes("olga", "FORGET shop\n", 10s).bytes()
+    expect write_bytes("olga", each("FORGET shop\n", "AS shop\n"), 10s).bytes()
       == if is_refused { "ERR full\n" } else { "BYE unavailable\n" }
     set_disk_fault(:ok)
     wait(10s)

@@ -83,38 +83,10 @@ pub spec fn avoids_detached(round: Round, calls: [Call]) -> Bool {
   }
 }
 
-// No message is sent by a name after a call that may have ended the connection that had it.
-pub spec fn has_no_stale_send(calls: [Call]) -> Bool {
-  every index, call in calls {
-    if call is :execute(:send(publisher, _, _, _)) {
-      every earlier in 0..index { dismissed_by(calls[earlier]) != publisher }
-    }
-  }
-}
-
-spec fn dismissed_by(call: Call) -> Name? {
-  if call is :execute(:register(publisher, _) | :forget(publisher)) { publisher } else { none }
-}
-
-// The round has noted each publisher that these calls may dismiss.
-pub spec fn notes_dismissals(round: Round, calls: [Call]) -> Bool {
-  every call in calls {
-    if dismissed_by(call) is some(publisher) { round.dismissing.has(publisher) }
-  }
-}
-
-// None of these calls sends for a publisher that the round may dismiss.
-pub spec fn avoids_dismissed(round: Round, calls: [Call]) -> Bool {
-  every call in calls {
-    if call is :execute(:send(publisher, _, _, _)) { not round.dismissing.has(publisher) }
-  }
-}
-
 // A round forgets nothing.
 pub spec fn extends(before: Round, after: Round) -> Bool {
   (every topic_name, _ in before.loads { after.loads.has(topic_name) })
-    and (every id in before.detaching { after.detaching.has(id) })
-    and every publisher in before.dismissing { after.dismissing.has(publisher) }
+    and every id in before.detaching { after.detaching.has(id) }
 }
 
 pub fn Round.new(number: Int) -> Round { Round { number } }

@@ -4,13 +4,14 @@ part delivery
 import net
 import server/auth_throttle
 import server/config
-import ./broker { Broker, Call, Command, Query, Reply, Serial, Status, SubscriberId, TopicLimit }
+import ./broker { Broker, Call, Command, Query, Reply, Status, SubscriberId, TopicLimit }
 import ./lines { Lines }
 import ./name { Name }
 import ./protocol { Farewell }
+import ./roster { Permit, Publisher }
 import ./round {
-  Round, avoids_detached, avoids_dismissed, extends, has_no_stale_acknowledgment, has_no_stale_send,
-  notes_detaches, notes_dismissals, notes_publishes, short_turn,
+  Round, avoids_detached, extends, has_no_stale_acknowledgment, notes_detaches, notes_publishes,
+  short_turn,
 }
 import ./topic { Batch, Cap, Message, Number, Skip, Topic }
 
@@ -29,6 +30,8 @@ type Subscription {
   may_be_behind: Bool = true,
 }
 
+data Registration { name: Name, permit: Permit }
+
 pub type Session {
   pub readonly socket: net.ConnId,
   input: Lines = Lines(protocol.max_line_size),
@@ -38,7 +41,7 @@ pub type Session {
   is_closing: Bool = false,
   subscription: Subscription? = none,
   pub readonly has_attached: Bool = false,  // This stays true after its goodbye.
-  publisher: Name? = none,
+  publisher: Registration? = none,
   is_operator: Bool = false,
   pub readonly last_turn: Int,  // the last round that took its requests, or the one it began in
   pub readonly last_long_turn: Int = 0,  // the last that took more than a short turn's requests
@@ -109,7 +112,7 @@ spec fn may_make(session: Session, call: Call) -> Bool {
     :execute(:publish(_, _)) => true
     :execute(:attach(_, _, _)) => session.subscription is none
     :execute(:register(_, _)) => session.publisher is none
-    :execute(:send(publisher, _, _, _)) => session.publisher == publisher
+    :execute(:send(permit, _, _, _)) => session.publisher?.permit == permit
     :execute(:acknowledge(id, _)) => session.subscription?.id == id
     :execute(:set_cap(_, _) | :change_cap(_, _) | :drop(_)) | :look_up(:status(_)) =>
       session.is_operator
@@ -124,9 +127,7 @@ pub fn Session.take_calls(edit self, edit round: Round, policy: Policy) -> List<
   claim notes_publishes(round, result) and extends(old round, round)
   claim notes_detaches(round, result) and avoids_detached(old round, result)
   claim has_no_stale_acknowledgment(result)
-  claim notes_dismissals(round, result) and avoids_dismissed(old round, result)
-  claim has_no_stale_send(result)
-  claim if @publisher is some(own) and (old round).may_dismiss(own) { result.is_empty() }
+  claim if @publisher is some(own) and (old round).may_dismiss(own.name) { result.is_empty() }
   claim every call in result { may_make(self, call) }
   claim result.size <= round.requests - old round.requests <= (old round).turn_size()
   claim if @is_operator {
@@ -139,13 +140,12 @@ pub fn Session.take_calls(edit self, edit round: Round, policy: Policy) -> List<
   for _ in 0..round.turn_size() {
     invariant notes_publishes(round, calls) and extends(old round, round)
     invariant notes_detaches(round, calls) and avoids_detached(old round, calls)
-    invariant notes_dismissals(round, calls) and avoids_dismissed(old round, calls)
 
     if not @has_request() { break }
 
-    // Its connection may have ended by the time that its request ran. A message would then be
-    // missing from the serial that the next connection had just been told.
-    if @publisher is some(own) and round.may_dismiss(own) { break }
+    // Its connection may have ended by the time that its request ran. The broker would refuse a
+    // message then, but not an acknowledgment.
+    if @publisher is some(own) and round.may_dismiss(own.name) { break }
 
     plan = @plan_next(policy)
 
@@ -212,7 +212,7 @@ fn Session.plan_next(self, policy: Policy) -> Plan {
     }
     :send(serial, topic_name, message) => {
       publisher = @publisher else return :reply("ERR not_named")
-      :call(:execute(:send(publisher, serial, topic_name, message)))
+      :call(:execute(:send(publisher.permit, serial, topic_name, message)))
     }
     :publishers => @as_operator(:look_up(:publishers))
     :forget(publisher) => @as_operator(:execute(:forget(publisher)))
@@ -220,7 +220,7 @@ fn Session.plan_next(self, policy: Policy) -> Plan {
 }
 
 pub fn Session.is_named(self, publisher: Name) -> Bool {
-  not @has_said_goodbye and @publisher is some(own) and own == publisher
+  not @has_said_goodbye and @publisher is some(own) and own.name == publisher
 }
 
 fn Session.as_operator(self, take call: Call) -> Plan {
@@ -337,11 +337,12 @@ pub fn Session.reply(edit self, reply: Reply) {
   }
 
   // A publisher is told the serial that the broker has for it.
-  claim if reply is :answered(:registered(named, last)) and not @has_said_goodbye {
-    @publisher == named and @output == old @output + "OK ".bytes + signed_decimal(last) + ['\n']
+  claim if reply is :answered(:registered(named, permit, last)) and not @has_said_goodbye {
+    @publisher == Registration { name: named, permit }
+      and @output == old @output + "OK ".bytes + signed_decimal(last) + ['\n']
   }
 
-  claim reply is :answered(:registered(_, _)) or @publisher == old @publisher
+  claim reply is :answered(:registered(_, _, _)) or @publisher == old @publisher
 
   if @has_said_goodbye { return }
   match reply {
@@ -353,14 +354,14 @@ pub fn Session.reply(edit self, reply: Reply) {
       @has_attached = true
     }
     :answered(:dropped(_) | :forgotten(_)) => @say("OK")
-    :answered(:registered(publisher, last)) => {
+    :answered(:registered(publisher, permit, last)) => {
       @say("OK {last}")
-      @publisher = publisher
+      @publisher = Registration { name: publisher, permit }
     }
     :looked_up(:batch(batch)) => @deliver(batch)
     :looked_up(:unknown_subscriber) => @say_goodbye(:dropped)
     :looked_up(:status(status)) => @say_status(status)
-    :looked_up(:publishers(serials)) => @say_publishers(serials)
+    :looked_up(:publishers(publishers)) => @say_publishers(publishers)
     :refused(refusal) => @say("ERR {refusal.name}")
     :failed(failure) if broker.is_out_of_room(failure) => @say("ERR full")
     // The command may still be saved, so no reply would be true.
@@ -377,9 +378,11 @@ fn Session.say_status(edit self, status: Status) {
   }
 }
 
-fn Session.say_publishers(edit self, serials: Map<Name, Serial>) {
-  @say("OK {serials.size}")
-  for publisher in serials.keys().sorted() { @say("PUBLISHER {publisher} {serials[publisher]}") }
+fn Session.say_publishers(edit self, publishers: [Publisher]) {
+  @say("OK {publishers.size}")
+  for publisher in publishers.sorted_by(publisher => publisher.name[..]) {
+    @say("PUBLISHER {publisher.name} {publisher.last}")
+  }
 }
 
 fn Session.say(edit self, line: Str) {
