@@ -318,9 +318,7 @@ fn Server.flush(edit self) {
 
     @sockets.pause(id, not session.wants_input())
     if session.is_due_to_close() {
-      // A subscriber may have many messages to work through before it reaches its goodbye. Once the
-      // socket was closed, its next acknowledgment would draw a reset. So it closes first.
-      if session.has_attached { @sockets.shutdown(id) } else { @sockets.close(id) }
+      if session.waits_for_client_to_close() { @sockets.shutdown(id) } else { @sockets.close(id) }
       session.mark_closing(Clock.monotonic())
     }
   }

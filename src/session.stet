@@ -40,8 +40,8 @@ pub type Session {
   has_said_goodbye: Bool = false,
   is_closing: Bool = false,
   subscription: Subscription? = none,
-  pub readonly has_attached: Bool = false,  // This stays true after its goodbye.
-  publisher: Registration? = none,
+  pub readonly has_attached: Bool = false,  // This outlasts its goodbye.
+  publisher: Registration? = none,          // So does this.
   is_operator: Bool = false,
   pub readonly last_turn: Int,  // the last round that took its requests, or the one it began in
   pub readonly last_long_turn: Int = 0,  // the last that took more than a short turn's requests
@@ -405,6 +405,10 @@ pub fn Session.is_due_to_close(self) -> Bool {
   is_over = @has_said_goodbye or (@has_input_ended and not @input.is_ready() and not is_behind)
   is_over and @output.is_empty() and not @is_closing
 }
+
+// A subscriber may have many messages to work through before it reaches its goodbye, and a
+// publisher many replies. Once the socket was closed, its next request would draw a reset.
+pub fn Session.waits_for_client_to_close(self) -> Bool { @has_attached or @publisher is not none }
 
 // If the client ended the session, the close is all the goodbye that it gets.
 pub fn Session.mark_closing(edit self, now: MonotonicTime) {

@@ -177,6 +177,23 @@ test "an ended subscriber that never closes is closed once it has been silent fo
   })
 }
 
+// It too would take its name again, and if it had been forgotten, would send everything again.
+test "a publisher that's slow to read its replies gets them all, and then the reason" {
+  with_broker(() => {
+    var shop = Worker { connection: open("AS shop\nSEND 1 t x\n") }
+    (request, reason) = each(("AS shop", "replaced"), ("FORGET shop", "dropped"))
+    _ = send("olga", "AUTH {token}\n{request}\n")
+    for serial in 2..10 {
+      expect Net.write(shop.connection, "SEND {serial} t x\n") is :sent
+      wait(1s)
+    }
+
+    var received = List<u8>()
+    expect tasks.limit_waits(5s, () => Net.read(shop.connection, edit received, 1 << 10)) is :ok(_)
+    expect received == "OK 0\nOK 1\nBYE {reason}\n" and shop.next_line() is none
+  })
+}
+
 test "any other client that goes on sending after its goodbye is soon reset" {
   with_broker(() => {
     client = open("HELLO\n")
