@@ -1,7 +1,7 @@
 import bytes
 import sim
 import tasks
-import ./model { Model, Person, Small, Subject, default_cap, is_one_too_many, message_text }
+import ./model { Ledger, Model, Person, Small, Subject, default_cap, is_one_too_many, message_text }
 
 fn id(subscriber: Name) -> SubscriberId { SubscriberId { topic: "t", name: subscriber } }
 
@@ -66,6 +66,9 @@ type Step =
   | set_cap(Person, Small)
   | change_cap(Person, Small)
   | drop(Person)
+  | register(Person, has_room: Bool)
+  | send(Person, choice: Small)
+  | forget(Person)
   | restart
 
 fn id_in(subject: Subject, person: Person) -> SubscriberId {
@@ -75,6 +78,7 @@ fn id_in(subject: Subject, person: Person) -> SubscriberId {
 fn take_step(
   edit broker: Broker,
   edit models: [Model; 2],
+  edit ledger: Ledger,
   subject: Subject,
   step: Step,
   limit: Small,
@@ -137,6 +141,31 @@ fn take_step(
     } else {
       expect broker.execute(:drop(id_in(subject, person)), limit) fails :unknown_subscriber
     }
+    :register(person, has_room) => if has_room or ledger.published.has(person) {
+      expect broker.execute(:register(person.name, has_room), limit) is :registered(_, _, last)
+        and last == ledger.register(person)
+    } else {
+      expect broker.execute(:register(person.name, has_room), limit) fails :full
+    }
+    :send(person, choice) => if broker.roster.permits.get(person.name) is some(permit) {
+      serial = ledger.pick_serial(person, choice)
+      message = message_text(subject, expected.last + 1)
+      answer = broker.execute(
+        :send(permit, serial, subject.name, message.bytes),
+        limit,
+      ) catch refusal {
+        expect ledger.send(person, serial, is_refused) == refusal.name
+        return
+      }
+
+      expect ledger.send(person, serial, is_refused) is none
+      expect answer == :published(expected.publish())
+    }
+    :forget(person) => if ledger.forget(person) {
+      expect broker.execute(:forget(person.name), limit) == :forgotten(person.name)
+    } else {
+      expect broker.execute(:forget(person.name), limit) fails :unknown_publisher
+    }
     :restart => broker = broker.reloaded()
   }
 }
@@ -162,9 +191,15 @@ fn compare(broker: Broker, expected: Model, subject: Subject) {
 }
 
 test "the broker agrees with a plain model" (steps: List<(Subject, Step, Small)>) {
-  var broker = Broker(), models = [Model {}, Model {}]
+  var broker = Broker(), models = [Model {}, Model {}], ledger = Ledger {}
   for (subject, step, max_topics) in steps {
-    take_step(edit broker, edit models, subject, step, max_topics)
+    take_step(edit broker, edit models, edit ledger, subject, step, max_topics)
+    :publishers(listed) = broker.look_up(:publishers) else panic("that's what it asked for")
+    expect listed.size == ledger.published.size
+    for person, _ in ledger.published {
+      expect listed.has(Publisher { name: person.name, last: ledger.last(person) })
+    }
+
     expect broker.topics.size == models.count(model => model.has_begun)
     for any_subject in Subject.all { compare(broker, models[Int(any_subject)], any_subject) }
   }

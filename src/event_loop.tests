@@ -2,7 +2,7 @@
 // plain model's.
 import random
 import server/scenarios { close, kill, power_loss, send_sigterm, start, write_bytes }
-import ./model { Model, Person, Small, Subject, default_cap, is_one_too_many, message_text }
+import ./model { Ledger, Model, Person, Small, Subject, default_cap, is_one_too_many, message_text }
 import ./scenes { send, settings, token, with_broker }
 
 with scenarios
@@ -16,6 +16,9 @@ type Step =
   | hang_up(Subject, Person)
   | set_cap(Subject, Person, Small)
   | drop(Subject, Person)
+  | register(Person)
+  | send(Subject, Person, choice: Small)
+  | forget(Person)
   | restart(Ending, max_topics: Small)
 
 type Steps = List<Step> where it.size <= 20
@@ -27,6 +30,8 @@ type World {
   max_topics: Small,
   models: [Model; 2] = [Model {}, Model {}],
   links: Map<(Subject, Person), Link> = Map(),
+  ledger: Ledger = Ledger {},
+  named: Map<Person, Text> = Map(),  // each publisher's connection
   operator: Text = "",
   connections: Int = 0,
 }
@@ -62,7 +67,11 @@ fn World.take_owed(edit self, subject: Subject, person: Person) -> Text {
 
 fn World.expect_goodbye(edit self, subject: Subject, person: Person, reason: Str) {
   link = @links.swap_remove((subject, person)) else return
-  reply = write_bytes(link.connection, "", 1s)
+  expect_last_line(link.connection, reason)
+}
+
+fn expect_last_line(connection: Str, reason: Str) {
+  reply = write_bytes(connection, "", 1s)
   expect without_heartbeats(reply.bytes().utf8_lossy()) == "BYE {reason}\n" and reply.is_closed()
 }
 
@@ -125,6 +134,32 @@ fn World.take_step(edit self, step: Step) {
       expect ask(@operator, "DROP {subject.name} {person.name}\n") == expected
       @expect_goodbye(subject, person, "dropped")
     }
+    :register(person) => {
+      connection = @new_connection()
+      expect ask(connection, "AS {person.name}\n") == "OK {@ledger.register(person)}\n"
+      if @named.put(person, connection) is some(earlier) { expect_last_line(earlier, "replaced") }
+    }
+    :send(subject, person, choice) => if @named.get(person) is some(connection) {
+      serial = @ledger.pick_serial(person, choice)
+      message = message_text(subject, @models[Int(subject)].last + 1)
+      expected = match @ledger.send(
+        person,
+        serial,
+        is_one_too_many(@models, subject, @max_topics),
+      ) {
+        some(reason) => "ERR {reason}\n"
+        none => "OK {@models[Int(subject)].publish()}\n"
+      }
+
+      expect ask(connection, "SEND {serial} {subject.name} {message}\n") == expected
+    } else {
+      expect ask(@operator, "SEND 1 {subject.name} refused\n") == "ERR not_named\n"
+    }
+    :forget(person) => {
+      expected = if @ledger.forget(person) { "OK\n" } else { "ERR unknown_publisher\n" }
+      expect ask(@operator, "FORGET {person.name}\n") == expected
+      if @named.swap_remove(person) is some(connection) { expect_last_line(connection, "dropped") }
+    }
     :restart(ending, max_topics) => {
       match ending {
         :kill => kill()
@@ -135,6 +170,7 @@ fn World.take_step(edit self, step: Step) {
       @max_topics = max_topics
       start(settings(default_cap, ["--max-topics", "{max_topics}"]))
       @links.clear()
+      @named.clear()
       @sign_in()
     }
   }
@@ -151,6 +187,15 @@ fn expected_status(topic: Model) -> Text {
   lines
 }
 
+fn expected_publishers(ledger: Ledger) -> Text {
+  var lines = "OK {ledger.published.size}\n"
+  for person in Person.all {
+    if ledger.published.has(person) { lines.add("PUBLISHER {person.name} {ledger.last(person)}\n") }
+  }
+
+  lines
+}
+
 fn play(max_topics: Small, steps: [Step]) {
   with_broker(default_cap, ["--max-topics", "{max_topics}"], () => {
     var world = World { max_topics }
@@ -161,8 +206,9 @@ fn play(max_topics: Small, steps: [Step]) {
         expect ask(link.connection, "") == world.take_owed(subject, person)
       }
 
-      expect ask(world.operator, "STATUS orders\nSTATUS mail\n")
+      expect ask(world.operator, "STATUS orders\nSTATUS mail\nPUBLISHERS\n")
         == world.models.map(topic => expected_status(topic)).join("")
+          + expected_publishers(world.ledger)
     }
   })
 }
@@ -178,20 +224,23 @@ test "every connection gets just the lines that the plain model says" (
 test "the same holds through a long, busy run" (seed: u64) {
   set_time_limit(120s)
   var rng = random.new(seed)
-  play(rng.below(5), List.filled_by(80, _ => draw_step(edit rng)))
+  play(rng.below(5), List.filled_by(110, _ => draw_step(edit rng)))
 }
 
 fn draw_step(edit rng: random.Rng) -> Step {
   subject = Subject.all[rng.below(2)]
   person = Person.all[rng.below(3)]
   small = rng.below(5)
-  match rng.below(20) {
+  match rng.below(28) {
     0..=5 => :publish(subject, small)
     6..=10 => :attach(subject, person)
     11..=14 => :acknowledge(subject, person, small)
     15 => :hang_up(subject, person)
     16..=17 => :set_cap(subject, person, small)
     18 => :drop(subject, person)
+    19..=21 => :register(person)
+    22..=25 => :send(subject, person, small)
+    26 => :forget(person)
     else => :restart(Ending.all[rng.below(3)], small)
   }
 }

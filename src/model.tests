@@ -84,3 +84,33 @@ pub fn Model.drop(edit self, person: Person) -> Bool {
   @discard()
   was_there
 }
+
+// The serials that have been published for each publisher, in order.
+pub data Ledger { published: Map<Person, List<Int>> = Map() }
+
+pub fn Ledger.last(self, person: Person) -> Int { @published[person].last() else 0 }
+
+// Returns the serial that the publisher is told.
+pub fn Ledger.register(edit self, person: Person) -> Int {
+  if not @published.has(person) { @published[person] = [] }
+  @last(person)
+}
+
+// Mostly the next serial, and sometimes the last or the one after next.
+pub fn Ledger.pick_serial(self, person: Person, choice: Small) -> Int {
+  @last(person) + [1, 1, 1, 0, 2][choice]
+}
+
+// Returns the reason for a refusal, or none if the message is to be published.
+pub fn Ledger.send(edit self, person: Person, serial: Int, is_topic_refused: Bool) -> Text? {
+  if serial == 0 or @published[person].has(serial) { return "duplicate" }
+  if serial != 1 and not @published[person].has(serial - 1) { return "out_of_order" }
+  if is_topic_refused { return "too_many_topics" }
+  @published[person].push(serial)
+  none
+}
+
+// Returns whether there was such a publisher.
+pub fn Ledger.forget(edit self, person: Person) -> Bool {
+  @published.swap_remove(person) is not none
+}
