@@ -262,12 +262,17 @@ test "a bad limit ends the program" {
 // With a slow disk, many requests arrive during each round.
 test "a flood from many publishers doesn't cut loose a subscriber that acknowledges promptly" {
   with_broker(default_cap: 2_000, () => {
+    is_named = each(false, true)
+    flood = List.filled_by(500, i => if is_named { "SEND {i + 1} t x\n" } else { "PUB t x\n" })
     _ = send("ann", "SUB t ann\n")
-    for index in 0..6 { _ = receive("publisher-{index}") }  // This opens the connection.
-    set_disk_fault(:slow(1s))
+
+    // This opens the connections.
     for index in 0..6 {
-      _ = write_bytes("publisher-{index}", "PUB t x\n".repeat(500), 0s)
+      _ = send("publisher-{index}", if is_named { "AS p{index}\n" } else { "" })
     }
+
+    set_disk_fault(:slow(1s))
+    for index in 0..6 { _ = write_bytes("publisher-{index}", flood.join(""), 0s) }
 
     var received = 0, acknowledgment = ""
     for _ in 0..30 {
@@ -675,6 +680,31 @@ test "whatever fails, a topic that keeps nothing doesn't use a number again" {
     _ = send("olga", "AUTH {token}\nCAP t ann 9\nPUB t a\nPUB t b\n")
     _ = send_with_faults("olga", "DROP t ann\n", "OK\n")
     expect send("publisher", "PUB t c\n") == "OK 3\n"
+  })
+}
+
+test "whatever fails, a message and its serial are saved together or not at all" {
+  with_broker(() => {
+    _ = send("shop", "AS shop\nSEND 1 t a\n")
+    fate = send_with_faults("shop", "SEND 2 t b\n", "OK 2\n")
+    expect fate.allows(
+      send("auditor", "STATUS t\nPUBLISHERS\n"),
+      if_saved: "OK 2 0 0\nOK 1\nPUBLISHER shop 2\n",
+      if_lost: "OK 1 0 0\nOK 1\nPUBLISHER shop 1\n",
+    )
+  })
+}
+
+test "whatever fails, a name is added or forgotten if that's confirmed, and not if it's refused" {
+  with_broker(() => {
+    _ = send("shop", "AS shop\nSEND 1 t a\n")
+    _ = send("olga", "AUTH {token}\n")
+    (request, confirmation, if_saved) = each(
+      ("AS till\n", "OK 0\n", "OK 2\nPUBLISHER shop 1\nPUBLISHER till 0\n"),
+      ("FORGET shop\n", "OK\n", "OK 0\n"),
+    )
+    fate = send_with_faults("olga", request, confirmation)
+    expect fate.allows(send("auditor", "PUBLISHERS\n"), if_saved, "OK 1\nPUBLISHER shop 1\n")
   })
 }
 

@@ -1,4 +1,5 @@
 // These tests run the real main with publishers that have names.
+import sim
 import tasks
 import server/scenarios { kill, power_loss, send_sigterm, set_disk_fault, start, wait, write_bytes }
 import ./scenes { receive, send, settings, token, with_broker }
@@ -216,5 +217,59 @@ test "a flood of PUBLISHERS doesn't hold up a status" {
     hold_up_a_round()
     for name in names { _ = write_bytes(name, "PUBLISHERS\n".repeat(100), 0s) }
     expect write_bytes("olga", "STATUS t\n", 2s).bytes() == "OK 0 0 0\n"
+  })
+}
+
+// ## Failures
+
+// Takes the name, and sends from the serial after the one that it's told up to `last`. Returns the
+// highest serial that the broker confirmed.
+fn resume(connection: Str, last: Int) -> Int {
+  greeting = write_bytes(connection, "AS shop\n", 1s)
+  received = greeting.bytes().utf8_lossy()
+  ["OK", told, ..] = received.words().list() else return 0
+  var confirmed = told.to_int() else panic("the broker wrote a number here")
+  if greeting.is_closed() { return confirmed }
+
+  var has_failed = false
+  for line in send(connection, sends(confirmed + 1, last)).lines() {
+    if line.starts_with("OK") {
+      confirmed += 1
+      expect line == "OK {confirmed}" and not has_failed
+    } else {
+      expect line is "ERR full" | "BYE replaced" | "BYE unavailable" | "BYE stopping"
+        or (has_failed and line == "ERR out_of_order")
+      has_failed = true
+    }
+  }
+
+  confirmed
+}
+
+// Each run has a different crash, power failure, full disk or failed sync inside `simulate`.
+test "whatever fails, a publisher that resumes has each message published once and in order" {
+  set_time_limit(120s)
+  with_broker(() => {
+    _ = send("olga", "AUTH {token}\nCAP t ann 99\n")
+    confirmed = simulate(() => {
+      rivals = tasks.map_index(2, index => {
+        wait(Sim.below(3) * 60ms)
+        resume("rival-{index}", 2 + index)
+      })
+
+      send_sigterm()
+      start([])
+      rivals + [resume("successor", 5)]
+    })
+
+    wait(10s)
+    expect send("late-publisher", "PUB other x\n") == "OK 1\n"
+    power_loss()
+    start([])
+    ["OK", told] = send("auditor", "AS shop\n").words().list() else panic("nothing fails now")
+    expect told.to_int() is some(saved) and confirmed.all(serial => serial <= saved)
+    expect resume("last", 6) == 6
+    expect send("ann", "SUB t ann\n")
+      == "OK 0\nMSG 1 1\nMSG 2 2\nMSG 3 3\nMSG 4 4\nMSG 5 5\nMSG 6 6\n"
   })
 }
