@@ -8,7 +8,7 @@ import socket
 import subprocess
 import time
 from concurrent.futures import ThreadPoolExecutor
-from contextlib import contextmanager
+from contextlib import contextmanager, suppress
 
 PORT = int(os.environ["PORT"])
 TOKEN = "0123456789abcdef"
@@ -76,6 +76,27 @@ def operator():
     client = Client()
     assert client.ask(f"AUTH {TOKEN}".encode()) == b"OK"
     return client
+
+
+def named(name, serial=0):
+    client = Client()
+    assert client.ask(b"AS " + name) == b"OK %d" % serial
+    return client
+
+
+def sends(topic, count):
+    return b"".join(b"SEND %d %s m\n" % (serial, topic) for serial in range(1, count + 1))
+
+
+def add_publishers(count):
+    """Returns their names, which are as long as names can be."""
+    names = [b"%0128d" % index for index in range(count)]
+    for first in range(0, count, 250):
+        clients = [Client() for _ in names[first:first + 250]]
+        for client, name in zip(clients, names[first:]):
+            client.socket.sendall(b"AS %s\n" % name)
+        assert all(client.line() == b"OK 0" for client in clients)
+    return names
 
 
 def confirmations(first, last):
@@ -207,8 +228,9 @@ def a_topic_takes_the_most_subscribers():
 def a_full_broker_refuses_more_and_can_be_drained():
     with Broker("full", STET_MEMORY="128M") as broker:
         assert operator().ask(b"CAP t ann 1000000") == b"OK 0"
+        assert named(b"shop").ask(b"SEND 1 t " + LARGEST_MESSAGE) == b"OK 1"
         publisher = Client()
-        count = 0
+        count = 1
         while (reply := publisher.ask(b"PUB t " + LARGEST_MESSAGE)) != b"ERR full":
             count += 1
             assert reply == b"OK %d" % count and count < 2_048
@@ -224,6 +246,9 @@ def a_full_broker_refuses_more_and_can_be_drained():
         assert Client().ask(b"SUB t newcomer") == b"ERR full"
         assert operator().ask(b"CAP t newcomer 9") == b"ERR full"
         assert operator().ask(b"CAP t ann 2000000") == b"OK 0"
+        assert Client().ask(b"AS newcomer") == b"ERR full"
+        assert named(b"shop", 1).ask_all(sends(b"t", 3).splitlines()) == [b"ERR full"] * 3
+        assert operator().ask(b"FORGET shop") == b"OK"
 
         ann = subscriber(b"t", b"ann")
         for number in range(1, count + 1):
@@ -310,6 +335,110 @@ def a_flood_of_its_own_topic_does_not_hold_up_a_quiet_publisher():
                 assert numbers == sorted(set(numbers))
 
 
+def the_broker_takes_the_most_publishers():
+    with Broker("publishers") as broker:
+        for index in range(1, 10_001):
+            named(b"p%d" % index)
+        broker.stop()
+        broker.start()
+        assert Client().ask_all([b"AS more", b"AS p1"]) == [b"ERR too_many_publishers", b"OK 0"]
+        assert operator().ask(b"FORGET p2") == b"OK"
+        named(b"more")
+
+
+def a_publisher_resumes_through_kills():
+    count = 100_000
+    with Broker("resuming") as broker:
+        assert operator().ask(b"CAP orders billing 1000000") == b"OK 0"
+        confirmed = 0
+        for goal in [15_000, 30_001, 45_250, 60_499, 85_000, count]:
+            shop = Client()
+            sent = int(shop.ask(b"AS shop").removeprefix(b"OK "))
+            assert sent >= confirmed
+            confirmed = sent
+            while confirmed < goal:
+                while sent < min(confirmed + 500, count):
+                    sent += 1
+                    shop.socket.sendall(b"SEND %d orders event %d\n" % (sent, sent))
+                confirmed += 1
+                assert shop.line() == b"OK %d" % confirmed
+            if goal < count:
+                broker.kill()
+                broker.start()
+
+        billing = subscriber(b"orders", b"billing")
+        for number in range(1, count + 1):
+            assert billing.line() == b"MSG %d event %d" % (number, number)
+        assert operator().ask(b"STATUS orders") == b"OK %d %d 1" % (count, count)
+
+
+def a_stream_ends_where_its_successor_is_told():
+    def stream():
+        with suppress(ConnectionError):
+            old.socket.sendall(sends(b"t", 100_000))
+
+    with Broker("replaced"), ThreadPoolExecutor(1) as pool:
+        old, new = named(b"shop"), Client()
+        pool.submit(stream)
+        assert old.line() == b"OK 1"
+        told = int(new.ask(b"AS shop").removeprefix(b"OK "))
+        assert new.ask(b"SEND %d t b" % (told + 1)) == b"OK %d" % (told + 1)
+        assert old.input.read().splitlines() == confirmations(2, told) + [b"BYE replaced"]
+        time.sleep(0.5)
+        assert operator().ask(b"STATUS t") == b"OK %d 0 0" % (told + 1)
+
+
+def sends_take_at_most_half_as_long_again_as_publishes():
+    count = 50_000
+    replies = b"".join(line + b"\n" for line in confirmations(1, count))
+
+    def time_stream(client, requests):
+        with ThreadPoolExecutor(1) as pool:
+            began = time.monotonic()
+            pool.submit(client.socket.sendall, requests)
+            assert client.input.read(len(replies)) == replies
+            return time.monotonic() - began
+
+    # Each pair runs back to back, and the middle ratio counts, since the disk's pace varies.
+    with Broker("pace"):
+        ratios = sorted(
+            time_stream(named(b"%0128d" % index), sends(b"s%d" % index, count))
+            / time_stream(Client(), b"PUB p%d m\n" % index * count)
+            for index in range(11))
+        assert ratios[5] <= 1.5, ratios
+
+
+def no_flood_of_publishers_requests_holds_up_a_quiet_client():
+    def flood(clients, requests, replies):
+        with a_quiet_publisher_is_served():
+            for index, client in enumerate(clients):
+                client.socket.sendall(requests.replace(b"#", b"%d" % index))
+            for client in clients:
+                assert client.input.read(len(replies)) == replies
+
+    with Broker("publisher-floods"):
+        names = add_publishers(10_000)
+        clients = [operator() for _ in range(900)]
+        listing = b"OK 10000\n" + b"".join(b"PUBLISHER %s 0\n" % name for name in names)
+        flood(clients[:300], b"PUBLISHERS\n", listing)
+        flood(clients, b"AS more-#\n" * 100, b"ERR too_many_publishers\n" * 100)
+        flood(clients, b"FORGET nobody\n" * 300, b"ERR unknown_publisher\n" * 300)
+
+        for client, name in zip(clients, names):
+            assert client.ask(b"AS " + name) == b"OK 0"
+        numbers = b"".join(line + b"\n" for line in confirmations(1, 1_000))
+        flood(clients, sends(b"own-#", 1_000), numbers)
+        flood(clients, sends(b"t", 300), b"ERR duplicate\n" * 300)
+
+        # Each of these looks through all the named connections.
+        with a_quiet_publisher_is_served():
+            for index, client in enumerate(clients[:10]):
+                forgets = [b"FORGET %s\n" % name for name in names[900 + index::10]]
+                client.socket.sendall(b"".join(forgets))
+            for client in clients[:10]:
+                assert client.input.read(3 * 910) == b"OK\n" * 910
+
+
 def a_client_that_has_finished_sending_gets_its_replies():
     with Broker("half-closed"):
         client = Client()
@@ -334,6 +463,11 @@ for check in [
     acknowledging_each_message_stalls_nobody,
     no_kind_of_flood_holds_up_a_quiet_client,
     a_flood_of_its_own_topic_does_not_hold_up_a_quiet_publisher,
+    the_broker_takes_the_most_publishers,
+    a_publisher_resumes_through_kills,
+    a_stream_ends_where_its_successor_is_told,
+    sends_take_at_most_half_as_long_again_as_publishes,
+    no_flood_of_publishers_requests_holds_up_a_quiet_client,
     a_client_that_has_finished_sending_gets_its_replies,
 ]:
     began = time.monotonic()
