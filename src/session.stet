@@ -342,6 +342,7 @@ pub fn Session.reply(edit self, reply: Reply) {
       and @output == old @output + "OK ".bytes + signed_decimal(last) + ['\n']
   }
 
+  claim if reply is :answered(:registered(named, _, _)) { @has_said_goodbye or @is_named(named) }
   claim reply is :answered(:registered(_, _, _)) or @publisher == old @publisher
 
   if @has_said_goodbye { return }
