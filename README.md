@@ -3,6 +3,7 @@ A message broker over TCP. Each topic numbers its messages, and each subscriber 
 it moves by acknowledging them, so it can go offline and pick up where it left off. A message is
 kept until every subscriber has acknowledged it, except that one who falls further behind than its
 lag cap is cut loose, and is told what it missed. A change is on disk before anyone hears of it.
+A publisher that numbers its messages can pick up where it left off too, with no duplicates.
 
 ## Running it
     stet build
@@ -15,7 +16,8 @@ lag cap is cut loose, and is told what it missed. A change is on disk before any
 | `--max-connections` | 1,000 | How many connections are served at once, from 1 to 1,000 |
 
 `OPERATORS` is optional, and has `name:token` pairs with commas between them. SIGTERM stops the
-broker cleanly. Stop it that way before you run another build on the same data.
+broker cleanly. Stop it that way before you run another build on the same data. Once an `AS` has
+succeeded, a build from before there were publishers' names can't open that data.
 
 Then, in bash:
 
@@ -24,6 +26,22 @@ Then, in bash:
     printf 'ACK 1\n' >&3; head -n 1 <&3
 
 That prints `OK 0`, `OK 1`, `MSG 1 two teas` and `OK 1`.
+
+## Resuming a publisher
+Give the publisher a name, and number its messages with a *serial*: 1, 2, 3 and so on, in one
+sequence across all topics. Each time that you connect, send `AS`, and go on from the serial after
+the one that you're told. Then each message is published exactly once, and in your order.
+
+    exec 3<>/dev/tcp/127.0.0.1/7000
+    orders=(tea milk jam)
+    printf 'AS shop\n' >&3; read -r reply last <&3
+    [[ $reply == OK ]] && for ((serial = last + 1; serial <= ${#orders[@]}; serial++)); do
+      printf 'SEND %d orders %s\n' "$serial" "${orders[serial - 1]}" >&3; head -n 1 <&3
+    done
+
+However often that's run, and wherever it's cut off, it publishes no order twice. You needn't wait
+for each reply. If a `SEND` gets `ERR full` or `ERR too_many_topics`, none of those behind it is
+published, so send again from that serial. After `FORGET`, the name begins at 0 again.
 
 ## Sizing it
 The memory limit is set as in `STET_MEMORY=2G`, and is otherwise the machine's.
@@ -56,12 +74,16 @@ line: up to 65,536 bytes, with no CR or LF. A topic begins when it's first used.
 | Request | Reply | What it does |
 |-|-|-|
 | `PUB topic message` | `OK number` | Publishes a message |
+| `AS name` | `OK serial` | Makes this connection that publisher, and gives the last serial that was published for it, or 0. Publishers' names are apart from subscribers' |
+| `SEND serial topic message` | `OK number` | Publishes as `PUB` does, if the serial is one past the last. `PUB` moves no serial |
 | `SUB topic name` | `OK cursor` | Attaches this connection as a subscriber. A new one starts at the topic's end |
 | `ACK number` | `OK cursor` | Acknowledges every message up to that one. An earlier number changes nothing |
-| `AUTH token` | `OK` | Signs in as an operator, which the next three need |
+| `AUTH token` | `OK` | Signs in as an operator, which the next five need |
 | `CAP topic name count` | `OK cursor` | Sets a subscriber's lag cap, and adds the subscriber if it's new |
 | `DROP topic name` | `OK` | Forgets a subscriber |
 | `STATUS topic` | `OK last kept n` | Is followed by n lines of `SUBSCRIBER name cursor cap state`. The state is `holding` or `loose` |
+| `PUBLISHERS` | `OK n` | Is followed by n lines of `PUBLISHER name serial`, sorted by name |
+| `FORGET name` | `OK` | Forgets a publisher and ends its connection. Its messages stay |
 
 Between replies, an attached subscriber also gets:
 
@@ -73,19 +95,25 @@ Between replies, an attached subscriber also gets:
 
 `ERR reason` means that the request changed nothing, though later ones are still run. The reasons
 are `past_the_end`, `not_attached`, `attached` (a connection can be only one subscriber),
-`not_operator`, `unknown_subscriber`, `too_many_subscribers`, `too_many_topics`, and `full` (of
-memory or disk). `attached` and `full` come before `too_many_topics`.
+`not_named`, `named` (it can be only one publisher), `duplicate` (the serial is the last or lower),
+`out_of_order` (it's more than one past the last), `not_operator`, `unknown_subscriber`,
+`unknown_publisher`, `too_many_subscribers`, `too_many_publishers`, `too_many_topics`, and `full`
+(of memory or disk). `attached` and `full` come before `too_many_topics`, and `named` and `full`
+before `too_many_publishers`. A `SEND` gets the first that applies of `not_named`, `full`,
+`duplicate`, `out_of_order` and `too_many_topics`.
 
 `BYE reason` comes just before the broker closes the connection. The reasons are `bad_request`,
-`too_long`, `bad_token`, `replaced` (another connection attached by your name), `cut_loose` (it
-follows a `SKIP`, and you can attach again), `dropped`, `unavailable` and `stopping`. A request
-that got no reply may or may not have taken effect, so publishing it again may make a duplicate.
-A subscriber's connection stays open until it has read that far and closes it, within the limits
-below. What it sends after the `BYE` was written is ignored.
+`too_long`, `bad_token`, `replaced` (another connection took your name by `SUB` or `AS`),
+`cut_loose` (it follows a `SKIP`, and you can attach again), `dropped` (by `DROP` or `FORGET`),
+`unavailable` and `stopping`. A request that got no reply may or may not have taken effect, so
+repeating a `PUB` may make a duplicate. A subscriber's or a named publisher's connection stays open
+until it has read that far and closes it, within the limits below. What it sends after the `BYE` was
+written is ignored.
 
 ## Limits
 - It's for a trusted network. There's no TLS, and any client can publish or attach by any name.
 - A topic can have 10,000 subscribers.
+- There can be 10,000 publishers' names. Any client can add one, and it stays until it's forgotten.
 - It serves `--max-connections` connections at once, and further ones wait. While all the places are
   taken, it makes room by resetting the connection that has waited longest, and at least 2 seconds,
   before its first request or after its `BYE`.
@@ -95,9 +123,10 @@ below. What it sends after the `BYE` was written is ignored.
   publishes refused too.
 - Requests are run in rounds of at most about 32,000, and every connection has a turn in each. While
   900 subscribers each sent 1,000 `ACK`s at once, another client waited about 0.2 seconds.
-  A round has room for only 16 `STATUS`es, and for 512 messages or about 64 KB on each topic, so
-  clients that want more than that take turns. It still has to save all that it takes, so when 998
-  clients each sent the largest messages to a topic of their own, another waited 0.7 seconds.
+  A round has room for only 16 `STATUS`es and 4 `PUBLISHERS`, and for 512 messages or about 64 KB on
+  each topic, so clients that want more than that take turns. It still has to save all that it
+  takes, so when 998 clients each sent the largest messages to a topic of their own, another waited
+  0.7 seconds.
 - A request that lets a topic's oldest message go takes time for each of its subscribers, about
   20 microseconds for 10,000. So floods on dozens of such topics at once can still make
   a round long.
@@ -106,14 +135,14 @@ below. What it sends after the `BYE` was written is ignored.
   so a subscriber's requests count as progress too. One that works slowly through a backlog should
   send an `ACK` at least once a minute, even if it repeats the last.
 - A shutdown gives clients up to 4 seconds to read what they have been sent.
-- Kept messages are in memory as well as on disk. At 70% of the memory limit, publishes and new
-  subscribers are refused until subscribers catch up. Clients wait while a snapshot is made, which
-  took half a second for a backlog of 1 GB.
+- Kept messages are in memory as well as on disk. At 70% of the memory limit, publishes, new
+  subscribers and new publishers are refused until subscribers catch up. Clients wait while a
+  snapshot is made, which took half a second for a backlog of 1 GB.
 - Millions of tiny messages in one topic can lower that 70% until the next start, as the log says.
 - A topic is never removed, so it takes memory and counts toward `--max-topics` for good, even with
   nothing kept. So don't make a topic for each job.
-- While the disk is full, every request that changes anything is refused, even `SUB`, `ACK` and
-  `DROP`. So clients can't drain it, and someone has to free some room.
+- While the disk is full, every request that changes anything is refused, even `SUB`, `ACK`, `AS`
+  and `DROP`. So clients can't drain it, and someone has to free some room.
 
 ## What's proved
 The proofs are about calls that return, so they don't rule out a panic.
@@ -128,12 +157,22 @@ The proofs are about calls that return, so they don't rule out a panic.
 - Each message gets the next number, and a kept message never changes. A topic is never removed or
   begun again.
 - A command or a query reaches the topic that it names, and a command leaves all others alone.
-- The rules refuse a command only for an unknown subscriber, a number past the end, or a new
-  subscriber or topic that there's no room for, and it then changes nothing.
+- The rules refuse a command only for an unknown subscriber or publisher, a number past the end, a
+  serial that isn't the next, or a new subscriber, publisher or topic that there's no room for, and
+  it then changes nothing.
 - Only a `CAP` takes the number of topics past the limit that a command is saved with, and the limit
   never stops a topic that exists. That it's the limit from `--max-topics` is only tested.
 - A `SUB` or `CAP` adds a topic or a subscriber only if there was memory to spare as the request was
   taken. Refusing publishes, and giving memory back, are only tested.
+
+**Publishers** (src/roster.stet, src/broker.stet), likewise. The rules above cover `SEND` too.
+- A `SEND` is published only if it has its name's next serial. The serial moves just when one of
+  those is published, and then by one, so it counts the name's messages since it was new.
+- An `AS` is answered with that serial, or 0 for a new name, and gives its connection a permit to
+  send. Once another `AS` or a `FORGET` of the name has succeeded, no `SEND` with that permit is
+  ever published.
+- Only an `AS` adds a name, and only while there are under 10,000 and there was memory to spare as
+  the request was taken. Only a `FORGET` of it removes one.
 
 These stop at the state in memory. Saving it and loading it again are only tested.
 
@@ -148,28 +187,35 @@ connection's session writes:
 - No two connections are attached as one subscriber. A connection acknowledges only as itself, and
   not after a `SUB` or `DROP` of its name in the same round.
 - Input is split into lines without losing or changing a byte. A message is the rest of its `PUB`
-  line, and has no CR or LF with which to forge another line.
+  or `SEND` line, and has no CR or LF with which to forge another line.
+- No two connections have one publisher's name. A connection writes the serial that its `AS` was
+  answered with, and sends only under the permit that came with it.
 
 These are proved step by step, with a session calling the broker directly. It's only tested that the
 loop takes those steps in order, that each request gets its turn and becomes the matching command,
-that the engine's replies reach the sessions that asked, that a drop ends its subscriber's
-connection, and that the output reaches the socket.
+that the engine's replies reach the sessions that asked, that a `DROP` or a `FORGET` ends the
+name's connection, that a connection acknowledges nothing once it has lost its publisher's name, and
+that the output reaches the socket.
 
 **Rounds** (src/event_loop.stet, src/round.stet):
 - A round gives the engine at most 16,384 requests and 16 more for each connection. How long those
   take, and that every connection gets its turn, are only tested.
 
 **Operators** (src/session.stet):
-- A connection makes a `CAP`, `DROP` or `STATUS` only once the token library has accepted a token
-  from it. The reply to `AUTH` is one of three fixed lines, so it can't show a token.
+- A connection makes a `CAP`, `DROP`, `STATUS`, `PUBLISHERS` or `FORGET` only once the token library
+  has accepted a token from it. The reply to `AUTH` is one of three fixed lines, so it can't show a
+  token.
 
 That the right tokens are accepted, and that none reaches the log or the disk, is only tested.
 
 ## What's only tested
 Besides the parts named above:
 - That what was confirmed or delivered outlasts crashes, power failures and a bad disk. That covers
-  messages, cursors, caps, drops and what a skip excuses, and that a restart with another
-  `--max-topics` brings in nothing that was refused (src/main.tests).
+  messages, cursors, caps, drops, names, serials and what a skip excuses, and that a restart with
+  another `--max-topics` brings in nothing that was refused (src/main.tests).
+- That a publisher that resumes has each message published once and in order, from end to end,
+  through failures and rivals for its name (src/publishers.tests).
+- That a stream of `SEND`s takes at most half as long again as the same `PUB`s (test/load.py).
 - That every line on every connection agrees with a plain model, over two topics, and restarts with
   other limits (src/event_loop.tests).
 - That nothing is trimmed too soon while clients act at once and the broker fails. `always` checks
@@ -177,7 +223,9 @@ Besides the parts named above:
 - That a slow, silent or broken client doesn't hold up the others, as far as Limits says, and
   nor does a flood of requests (test/load.py).
 - That publishers don't outrun subscribers that acknowledge promptly (src/main.tests).
-- That a slow subscriber stays attached, and gets to read its goodbye (src/slow_clients.tests).
+- That a slow subscriber stays attached, and that it or a slow publisher gets to read its goodbye
+  (src/slow_clients.tests).
 - Parsing, apart from a message's bytes, and the sizes and limits above (test/load.py).
 
-As a snapshot is loaded, its cursors and skips are checked against its messages at run time.
+As a snapshot is loaded, its cursors and skips are checked against its messages at run time, and
+its publishers against each other.
