@@ -1,7 +1,10 @@
 # Notes
 
 ## Open questions
-There are none.
+- Should a removed topic's name begin at 1 when it's used again? The request for `REMOVE` didn't
+  say, and that would break rule 5: a service that remembers the numbers it has handled would take
+  the new messages for old ones. So the name goes on from its last number. The price is that each
+  removed name keeps a little memory and disk for good.
 
 ## Rules that must always hold
 1. My cursor only moves forward, and never passes the topic's last number.
@@ -9,7 +12,8 @@ There are none.
 3. When I resume, I get every kept message after my cursor exactly once and in order, and I'm told
    of any gap.
 4. A message isn't kept once everyone has acknowledged it or has been cut loose.
-5. A topic numbers its messages 1, 2, 3 and so on, and a number never stands for two messages.
+5. A topic numbers its messages 1, 2, 3 and so on, and a number never stands for two messages,
+   even if the topic is removed and begun again.
 6. What the broker has confirmed or delivered outlasts a crash or a power failure, and what it
    refused stays undone, whatever options it restarts with.
 7. A slow or broken client doesn't hold up the others, and nor does a flood of requests.
@@ -18,6 +22,8 @@ There are none.
 9. If I go on from the serial that I'm told, each of my messages is published exactly once and in my
    order, through crashes, lost connections and another connection's taking my name.
 10. Every rule that holds for a `PUB` holds for a `SEND`.
+11. Only an operator can remove a topic, and never one that has a subscriber.
+12. A place that I was told is freed stays freed through a crash, until a topic takes it.
 
 ## Other rules
 - A topic with no subscribers keeps nothing. An operator can add a subscriber before it attaches.
@@ -37,13 +43,15 @@ There are none.
   acknowledgments take effect.
 - If a failing disk leaves it unknown whether a `DROP`, a `FORGET` or an `AS` was saved, the
   connection that had the name is disconnected with `BYE unavailable`, as the one that asked is.
-- A name that's used again after `DROP` is a new subscriber. A topic is never removed.
+- A name that's used again after `DROP` is a new subscriber.
+- A removed topic's `STATUS` still shows its last number, and a new subscriber starts there.
 - When publishers flood a topic, they take turns and are slowed to the pace at which a prompt
   subscriber can be served and can acknowledge. While the broker is too busy to keep up with a
   subscriber's requests, its topic takes only 8 messages in a round.
 - A client with a single request goes ahead of those that flood its topic, in every other round.
 - A client that closes its sending side still gets its replies and its backlog. An unfinished last
   line is ignored.
-- While memory is full, an operator can still change a cap or drop a subscriber, but can't add one.
+- While memory is full, an operator can still change a cap, drop a subscriber or remove a topic, but
+  can't add a subscriber.
 - An `AS` that's refused leaves its connection free to try again, and replaces nobody.
 - An operator that forgets its own connection's name gets `OK`, and then `BYE dropped`.
