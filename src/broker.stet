@@ -3,14 +3,12 @@
 import bytes { Bytes }
 import error
 import server/state_machine
+import ./catalog { Catalog }
 import ./name { Name }
 import ./roster { Permit, Publisher, Roster, Serial, serial_of }
 import ./topic { Batch, Cap, Message, Number, Refusal, Skip, Subscriber, Topic }
 
-pub type Broker {
-  pub readonly topics: Map<Name, Topic> = Map(),
-  pub readonly roster: Roster = Roster(),
-}
+pub type Broker { pub readonly topics: Catalog = Catalog(), pub readonly roster: Roster = Roster() }
 
 // A name identifies a subscriber only within its topic.
 pub data SubscriberId { topic: Name, name: Name }
@@ -25,6 +23,7 @@ pub type Command =
   | register(publisher: Name, has_room_if_new: Bool)
   | send(Permit, Serial, topic: Name, message: Message)
   | forget(publisher: Name)
+  | remove(topic: Name)
 
 pub Command is Bytes
 
@@ -51,6 +50,7 @@ pub type Answer =
   | dropped(SubscriberId)
   | registered(publisher: Name, Permit, last: Serial)
   | forgotten(publisher: Name)
+  | removed
 
 pub type Query = read(SubscriberId, sent: Number) | status(topic: Name) | publishers
 
@@ -85,7 +85,7 @@ pub fn may_grow(entry: Entry) -> Bool {
   match entry.command {
     :publish(_, _) | :send(_, _, _, _) => true
     :attach(_, _, _) | :acknowledge(_, _) | :set_cap(_, _) | :change_cap(_, _) | :drop(_) => false
-    :register(_, _) | :forget(_) => false
+    :register(_, _) | :forget(_) | :remove(_) => false
   }
 }
 
@@ -102,19 +102,25 @@ pub fn Broker.execute(
   command: Command,
   max_topics: TopicLimit = no_topic_limit,
 ) -> Answer fails Refusal {
-  // A command reaches only the topic that it names, and no topic is removed.
+  // A command reaches only the topic that it names.
   claim every other: Name {
-    topic_named_by(command) == other or identical(@topics.get(other), (old @topics).get(other))
+    topic_named_by(command) == other
+      or identical(@topics.listings.get(other), (old @topics).listings.get(other))
   }
 
-  claim every topic_name, _ in old @topics { @topics.has(topic_name) }
+  // A topic is removed only by a command to remove it.
+  claim every topic_name: Name {
+    if (old @topics).has(topic_name) { @topics.has(topic_name) or command == :remove(topic_name) }
+  }
 
   spec before = topic_for(old self, command)
   spec is_new_topic = lacks_topic_for(old self, command)
   spec is_over_limit = command is :publish(_, _) | :send(_, _, _, _) | :attach(_, _, _)
     and is_new_topic
     and old @topics.size >= max_topics
-  spec is_permitted = is_allowed(before, command) and roster_allows(old @roster, command)
+  spec is_permitted = is_allowed(before, command)
+    and roster_allows(old @roster, command)
+    and not (command is :remove(_) and is_new_topic)
   claim keeps_the_rules(before, topic_for(self, command), command)
   claim succeeds == (is_permitted and not is_over_limit)
   claim if fails {
@@ -161,7 +167,7 @@ pub fn Broker.execute(
 
   // Any command that can run while memory is short adds no topic, message, subscriber or publisher.
   claim if not may_grow(Entry { command, max_topics }) and not has_found_room(command) {
-    lacks_topic_for(self, command) == is_new_topic
+    lacks_topic_for(self, command) == (is_new_topic or (command is :remove(_) and succeeds))
       and adds_nothing(before, topic_for(self, command))
       and @roster.permits.size <= old @roster.permits.size
   }
@@ -177,12 +183,12 @@ pub fn Broker.execute(
     :attach(id, cap_if_new, has_room_if_new) => {
       if not has_room_if_new and not @has_subscriber(id) { fail Refusal.full }
       if not @may_open(id.topic, max_topics) { fail Refusal.too_many_topics }
-      edit topic = @open_topic(id.topic)
+      edit topic = @topics.open(id.topic)
       cursor = topic.attach(id.name, cap_if_new)
       :attached(id, cursor, topic.skip_after(cursor))
     }
     :acknowledge(id, number) => :acknowledged(@topic_of(id).acknowledge(id.name, number))
-    :set_cap(id, cap) => :capped(@open_topic(id.topic).set_cap(id.name, cap))
+    :set_cap(id, cap) => :capped(@topics.open(id.topic).set_cap(id.name, cap))
     :change_cap(id, cap) => {
       if not @has_subscriber(id) { fail Refusal.full }
       :capped(@topic_of(id).set_cap(id.name, cap))
@@ -199,19 +205,23 @@ pub fn Broker.execute(
       @roster.forget(publisher)
       :forgotten(publisher)
     }
+    :remove(topic) => {
+      @topics.remove(topic)
+      :removed
+    }
   }
 }
 
 fn Broker.publish(edit self, topic: Name, take message: Message, max_topics: TopicLimit) -> Number
     fails Refusal {
   if not @may_open(topic, max_topics) { fail Refusal.too_many_topics }
-  @open_topic(topic).publish(message)
+  @topics.open(topic).publish(message)
 }
 
 pub fn Broker.look_up(self, query: Query) -> QueryResult {
   claim if query is :read(id, sent) {
     if topic_in(self, id.topic).subscribers.has(id.name) {
-      result is :batch(batch) and batch == @topics[id.topic].read(id.name, sent)
+      result is :batch(batch) and batch == topic_in(self, id.topic).read(id.name, sent)
     } else {
       result is :unknown_subscriber
     }
@@ -240,8 +250,9 @@ pub fn Broker.look_up(self, query: Query) -> QueryResult {
 }
 
 fn Broker.status(self, topic_name: Name) -> Status {
-  topic = @topics.get(topic_name) else return Status { last: 0, kept: 0, subscribers: Map() }
-  Status { last: topic.last(), kept: topic.kept.size, subscribers: topic.subscribers }
+  last = @topics.last(topic_name)
+  topic = @topics.get(topic_name) else return Status { last, kept: 0, subscribers: Map() }
+  Status { last, kept: topic.kept.size, subscribers: topic.subscribers }
 }
 
 fn Broker.has_subscriber(self, id: SubscriberId) -> Bool {
@@ -256,21 +267,23 @@ fn Broker.may_open(self, topic: Name, max_topics: TopicLimit) -> Bool {
   @topics.size < max_topics or @topics.has(topic)
 }
 
-// A topic begins when it's first used. It's never removed, or its numbers would be used again.
-fn Broker.open_topic(edit self, topic: Name) -> edit Topic { @topics.get_or_insert(topic, Topic()) }
-
 // ## What the claims say
 
-// A topic that hasn't been used yet counts as an empty one, whose first number will be 1.
+// A topic that hasn't been used yet counts as an empty one, whose first number will be 1. A removed
+// one counts as empty too, but has kept its last number. So the rules for numbers span a removal.
 pub spec fn topic_in(broker: Broker, topic_name: Name) -> Topic {
-  broker.topics.get(topic_name) else Topic()
+  match broker.topics.listings.get(topic_name) {
+    some(:open(boxed)) => boxed.value
+    some(:removed(last)) => Topic(last)
+    none => Topic()
+  }
 }
 
 pub spec fn last_of(state: Topic) -> Int { state.removed + state.kept.size }
 
 spec fn topic_named_by(command: Command) -> Name? {
   match command {
-    :publish(topic_name, _) | :send(_, _, topic_name, _) => topic_name
+    :publish(topic_name, _) | :send(_, _, topic_name, _) | :remove(topic_name) => topic_name
     :attach(id, _, _) | :acknowledge(id, _) | :drop(id) => id.topic
     :set_cap(id, _) | :change_cap(id, _) => id.topic
     :register(_, _) | :forget(_) => none
@@ -314,6 +327,7 @@ spec fn is_allowed(before: Topic, command: Command) -> Bool {
     :acknowledge(id, number) => before.subscribers.has(id.name) and number <= last_of(before)
     :set_cap(id, _) => topic.has_place_for(before, id.name)
     :change_cap(id, _) | :drop(id) => before.subscribers.has(id.name)
+    :remove(_) => before.subscribers.size == 0
   }
 }
 
@@ -359,6 +373,7 @@ spec fn was_carried_out(before: Topic, after: Topic, command: Command, answer: A
         and not after.subscribers.has(id.name)
         and topic.leaves_others_alone(before, after, id.name)
     }
+    :remove(_) => answer == :removed
     :register(_, _) | :forget(_) => true
   }
 }
@@ -414,6 +429,7 @@ pub type SavedRow =
   | subscriber(Name, Subscriber)
   | roster(issued: Permit)
   | publisher(Permit, Publisher)
+  | removed_topic(name: Name, last: Number)
 
 pub SavedRow is Bytes
 
@@ -421,11 +437,16 @@ pub Broker is state_machine.InRows {
   Row = SavedRow
 
   fn each_row(self, save: fn(take SavedRow)) {
-    for topic_name, topic in @topics {
-      save(:topic(topic_name, topic.removed))
-      for message in topic.kept { save(:message(message)) }
-      for subscriber_name, subscriber in topic.subscribers {
-        save(:subscriber(subscriber_name, subscriber))
+    for topic_name, listing in @topics.listings {
+      match listing {
+        :open(topic) => {
+          save(:topic(topic_name, topic.removed))
+          for message in topic.kept { save(:message(message)) }
+          for subscriber_name, subscriber in topic.subscribers {
+            save(:subscriber(subscriber_name, subscriber))
+          }
+        }
+        :removed(last) => save(:removed_topic(topic_name, last))
       }
     }
 
@@ -436,15 +457,14 @@ pub Broker is state_machine.InRows {
 
   fn restore(edit self, row: SavedRow) {
     match row {
-      :topic(topic, removed) => @topics[topic] = Topic(removed)
-      :message(message) => @newest_topic().restore_message(message)
+      :topic(topic, removed) => @topics.restore(topic, :open(Box.of(Topic(removed))))
+      :message(message) => @topics.newest().restore_message(message)
       :subscriber(subscriber_name, subscriber) => {
-        @newest_topic().restore_subscriber(subscriber_name, subscriber)
+        @topics.newest().restore_subscriber(subscriber_name, subscriber)
       }
       :roster(issued) => @roster = Roster(issued)
       :publisher(permit, holder) => @roster.restore(permit, holder)
+      :removed_topic(topic, last) => @topics.restore(topic, :removed(last))
     }
   }
 }
-
-fn Broker.newest_topic(edit self) -> edit Topic { @topics.value_at(@topics.size - 1) }

@@ -26,6 +26,17 @@ test "a snapshot keeps each topic's messages and subscribers apart" {
   expect broker.reloaded().topics == broker.topics
 }
 
+test "a removed topic frees its place and keeps its last number, in a snapshot too" {
+  var broker = Broker()
+  for topic_name in ["before", "t", "t", "after"] { _ = broker.execute(:publish(topic_name, [])) }
+  expect broker.execute(:remove("t")) == :removed
+  if each(true, false) { broker = broker.reloaded() }
+  expect broker.execute(:remove("t")) fails :unknown_topic
+  expect broker.execute(:publish("t", []), max_topics: 2) fails :too_many_topics
+  expect broker.execute(:publish("t", []), max_topics: 3) == :published(3)
+  expect broker.execute(:publish("new", []), max_topics: 3) fails :too_many_topics
+}
+
 test "a command that was saved before there was a limit on topics runs with none" {
   command: Command = :publish("t", "x".bytes)
   expect bytes.try_decode<Entry>(bytes.encode(command))
@@ -69,6 +80,7 @@ type Step =
   | register(Person, has_room: Bool)
   | send(Person, choice: Small)
   | forget(Person)
+  | remove
   | restart
 
 fn id_in(subject: Subject, person: Person) -> SubscriberId {
@@ -165,6 +177,11 @@ fn take_step(
       expect broker.execute(:forget(person.name), limit) == :forgotten(person.name)
     } else {
       expect broker.execute(:forget(person.name), limit) fails :unknown_publisher
+    }
+    :remove => match expected.remove() {
+      some("in_use") => expect broker.execute(:remove(subject.name), limit) fails :in_use
+      some(_) => expect broker.execute(:remove(subject.name), limit) fails :unknown_topic
+      none => expect broker.execute(:remove(subject.name), limit) == :removed
     }
     :restart => broker = broker.reloaded()
   }

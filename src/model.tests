@@ -85,6 +85,14 @@ pub fn Model.drop(edit self, person: Person) -> Bool {
   was_there
 }
 
+// Returns the reason for a refusal, or none if the topic is removed. Its numbers stay used.
+pub fn Model.remove(edit self) -> Text? {
+  if not @has_begun { return "unknown_topic" }
+  if @members.size > 0 { return "in_use" }
+  @has_begun = false
+  none
+}
+
 // The serials that have been published for each publisher, in order.
 pub data Ledger { published: Map<Person, List<Int>> = Map() }
 

@@ -126,7 +126,7 @@ pub fn Round.admit(edit self, command: Command) -> Bool {
     // Its connection may have ended by the time that it ran. It would then move the cursor that the
     // next connection had just been told, and that one would miss messages with no skip.
     :acknowledge(id, _) => not @detaching.has(id)
-    :set_cap(_, _) | :change_cap(_, _) => true
+    :set_cap(_, _) | :change_cap(_, _) | :remove(_) => true
     :register(publisher, _) | :forget(publisher) => {
       @dismissing.add(publisher)
       true

@@ -116,7 +116,7 @@ spec fn may_make(session: Session, call: Call) -> Bool {
     :execute(:acknowledge(id, _)) => session.subscription?.id == id
     :execute(:set_cap(_, _) | :change_cap(_, _) | :drop(_)) | :look_up(:status(_)) =>
       session.is_operator
-    :execute(:forget(_)) | :look_up(:publishers) => session.is_operator
+    :execute(:forget(_) | :remove(_)) | :look_up(:publishers) => session.is_operator
     :look_up(:read(_, _)) => false
   }
 }
@@ -354,7 +354,7 @@ pub fn Session.reply(edit self, reply: Reply) {
       @subscription = Subscription { id, sent: skip?.last else cursor }
       @has_attached = true
     }
-    :answered(:dropped(_) | :forgotten(_)) => @say("OK")
+    :answered(:dropped(_) | :forgotten(_) | :removed) => @say("OK")
     :answered(:registered(publisher, permit, last)) => {
       @say("OK {last}")
       @publisher = Registration { name: publisher, permit }

@@ -23,6 +23,8 @@ pub type Refusal =
   | unknown_publisher
   | duplicate
   | out_of_order
+  | unknown_topic
+  | in_use
 
 // How many messages a subscriber may be behind.
 pub type Cap = Int where it >= 0

@@ -1,0 +1,66 @@
+// Every name that a topic has had. A removed topic leaves its last number behind, so that no number
+// stands for a second message if the name is used again.
+import ./name { Name }
+import ./topic { Number, Refusal, Topic }
+
+// A removal changes its listing in place, and frees the box. If it added to a Map instead, that
+// could double while memory is full, and the engine would then undo the removal.
+pub type Listing = open(Box<Topic>) | removed(last: Number)
+
+pub type Catalog {
+  pub readonly listings: Map<Name, Listing> = Map(),
+  pub readonly size: Size = 0,  // how many topics there are, which leaves out the removed ones
+}
+  claim @size == @listings.values().count(listing => listing is :open(_))
+
+pub fn Catalog.new() -> Catalog { Catalog {} }
+
+pub fn Catalog.has(self, topic_name: Name) -> Bool { @listings.get(topic_name) is some(:open(_)) }
+
+pub fn Catalog.get(self, topic_name: Name) -> edit Topic? {
+  if edit @listings.get(topic_name) is some(:open(boxed)) { boxed.value } else { none }
+}
+
+// The topic's last number, even if it has been removed.
+pub fn Catalog.last(self, topic_name: Name) -> Number {
+  match @listings.get(topic_name) {
+    some(:open(boxed)) => boxed.value.last()
+    some(:removed(last)) => last
+    none => 0
+  }
+}
+
+// A topic begins when it's first used, and again when it's used after a removal.
+pub fn Catalog.open(edit self, topic_name: Name) -> edit Topic {
+  edit listing = @listings.get_or_insert(topic_name, :removed(0))
+  if listing is :removed(last) {
+    listing = :open(Box.of(Topic(last)))
+    @size += 1
+  }
+
+  if edit listing is :open(boxed) { boxed.value } else { panic("it has just been opened") }
+}
+
+pub fn Catalog.remove(edit self, topic_name: Name) fails Refusal {
+  found = @get(topic_name) else fail Refusal.unknown_topic
+  if not found.subscribers.is_empty() { fail Refusal.in_use }
+  @listings[topic_name] = :removed(found.last())
+  @size -= 1
+}
+
+// ## Loading a snapshot
+
+pub fn Catalog.restore(edit self, topic_name: Name, take listing: Listing) {
+  require not @listings.has(topic_name)
+
+  if listing is :open(_) { @size += 1 }
+  @listings[topic_name] = listing
+}
+
+pub fn Catalog.newest(self) -> edit Topic {
+  if edit @listings.value_at(@listings.size - 1) is :open(boxed) {
+    boxed.value
+  } else {
+    panic("a topic's rows follow its own")
+  }
+}
