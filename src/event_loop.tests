@@ -19,6 +19,8 @@ type Step =
   | register(Person)
   | send(Subject, Person, choice: Small)
   | forget(Person)
+  | remove(Subject)
+  | clear_away(Subject)  // This drops the subscribers first, or few removals would succeed.
   | restart(Ending, max_topics: Small)
 
 type Steps = List<Step> where it.size <= 20
@@ -160,6 +162,18 @@ fn World.take_step(edit self, step: Step) {
       expect ask(@operator, "FORGET {person.name}\n") == expected
       if @named.swap_remove(person) is some(connection) { expect_last_line(connection, "dropped") }
     }
+    :remove(subject) => {
+      expected = match @models[Int(subject)].remove() {
+        some(reason) => "ERR {reason}\n"
+        none => "OK\n"
+      }
+
+      expect ask(@operator, "REMOVE {subject.name}\n") == expected
+    }
+    :clear_away(subject) => {
+      for person in Person.all { @take_step(:drop(subject, person)) }
+      @take_step(:remove(subject))
+    }
     :restart(ending, max_topics) => {
       match ending {
         :kill => kill()
@@ -224,14 +238,14 @@ test "every connection gets just the lines that the plain model says" (
 test "the same holds through a long, busy run" (seed: u64) {
   set_time_limit(120s)
   var rng = random.new(seed)
-  play(rng.below(5), List.filled_by(110, _ => draw_step(edit rng)))
+  play(rng.below(5), List.filled_by(120, _ => draw_step(edit rng)))
 }
 
 fn draw_step(edit rng: random.Rng) -> Step {
   subject = Subject.all[rng.below(2)]
   person = Person.all[rng.below(3)]
   small = rng.below(5)
-  match rng.below(28) {
+  match rng.below(30) {
     0..=5 => :publish(subject, small)
     6..=10 => :attach(subject, person)
     11..=14 => :acknowledge(subject, person, small)
@@ -241,6 +255,8 @@ fn draw_step(edit rng: random.Rng) -> Step {
     19..=21 => :register(person)
     22..=25 => :send(subject, person, small)
     26 => :forget(person)
+    27 => :remove(subject)
+    28 => :clear_away(subject)
     else => :restart(Ending.all[rng.below(3)], small)
   }
 }

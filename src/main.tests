@@ -429,7 +429,14 @@ test "a dropped subscriber is disconnected, and its messages are released" {
 
 test "only an operator may make an operator's requests" {
   with_broker(() => {
-    request = each("CAP t ann 0\n", "DROP t ann\n", "STATUS t\n", "PUBLISHERS\n", "FORGET shop\n")
+    request = each(
+      "CAP t ann 0\n",
+      "DROP t ann\n",
+      "STATUS t\n",
+      "PUBLISHERS\n",
+      "FORGET shop\n",
+      "REMOVE t\n",
+    )
     _ = send("ann", "SUB t ann\nPUB t a\n")
     expect send("olga", "AUTH {token}\n") == "OK\n"
     expect send("stranger", request) == "ERR not_operator\n"

@@ -21,6 +21,7 @@ pub type Request =
   | send(Serial, topic: Name, message: Message)
   | publishers
   | forget(publisher: Name)
+  | remove(topic: Name)
 
 // Why the broker closes a connection, which it says in a last line.
 pub type Farewell =
@@ -67,6 +68,7 @@ pub fn parse(line: [u8]) -> Request fails Farewell {
     ["AS", publisher] => :register(parse_name(publisher))
     ["PUBLISHERS"] => :publishers
     ["FORGET", publisher] => :forget(parse_name(publisher))
+    ["REMOVE", topic] => :remove(parse_name(topic))
     else => fail Farewell.bad_request
   }
 }

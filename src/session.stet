@@ -216,6 +216,7 @@ fn Session.plan_next(self, policy: Policy) -> Plan {
     }
     :publishers => @as_operator(:look_up(:publishers))
     :forget(publisher) => @as_operator(:execute(:forget(publisher)))
+    :remove(topic_name) => @as_operator(:execute(:remove(topic_name)))
   }
 }
 
