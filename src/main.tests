@@ -690,6 +690,31 @@ test "whatever fails, a topic that keeps nothing doesn't use a number again" {
   })
 }
 
+test "whatever fails, a place is freed if that's confirmed, and the topic's numbers stay used" {
+  with_broker(options: ["--max-topics", "2"], () => {
+    _ = send("olga", "AUTH {token}\nPUB t a\nPUB t b\n")
+    fate = send_with_faults("olga", "REMOVE t\n", "OK\n")
+    expect fate.allows(
+      send("publisher", "PUB new x\n"),
+      if_saved: "OK 1\n",
+      if_lost: "ERR too_many_topics\n",
+    )
+    expect send("auditor", "CAP t ann 9\nPUB t c\n") == "OK 2\nOK 3\n"
+  })
+}
+
+test "whatever fails, a removed topic takes its place back only with a message that's saved" {
+  with_broker(options: ["--max-topics", "2"], () => {
+    _ = send("olga", "AUTH {token}\nPUB t a\nREMOVE t\n")
+    fate = send_with_faults("olga", "PUB t b\n", "OK 2\n")
+    expect fate.allows(
+      send("auditor", "STATUS t\nPUB new x\n"),
+      if_saved: "OK 2 0 0\nERR too_many_topics\n",
+      if_lost: "OK 1 0 0\nOK 1\n",
+    )
+  })
+}
+
 test "whatever fails, a message and its serial are saved together or not at all" {
   with_broker(() => {
     _ = send("shop", "AS shop\nSEND 1 t a\n")

@@ -1,6 +1,8 @@
 // These tests run the real main while an operator removes topics.
 import tasks
-import server/scenarios { close, kill, power_loss, send_sigterm, start, write_bytes }
+import server/scenarios {
+  close, kill, power_loss, send_sigterm, set_disk_fault, start, wait, write_bytes,
+}
 import ./scenes { receive, send, settings, token, with_broker }
 
 with scenarios
@@ -83,6 +85,17 @@ test "with no free place, only an operator's CAP uses a removed name" {
       == "OK 0\n" + "ERR too_many_topics\n".repeat(3)
     expect send("olga", "REMOVE t\nCAP t ann 9\nREMOVE other\nPUB other y\n")
       == "ERR unknown_topic\nOK 1\nOK\nERR too_many_topics\n"
+  })
+}
+
+test "a removal that a full disk refuses frees no place" {
+  with_broker(options: ["--max-topics", "1"], () => {
+    expect send("olga", "AUTH {token}\nPUB t a\n") == "OK\nOK 1\n"
+    set_disk_fault(:full)
+    expect write_bytes("olga", "REMOVE t\n", 1m).bytes() == "ERR full\n"
+    set_disk_fault(:ok)
+    wait(10s)
+    expect send("olga", "PUB new x\nREMOVE t\nPUB new x\n") == "ERR too_many_topics\nOK\nOK 1\n"
   })
 }
 
