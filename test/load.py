@@ -282,6 +282,44 @@ def a_topic_for_each_job_does_not_fill_the_broker():
         assert replies == [b"OK 1"] * 99_999 + [b"ERR too_many_topics"] * 500_001
 
 
+def a_topic_for_each_job_can_be_cleared_away():
+    jobs = [b"job-%d" % index for index in range(1, 100_001)]
+    with Broker("cleared") as broker:
+        client = Client()
+        assert client.ask_all([b"PUB %s x" % job for job in jobs]) == [b"OK 1"] * 100_000
+        assert client.ask(b"PUB orders x") == b"ERR too_many_topics"
+        assert operator().ask(b"CAP quiet ann 0") == b"OK 0"
+        with a_quiet_publisher_is_served():
+            began = time.monotonic()
+            assert operator().ask_all([b"REMOVE " + job for job in jobs]) == [b"OK"] * 100_000
+            assert time.monotonic() - began < 10
+        broker.stop()
+        broker.start()
+        assert Client().ask_all([b"PUB orders x", b"PUB job-100000 x"]) == [b"OK 1", b"OK 2"]
+
+
+def topics_are_removed_while_memory_is_full():
+    jobs = [b"%0128d" % index for index in range(100_000)]
+    with Broker("full-of-topics", STET_MEMORY="64M") as broker:
+        olga = operator()
+        assert olga.ask_all([b"PUB %s x" % job for job in jobs]) == [b"OK 1"] * 100_000
+        assert olga.ask(b"CAP t ann 1000000") == b"OK 0"
+        while olga.ask(b"PUB t " + LARGEST_MESSAGE) != b"ERR full":
+            pass
+
+        # With a lower limit, there's no room at all.
+        broker.stop()
+        broker.environment["STET_MEMORY"] = "60M"
+        broker.start()
+        assert Client().ask(b"PUB t x") == b"ERR full"
+        assert operator().ask_all([b"REMOVE " + job for job in jobs]) == [b"OK"] * 100_000
+
+        # These names stay among the freed blocks, so their pages come back only at the next start.
+        broker.stop()
+        broker.start()
+        assert Client().ask(b"PUB orders x") == b"OK 1"
+
+
 def acknowledging_each_message_stalls_nobody():
     messages = [b"MSG %d m" % number for number in range(1, 1_001)]
     acknowledgments = b"".join(b"ACK %d\n" % number for number in range(1, 1_001))
@@ -310,6 +348,8 @@ def no_kind_of_flood_holds_up_a_quiet_client():
         "publishes": (900, b"PUB own-# m\n" * 1_000, numbers),
         "caps": (300, b"CAP wide away-# 1000000\n" * 1_000, b"OK 0\n" * 1_000),
         "drops": (900, b"CAP t s# 1\nDROP t s#\n" * 300, b"OK 0\nOK\n" * 300),
+        "removals": (900, b"PUB own-# m\nREMOVE own-#\nREMOVE wide\n" * 200,
+                     b"".join(b"OK %d\nOK\nERR in_use\n" % number for number in range(1, 201))),
         "statuses": (300, b"STATUS wide\n", status),
         "mistakes": (900, b"ACK 0\n" * 1_000, b"ERR not_attached\n" * 1_000),
     }
@@ -460,6 +500,8 @@ for check in [
     a_full_broker_refuses_more_and_can_be_drained,
     a_broker_full_of_small_messages_has_room_once_most_are_acknowledged,
     a_topic_for_each_job_does_not_fill_the_broker,
+    a_topic_for_each_job_can_be_cleared_away,
+    topics_are_removed_while_memory_is_full,
     acknowledging_each_message_stalls_nobody,
     no_kind_of_flood_holds_up_a_quiet_client,
     a_flood_of_its_own_topic_does_not_hold_up_a_quiet_publisher,
