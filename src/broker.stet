@@ -159,6 +159,26 @@ pub fn Broker.execute(
       and (if serial > was.last + 1 { fails Refusal.out_of_order })
   }
 
+  // No command takes a topic from under a subscriber.
+  claim every _, _ in before.subscribers { not lacks_topic_for(self, command) }
+
+  // A removal frees just one place, or says why it can't.
+  claim if command is :remove(_) {
+    if is_new_topic {
+      fails Refusal.unknown_topic
+    } else if before.subscribers.size > 0 {
+      fails Refusal.in_use
+    } else {
+      succeeds and lacks_topic_for(self, command) and @topics.size == old @topics.size - 1
+    }
+  }
+
+  // A topic takes a place as it begins, whether or not its name has been used before.
+  claim if succeeds and command is not :remove(_) {
+    not lacks_topic_for(self, command)
+      and @topics.size == old @topics.size + (if is_new_topic { 1 } else { 0 })
+  }
+
   // Only an operator's command takes the number of topics past the limit.
   claim command is :set_cap(_, _) or @topics.size <= max(old @topics.size, max_topics)
 
