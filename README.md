@@ -17,7 +17,8 @@ A publisher that numbers its messages can pick up where it left off too, with no
 
 `OPERATORS` is optional, and has `name:token` pairs with commas between them. SIGTERM stops the
 broker cleanly. Stop it that way before you run another build on the same data. Once an `AS` has
-succeeded, a build from before there were publishers' names can't open that data.
+succeeded, a build from before there were publishers' names can't open that data. Nor can one from
+before there was `REMOVE`, while any topic is removed.
 
 Then, in bash:
 
@@ -54,7 +55,8 @@ The memory limit is set as in `STET_MEMORY=2G`, and is otherwise the machine's.
   broker had 12 of its own. It raises its soft limit to the hard one (`ulimit -Hn`). If files run
   out before places do, new clients wait, and no room is made for them.
 
-**Topics.** 100,000 empty ones took about 20 MB, or up to 45 MB with long names.
+**Topics.** 100,000 empty ones took about 20 MB, or up to 45 MB with long names. 100,000 removed
+ones took about 8 MB, or 19 MB with long names.
 
 **Disk.** Allow three times the memory limit. The data is two files, each with a snapshot and the
 changes since. These are the most that they took, as the broker was filled with messages of 64 KB,
@@ -78,12 +80,17 @@ line: up to 65,536 bytes, with no CR or LF. A topic begins when it's first used.
 | `SEND serial topic message` | `OK number` | Publishes as `PUB` does, if the serial is one past the last. `PUB` moves no serial |
 | `SUB topic name` | `OK cursor` | Attaches this connection as a subscriber. A new one starts at the topic's end |
 | `ACK number` | `OK cursor` | Acknowledges every message up to that one. An earlier number changes nothing |
-| `AUTH token` | `OK` | Signs in as an operator, which the next five need |
+| `AUTH token` | `OK` | Signs in as an operator, which the next six need |
 | `CAP topic name count` | `OK cursor` | Sets a subscriber's lag cap, and adds the subscriber if it's new |
 | `DROP topic name` | `OK` | Forgets a subscriber |
+| `REMOVE topic` | `OK` | Removes a topic that has no subscribers, and frees its place under `--max-topics` |
 | `STATUS topic` | `OK last kept n` | Is followed by n lines of `SUBSCRIBER name cursor cap state`. The state is `holding` or `loose` |
 | `PUBLISHERS` | `OK n` | Is followed by n lines of `PUBLISHER name serial`, sorted by name |
 | `FORGET name` | `OK` | Forgets a publisher and ends its connection. Its messages stay |
+
+A removed topic's name can be used again, and then takes a place as a new one does. Its numbers go
+on from its last, so that none stands for two messages: after `OK 7` and a `REMOVE`, the next `PUB`
+gets `OK 8`.
 
 Between replies, an attached subscriber also gets:
 
@@ -97,10 +104,11 @@ Between replies, an attached subscriber also gets:
 are `past_the_end`, `not_attached`, `attached` (a connection can be only one subscriber),
 `not_named`, `named` (it can be only one publisher), `duplicate` (the serial is the last or lower),
 `out_of_order` (it's more than one past the last), `not_operator`, `unknown_subscriber`,
-`unknown_publisher`, `too_many_subscribers`, `too_many_publishers`, `too_many_topics`, and `full`
-(of memory or disk). `attached` and `full` come before `too_many_topics`, and `named` and `full`
-before `too_many_publishers`. A `SEND` gets the first that applies of `not_named`, `full`,
-`duplicate`, `out_of_order` and `too_many_topics`.
+`unknown_publisher`, `unknown_topic` (it was never begun, or is removed), `in_use` (the topic has a
+subscriber, even one that's away or loose, so `DROP` those first), `too_many_subscribers`,
+`too_many_publishers`, `too_many_topics`, and `full` (of memory or disk). `attached` and `full` come
+before `too_many_topics`, and `named` and `full` before `too_many_publishers`. A `SEND` gets the
+first that applies of `not_named`, `full`, `duplicate`, `out_of_order` and `too_many_topics`.
 
 `BYE reason` comes just before the broker closes the connection. The reasons are `bad_request`,
 `too_long`, `bad_token`, `replaced` (another connection took your name by `SUB` or `AS`),
@@ -139,31 +147,38 @@ written is ignored.
   subscribers and new publishers are refused until subscribers catch up. Clients wait while a
   snapshot is made, which took half a second for a backlog of 1 GB.
 - Millions of tiny messages in one topic can lower that 70% until the next start, as the log says.
-- A topic is never removed, so it takes memory and counts toward `--max-topics` for good, even with
-  nothing kept. So don't make a topic for each job.
-- While the disk is full, every request that changes anything is refused, even `SUB`, `ACK`, `AS`
-  and `DROP`. So clients can't drain it, and someone has to free some room.
+- A topic counts toward `--max-topics` until an operator removes it, even with nothing kept. If
+  operators have taken the count past the limit, a removal only lowers it by one.
+- A removed topic's name and last number stay for good, in memory and on disk, and no option limits
+  how many there are. So don't make a topic for each job. `REMOVE` works while memory is full, but
+  what it frees may not count as room until the next start.
+- While the disk is full, every request that changes anything is refused, even `SUB`, `ACK`, `AS`,
+  `DROP` and `REMOVE`. So clients can't drain it, and someone has to free some room.
 
 ## What's proved
 The proofs are about calls that return, so they don't rule out a panic.
 
-**Topics and commands** (src/topic.stet, src/broker.stet), for every command that the engine runs:
+**Topics and commands** (src/topic.stet, src/catalog.stet, src/broker.stet), for every command that
+the engine runs:
 - A cursor never moves back and never passes the last number. An acknowledgment moves it to just
   that number, and a request about one subscriber leaves the others' cursors and caps alone.
   A new subscriber starts at the end.
 - A message is removed only if every subscriber has acknowledged it or is over its cap. Messages
   that were already gone when a subscriber last attached don't count toward its lag.
 - Messages are kept only if a subscriber within its cap has yet to acknowledge the oldest of them.
-- Each message gets the next number, and a kept message never changes. A topic is never removed or
-  begun again.
+- Each message gets the next number, and a kept message never changes. A topic's last number never
+  goes back, even if it's removed and begun again.
+- Only a `REMOVE` of it removes a topic, and that succeeds just when the topic exists and has no
+  subscribers. It frees exactly one place, and a topic takes exactly one whenever it begins.
 - A command or a query reaches the topic that it names, and a command leaves all others alone.
-- The rules refuse a command only for an unknown subscriber or publisher, a number past the end, a
-  serial that isn't the next, or a new subscriber, publisher or topic that there's no room for, and
-  it then changes nothing.
+- The rules refuse a command only for an unknown subscriber, publisher or topic, a topic in use, a
+  number past the end, a serial that isn't the next, or a new subscriber, publisher or topic that
+  there's no room for, and it then changes nothing.
 - Only a `CAP` takes the number of topics past the limit that a command is saved with, and the limit
   never stops a topic that exists. That it's the limit from `--max-topics` is only tested.
 - A `SUB` or `CAP` adds a topic or a subscriber only if there was memory to spare as the request was
-  taken. Refusing publishes, and giving memory back, are only tested.
+  taken. Refusing publishes, removing topics while memory is full, and giving memory back, are only
+  tested.
 
 **Publishers** (src/roster.stet, src/broker.stet), likewise. The rules above cover `SEND` too.
 - A `SEND` is published only if it has its name's next serial. The serial moves just when one of
@@ -202,17 +217,18 @@ that the output reaches the socket.
   take, and that every connection gets its turn, are only tested.
 
 **Operators** (src/session.stet):
-- A connection makes a `CAP`, `DROP`, `STATUS`, `PUBLISHERS` or `FORGET` only once the token library
-  has accepted a token from it. The reply to `AUTH` is one of three fixed lines, so it can't show a
-  token.
+- A connection makes a `CAP`, `DROP`, `REMOVE`, `STATUS`, `PUBLISHERS` or `FORGET` only once the
+  token library has accepted a token from it. The reply to `AUTH` is one of three fixed lines, so it
+  can't show a token.
 
 That the right tokens are accepted, and that none reaches the log or the disk, is only tested.
 
 ## What's only tested
 Besides the parts named above:
 - That what was confirmed or delivered outlasts crashes, power failures and a bad disk. That covers
-  messages, cursors, caps, drops, names, serials and what a skip excuses, and that a restart with
-  another `--max-topics` brings in nothing that was refused (src/main.tests).
+  messages, cursors, caps, drops, freed places, removed topics' numbers, names, serials and what a
+  skip excuses, and that a restart with another `--max-topics` brings in nothing that was refused
+  (src/main.tests).
 - That a publisher that resumes has each message published once and in order, from end to end,
   through failures and rivals for its name (src/publishers.tests).
 - That a stream of `SEND`s takes at most half as long again as the same `PUB`s (test/load.py).
