@@ -156,70 +156,69 @@ written is ignored.
   `DROP` and `REMOVE`. So clients can't drain it, and someone has to free some room.
 
 ## What's proved
-The proofs are about calls that return, so they don't rule out a panic.
+The proofs cover single steps, such as running one command or sending one batch of messages. They
+don't rule out a panic, and for every rule below, these parts are only tested:
+- That each request gets its turn, and is run once, as the matching command. An `ACK` counts only
+  once it has been run.
+- That the steps are taken in order, and that each answer reaches the client that asked.
+- That a refused request is answered with its `ERR`, and what `STATUS` and `PUBLISHERS` print.
+- Saving the state to disk, and loading it again.
 
-**Topics and commands** (src/topic.stet, src/catalog.stet, src/broker.stet), for every command that
-the engine runs:
-- A cursor never moves back and never passes the last number. An acknowledgment moves it to just
-  that number, and a request about one subscriber leaves the others' cursors and caps alone.
+**Topics and commands** (src/topic.stet, src/catalog.stet, src/broker.stet):
+- A cursor never moves back and never passes the last number. Acknowledging a later number moves it
+  to just that number, and a request about one subscriber leaves the others' cursors and caps alone.
   A new subscriber starts at the end.
 - A message is removed only if every subscriber has acknowledged it or is over its cap. Messages
   that were already gone when a subscriber last attached don't count toward its lag.
 - Messages are kept only if a subscriber within its cap has yet to acknowledge the oldest of them.
 - Each message gets the next number, and a kept message never changes. A topic's last number never
   goes back, even if it's removed and begun again.
-- Only a `REMOVE` of it removes a topic, and that succeeds just when the topic exists and has no
-  subscribers. It frees exactly one place, and a topic takes exactly one whenever it begins.
+- Only `REMOVE` removes a topic, and it succeeds just when the topic exists and has no subscribers.
+  It frees exactly one place, and a topic takes exactly one whenever it begins.
 - A command or a query reaches the topic that it names, and a command leaves all others alone.
 - The rules refuse a command only for an unknown subscriber, publisher or topic, a topic in use, a
   number past the end, a serial that isn't the next, or a new subscriber, publisher or topic that
   there's no room for, and it then changes nothing.
-- Only a `CAP` takes the number of topics past the limit that a command is saved with, and the limit
-  never stops a topic that exists. That it's the limit from `--max-topics` is only tested.
+- Only a `CAP` takes the number of topics past the limit, and the limit never stops a topic that
+  exists. That the limit is the one from `--max-topics` is only tested.
 - A `SUB` or `CAP` adds a topic or a subscriber only if there was memory to spare as the request was
   taken. Refusing publishes, removing topics while memory is full, and giving memory back, are only
   tested.
 
-**Publishers** (src/roster.stet, src/broker.stet), likewise. The rules above cover `SEND` too.
+**Publishers** (src/roster.stet, src/broker.stet). The rules above cover `SEND` too.
 - A `SEND` is published only if it has its name's next serial. The serial moves just when one of
   those is published, and then by one, so it counts the name's messages since it was new.
-- An `AS` is answered with that serial, or 0 for a new name, and gives its connection a permit to
-  send. Once another `AS` or a `FORGET` of the name has succeeded, no `SEND` with that permit is
-  ever published.
+- An `AS` is answered with that serial, or 0 for a new name. Once another `AS` or a `FORGET` of the
+  name has succeeded, no `SEND` from the connection that had it is ever published.
 - Only an `AS` adds a name, and only while there are under 10,000 and there was memory to spare as
   the request was taken. Only a `FORGET` of it removes one.
 
-These stop at the state in memory. Saving it and loading it again are only tested.
-
-**Delivery** (src/delivery.stet, src/session.stet, src/event_loop.stet), down to the bytes that a
-connection's session writes:
-- An attach writes the cursor, and a `SKIP` of just the messages after it that are gone.
-- Each read writes the kept messages that come next after those that were sent, skipped or
+**Delivery** (src/delivery.stet, src/session.stet, src/event_loop.stet):
+- A `SUB` is answered with the cursor, and a `SKIP` of just the messages after it that are gone.
+- Each batch has the kept messages that come next after those that were sent, skipped or
   acknowledged, in order and under their own numbers, and at least one if there is one. If the next
-  is gone, it writes the exact `SKIP` and `BYE cut_loose`. So no message is repeated or left out.
-- A publish wakes its topic's subscribers, and one rests only once it has been sent everything. In
-  a round of delivery, each that's awake and has under 64 KiB of output waiting makes one read.
+  is gone, the subscriber gets the exact `SKIP` and `BYE cut_loose`.
+- A publish wakes its topic's subscribers, and a batch leaves one awake until it has been sent
+  everything. Each that's awake and has under 64 KiB of output waiting gets one batch in a round.
 - No two connections are attached as one subscriber. A connection acknowledges only as itself, and
   not after a `SUB` or `DROP` of its name in the same round.
 - Input is split into lines without losing or changing a byte. A message is the rest of its `PUB`
   or `SEND` line, and has no CR or LF with which to forge another line.
-- No two connections have one publisher's name. A connection writes the serial that its `AS` was
-  answered with, and sends only under the permit that came with it.
+- No two connections have one publisher's name, and a connection sends only as itself.
 
-These are proved step by step, with a session calling the broker directly. It's only tested that the
-loop takes those steps in order, that each request gets its turn and becomes the matching command,
-that the engine's replies reach the sessions that asked, that a `DROP` or a `FORGET` ends the
-name's connection, that a connection acknowledges nothing once it has lost its publisher's name, and
-that the output reaches the socket.
+So a connection gets each message once and in order, as long as answering its own requests, such as
+`ACK`s, doesn't disturb its delivery. That part is only tested. It's also only tested that a `DROP`
+or a `FORGET` ends the name's connection, and that a connection acknowledges nothing once it has
+lost its publisher's name.
 
 **Rounds** (src/event_loop.stet, src/round.stet):
-- A round gives the engine at most 16,384 requests and 16 more for each connection. How long those
-  take, and that every connection gets its turn, are only tested.
+- A round runs at most 16,384 commands and queries, and 16 more for each connection. How long those
+  take is only tested.
 
 **Operators** (src/session.stet):
-- A connection makes a `CAP`, `DROP`, `REMOVE`, `STATUS`, `PUBLISHERS` or `FORGET` only once the
-  token library has accepted a token from it. The reply to `AUTH` is one of three fixed lines, so it
-  can't show a token.
+- A connection can use `CAP`, `DROP`, `REMOVE`, `STATUS`, `PUBLISHERS` or `FORGET` only once its
+  token has been accepted. The reply to `AUTH` is one of three fixed lines, so it can't show a
+  token.
 
 That the right tokens are accepted, and that none reaches the log or the disk, is only tested.
 
