@@ -78,3 +78,82 @@ calls these only tested.
   are repeated or held up.
 - A `REMOVE` that's refused as `in_use` is answered with `OK`.
 - `Broker.execute_entry` runs each command twice.
+
+## 2027-01-07, a second review, at fff6126
+I looked where the review above didn't, and found two more bugs. The code hasn't changed since that
+review, so its bug is still open too.
+
+### Bug: a prompt subscriber that publishes during a flood is cut loose
+Start with no data and `--default-cap 10000`. `ann` sends `SUB in ann`, reads as fast as she can,
+and sends `ACK n` after each `MSG n`, without waiting for replies. Then 50 other clients each send
+2,000 `PUB in` of 100 bytes, without waiting. Just before `ACK 1000`, she sends one `PUB in yyyyy`
+on her own connection, as README.md's first example does.
+- Right: she gets every message. NOTES.md says that publishers who flood a topic "are slowed to the
+  pace at which a prompt subscriber can be served and can acknowledge", and that a flood doesn't
+  hold up other clients (rule 7). She did get all 100,000 when she left that `PUB` out, or sent it
+  on a second connection.
+- Seen, in 3 runs of 3: her `PUB` got no reply, and nor did any `ACK` after it. She had sent
+  `ACK 10752` when she got `SKIP 10753 11264` and `BYE cut_loose`. Once the flood had ended,
+  `STATUS in` gave `OK 100000 0 1` and `SUBSCRIBER ann 999 10000 loose`. So she lost 89,248
+  messages, and her own was never published. It all took under a second.
+
+It also happened with 30 publishers, though not with 10, and with README.md's cap of 100,000 and 300
+publishers. A second client, which acknowledged only every 100th message, was cut loose too.
+
+One publisher is enough if she relays to a topic that nobody else uses. It sent 50,000 messages of
+100 bytes, and for each she sent a `PUB out` of 300 bytes and then the `ACK`. She had sent
+`ACK 27382` when she was cut loose, with her cursor at 17628. With her `PUB`s on a second
+connection, she got all 50,000.
+
+Unlike the first review's bug, this needs no backlog, no short messages and no slow reading.
+
+### Bug: a clean restart takes a working broker past its memory limit
+Start with no data and `STET_MEMORY=512M`. An operator sends `CAP t ann 100000000`, and 4,400,000
+messages of 16 bytes are published to `t`. `ann` attaches, reads, sends `ACK 3330000` and leaves.
+Then 7,400,000 more are published, and all get `OK`. The process now has 331 MB, and `PUB q x` gets
+`OK 1`. Stop it with SIGTERM, and start it with the same options.
+- Right: it holds the same messages, so it fits in its limit and still takes publishes. README.md
+  warns only that tiny messages can leave less room *until* the next start.
+- Seen: the process had 522 MB, which a container of that size wouldn't have had room for.
+  `PUB q x`, `SUB q new` and `AS new` each got `ERR full`. A second restart changed nothing. There
+  was no room again until `ann` had acknowledged 6.4 million of the 8.47 million kept messages.
+- For a smaller case, use `128M`, messages of 8 bytes, and 1,200,000, 920,000 and 1,870,000 for the
+  three numbers. That went from 91 MB to 136 MB, with the same refusals.
+
+Memory grew in the same way after a kill. It depends on the counts: a backlog of 100-byte messages
+grew only from 330 MB to 354 MB, and one that had never been partly acknowledged didn't grow.
+
+### For the owner to decide
+README.md allows each of these, but they could hurt a user. The worst is first.
+1. **A client that writes and closes loses most of its messages, with no sign.**
+   `cat file > /dev/tcp/HOST/PORT` with 100,000 short `PUB`s exited with 0, and under 10,000 were
+   published. With 1,000 all were, and with 10,000 it varied, so a script can work until its input
+   grows. README.md says only that a request with no reply may not have taken effect.
+2. **A small backlog on one topic can hold most of the memory.** Under `128M`, I filled the broker
+   with 100-byte messages, of which every 11th went to a second topic, and then drained the first.
+   With 4,000-byte messages, it was full again at 32 MB kept. A restart made room for 51 MB more.
+3. **A slow subscriber that has closed its sending side doesn't get its backlog,** though NOTES.md
+   says that it does. Reading a steady 2 KB a second, it was reset after 160 of 2,000 messages. That
+   falls under README.md's rule on progress, but this client can't send the `ACK` that it advises.
+   At 25 KB a second, it got all 20 MB.
+4. **A snapshot of small messages stops clients for longer than README.md's half second.** With
+   8 million messages of 100 bytes, or about 1 GB of memory, a publisher waited 2.1 seconds. The
+   machine was busy with another test.
+5. **A token with a space in it is accepted at the start, but can never sign in.** Its `AUTH` gets
+   `BYE bad_request`.
+
+### Tried, and found right
+- Failed writes and syncs, injected with strace (`EIO`, `ENOSPC`, `EDQUOT`, `EROFS` and slow syncs),
+  while three publishers and a subscriber ran through 27 kills. Nothing confirmed or delivered was
+  lost, nothing refused came back, and no `SEND` was repeated. I didn't try power failures either.
+- 160 flipped bits in the data. All were refused with exit code 4, except in the last record after a
+  kill, where that confirmed message was dropped, as in item 6 of the first review.
+- Data from three older builds, including the first, after a stop and after a kill. Each of them
+  refused data with a removed topic, and left it usable.
+- Subscribers that only read and acknowledge, under floods: 1 to 100 of them, with messages of 1 to
+  65,000 bytes. None was cut loose.
+- Six slow subscribers for 20 minutes, down to one `ACK` in 58 seconds, with messages of 100 bytes
+  to 64 KB. All stayed attached.
+- An `ACK` followed at once by a close, running out of open files during snapshots, new topics with
+  memory nearly full, `CAP` and `DROP` in turn on a topic with 8,192 subscribers, and bad values of
+  `OPERATORS`.
