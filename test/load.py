@@ -1,87 +1,16 @@
 #!/usr/bin/env python3
 """Runs the built broker on real sockets, at its largest sizes and under load."""
-import multiprocessing
-import os
 import resource
 import select
 import socket
-import subprocess
 import time
 from concurrent.futures import ThreadPoolExecutor
-from contextlib import contextmanager, suppress
+from contextlib import suppress
 
-PORT = int(os.environ["PORT"])
-TOKEN = "0123456789abcdef"
+from harness import (Broker, Client, a_quiet_publisher_is_served, confirmations, named, operator,
+                     run, subscriber)
+
 LARGEST_MESSAGE = b"x" * 65536
-
-
-class Broker:
-    def __init__(self, data, *options, **settings):
-        self.command = [os.environ["PROGRAM"], "--listen", f"127.0.0.1:{PORT}", "--data", data,
-                        "--default-cap", "1000000", *options]
-        self.environment = {**os.environ, "OPERATORS": f"olga:{TOKEN}", **settings}
-
-    def start(self):
-        self.process = subprocess.Popen(self.command, env=self.environment, stdout=subprocess.PIPE)
-        assert self.process.stdout.readline().startswith(b"listening on")
-
-    def kill(self):
-        self.process.kill()
-        self.process.wait()
-
-    def stop(self):
-        self.process.terminate()
-        assert self.process.wait(60) == 0
-
-    def __enter__(self):
-        self.start()
-        return self
-
-    def __exit__(self, *_):
-        self.kill()
-
-
-class Client:
-    def __init__(self):
-        self.socket = socket.create_connection(("127.0.0.1", PORT), timeout=60)
-        self.input = self.socket.makefile("rb")
-
-    def line(self):
-        """Returns the next line that isn't a heartbeat."""
-        while (line := self.input.readline()) == b"PING\n":
-            pass
-        return line.removesuffix(b"\n")
-
-    def ask(self, request):
-        self.socket.sendall(request + b"\n")
-        return self.line()
-
-    def ask_all(self, requests):
-        """Sends the requests without waiting for each reply, and returns the replies."""
-        with ThreadPoolExecutor(1) as pool:
-            pool.submit(self.socket.sendall, b"".join(request + b"\n" for request in requests))
-            return [self.line() for _ in requests]
-
-    def publish(self, topic, message, count):
-        return self.ask_all([b"PUB %s %s" % (topic, message)] * count)
-
-
-def subscriber(topic, name, cursor=0):
-    client = Client()
-    assert client.ask(b"SUB %s %s" % (topic, name)) == b"OK %d" % cursor
-    return client
-
-
-def operator():
-    client = Client()
-    assert client.ask(f"AUTH {TOKEN}".encode()) == b"OK"
-    return client
-
-
-def named(name, serial=0):
-    client = Client()
-    assert client.ask(b"AS " + name) == b"OK %d" % serial
-    return client
 
 
 def sends(topic, count):
@@ -97,37 +26,6 @@ def add_publishers(count):
             client.socket.sendall(b"AS %s\n" % name)
         assert all(client.line() == b"OK 0" for client in clients)
     return names
-
-
-def confirmations(first, last):
-    return [b"OK %d" % number for number in range(first, last + 1)]
-
-
-@contextmanager
-def a_quiet_publisher_is_served(topic=b"quiet"):
-    """Publishes every 20 ms meanwhile, and expects each reply within half a second."""
-    client = Client()
-    forking = multiprocessing.get_context("fork")
-    is_done = forking.Event()
-
-    def publish():
-        while True:
-            began = time.monotonic()
-            assert client.ask(b"PUB %s x" % topic).startswith(b"OK ")
-            waited = time.monotonic() - began
-            assert waited < 0.5, f"a quiet publisher waited {waited:.1f} s"
-            if is_done.wait(0.02):
-                return
-
-    # A thread would also wait for the interpreter, which the busy clients keep in use.
-    publisher = forking.Process(target=publish)
-    publisher.start()
-    try:
-        yield
-    finally:
-        is_done.set()
-        publisher.join()
-    assert publisher.exitcode == 0
 
 
 def add_subscribers(topic, count):
@@ -487,9 +385,7 @@ def a_client_that_has_finished_sending_gets_its_replies():
         assert client.input.read() == b"OK 0\nOK 1\nMSG 1 whole\n"
 
 
-_, most_files = resource.getrlimit(resource.RLIMIT_NOFILE)
-resource.setrlimit(resource.RLIMIT_NOFILE, (min(most_files, 4096), most_files))
-for check in [
+run([
     a_large_backlog_outlasts_a_kill_and_a_shutdown,
     the_largest_message_reaches_the_most_connections,
     silent_connections_do_not_shut_out_a_new_client,
@@ -511,7 +407,4 @@ for check in [
     sends_take_at_most_half_as_long_again_as_publishes,
     no_flood_of_publishers_requests_holds_up_a_quiet_client,
     a_client_that_has_finished_sending_gets_its_replies,
-]:
-    began = time.monotonic()
-    check()
-    print(f"{check.__name__}: {time.monotonic() - began:.1f} s", flush=True)
+])

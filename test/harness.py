@@ -1,0 +1,121 @@
+"""What the scripts need to run the built broker and to talk to it."""
+import multiprocessing
+import os
+import resource
+import socket
+import subprocess
+import time
+from concurrent.futures import ThreadPoolExecutor
+from contextlib import contextmanager
+
+PORT = int(os.environ["PORT"])
+TOKEN = "0123456789abcdef"
+
+
+class Broker:
+    def __init__(self, data, *options, **settings):
+        self.command = [os.environ["PROGRAM"], "--listen", f"127.0.0.1:{PORT}", "--data", data,
+                        "--default-cap", "1000000", *options]
+        self.environment = {**os.environ, "OPERATORS": f"olga:{TOKEN}", **settings}
+
+    def start(self):
+        self.process = subprocess.Popen(self.command, env=self.environment, stdout=subprocess.PIPE)
+        assert self.process.stdout.readline().startswith(b"listening on")
+
+    def kill(self):
+        self.process.kill()
+        self.process.wait()
+
+    def stop(self):
+        self.process.terminate()
+        assert self.process.wait(60) == 0
+
+    def __enter__(self):
+        self.start()
+        return self
+
+    def __exit__(self, *_):
+        self.kill()
+
+
+class Client:
+    def __init__(self):
+        self.socket = socket.create_connection(("127.0.0.1", PORT), timeout=60)
+        self.input = self.socket.makefile("rb")
+
+    def line(self):
+        """Returns the next line that isn't a heartbeat."""
+        while (line := self.input.readline()) == b"PING\n":
+            pass
+        return line.removesuffix(b"\n")
+
+    def ask(self, request):
+        self.socket.sendall(request + b"\n")
+        return self.line()
+
+    def ask_all(self, requests):
+        """Sends the requests without waiting for each reply, and returns the replies."""
+        with ThreadPoolExecutor(1) as pool:
+            pool.submit(self.socket.sendall, b"".join(request + b"\n" for request in requests))
+            return [self.line() for _ in requests]
+
+    def publish(self, topic, message, count):
+        return self.ask_all([b"PUB %s %s" % (topic, message)] * count)
+
+
+def subscriber(topic, name, cursor=0):
+    client = Client()
+    assert client.ask(b"SUB %s %s" % (topic, name)) == b"OK %d" % cursor
+    return client
+
+
+def operator():
+    client = Client()
+    assert client.ask(f"AUTH {TOKEN}".encode()) == b"OK"
+    return client
+
+
+def named(name, serial=0):
+    client = Client()
+    assert client.ask(b"AS " + name) == b"OK %d" % serial
+    return client
+
+
+def confirmations(first, last):
+    return [b"OK %d" % number for number in range(first, last + 1)]
+
+
+@contextmanager
+def a_quiet_publisher_is_served(topic=b"quiet"):
+    """Publishes every 20 ms meanwhile, and expects each reply within half a second."""
+    client = Client()
+    forking = multiprocessing.get_context("fork")
+    is_done = forking.Event()
+
+    def publish():
+        while True:
+            began = time.monotonic()
+            assert client.ask(b"PUB %s x" % topic).startswith(b"OK ")
+            waited = time.monotonic() - began
+            assert waited < 0.5, f"a quiet publisher waited {waited:.1f} s"
+            if is_done.wait(0.02):
+                return
+
+    # A thread would also wait for the interpreter, which the busy clients keep in use.
+    publisher = forking.Process(target=publish)
+    publisher.start()
+    try:
+        yield
+    finally:
+        is_done.set()
+        publisher.join()
+    assert publisher.exitcode == 0
+
+
+def run(checks):
+    _, most_files = resource.getrlimit(resource.RLIMIT_NOFILE)
+    resource.setrlimit(resource.RLIMIT_NOFILE, (min(most_files, 4096), most_files))
+    for check in checks:
+        began = time.monotonic()
+        check()
+        print(f"{check.__name__}: {time.monotonic() - began:.1f} s", flush=True)
