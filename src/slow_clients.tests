@@ -115,6 +115,20 @@ test "one that does neither is reset after a minute" {
   })
 }
 
+// The replies queue up behind messages that the subscriber has yet to read.
+test "acknowledgments take effect, however many short messages were read at once" {
+  with_broker(() => {
+    _ = send("olga", "AUTH {token}\nCAP t ann 100000\n")
+    for _ in 0..20 { publish(5_000, 1) }
+    var ann = Worker()
+    while ann.done < 70_000 { ann.take_message() }
+    acknowledgments = List.filled_by(70_000, index => "ACK {index + 1}\n").join("")
+    _ = tasks.limit_waits(2s, () => Net.write(ann.connection, acknowledgments))
+    expect send("olga", "STATUS t\n") == "OK 100000 30000 1\nSUBSCRIBER ann 70000 100000 holding\n"
+    while ann.done < 100_000 { ann.take_message() }
+  })
+}
+
 // ## Goodbyes
 
 test "a subscriber that's cut loose while it works through its messages is told of the skip" {

@@ -13,9 +13,9 @@ TOKEN = "0123456789abcdef"
 
 
 class Broker:
-    def __init__(self, data, *options, **settings):
+    def __init__(self, data, *options, default_cap=1_000_000, **settings):
         self.command = [os.environ["PROGRAM"], "--listen", f"127.0.0.1:{PORT}", "--data", data,
-                        "--default-cap", "1000000", *options]
+                        "--default-cap", str(default_cap), *options]
         self.environment = {**os.environ, "OPERATORS": f"olga:{TOKEN}", **settings}
 
     def start(self):
@@ -83,6 +83,51 @@ def named(name, serial=0):
 
 def confirmations(first, last):
     return [b"OK %d" % number for number in range(first, last + 1)]
+
+
+def status(topic):
+    olga = operator()
+    first = olga.ask(b"STATUS " + topic)
+    return [first] + [olga.line() for _ in range(int(first.split()[3]))]
+
+
+def becomes_true(seconds, condition):
+    deadline = time.monotonic() + seconds
+    while not condition():
+        if time.monotonic() > deadline:
+            return False
+        time.sleep(0.02)
+    return True
+
+
+class Worker:
+    """The subscriber ann, who reads a line at a time, and doesn't wait for her replies."""
+
+    def __init__(self, topic):
+        self.client = subscriber(topic, b"ann")
+        self.done = 0
+
+    def take_message(self):
+        while (line := self.client.line()).startswith(b"OK "):
+            pass
+        self.done += 1
+        assert line.startswith(b"MSG %d " % self.done), line[:40]
+
+    def work(self, requests=b""):
+        """Takes the next message, sends the requests, and acknowledges it."""
+        self.take_message()
+        self.client.socket.sendall(requests + b"ACK %d\n" % self.done)
+
+    def work_with_pauses(self, last, requests=b""):
+        while self.done < last:
+            self.work(requests)
+            if self.done % 200 == 0:
+                time.sleep(0.02)
+
+
+def keep_for_ann(count, message):
+    assert operator().ask(b"CAP t ann %d" % count) == b"OK 0"
+    assert Client().publish(b"t", message, count)[-1] == b"OK %d" % count
 
 
 @contextmanager
