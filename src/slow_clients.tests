@@ -129,6 +129,36 @@ test "acknowledgments take effect, however many short messages were read at once
   })
 }
 
+type SizeClass = Int where 0 <= it <= 16
+type Kilobytes = Int where 1 <= it <= 1_024
+
+// She reads that much of a backlog, and then reads nothing while she works through it.
+test "whatever the size of the messages and of a read, each acknowledgment takes effect" (
+  size_class: SizeClass,
+  read_size: Kilobytes,
+  is_relay: Bool,
+) {
+  set_time_limit(120s)
+  with_broker(() => {
+    size = (1 << size_class) - 1
+    line_size = size + 11
+    read = (read_size << 10).ceil_div(line_size)
+    count = read + (400 << 10).ceil_div(line_size)
+    _ = send("olga", "AUTH {token}\nCAP t ann {count}\n")
+    for first in 0..count by 5_000 { publish(min(count - first, 5_000), size) }
+
+    var ann = Worker()
+    while ann.done < read { ann.take_message() }
+    relayed = if is_relay { "PUB out x\n" } else { "" }
+    requests = List.filled_by(read, index => "{relayed}ACK {index + 1}\n").join("")
+    _ = tasks.limit_waits(2s, () => Net.write(ann.connection, requests))
+    wait(1s)
+    expect send("olga", "STATUS t\n")
+      == "OK {count} {count - read} 1\nSUBSCRIBER ann {read} {count} holding\n"
+    while ann.done < count { ann.take_message() }
+  })
+}
+
 // ## Goodbyes
 
 test "a subscriber that's cut loose while it works through its messages is told of the skip" {
