@@ -138,6 +138,11 @@ written is ignored.
 - A request that lets a topic's oldest message go takes time for each of its subscribers, about
   20 microseconds for 10,000. So floods on dozens of such topics at once can still make
   a round long.
+- A client's requests can run ahead of the replies that it has read by 256 KB of replies, besides
+  what the system buffers. Further requests then wait until it reads on. Acknowledging each message
+  never reaches that limit, since the replies to `ACK`s of one message after another take no room.
+  Each message that's acknowledged meanwhile also adds 32 bytes to it, up to 8 MB, for a subscriber
+  that makes other requests as it works through a backlog.
 - It closes a connection that's silent both ways for 5 minutes, or that shows no progress for a
   minute while output is waiting. A client's system reports reading only in steps of 64 KB or more,
   so a subscriber's requests count as progress too. One that works slowly through a backlog should
@@ -193,13 +198,15 @@ don't rule out a panic, and for every rule below, these parts are only tested:
 - Only an `AS` adds a name, and only while there are under 10,000 and there was memory to spare as
   the request was taken. Only a `FORGET` of it removes one.
 
-**Delivery** (src/delivery.stet, src/session.stet, src/event_loop.stet):
+**Delivery** (src/delivery.stet, src/session.stet, src/outbox.stet, src/event_loop.stet):
 - A `SUB` is answered with the cursor, and a `SKIP` of just the messages after it that are gone.
 - Each batch has the kept messages that come next after those that were sent, skipped or
   acknowledged, in order and under their own numbers, and at least one if there is one. If the next
   is gone, the subscriber gets the exact `SKIP` and `BYE cut_loose`.
 - A publish wakes its topic's subscribers, and a batch leaves one awake until it has been sent
   everything. Each that's awake and has under 64 KiB of output waiting gets one batch in a round.
+- A connection's output is handed to its socket in the order it was written, with nothing lost or
+  changed. Waiting messages don't use up the room for replies.
 - No two connections are attached as one subscriber. A connection acknowledges only as itself, and
   not after a `SUB` or `DROP` of its name in the same round.
 - Input is split into lines without losing or changing a byte. A message is the rest of its `PUB`
@@ -240,7 +247,12 @@ Besides the parts named above:
 - That publishers don't outrun subscribers that acknowledge promptly (src/main.tests).
 - That a slow subscriber stays attached, and that it or a slow publisher gets to read its goodbye
   (src/slow_clients.tests).
+- That acknowledgments take effect whatever the size of the messages or of a subscriber's reads
+  (src/slow_clients.tests, test/backlogs.py), and the limit on waiting replies (src/outbox.tests).
 - Parsing, apart from a message's bytes, and the sizes and limits above (test/load.py).
 
 As a snapshot is loaded, its cursors and skips are checked against its messages at run time, and
 its publishers against each other.
+
+The scripts in slow/ take minutes, so `stet test --scripts` doesn't run them. After `stet build`,
+run each from an empty folder, with `PORT` set to a free port and `PROGRAM` to the path of tmp/main.

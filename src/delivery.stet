@@ -35,7 +35,8 @@ pub fn attach_step(
     spec now = broker.topic_in(state, id.topic)
     spec cursor = now.subscribers[id.name].cursor
     spec gap = if cursor < now.removed { skip_line(cursor + 1, now.removed) } else { [] }
-    session.output == old session.output + "OK ".bytes + signed_decimal(cursor) + ['\n'] + gap
+    session.output.unsent()
+        == (old session.output).unsent() + "OK ".bytes + signed_decimal(cursor) + ['\n'] + gap
       and session.subscription is some(subscription)
       and subscription.id == id
       and subscription.sent == max(cursor, now.removed)
@@ -75,7 +76,7 @@ pub fn read_step(edit session: Session, state: Broker) {
   proved require is_in_step(session, state)
 
   claim is_in_step(session, state)
-  claim if old session.subscription is some(was) and old session.output.size < 64 << 10 {
+  claim if old session.subscription is some(was) and (old session.output).unsent().size < 64 << 10 {
     spec source = broker.topic_in(state, was.id.topic)
     if source.subscribers.get(was.id.name) is some(subscriber) {
       was_served(old session, session, source, max(was.sent, subscriber.cursor))
@@ -88,8 +89,8 @@ pub fn read_step(edit session: Session, state: Broker) {
 // `had` is the last message that the connection had been sent, or that was acknowledged.
 spec fn was_served(before: Session, after: Session, source: Topic, had: Int) -> Bool {
   if had < source.removed {
-    return after.output
-        == before.output + skip_line(had + 1, source.removed) + "BYE cut_loose\n".bytes
+    return after.output.unsent()
+        == before.output.unsent() + skip_line(had + 1, source.removed) + "BYE cut_loose\n".bytes
       and after.has_said_goodbye
   }
 
@@ -98,7 +99,7 @@ spec fn was_served(before: Session, after: Session, source: Topic, had: Int) -> 
     and now.id == before.subscription?.id
     and had <= now.sent <= last
     and (now.sent > had or had == last)
-    and after.output
-      == before.output
+    and after.output.unsent()
+      == before.output.unsent()
         + message_lines(had, source.kept.items()[had - source.removed..now.sent - source.removed])
 }

@@ -312,7 +312,7 @@ fn Server.send_heartbeats_if_due(edit self) {
 // Hands each session's output to its socket, if that has room, and closes those that are done.
 fn Server.flush(edit self) {
   for id, edit session in @sessions {
-    if not session.output.is_empty() and @sockets.send(id, session.output) is not :full {
+    while session.output.peek() is some(bytes) and @sockets.send(id, bytes) is not :full {
       session.mark_sent()
     }
 

@@ -7,6 +7,7 @@ import server/config
 import ./broker { Broker, Call, Command, Query, Reply, Status, SubscriberId, TopicLimit }
 import ./lines { Lines }
 import ./name { Name }
+import ./outbox { Outbox }
 import ./protocol { Farewell }
 import ./roster { Permit, Publisher }
 import ./round {
@@ -15,18 +16,13 @@ import ./round {
 }
 import ./topic { Batch, Cap, Message, Number, Skip, Topic }
 
-// A client that doesn't read its replies has no more requests taken once this many bytes wait.
-const max_output_size = 256 << 10
-
-// Messages stop sooner, so that a subscriber that reads slowly can still acknowledge.
-const max_output_size_for_messages = 64 << 10
-
 // What the operator chose at startup.
 pub data Policy { default_cap: Cap, max_topics: TopicLimit, operators: config.Tokens }
 
 type Subscription {
   id: SubscriberId,
-  sent: Number,  // The client has been sent the messages up to this one, or doesn't need them.
+  cursor: Number,  // the last that the client has been told
+  sent: Number,    // The client has been sent the messages up to this one, or doesn't need them.
   may_be_behind: Bool = true,
 }
 
@@ -36,7 +32,7 @@ pub type Session {
   pub readonly socket: net.ConnId,
   input: Lines = Lines(protocol.max_line_size),
   has_input_ended: Bool = false,
-  pub readonly output: List<u8> = [],
+  pub readonly output: Outbox = Outbox(),
   has_said_goodbye: Bool = false,
   is_closing: Bool = false,
   subscription: Subscription? = none,
@@ -62,9 +58,11 @@ pub type Session {
   claim every method except [take_calls, sign_in] { @is_operator == old @is_operator }
 
   // Nothing is taken back, and nothing follows a goodbye.
-  claim every method except [mark_sent] { (old @output).is_prefix_of(@output) }
+  claim every method except [mark_sent] { (old @output).unsent().is_prefix_of(@output.unsent()) }
   claim every method except [mark_sent] {
-    if old @has_said_goodbye { @has_said_goodbye and @output == old @output }
+    if old @has_said_goodbye {
+      @has_said_goodbye and @output.unsent() == (old @output).unsent()
+    }
   }
 
 spec fn stays_in_place(before: Session, after: Session) -> Bool {
@@ -100,7 +98,7 @@ pub fn Session.end_input(edit self) { @has_input_ended = true }
 pub fn Session.wants_input(self) -> Bool { @has_said_goodbye or not @input.is_ready() }
 
 pub fn Session.has_request(self) -> Bool {
-  not @has_said_goodbye and @input.is_ready() and @output.size < max_output_size
+  not @has_said_goodbye and @input.is_ready() and @output.has_room_for_replies()
 }
 
 // What a request needs: a call to the broker, or something that the session does by itself.
@@ -231,7 +229,7 @@ fn Session.as_operator(self, take call: Call) -> Plan {
 fn Session.sign_in(edit self, token: Str, policy: Policy) {
   // The reply can't give away a token, or whose it is.
   claim any line in ["", "OK\n", "BYE bad_token\n", "BYE unavailable\n"] {
-    @output == old @output + line.bytes
+    @output.unsent() == (old @output).unsent() + line.bytes
   }
 
   match auth_throttle.verify_token_text(@socket, token, policy.operators) {
@@ -274,7 +272,7 @@ pub fn Session.next_read(self) -> Query? {
   claim if result is some(:read(id, _)) { @attached_as() == id }
 
   subscription = try @subscription
-  if not subscription.may_be_behind or @output.size >= max_output_size_for_messages { return none }
+  if not subscription.may_be_behind or not @output.has_room_for_messages() { return none }
   :read(subscription.id, subscription.sent)
 }
 
@@ -295,7 +293,7 @@ spec fn skip_line(first: Int, last: Int) -> [u8] {
 
 fn Session.deliver(edit self, batch: Batch) {
   claim if batch.skip is none {
-    @output == old @output + message_lines(batch.after, batch.messages)
+    @output.unsent() == (old @output).unsent() + message_lines(batch.after, batch.messages)
       and @subscription is some(now)
       and now.id == (old @subscription)?.id
       and now.sent == batch.after + batch.messages.size
@@ -311,13 +309,16 @@ fn Session.deliver(edit self, batch: Batch) {
   edit subscription = @subscription else panic("only an attached session reads")
   subscription.sent = batch.after + batch.messages.size
   subscription.may_be_behind = batch.has_more
+  var lines = List<u8>()
   for index, message in batch.messages {
-    invariant @output == old @output + message_lines(batch.after, batch.messages[..index])
+    invariant lines == message_lines(batch.after, batch.messages[..index])
 
-    @output.extend("MSG {batch.after + 1 + index} ")
-    @output.extend(message)
-    @output.push('\n')
+    lines.extend("MSG {batch.after + 1 + index} ")
+    lines.extend(message)
+    lines.push('\n')
   }
+
+  @output.add_messages(lines)
 }
 
 fn Session.report(edit self, skip: Skip) { @say("SKIP {skip.first} {skip.last}") }
@@ -330,7 +331,8 @@ pub fn Session.send_heartbeat(edit self) {
 
 pub fn Session.reply(edit self, reply: Reply) {
   claim if reply is :answered(:published(number) | :acknowledged(number) | :capped(number)) {
-    @has_said_goodbye or @output == old @output + "OK ".bytes + signed_decimal(number) + ['\n']
+    @has_said_goodbye
+      or @output.unsent() == (old @output).unsent() + "OK ".bytes + signed_decimal(number) + ['\n']
   }
 
   claim if @attached_as() is some(id) {
@@ -340,7 +342,7 @@ pub fn Session.reply(edit self, reply: Reply) {
   // A publisher is told the serial that the broker has for it.
   claim if reply is :answered(:registered(named, permit, last)) and not @has_said_goodbye {
     @publisher == Registration { name: named, permit }
-      and @output == old @output + "OK ".bytes + signed_decimal(last) + ['\n']
+      and @output.unsent() == (old @output).unsent() + "OK ".bytes + signed_decimal(last) + ['\n']
   }
 
   claim if reply is :answered(:registered(named, _, _)) { @has_said_goodbye or @is_named(named) }
@@ -348,11 +350,16 @@ pub fn Session.reply(edit self, reply: Reply) {
 
   if @has_said_goodbye { return }
   match reply {
-    :answered(:published(number) | :acknowledged(number) | :capped(number)) => @say("OK {number}")
+    :answered(:published(number) | :capped(number)) => @say("OK {number}")
+    :answered(:acknowledged(cursor)) => {
+      edit subscription = @subscription else panic("only an attached session acknowledges")
+      @output.add_cursor(cursor, moved_by: cursor - subscription.cursor)
+      subscription.cursor = cursor
+    }
     :answered(:attached(id, cursor, skip)) => {
       @say("OK {cursor}")
       if skip is some(skipped) { @report(skipped) }
-      @subscription = Subscription { id, sent: skip?.last else cursor }
+      @subscription = Subscription { id, cursor, sent: skip?.last else cursor }
       @has_attached = true
     }
     :answered(:dropped(_) | :forgotten(_) | :removed) => @say("OK")
@@ -372,23 +379,27 @@ pub fn Session.reply(edit self, reply: Reply) {
 }
 
 fn Session.say_status(edit self, status: Status) {
-  @say("OK {status.last} {status.kept} {status.subscribers.size}")
+  var lines = "OK {status.last} {status.kept} {status.subscribers.size}"
   for subscriber_name in status.subscribers.keys().sorted() {
     subscriber = status.subscribers[subscriber_name]
     state = if subscriber.is_within_cap(status.last) { "holding" } else { "loose" }
-    @say("SUBSCRIBER {subscriber_name} {subscriber.cursor} {subscriber.cap} {state}")
+    lines.add("\nSUBSCRIBER {subscriber_name} {subscriber.cursor} {subscriber.cap} {state}")
   }
+
+  @say(lines)
 }
 
 fn Session.say_publishers(edit self, publishers: [Publisher]) {
-  @say("OK {publishers.size}")
+  var lines = "OK {publishers.size}"
   for publisher in publishers.sorted_by(publisher => publisher.name[..]) {
-    @say("PUBLISHER {publisher.name} {publisher.last}")
+    lines.add("\nPUBLISHER {publisher.name} {publisher.last}")
   }
+
+  @say(lines)
 }
 
 fn Session.say(edit self, line: Str) {
-  if not @has_said_goodbye { @output.extend("{line}\n") }
+  if not @has_said_goodbye { @output.add_reply("{line}\n") }
 }
 
 pub fn Session.say_goodbye(edit self, reason: Farewell) {
@@ -397,7 +408,8 @@ pub fn Session.say_goodbye(edit self, reason: Farewell) {
   @subscription = none
 }
 
-pub fn Session.mark_sent(edit self) { @output = [] }
+// The socket has taken what `output.peek` returned.
+pub fn Session.mark_sent(edit self) { @output.advance() }
 
 // ## Closing
 

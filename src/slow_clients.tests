@@ -124,6 +124,7 @@ test "acknowledgments take effect, however many short messages were read at once
     while ann.done < 70_000 { ann.take_message() }
     acknowledgments = List.filled_by(70_000, index => "ACK {index + 1}\n").join("")
     _ = tasks.limit_waits(2s, () => Net.write(ann.connection, acknowledgments))
+    wait(1s)
     expect send("olga", "STATUS t\n") == "OK 100000 30000 1\nSUBSCRIBER ann 70000 100000 holding\n"
     while ann.done < 100_000 { ann.take_message() }
   })
