@@ -254,5 +254,6 @@ Besides the parts named above:
 As a snapshot is loaded, its cursors and skips are checked against its messages at run time, and
 its publishers against each other.
 
-The scripts in slow/ take minutes, so `stet test --scripts` doesn't run them. After `stet build`,
-run each from an empty folder, with `PORT` set to a free port and `PROGRAM` to the path of tmp/main.
+The scripts in slow/ take minutes or need the machine to themselves, so `stet test --scripts` doesn't
+run them. After `stet build`, run each from an empty folder, with `PORT` set to a free port and
+`PROGRAM` to the path of tmp/main.

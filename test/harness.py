@@ -30,6 +30,11 @@ class Broker:
         self.process.terminate()
         assert self.process.wait(60) == 0
 
+    def most_memory(self):
+        """Returns the most bytes that the process has had."""
+        with open(f"/proc/{self.process.pid}/status") as lines:
+            return next(int(line.split()[1]) << 10 for line in lines if line.startswith("VmHWM"))
+
     def __enter__(self):
         self.start()
         return self
@@ -103,8 +108,9 @@ def becomes_true(seconds, condition):
 class Worker:
     """The subscriber ann, who reads a line at a time, and doesn't wait for her replies."""
 
-    def __init__(self, topic):
-        self.client = subscriber(topic, b"ann")
+    def __init__(self, topic, client=None):
+        self.client = client or Client()
+        assert self.client.ask(b"SUB %s ann" % topic) == b"OK 0"
         self.done = 0
 
     def take_message(self):
@@ -131,11 +137,23 @@ def keep_for_ann(count, message):
 
 
 @contextmanager
+def in_another_process(work):
+    """A thread would also wait for the interpreter, which the busy clients keep in use."""
+    process = multiprocessing.get_context("fork").Process(target=work)
+    process.start()
+    try:
+        yield
+        process.join()
+    finally:
+        process.kill()
+    assert process.exitcode == 0
+
+
+@contextmanager
 def a_quiet_publisher_is_served(topic=b"quiet"):
     """Publishes every 20 ms meanwhile, and expects each reply within half a second."""
     client = Client()
-    forking = multiprocessing.get_context("fork")
-    is_done = forking.Event()
+    is_done = multiprocessing.get_context("fork").Event()
 
     def publish():
         while True:
@@ -146,15 +164,9 @@ def a_quiet_publisher_is_served(topic=b"quiet"):
             if is_done.wait(0.02):
                 return
 
-    # A thread would also wait for the interpreter, which the busy clients keep in use.
-    publisher = forking.Process(target=publish)
-    publisher.start()
-    try:
+    with in_another_process(publish):
         yield
-    finally:
         is_done.set()
-        publisher.join()
-    assert publisher.exitcode == 0
 
 
 def run(checks):

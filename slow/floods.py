@@ -1,0 +1,73 @@
+#!/usr/bin/env python3
+"""Checks whose clients have to keep up with a flood, so they need the machine to themselves."""
+import os
+import sys
+import time
+from concurrent.futures import ThreadPoolExecutor
+from contextlib import suppress
+
+sys.path.insert(0, os.path.join(os.path.dirname(__file__), "..", "test"))
+from harness import (Broker, Client, Worker, becomes_true, in_another_process, named, run, status,
+                     subscriber)
+
+MESSAGE = b"m" * 100
+
+
+def flood(publishers, count):
+    clients = [Client() for _ in range(publishers)]
+    with ThreadPoolExecutor(publishers) as pool:
+        for replies in pool.map(lambda client: client.publish(b"in", MESSAGE, count), clients):
+            assert all(reply.startswith(b"OK ") for reply in replies)
+
+
+def is_drained(last):
+    expected = [b"OK %d 0 1" % last, b"SUBSCRIBER ann %d 10000 holding" % last]
+    return becomes_true(10, lambda: status(b"in") == expected)
+
+
+def a_subscriber_that_publishes_during_a_flood_gets_every_message():
+    with Broker("own-topic", default_cap=10_000):
+        ann = Worker(b"in")
+        with in_another_process(lambda: flood(50, 2_000)):
+            while ann.done < 100_001:
+                ann.work(b"PUB in yyyyy\n" if ann.done == 999 else b"")
+        assert is_drained(100_001)
+
+
+def a_relay_gets_every_message():
+    for verb in ["PUB", "SEND"]:
+        with Broker(verb, default_cap=10_000):
+            ann = Worker(b"in", named(b"ann"))
+            with in_another_process(lambda: flood(1, 50_000)):
+                while ann.done < 50_000:
+                    request = b"PUB" if verb == "PUB" else b"SEND %d" % (ann.done + 1)
+                    ann.work(b"%s out %s\n" % (request, b"y" * 300))
+            assert is_drained(50_000)
+            assert status(b"out") == [b"OK 50000 0 0"]
+
+
+def a_subscriber_that_only_floods_is_cut_loose():
+    def publish_without_end():
+        with suppress(ConnectionError):
+            while True:
+                ann.socket.sendall(b"PUB out y\n" * 1_000)
+
+    with Broker("deaf", default_cap=10_000) as broker:
+        ann = subscriber(b"in", b"ann")
+        with in_another_process(publish_without_end):
+            began = time.monotonic()
+            flood(50, 2_000)
+            assert time.monotonic() - began < 5
+            assert status(b"in") == [b"OK 100000 0 1", b"SUBSCRIBER ann 0 10000 loose"]
+            time.sleep(2)
+            settled = broker.most_memory()
+            time.sleep(3)
+            assert broker.most_memory() < settled + (1 << 20)
+            broker.kill()
+
+
+run([
+    a_subscriber_that_publishes_during_a_flood_gets_every_message,
+    a_relay_gets_every_message,
+    a_subscriber_that_only_floods_is_cut_loose,
+])
