@@ -18,34 +18,35 @@ fn with_broker(scene: fn()) {
   })
 }
 
-type Client { connection: net.Conn, input: Lines = Lines(1 << 20) }
+type Client { connection: net.Conn }
 
 fn Client.new() -> Client { Client { connection: net.connect("127.0.0.1", 8090) } }
 
 fn Client.write(self, requests: Str) { expect Net.write(@connection, requests) is :sent }
 
 // Waits for at least one line, and returns all that have arrived.
-fn Client.read(edit self) -> List<Text> {
-  while not @input.is_ready() {
+fn Client.read(self, edit input: Lines) -> List<Text> {
+  while not input.is_ready() {
     var bytes = List<u8>()
     expect tasks.limit_waits(3m, () => Net.read(@connection, edit bytes, 64 << 10)) is :ok(_)
-    @input.add(bytes)
+    input.add(bytes)
   }
 
   var lines = List<Text>()
-  while @input.is_ready() {
-    lines.push((@input.peek() else panic("no line is that long")).utf8_lossy())
-    @input.advance()
+  while input.is_ready() {
+    lines.push((input.peek() else panic("no line is that long")).utf8_lossy())
+    input.advance()
   }
 
   lines
 }
 
 fn subscribe(topic_name: Str, subscriber_name: Str) -> Client {
-  var client = Client()
+  client = Client()
+  var input = Lines(100)
   for request in ["AUTH {token}", "AS {subscriber_name}", "SUB {topic_name} {subscriber_name}"] {
     client.write("{request}\n")
-    expect client.read()[0].starts_with("OK")
+    expect client.read(edit input)[0].starts_with("OK")
   }
 
   client
@@ -53,10 +54,10 @@ fn subscribe(topic_name: Str, subscriber_name: Str) -> Client {
 
 // Takes the messages up to `last`. For each, it sends its requests and then the acknowledgment,
 // without waiting for their replies.
-fn Client.follow(edit self, last: Int, requests_for: fn(Int, Str) -> Text) {
-  var received = 0, requests = ""
+fn Client.follow(self, last: Int, requests_for: fn(Int, Str) -> Text) {
+  var input = Lines(1 << 20), received = 0, requests = ""
   while received < last {
-    for line in @read() {
+    for line in @read(edit input) {
       expect not line.starts_with("SKIP") and not line.starts_with("BYE")
       if not line.starts_with("MSG") { continue }
       received += 1
@@ -72,10 +73,11 @@ fn Client.follow(edit self, last: Int, requests_for: fn(Int, Str) -> Text) {
 // Each of the publishers sends that many messages without waiting.
 fn flood(topic_name: Str, publishers: Int, count: Int) {
   _ = tasks.map_index(publishers, _ => {
-    var client = Client(), confirmed = 0
+    client = Client()
+    var input = Lines(100), confirmed = 0
     client.write("PUB {topic_name} x\n".repeat(count))
     while confirmed < count {
-      for line in client.read() {
+      for line in client.read(edit input) {
         expect line.starts_with("OK ")
         confirmed += 1
       }
@@ -96,7 +98,7 @@ fn expect_drained(topic_name: Str, subscriber_name: Str, last: Int) {
 
 test "a prompt subscriber that publishes to her topic during a flood gets every message" {
   with_broker(() => {
-    var ann = subscribe("in", "ann")
+    ann = subscribe("in", "ann")
     _ = tasks.all(
       () => ann.follow(20_001, (number, _) => if number == 6_000 { "PUB in y\n" } else { "" }),
       () => flood("in", 10, 2_000),
@@ -107,7 +109,7 @@ test "a prompt subscriber that publishes to her topic during a flood gets every 
 
 test "so does one that relays each message to another topic, and hers are all published" {
   with_broker(() => {
-    var ann = subscribe("in", "ann")
+    ann = subscribe("in", "ann")
     is_named = each(false, true)
     text = "y".repeat(300)
     _ = tasks.all(
@@ -118,5 +120,93 @@ test "so does one that relays each message to another topic, and hers are all pu
     )
     expect_drained("in", "ann", 8_000)
     expect send("olga", "STATUS out\n") == "OK 8000 0 0\n"
+  })
+}
+
+// ## Whatever else she sends
+
+type Size16 = Int where 0 <= it <= 16
+
+type Extra =
+  | publish(size_class: Size16)  // to a topic of her own
+  | publish_to_flooded           // to one that others flood
+  | send
+  | status
+  | listing
+  | sign_in
+  | mistake
+
+fn Extra.request(self) -> Text {
+  match self {
+    :publish(size_class) => "PUB out {"y".repeat(1 << size_class)}\n"
+    :publish_to_flooded => "PUB crowded y\n"
+    :send => "SEND 1 out y\n"
+    :status => "STATUS in\n"
+    :listing => "PUBLISHERS\n"
+    :sign_in => "AUTH {token}\n"
+    :mistake => "SUB in again\n"
+  }
+}
+
+type Extras = List<Extra> where 1 <= it.size <= 3
+type Interval = Int where 1 <= it <= 40
+
+test "whatever else a prompt subscriber sends, a flood doesn't cut her loose" (
+  extras: Extras,
+  interval: Interval,
+) {
+  set_time_limit(120s)
+  with_broker(() => {
+    ann = subscribe("in", "ann")
+    requests = extras.map(extra => extra.request()).join("")
+
+    // The largest messages are sent less often, to keep the test quick.
+    every_nth = max(interval, requests.size / 1_000)
+    _ = tasks.all(
+      () => ann.follow(5_000, (number, _) => if number % every_nth == 0 { requests } else { "" }),
+      () => flood("in", 2, 2_500),
+      () => if extras.has(:publish_to_flooded) { flood("crowded", 8, 2_000) },
+    )
+    expect_drained("in", "ann", 5_000)
+  })
+}
+
+test "nor does a relay cut loose the next, whose own requests take longer" {
+  with_broker(() => {
+    ann = subscribe("in", "ann")
+    bo = subscribe("between", "bo")
+    _ = tasks.all(
+      () => ann.follow(8_000, (_, _) => "PUB between x\n"),
+      () => bo.follow(8_000, (_, _) => "PUB out {"y".repeat(1_000)}\n"),
+      () => flood("in", 1, 8_000),
+    )
+    expect_drained("in", "ann", 8_000)
+    expect_drained("between", "bo", 8_000)
+  })
+}
+
+// Each answers the flood's messages on the other's topic, or both on their own.
+test "relays that feed each other, or themselves, all get to the end" {
+  with_broker(() => {
+    (for_ann, for_bo) = each(("b", "a"), ("a", "b"))
+    ann = subscribe("a", "ann")
+    bo = subscribe("b", "bo")
+    answer = "y".repeat(500)
+    _ = tasks.all(
+      () => ann.follow(12_000, (_, text) => if text == "x" {
+        "PUB {for_ann} {answer}\n"
+      } else {
+        ""
+      }),
+      () => bo.follow(12_000, (_, text) => if text == "x" {
+        "PUB {for_bo} {answer}\n"
+      } else {
+        ""
+      }),
+      () => flood("a", 2, 3_000),
+      () => flood("b", 2, 3_000),
+    )
+    expect_drained("a", "ann", 12_000)
+    expect_drained("b", "bo", 12_000)
   })
 }
