@@ -1,6 +1,10 @@
 # Notes
 
 ## Open questions
+- How long should publishers wait for a subscriber that floods the broker with other requests?
+  Rules 7 and 13 clash there, since the broker can't see whether an `ACK` lies further on in the
+  flood. It gives rule 13 the benefit of the doubt up to the limit in README.md, which is a second or
+  two without an `ACK`, and then lets the subscriber be cut loose.
 - Should a removed topic's name begin at 1 when it's used again? The request for `REMOVE` didn't
   say, and that would break rule 5: a service that remembers the numbers it has handled would take
   the new messages for old ones. So the name goes on from its last number. The price is that each
@@ -24,6 +28,8 @@
 10. Every rule that holds for a `PUB` holds for a `SEND`.
 11. Only an operator can remove a topic, and never one that has a subscriber.
 12. A place that I was told is freed stays freed through a crash, until a topic takes it.
+13. If I read and acknowledge promptly, the broker's own delay never cuts me loose or resets me,
+    whatever else I send.
 
 ## Other rules
 - A topic with no subscribers keeps nothing. An operator can add a subscriber before it attaches.
@@ -48,7 +54,10 @@
 - When publishers flood a topic, they take turns and are slowed to the pace at which a prompt
   subscriber can be served and can acknowledge. While the broker is too busy to keep up with a
   subscriber's requests, its topic takes only 8 messages in a round.
-- A client with a single request goes ahead of those that flood its topic, in every other round.
+- A client with a single request goes ahead of those that flood its topic, in every other round. So
+  does a subscriber that publishers are waiting for.
+- A subscriber that publishers are waiting for can still publish to a topic that's waiting for
+  another, if it's at least as near to being cut loose. So relays never wait for each other in a ring.
 - A client that closes its sending side still gets its replies and its backlog. An unfinished last
   line is ignored.
 - While memory is full, an operator can still change a cap, drop a subscriber or remove a topic, but

@@ -138,6 +138,15 @@ written is ignored.
 - A request that lets a topic's oldest message go takes time for each of its subscribers, about
   20 microseconds for 10,000. So floods on dozens of such topics at once can still make
   a round long.
+- A subscriber's `ACK`s wait behind its other requests. While the broker is behind with those, and
+  the subscriber has used half of its cap, publishers to its topic are held to the pace of its
+  `ACK`s. One that sends a request at a time isn't held until three quarters of the cap are used.
+  The hold lasts for 2,048 of the subscriber's turns, which took about 1.5 seconds, and each message
+  that it acknowledges earns 4 of those back. A turn is a round's worth of its requests: up to 512
+  publishes to a topic or about 64 KB of them, or one `STATUS`. Past that, it can be cut loose.
+- A hold can't help a subscriber whose own publishes to its topic take it over its cap before its
+  `ACK`s are reached, or one whose cap is under about 2,000, which a flood fills before the first
+  `ACK` can arrive.
 - A client's requests can run ahead of the replies that it has read by 256 KB of replies, besides
   what the system buffers. Further requests then wait until it reads on. Acknowledging each message
   never reaches that limit, since the replies to `ACK`s of one message after another take no room.
@@ -221,6 +230,8 @@ lost its publisher's name.
 **Rounds** (src/event_loop.stet, src/round.stet):
 - A round runs at most 16,384 commands and queries, and 16 more for each connection. How long those
   take is only tested.
+- A round in which a topic is held takes no more messages for it than the hold has room for, or one
+  if that's none. That the room is the least that its delayed subscribers have is only tested.
 
 **Operators** (src/session.stet):
 - A connection can use `CAP`, `DROP`, `REMOVE`, `STATUS`, `PUBLISHERS` or `FORGET` only once its
@@ -244,7 +255,8 @@ Besides the parts named above:
   the engine's state as it's seen between rounds (src/trimming.tests).
 - That a slow, silent or broken client doesn't hold up the others, as far as Limits says, and
   nor does a flood of requests (test/load.py).
-- That publishers don't outrun subscribers that acknowledge promptly (src/main.tests).
+- That publishers don't outrun subscribers that acknowledge promptly (src/main.tests), whatever
+  else those send, and that one that only floods is cut loose (src/relays.tests, slow/floods.py).
 - That a slow subscriber stays attached, and that it or a slow publisher gets to read its goodbye
   (src/slow_clients.tests).
 - That acknowledgments take effect whatever the size of the messages or of a subscriber's reads

@@ -6,7 +6,7 @@ import server/state_machine
 import ./catalog { Catalog }
 import ./name { Name }
 import ./roster { Permit, Publisher, Roster, Serial, serial_of }
-import ./topic { Batch, Cap, Message, Number, Refusal, Skip, Subscriber, Topic }
+import ./topic { Batch, Cap, Margin, Message, Number, Refusal, Skip, Subscriber, Topic }
 
 pub type Broker { pub readonly topics: Catalog = Catalog(), pub readonly roster: Roster = Roster() }
 
@@ -52,11 +52,16 @@ pub type Answer =
   | forgotten(publisher: Name)
   | removed
 
-pub type Query = read(SubscriberId, sent: Number) | status(topic: Name) | publishers
+pub type Query =
+  | read(SubscriberId, sent: Number)
+  | margin(SubscriberId)
+  | status(topic: Name)
+  | publishers
 
 pub type QueryResult =
   | batch(Batch)
   | unknown_subscriber
+  | margin(Margin?)
   | status(Status)
   | publishers(List<Publisher>)
 
@@ -247,6 +252,8 @@ pub fn Broker.look_up(self, query: Query) -> QueryResult {
     }
   }
 
+  claim if query is :margin(id) { result == :margin(topic_in(self, id.topic).margin(id.name)) }
+
   claim if query is :status(topic_name) {
     spec asked = topic_in(self, topic_name)
     result is :status(status)
@@ -264,6 +271,7 @@ pub fn Broker.look_up(self, query: Query) -> QueryResult {
       batch = @topic_of(id).read(id.name, sent) catch _ { return :unknown_subscriber }
       :batch(batch)
     }
+    :margin(id) => :margin(@topics.get(id.topic)?.margin(id.name))
     :status(topic) => :status(@status(topic))
     :publishers => :publishers(@roster.holders.values())
   }

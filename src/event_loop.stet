@@ -7,6 +7,7 @@ import tasks
 import server/state_machine
 import ./broker { Call, Engine, Entry, Query, SubscriberId }
 import ./name { Name }
+import ./pace { Hold }
 import ./protocol { Farewell }
 import ./round { Round, has_no_stale_acknowledgment, notes_detaches, notes_publishes }
 import ./session { Policy, Session }
@@ -83,7 +84,7 @@ pub fn serve(listening: net.ConnId, policy: Policy, max_connections: Size) {
 
     // A round isn't cut short, or its clients wouldn't learn what became of their requests.
     tasks.uncanceled(forever, () => {
-      server.run_requests()
+      server.run_requests(server.find_holds())
       server.deliver_messages()
     })
 
@@ -153,7 +154,11 @@ fn Server.reset_stalled_if_due(edit self) {
 
   earlier = replace(edit @stalls, Map())
   for id, session in @sessions {
-    if @sockets.unsent_bytes(id) == 0 { continue }
+    // Nothing is read while a subscriber's request waits for the broker, so it can't show progress.
+    if @sockets.unsent_bytes(id) == 0 or (session.has_attached and session.has_request()) {
+      continue
+    }
+
     bytes_taken = Net.bytes_written(session.socket) - Net.unacked_bytes(session.socket)
     @stalls[id] = match earlier.get(id) {
       some(stall) if stall.bytes_taken == bytes_taken => stall
@@ -171,7 +176,26 @@ fn Server.reset(edit self, id: SessionId) {
   @sessions.swap_remove(id)
 }
 
-fn Server.run_requests(edit self) {
+// The topics that have to wait in this round for a subscriber that the broker is behind with.
+fn Server.find_holds(edit self) -> Map<Name, Hold> {
+  var askers = List<SessionId>(), calls = List<Call>()
+  for id, session in @sessions {
+    query = session.next_margin_query() else continue
+    askers.push(id)
+    calls.push(:look_up(query))
+  }
+
+  @call_broker(askers, calls)
+  var holds = Map<Name, Hold>()
+  for _, edit session in @sessions {
+    (topic_name, hold) = session.begin_round() else continue
+    holds[topic_name] = hold.and_also(holds.get(topic_name) else hold)
+  }
+
+  holds
+}
+
+fn Server.run_requests(edit self, take holds: Map<Name, Hold>) {
   claim before Server.call_broker(_, _, made) { has_no_stale_acknowledgment(made) }
 
   // However much its clients have sent, a round is short.
@@ -188,7 +212,7 @@ fn Server.run_requests(edit self) {
     }
   }
 
-  var round = @last_round.next(), askers = List<SessionId>(), calls = List<Call>()
+  var round = @last_round.next(holds), askers = List<SessionId>(), calls = List<Call>()
   for index, id in @sessions_in_turn() {
     invariant calls.size <= round.requests <= 16_384 + 16 * index
     invariant notes_publishes(round, calls) and notes_detaches(round, calls)
@@ -219,13 +243,15 @@ fn Server.wake_subscribers(edit self, round: Round) {
 fn Server.sessions_in_turn(self) -> List<SessionId> {
   waiting = @sessions.filter_map((id, session) => if session.has_request() { id } else { none })
 
-  // A client with one request needn't wait for everyone who floods its topic. It goes ahead only in
-  // every other round, so that many such clients can't shut out the rest.
-  lone_go_first = @last_round.number % 2 == 0
+  // A client with one request needn't wait for everyone who floods its topic, and nor should a
+  // subscriber that publishers are waiting for. They go ahead only in every other round, so that
+  // many such clients can't shut out the rest.
+  some_go_first = @last_round.number % 2 == 0
   waiting.sorted_by(id => {
     client = @sessions[id]
-    goes_first = lone_go_first and client.is_lone_request_waiting
-    (not goes_first, client.last_turn, client.last_long_turn, id)
+    goes_first = some_go_first and client.is_lone_request_waiting
+    goes_next = some_go_first and client.holds_topic()
+    (not goes_first, not goes_next, client.last_turn, client.last_long_turn, id)
   })
 }
 

@@ -210,3 +210,51 @@ test "relays that feed each other, or themselves, all get to the end" {
     expect_drained("b", "bo", 12_000)
   })
 }
+
+// ## The publishers' side
+
+test "a subscriber that only floods holds up publishers for a while, and is then cut loose" {
+  with_broker(() => {
+    ann = subscribe("in", "ann")
+    ann.write("PUB out y\nSTATUS out\n".repeat(3_000))
+    flood("in", 2, 2_500)
+    expect send("olga", "STATUS in\n") == "OK 5000 0 1\nSUBSCRIBER ann 0 {cap} loose\n"
+
+    // That took 2,048 of her turns, and a few more for the flood itself.
+    published = send("olga", "STATUS out\n").words().get(1)?.to_int() else 0
+    expect 2_048 <= published <= 2_100
+  })
+}
+
+test "a quiet publisher doesn't wait for her meanwhile, and nor does another topic" {
+  with_broker(() => {
+    ann = subscribe("in", "ann")
+    ann.write("PUB out y\nSTATUS out\n".repeat(3_000))
+    _ = tasks.all(
+      () => {
+        wait(1s)
+        expect send("quiet", "PUB in z\n") == "OK 1537\n"
+        expect send("busy", "PUB other z\n".repeat(2_000)).ends_with("OK 2000\n")
+      },
+      () => flood("in", 1, 5_000),
+    )
+  })
+}
+
+test "a subscriber that's just slow holds up nobody" {
+  with_broker(() => {
+    ann = subscribe("in", "ann")
+    began = Clock.monotonic()
+    _ = tasks.all(
+      () => {
+        flood("in", 2, 2_500)
+        expect Clock.monotonic() - began < 500ms
+      },
+      () => for number in 0..200 {
+        ann.write("PUB out y\nACK {number}\n")
+        wait(2ms)
+      },
+    )
+    expect send("olga", "STATUS in\n").ends_with(" loose\n")
+  })
+}

@@ -6,6 +6,7 @@
 // pace would cut it loose.
 import ./broker { Call, Command, SubscriberId }
 import ./name { Name }
+import ./pace { Hold, Sender, rounds_to_catch_up }
 import ./topic
 
 // A topic is full for the round once it has reached either of these. The other half of a batch
@@ -22,10 +23,6 @@ pub const short_turn = 16
 
 // A topic takes only this many messages in a round while a crowd delays one of its subscribers.
 const max_messages_when_slowed = short_turn / 2
-
-// A subscriber's socket isn't read until its waiting requests have been taken. So it's two rounds
-// before the loop can tell whether a subscriber that was delayed has caught up.
-const slowed_rounds = 2
 
 // A status has a line for each of a topic's subscribers, so it can take milliseconds.
 const max_statuses = 16
@@ -44,7 +41,13 @@ pub type Round {
   detaching: Set<SubscriberId> = Set(),  // An attach or a drop may end their connections.
   dismissing: Set<Name> = Set(),         // These publishers' connections may be ended too.
   slowed_until: Map<Name, Int> = Map(),  // the last round in which each of these topics is slowed
+  holds: Map<Name, Hold> = Map(),
 }
+  // A topic that's held takes no more messages than keep the subscribers that hold it within their
+  // caps, or one if there's no room at all.
+  claim every topic_name, hold in @holds {
+    if @loads.get(topic_name) is some(load) { load.messages <= max(hold.room, 1) }
+  }
 
 // The round has noted the topic of each publish among these calls.
 pub spec fn notes_publishes(round: Round, calls: [Call]) -> Bool {
@@ -91,8 +94,8 @@ pub spec fn extends(before: Round, after: Round) -> Bool {
 
 pub fn Round.new(number: Int) -> Round { Round { number } }
 
-pub fn Round.next(self) -> Round {
-  var next = Round { number: @number + 1, slowed_until: @slowed_until }
+pub fn Round.next(self, take holds: Map<Name, Hold> = Map()) -> Round {
+  var next = Round { number: @number + 1, slowed_until: @slowed_until, holds }
   next.slowed_until.retain((_, last_round) => last_round > @number)
   next
 }
@@ -104,11 +107,11 @@ pub fn Round.count_requests(edit self, count: Size) { @requests += count }
 
 // One of the topic's subscribers has had its turn, and still has requests waiting.
 pub fn Round.note_waiting_subscriber(edit self, topic_name: Name) {
-  if @requests >= crowded_at { @slowed_until[topic_name] = @number + slowed_rounds }
+  if @requests >= crowded_at { @slowed_until[topic_name] = @number + rounds_to_catch_up }
 }
 
 // Takes a command in, or returns false if it has to wait for a later round.
-pub fn Round.admit(edit self, command: Command) -> Bool {
+pub fn Round.admit(edit self, command: Command, sender: Sender) -> Bool {
   claim if result and command is :publish(topic_name, _) | :send(_, _, topic_name, _) {
     @has_published_to(topic_name)
   }
@@ -117,7 +120,7 @@ pub fn Round.admit(edit self, command: Command) -> Bool {
 
   match command {
     :publish(topic_name, message) | :send(_, _, topic_name, message) => {
-      @admit_message(topic_name, message.size)
+      @admit_message(topic_name, message.size, sender)
     }
     :attach(id, _, _) | :drop(id) => {
       @detaching.add(id)
@@ -134,8 +137,14 @@ pub fn Round.admit(edit self, command: Command) -> Bool {
   }
 }
 
-fn Round.admit_message(edit self, topic_name: Name, size: Size) -> Bool {
-  limit = if @slowed_until.has(topic_name) { max_messages_when_slowed } else { max_messages }
+fn Round.admit_message(
+  edit self,
+  topic_name: Name,
+  size: Size,
+  sender: Sender = Sender {},
+) -> Bool {
+  var limit = if @slowed_until.has(topic_name) { max_messages_when_slowed } else { max_messages }
+  if @holds.get(topic_name) is some(hold) { limit = min(limit, hold.allowance(sender)) }
   edit load = @loads.get_or_insert(topic_name, Load {})
   if load.messages >= limit or load.bytes >= max_bytes { return false }
   load.messages += 1

@@ -8,6 +8,7 @@ import ./broker { Broker, Call, Command, Query, Reply, Status, SubscriberId, Top
 import ./lines { Lines }
 import ./name { Name }
 import ./outbox { Outbox }
+import ./pace { Hold, Pace, Sender }
 import ./protocol { Farewell }
 import ./roster { Permit, Publisher }
 import ./round {
@@ -15,6 +16,9 @@ import ./round {
   short_turn,
 }
 import ./topic { Batch, Cap, Message, Number, Skip, Topic }
+
+// A read takes at most 64 KB, so after one this large the system may well have more.
+const large_read_size = 32 << 10
 
 // What the operator chose at startup.
 pub data Policy { default_cap: Cap, max_topics: TopicLimit, operators: config.Tokens }
@@ -39,6 +43,7 @@ pub type Session {
   pub readonly has_attached: Bool = false,  // This outlasts its goodbye.
   publisher: Registration? = none,          // So does this.
   is_operator: Bool = false,
+  pace: Pace = Pace(),
   pub readonly last_turn: Int,  // the last round that took its requests, or the one it began in
   pub readonly last_long_turn: Int = 0,  // the last that took more than a short turn's requests
   pub readonly is_lone_request_waiting: Bool = false,  // A round had no room for its only request.
@@ -88,6 +93,7 @@ pub fn Session.new(socket: net.ConnId, round_number: Int, now: MonotonicTime) ->
 pub fn Session.receive(edit self, bytes: [u8]) {
   if @has_said_goodbye { return }
   @input.add(bytes)
+  if bytes.size >= large_read_size { @pace.note_delay() }
   if @input.is_ready() { @unused_since = none }
 }
 
@@ -115,7 +121,7 @@ spec fn may_make(session: Session, call: Call) -> Bool {
     :execute(:set_cap(_, _) | :change_cap(_, _) | :drop(_)) | :look_up(:status(_)) =>
       session.is_operator
     :execute(:forget(_) | :remove(_)) | :look_up(:publishers) => session.is_operator
-    :look_up(:read(_, _)) => false
+    :look_up(:read(_, _) | :margin(_)) => false
   }
 }
 
@@ -150,7 +156,8 @@ pub fn Session.take_calls(edit self, edit round: Round, policy: Policy) -> List<
     // Replies go out in order, so the session's own have to wait for the calls before them.
     if plan is not :call(_) and not calls.is_empty() { break }
 
-    if plan is :call(:execute(command)) and not round.admit(command) { break }
+    sender = Sender { is_single: @input.has_just_one(), room: @pace.hold?.room }
+    if plan is :call(:execute(command)) and not round.admit(command, sender) { break }
     if plan is :call(:look_up(:status(_))) and not round.admit_status() { break }
     if plan is :call(:look_up(:publishers)) and not round.admit_listing() { break }
 
@@ -172,10 +179,18 @@ pub fn Session.take_calls(edit self, edit round: Round, policy: Policy) -> List<
   }
 
   round.count_requests(taken)
-  if taken > 0 { @last_turn = round.number }
+  if taken > 0 {
+    @last_turn = round.number
+    @pace.note_turn()
+  }
+
   if taken > short_turn { @last_long_turn = round.number }
   @is_lone_request_waiting = taken == 0 and @input.has_just_one()
-  if @has_request() and @attached_as() is some(id) { round.note_waiting_subscriber(id.topic) }
+  if @has_request() and @attached_as() is some(id) {
+    round.note_waiting_subscriber(id.topic)
+    @pace.note_delay()
+  }
+
   calls
 }
 
@@ -241,6 +256,21 @@ fn Session.sign_in(edit self, token: Str, policy: Policy) {
     :try_later => @say_goodbye(:unavailable)
   }
 }
+
+// ## Holding its topic
+
+// The query to make before the next round, if any. Pass its reply to `reply`.
+pub fn Session.next_margin_query(self) -> Query? {
+  if @pace.needs_margin() { :margin(try @attached_as()) } else { none }
+}
+
+// Returns the topic that it holds in this round, if any.
+pub fn Session.begin_round(edit self) -> (Name, Hold)? {
+  @pace.begin_round()
+  ((try @attached_as()).topic, try @pace.hold)
+}
+
+pub fn Session.holds_topic(self) -> Bool { @pace.hold is not none }
 
 // ## Delivery
 
@@ -353,8 +383,10 @@ pub fn Session.reply(edit self, reply: Reply) {
     :answered(:published(number) | :capped(number)) => @say("OK {number}")
     :answered(:acknowledged(cursor)) => {
       edit subscription = @subscription else panic("only an attached session acknowledges")
-      @output.add_cursor(cursor, moved_by: cursor - subscription.cursor)
+      moved_by = cursor - subscription.cursor
       subscription.cursor = cursor
+      @output.add_cursor(cursor, moved_by)
+      @pace.note_acknowledged(moved_by)
     }
     :answered(:attached(id, cursor, skip)) => {
       @say("OK {cursor}")
@@ -369,6 +401,7 @@ pub fn Session.reply(edit self, reply: Reply) {
     }
     :looked_up(:batch(batch)) => @deliver(batch)
     :looked_up(:unknown_subscriber) => @say_goodbye(:dropped)
+    :looked_up(:margin(margin)) => @pace.note_margin(margin)
     :looked_up(:status(status)) => @say_status(status)
     :looked_up(:publishers(publishers)) => @say_publishers(publishers)
     :refused(refusal) => @say("ERR {refusal.name}")

@@ -2,7 +2,7 @@
 // simulated network directly, since a scene's own connections read whenever they write.
 import net
 import tasks
-import server/scenarios { close, wait, write_bytes }
+import server/scenarios { close, set_disk_fault, wait, write_bytes }
 import ./lines { Lines }
 import ./scenes { send, token }
 
@@ -103,7 +103,25 @@ test "so does one that reads each minute and never acknowledges" {
   })
 }
 
-test "one that does neither is reset after a minute" {
+// Each pair of her first requests takes a round, and nothing more is read from her until they're
+// done.
+test "and so does one whose acknowledgments wait for over a minute behind her other requests" {
+  with_broker(() => {
+    var ann = Worker()
+    publish(15, 60_000)
+    set_disk_fault(:slow(1s))
+    expect Net.write(ann.connection, "PUB other x\nAUTH {token}\n".repeat(100)) is :sent
+    ann.take_message()
+    for _ in 0..12 {
+      expect Net.write(ann.connection, "ACK 1\n") is :sent
+      wait(10s)
+    }
+
+    expect Net.peek(ann.connection) is :has_input
+  })
+}
+
+test "one that neither reads nor acknowledges is reset after a minute" {
   with_broker(() => {
     var ann = Worker()
     publish(each(3, 15), 60_000)

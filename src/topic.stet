@@ -43,6 +43,9 @@ fn Subscriber.position(self) -> Number { max(@cursor, @skipped_to) }
 
 pub fn Subscriber.is_within_cap(self, last: Number) -> Bool { last - @position() <= @cap }
 
+// `room` more messages would bring a subscriber just to its cap.
+pub data Margin { room: Cap, cap: Cap } where room <= cap
+
 pub type Topic {
   pub readonly removed: Number = 0,  // Messages up to this one are gone, and the rest are kept.
   pub readonly kept: Deque<Message> = Deque(),
@@ -302,6 +305,21 @@ pub fn Topic.skip_after(self, reached: Number) -> Skip? {
   claim if result is some(skip) { skip.first == reached + 1 and skip.last == @removed }
 
   if reached < @removed { Skip { first: reached + 1, last: @removed } } else { none }
+}
+
+// It's none for a subscriber that's over its cap, or unknown.
+pub fn Topic.margin(self, subscriber_name: Name) -> Margin? {
+  claim match @subscribers.get(subscriber_name) {
+    some(subscriber) if not is_too_far_behind(subscriber, self) => {
+      spec lag = @removed + @kept.size - max(subscriber.cursor, subscriber.skipped_to)
+      result is some(found) and found.cap == subscriber.cap and found.room == found.cap - lag
+    }
+    else => result is none
+  }
+
+  subscriber = try @subscribers.get(subscriber_name)
+  room = try Cap.of(subscriber.cap - (@last() - subscriber.position()))
+  Margin { room, cap: subscriber.cap }
 }
 
 // Some kept messages, which are numbered from `after + 1`, and the gap before them.

@@ -1,0 +1,81 @@
+// A subscriber's acknowledgments wait behind its other requests, and a round takes only so many of
+// those. That mustn't cut it loose. So while the broker is behind with its requests, and it has
+// used half of its cap, it holds its topic to the pace of its acknowledgments.
+import ./topic { Cap, Margin }
+
+// A subscriber's socket isn't read until its waiting requests have been taken. So it's two rounds
+// before the loop can tell whether a subscriber that was delayed has caught up.
+pub const rounds_to_catch_up = 2
+
+// The broker can't see whether an acknowledgment lies further on in a flood of requests. So a hold
+// lasts for only this many of the subscriber's turns, and each message that it acknowledges earns a
+// few of them back. Otherwise one that only floods would stop its topic for good.
+const max_patience = 2_048
+const patience_per_message = 4
+
+// How many messages a topic may take in one round.
+pub data Hold {
+  room: Cap,  // Any more would cut a subscriber loose.
+  from_floods: Cap,
+  from_singles: Cap,  // from clients that have just one request waiting
+} where from_floods <= from_singles <= room
+
+// A client whose next request is a publish, and the room that it has if it holds a topic itself.
+pub data Sender { is_single: Bool = false, room: Cap? = none }
+
+pub fn Hold.and_also(self, other: Hold) -> Hold {
+  Hold {
+    room: min(@room, other.room),
+    from_floods: min(@from_floods, other.from_floods),
+    from_singles: min(@from_singles, other.from_singles),
+  }
+}
+
+pub fn Hold.allowance(self, sender: Sender) -> Int {
+  // Subscribers that publish to each other's topics, or their own, would otherwise wait forever.
+  if sender.room is some(own) and own <= @room { return max(@room, 1) }
+  if sender.is_single { @from_singles } else { @from_floods }
+}
+
+// The topic takes half as many messages as were just acknowledged, so that the subscriber catches
+// up. A quiet publisher needn't wait for that until three quarters of the cap are used.
+fn hold_for(margin: Margin, acknowledged: Int) -> Hold? {
+  if margin.room > margin.cap / 2 { return none }
+  from_floods = min(acknowledged / 2, margin.room)
+  from_singles = max(from_floods, margin.room - margin.cap / 4)
+  Hold { room: margin.room, from_floods, from_singles }
+}
+
+// One subscriber's part in this.
+pub type Pace {
+  pub readonly hold: Hold? = none,  // for this round
+  margin: Margin? = none,           // for the next
+  acknowledged: Cap = 0,            // how many messages, in this round
+  delayed_rounds: Size = 0,
+  patience: Size = max_patience,
+}
+
+pub fn Pace.new() -> Pace { Pace {} }
+
+// Some of its requests have been left for a later round.
+pub fn Pace.note_delay(edit self) { @delayed_rounds = rounds_to_catch_up }
+
+// If so, look that up before the next round begins.
+pub fn Pace.needs_margin(self) -> Bool { @delayed_rounds > 0 and @patience > 0 }
+
+pub fn Pace.note_margin(edit self, margin: Margin?) { @margin = margin }
+
+pub fn Pace.begin_round(edit self) {
+  @hold = if @margin.take() is some(margin) { hold_for(margin, @acknowledged) } else { none }
+  @acknowledged = 0
+  if @delayed_rounds > 0 { @delayed_rounds -= 1 }
+}
+
+pub fn Pace.note_turn(edit self) {
+  if @hold is not none { @patience -= 1 }
+}
+
+pub fn Pace.note_acknowledged(edit self, messages: Int) {
+  @acknowledged += messages
+  @patience = min(@patience + min(messages, max_patience) * patience_per_message, max_patience)
+}
