@@ -5,7 +5,8 @@ import sys
 import time
 
 sys.path.insert(0, os.path.join(os.path.dirname(__file__), "..", "test"))
-from harness import Broker, Worker, becomes_true, keep_for_ann, run, status
+from harness import (Broker, Worker, a_backlog_fits_after_a_restart, becomes_true, keep_for_ann,
+                     run, status)
 
 
 def a_subscriber_that_slows_down_stays_attached():
@@ -21,6 +22,11 @@ def a_subscriber_that_slows_down_stays_attached():
             ann.take_message()
 
 
+def a_backlog_that_fitted_in_512_mb_still_does():
+    a_backlog_fits_after_a_restart(512, b"m" * 16, 4_400_000, 3_330_000, 7_400_000)
+
+
 run([
     a_subscriber_that_slows_down_stays_attached,
+    a_backlog_that_fitted_in_512_mb_still_does,
 ])

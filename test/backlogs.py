@@ -1,6 +1,7 @@
 #!/usr/bin/env python3
 """Runs the built broker with large backlogs. slow/ has the checks that take longer."""
-from harness import Broker, Client, Worker, becomes_true, keep_for_ann, run, status
+from harness import (Broker, Client, Worker, a_backlog_fits_after_a_restart, becomes_true,
+                     keep_for_ann, run, status)
 
 
 def acknowledgments_of_short_messages_take_effect():
@@ -16,6 +17,11 @@ def acknowledgments_of_short_messages_take_effect():
             ann.take_message()
 
 
+def a_backlog_that_fitted_in_128_mb_still_does():
+    a_backlog_fits_after_a_restart(128, b"m" * 8, 1_200_000, 920_000, 1_870_000)
+
+
 run([
     acknowledgments_of_short_messages_take_effect,
+    a_backlog_that_fitted_in_128_mb_still_does,
 ])
