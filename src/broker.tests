@@ -1,4 +1,5 @@
 import bytes
+import runtime
 import sim
 import tasks
 import ./model { Ledger, Model, Person, Small, Subject, default_cap, is_one_too_many, message_text }
@@ -65,6 +66,51 @@ test "a permit that has ended stays so, and a snapshot doesn't change which one 
   var loaded = broker.reloaded()
   expect loaded.execute(:register("shop", true)) == broker.execute(:register("shop", true))
   expect loaded.execute(:send(ended, 1, "t", [])) fails :unknown_publisher
+}
+
+// ## Memory
+
+type Amount = Int where 0 <= it <= 3_000
+type Crowd = Int where 0 <= it <= 40
+
+type Change = publish(Amount) | acknowledge(Amount) | add(Crowd) | drop(Crowd)
+
+fn Broker.apply(edit self, change: Change) {
+  _ = @execute(:set_cap(id("ann"), 1_000_000))
+  status = @status("t")
+  others = status.subscribers.size - 1
+  match change {
+    :publish(count) => for _ in 0..count { _ = @execute(:publish("t", "x".bytes)) }
+    :acknowledge(count) => {
+      _ = @execute(:acknowledge(id("ann"), status.last - max(status.kept - count, 0)))
+    }
+    :add(count) => for index in others..others + count { _ = @execute(:set_cap(id("s{index}"), 0)) }
+    :drop(count) => for index in max(others - count, 0)..others {
+      _ = @execute(:drop(id("s{index}")))
+    }
+  }
+}
+
+// The bytes that a broker takes after those changes. A restart loads a snapshot from between the
+// two lists, and then runs the later ones again.
+fn memory_after(saved: [Change], logged: [Change], restarts: Bool) -> Int {
+  tasks.isolated(limits: tasks.Limits { memory: 256 << 20 }, () => {
+    at_first = runtime.read(:memory_left) else panic("there's a limit")
+    var broker = Broker()
+    for change in saved { broker.apply(change) }
+    if restarts { broker = broker.reloaded() }
+    for change in logged { broker.apply(change) }
+    used = at_first - (runtime.read(:memory_left) else panic("there's a limit"))
+    expect used >= 16 * broker.status("t").kept
+    used
+  })
+}
+
+test "whatever its history, a topic takes no more memory after a restart" (
+  saved: List<Change>,
+  logged: List<Change>,
+) {
+  expect memory_after(saved, logged, restarts: true) <= memory_after(saved, logged, restarts: false)
 }
 
 // ## A plain model
