@@ -30,6 +30,7 @@
 12. A place that I was told is freed stays freed through a crash, until a topic takes it.
 13. If I read and acknowledge promptly, the broker's own delay never cuts me loose or resets me,
     whatever else I send.
+14. What fitted in the memory limit before a restart fits after it.
 
 ## Other rules
 - A topic with no subscribers keeps nothing. An operator can add a subscriber before it attaches.

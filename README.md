@@ -160,7 +160,8 @@ written is ignored.
 - Kept messages are in memory as well as on disk. At 70% of the memory limit, publishes, new
   subscribers and new publishers are refused until subscribers catch up. Clients wait while a
   snapshot is made, which took half a second for a backlog of 1 GB.
-- Millions of tiny messages in one topic can lower that 70% until the next start, as the log says.
+- A new topic that doubles the table of names while memory is nearly full can lower that 70% until
+  the next start, as the log says.
 - A topic counts toward `--max-topics` until an operator removes it, even with nothing kept. If
   operators have taken the count past the limit, a removal only lowers it by one.
 - A removed topic's name and last number stay for good, in memory and on disk, and no option limits
@@ -178,7 +179,7 @@ don't rule out a panic, and for every rule below, these parts are only tested:
 - That a refused request is answered with its `ERR`, and what `STATUS` and `PUBLISHERS` print.
 - Saving the state to disk, and loading it again.
 
-**Topics and commands** (src/topic.stet, src/catalog.stet, src/broker.stet):
+**Topics and commands** (src/topic.stet, src/backlog.stet, src/catalog.stet, src/broker.stet):
 - A cursor never moves back and never passes the last number. Acknowledging a later number moves it
   to just that number, and a request about one subscriber leaves the others' cursors and caps alone.
   A new subscriber starts at the end.
@@ -246,6 +247,8 @@ Besides the parts named above:
   messages, cursors, caps, drops, freed places, removed topics' numbers, names, serials and what a
   skip excuses, and that a restart with another `--max-topics` brings in nothing that was refused
   (src/main.tests).
+- That a topic takes no more memory after a stop or a kill than before (src/broker.tests,
+  test/backlogs.py).
 - That a publisher that resumes has each message published once and in order, from end to end,
   through failures and rivals for its name (src/publishers.tests).
 - That a stream of `SEND`s takes at most half as long again as the same `PUB`s (test/load.py).

@@ -365,7 +365,7 @@ spec fn was_carried_out(before: Topic, after: Topic, command: Command, answer: A
       answer is :published(number)
         and number == last_of(before) + 1
         and number == last_of(after)
-        and (after.kept.size == 0 or after.kept[after.kept.size - 1] == message)
+        and (after.kept.size == 0 or after.kept.items()[after.kept.size - 1] == message)
         and after.subscribers == before.subscribers
     }
     :attach(id, cap_if_new, _) => {
@@ -469,7 +469,7 @@ pub Broker is state_machine.InRows {
       match listing {
         :open(topic) => {
           save(:topic(topic_name, topic.removed))
-          for message in topic.kept { save(:message(message)) }
+          topic.kept.each(message => save(:message(message)))
           for subscriber_name, subscriber in topic.subscribers {
             save(:subscriber(subscriber_name, subscriber))
           }

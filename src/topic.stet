@@ -1,5 +1,6 @@
 // One topic, and the rules for changing it. Other modules can't write its fields.
 import bytes { Bytes }
+import ./backlog { Backlog }
 import ./name { Name }
 
 // A change to a topic may visit all of its subscribers.
@@ -48,9 +49,8 @@ pub data Margin { room: Cap, cap: Cap } where room <= cap
 
 pub type Topic {
   pub readonly removed: Number = 0,  // Messages up to this one are gone, and the rest are kept.
-  pub readonly kept: Deque<Message> = Deque(),
+  pub readonly kept: Backlog,
   pub readonly subscribers: Map<Name, Subscriber> = Map(),
-  most_kept: Size = 0,  // the longest that `kept` has been as it was trimmed, since it last shrank
   slowest_index: Size = 0,  // where the slowest subscriber was last found, which is only a hint
 }
   // A cursor never passes the last number.
@@ -95,7 +95,8 @@ pub spec fn numbers_keep_their_messages(before: Topic, after: Topic) -> Bool {
     and after.removed + after.kept.size >= before.removed + before.kept.size
     and every index in 0..after.kept.size {
       index_before = index + after.removed - before.removed
-      index_before >= before.kept.size or after.kept[index] == before.kept[index_before]
+      index_before >= before.kept.size
+        or after.kept.items()[index] == before.kept.items()[index_before]
     }
 }
 
@@ -116,7 +117,7 @@ pub spec fn has_place_for(topic: Topic, subscriber_name: Name) -> Bool {
   topic.subscribers.has(subscriber_name) or topic.subscribers.size < 10_000
 }
 
-pub fn Topic.new(removed: Number = 0) -> Topic { Topic { removed } }
+pub fn Topic.new(removed: Number = 0) -> Topic { Topic { removed, kept: Backlog(removed) } }
 
 pub fn Topic.last(self) -> Number { @removed + @kept.size }
 
@@ -125,11 +126,11 @@ pub fn Topic.last(self) -> Number { @removed + @kept.size }
 // Returns the message's number.
 pub fn Topic.publish(edit self, take message: Message) -> Number {
   claim result == old @removed + old @kept.size + 1 and result == @removed + @kept.size
-  claim @kept.size == 0 or @kept[@kept.size - 1] == old message
+  claim @kept.size == 0 or @kept.items()[@kept.size - 1] == old message
   claim identical(@subscribers, old @subscribers)
   claim keeps_only_needed(self)
 
-  @kept.push_back(message)
+  @kept.push(message)
   @trim()
   @last()
 }
@@ -236,15 +237,8 @@ fn Topic.trim(edit self) {
   (floor, slowest_index) = @find_slowest()
   @slowest_index = slowest_index
   if floor <= @removed { return }
-  @most_kept = max(@most_kept, @kept.size)
   remove_first(edit @kept, floor - @removed)
   @removed = floor
-
-  // A Deque keeps its room as it empties. This copies fewer messages than were removed meanwhile.
-  if @kept.size <= @most_kept / 4 {
-    @kept.shrink_to_fit()
-    @most_kept = @kept.size
-  }
 }
 
 // Whether there's a subscriber at that index, and it holds back every kept message.
@@ -278,12 +272,16 @@ fn Topic.find_slowest(self) -> (Number, Size) {
   (slowest, slowest_index)
 }
 
-fn remove_first(edit messages: Deque<Message>, count: Int) {
+fn remove_first(edit messages: Backlog, count: Int) {
   require 0 <= count <= messages.size
   claim messages.size == old messages.size - count
-  claim every index in 0..messages.size { messages[index] == (old messages)[index + count] }
+  claim messages.items() == (old messages).items()[count..]
 
-  for _ in 0..count { messages.pop_front() }
+  for done in 0..count {
+    invariant messages.items() == (old messages).items()[done..]
+
+    messages.remove_oldest()
+  }
 }
 
 // ## Reading
@@ -335,7 +333,7 @@ pub fn Topic.read(self, subscriber_name: Name, sent: Number) -> Batch fails Refu
     result.after == max(max(sent, @subscribers[subscriber_name].cursor), @removed)
       and result.after + result.messages.size <= @removed + @kept.size
       and (every index, message in result.messages {
-        message == @kept[result.after - @removed + index]
+        message == @kept.items()[result.after - @removed + index]
       })
       and result.has_more == (result.after + result.messages.size < @removed + @kept.size)
       and (result.messages.size > 0 or not result.has_more)
@@ -365,7 +363,7 @@ pub fn Topic.read(self, subscriber_name: Name, sent: Number) -> Batch fails Refu
 
 // ## Loading a snapshot
 
-pub fn Topic.restore_message(edit self, take message: Message) { @kept.push_back(message) }
+pub fn Topic.restore_message(edit self, take message: Message) { @kept.push(message) }
 
 pub fn Topic.restore_subscriber(edit self, subscriber_name: Name, subscriber: Subscriber) {
   require subscriber.cursor <= @last() and subscriber.skipped_to <= @removed

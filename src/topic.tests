@@ -18,7 +18,7 @@ test "messages are kept from the slowest cursor on" {
   expect topic.acknowledge("ann", 4) == 4 and topic.removed == 0
   expect topic.acknowledge("bo", 2) == 2 and topic.removed == 2
   expect topic.acknowledge("bo", 5) == 5 and topic.removed == 4
-  expect topic.kept[0] == "message 5"
+  expect topic.kept.get(0)?.utf8_lossy() == "message 5"
 }
 
 test "messages are released when the slowest is dropped, and another takes its place" {
