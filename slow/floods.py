@@ -1,14 +1,16 @@
 #!/usr/bin/env python3
 """Checks whose clients have to keep up with a flood, so they need the machine to themselves."""
 import os
+import selectors
+import socket
 import sys
 import time
 from concurrent.futures import ThreadPoolExecutor
-from contextlib import suppress
+from contextlib import ExitStack, suppress
 
 sys.path.insert(0, os.path.join(os.path.dirname(__file__), "..", "test"))
-from harness import (Broker, Client, Worker, becomes_true, in_another_process, named, run, status,
-                     subscriber)
+from harness import (PORT, Broker, Client, Worker, becomes_true, in_another_process, named,
+                     operator, run, status, subscriber)
 
 MESSAGE = b"m" * 100
 
@@ -66,8 +68,48 @@ def a_subscriber_that_only_floods_is_cut_loose():
             broker.kill()
 
 
+def catch_up(names, seconds):
+    """Connects them all at once. Each has to be attached in that time, and acknowledges each message."""
+    began = time.monotonic()
+    selector = selectors.DefaultSelector()
+    waiting = set(names)
+    for name in names:
+        connection = socket.create_connection(("127.0.0.1", PORT))
+        connection.sendall(b"SUB t %s\n" % name)
+        connection.setblocking(False)
+        selector.register(connection, selectors.EVENT_READ, {"name": name, "done": 0, "unsent": b""})
+
+    while time.monotonic() - began < seconds:
+        for key, _ in selector.select(0.1):
+            received, reader = key.fileobj.recv(1 << 20), key.data
+            assert received.startswith(b"OK 0\n") if reader["name"] in waiting else received
+            waiting.discard(reader["name"])
+            first, reader["done"] = reader["done"], reader["done"] + received.count(b"m\n")
+            reader["unsent"] += b"".join(b"ACK %d\n" % (n + 1) for n in range(first, reader["done"]))
+            with suppress(BlockingIOError):
+                reader["unsent"] = reader["unsent"][key.fileobj.send(reader["unsent"]):]
+            if time.monotonic() - began > seconds:
+                break
+    assert not waiting, f"{len(waiting)} weren't attached"
+
+
+def a_new_client_gets_in_while_subscribers_catch_up():
+    names = [b"s%d" % index for index in range(900)]
+    with Broker("catching-up", default_cap=10_000), ExitStack() as processes:
+        assert operator().ask_all([b"CAP t %s 1000000" % name for name in names]) == [b"OK 0"] * 900
+        assert Client().publish(b"t", MESSAGE, 100_000)[-1] == b"OK 100000"
+        for part in range(3):
+            processes.enter_context(in_another_process(lambda: catch_up(names[part::3], 5)))
+        time.sleep(1)
+        for number in range(1, 4):
+            began = time.monotonic()
+            assert Client().ask(b"PUB r x") == b"OK %d" % number
+            assert time.monotonic() - began < 2
+
+
 run([
     a_subscriber_that_publishes_during_a_flood_gets_every_message,
     a_relay_gets_every_message,
     a_subscriber_that_only_floods_is_cut_loose,
+    a_new_client_gets_in_while_subscribers_catch_up,
 ])

@@ -345,3 +345,27 @@ test "there's room however another connection is ending, and whatever it has lef
     expect_room_among_silent_connections()
   })
 }
+
+// ## Connecting
+
+// The slow disk makes each round take 300 ms, and the flood keeps them coming.
+fn with_busy_broker(limit: Int, scene: fn()) {
+  scenes.with_broker(options: ["--max-connections", "{limit}"], () => {
+    set_disk_fault(:slow(300ms))
+    _flood = open("PUB flood x\nAUTH {token}\n".repeat(200))
+    scene()
+  })
+}
+
+fn connect(requests: Str) -> net.Conn {
+  connection = net.connect("127.0.0.1", 8090)
+  expect Net.write(connection, requests) is :sent
+  connection
+}
+
+test "a new client isn't kept out by a crowd that has just connected" {
+  with_busy_broker(100, () => {
+    _crowd = List.filled_by(50, index => connect("SUB t s{index}\n"))
+    expect write_bytes("newcomer", "PUB r x\n", 2s).bytes() == "OK 1\n"
+  })
+}
