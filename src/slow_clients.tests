@@ -369,3 +369,38 @@ test "a new client isn't kept out by a crowd that has just connected" {
     expect write_bytes("newcomer", "PUB r x\n", 2s).bytes() == "OK 1\n"
   })
 }
+
+table Arrival | requests: Str {
+  silent      | ""
+  unfinished  | "PUB t unfin"
+  subscribing | "SUB t ann\n"
+  flooding    | "PUB t x\nACK 0\nPUB t x\nACK 0\nPUB t x\nACK 0\nPUB t x\n"
+  mistaken    | "HELLO\n"
+  leaving     | "PUB t x\n"
+}
+
+type Arrivals = Int where 0 <= it <= 30
+
+test "whoever connects ahead of it, a client that has a place is answered in two seconds" (
+  ahead: [(Arrival, Arrivals); 3],
+) {
+  with_busy_broker(ahead.sum(((_, count)) => count) + 2, () => {
+    var crowd = List<net.Conn>()
+    for (arrival, count) in ahead {
+      for _ in 0..count {
+        connection = connect(arrival.requests)
+        if arrival is not :leaving { crowd.push(connection) }
+      }
+    }
+
+    expect write_bytes("newcomer", "PUB r x\n", 2s).bytes() == "OK 1\n"
+  })
+}
+
+// Each lot keeps the places for two seconds, and for what's left of a round.
+test "silent connections that wait for places make room a lot at a time" (places_left: Places) {
+  with_busy_broker(places_left + 1, () => {
+    _silent = List.filled_by(3 * places_left, _ => connect(""))
+    expect write_bytes("newcomer", "PUB r x\n", 2300ms * 3 + 2s).bytes() == "OK 1\n"
+  })
+}
