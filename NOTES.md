@@ -20,7 +20,8 @@
    even if the topic is removed and begun again.
 6. What the broker has confirmed or delivered outlasts a crash or a power failure, and what it
    refused stays undone, whatever options it restarts with.
-7. A slow or broken client doesn't hold up the others, and nor does a flood of requests.
+7. A slow, broken or flooding client doesn't hold up the others, including those that are just
+   connecting.
 8. Only an operator can take the number of topics past the limit, and the limit never stops a topic
    that exists.
 9. If I go on from the serial that I'm told, each of my messages is published exactly once and in my
@@ -59,6 +60,7 @@
   does a subscriber that publishers are waiting for.
 - A subscriber that publishers are waiting for can still publish to a topic that's waiting for
   another, if it's at least as near to being cut loose. So relays never wait for each other in a ring.
+- While there's a free place, a new client is answered within 2 seconds.
 - A client that closes its sending side still gets its replies and its backlog. An unfinished last
   line is ignored.
 - While memory is full, an operator can still change a cap, drop a subscriber or remove a topic, but

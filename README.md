@@ -124,7 +124,8 @@ written is ignored.
 - There can be 10,000 publishers' names. Any client can add one, and it stays until it's forgotten.
 - It serves `--max-connections` connections at once, and further ones wait. While all the places are
   taken, it makes room by resetting the connection that has waited longest, and at least 2 seconds,
-  before its first request or after its `BYE`.
+  before its first request or after its `BYE`. Each round lets in everyone for whom there's a place.
+  While 900 subscribers caught up with a backlog, a new client waited about half a second.
 - A slow or broken client doesn't hold up the others, but that stops at what they all share. There's
   no quota for each client, so one that takes every place and makes a request on each shuts out new
   ones until it closes some or they time out. One that fills the broker's memory gets the others'
@@ -260,6 +261,8 @@ Besides the parts named above:
   nor does a flood of requests (test/load.py).
 - That publishers don't outrun subscribers that acknowledge promptly (src/main.tests), whatever
   else those send, and that one that only floods is cut loose (src/relays.tests, slow/floods.py).
+- That a new client gets in while others connect or catch up (src/slow_clients.tests,
+  slow/floods.py).
 - That a slow subscriber stays attached, and that it or a slow publisher gets to read its goodbye
   (src/slow_clients.tests).
 - That acknowledgments take effect whatever the size of the messages or of a subscriber's reads

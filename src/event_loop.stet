@@ -78,8 +78,9 @@ pub fn serve(listening: net.ConnId, policy: Policy, max_connections: Size) {
   while not tasks.is_canceled() {
     timeout = if server.has_work() { 0s } else { server.next_deadline() - Clock.monotonic() }
     tasks.limit_waits(timeout, () => server.sockets.wait_and_accept([listening]))
+    id_before = server.next_id
     server.handle_events()
-    server.evict_if_due()
+    if server.next_id > id_before or server.is_full() { server.admit_waiting(listening) }
     server.reset_stalled_if_due()
 
     // A round isn't cut short, or its clients wouldn't learn what became of their requests.
@@ -108,11 +109,7 @@ fn Server.next_deadline(self) -> MonotonicTime {
 fn Server.handle_events(edit self) {
   while @sockets.next() is some(event) {
     match take event {
-      :accepted(socket, _) => {
-        session = Session(socket.id(), @last_round.number, Clock.monotonic())
-        if @sockets.add(@next_id, socket) { @sessions[@next_id] = session }
-        @next_id += 1
-      }
+      :accepted(socket, _) => @admit(socket)
       // A socket that was reset may still have events, after its session has gone.
       :data(id, bytes) => if edit @sessions.get(id) is some(session) {
         session.receive(bytes)
@@ -125,12 +122,37 @@ fn Server.handle_events(edit self) {
   }
 }
 
+fn Server.admit(edit self, take socket: net.Conn) {
+  session = Session(socket.id(), @last_round.number, Clock.monotonic())
+  if @sockets.add(@next_id, socket) { @sessions[@next_id] = session }
+  @next_id += 1
+}
+
+fn Server.is_full(self) -> Bool { @sessions.size >= @max_connections }
+
+// A wait accepts only one client, and a round can be long. So this lets in all the others for which
+// there's a place, or for which one can be made.
+fn Server.admit_waiting(edit self, listening: net.ConnId) {
+  loop {
+    @evict_if_due()
+    if @is_full() { return }
+    @admit(accept_now(listening) else return)
+  }
+}
+
+// A Conns tries once even with no time left. This one is empty, so that it reads from nobody.
+fn accept_now(listening: net.ConnId) -> net.Conn? {
+  var entrance = Conns<SessionId>.new(socket_limits(1))
+  tasks.limit_waits(0s, () => entrance.wait_and_accept([listening]))
+  if take entrance.next() is some(:accepted(socket, _)) { socket } else { none }
+}
+
 data Eviction { id: SessionId, due: MonotonicTime }
 
 // When every place is taken, the connection that has been unused longest has to give up its own.
 // Otherwise a client that only opens connections would shut out all new ones.
 fn Server.next_eviction(self) -> Eviction? {
-  if @sessions.size < @max_connections { return none }
+  if not @is_full() { return none }
   evictions = @sessions.filter_map((id, session) => {
     session.unused_since.map(since => Eviction { id, due: since + unused_timeout })
   })
@@ -141,6 +163,7 @@ fn Server.next_eviction(self) -> Eviction? {
 fn Server.evict_if_due(edit self) {
   if @next_eviction() is some(eviction) and eviction.due <= Clock.monotonic() {
     @reset(eviction.id)
+    @handle_events()  // Its socket keeps the place until its last event has been taken.
   }
 }
 
