@@ -185,30 +185,44 @@ test "nor does a relay cut loose the next, whose own requests take longer" {
   })
 }
 
+type Flooders = Int where 1 <= it <= 4
+type AnswerSize = Int where 2 <= it <= 1_000
+
 // Each answers the flood's messages on the other's topic, or both on their own.
-test "relays that feed each other, or themselves, all get to the end" {
+fn relay_in_a_ring(is_crossed: Bool, flooders: Flooders, answer_size: AnswerSize) {
   with_broker(() => {
-    (for_ann, for_bo) = each(("b", "a"), ("a", "b"))
+    (for_ann, for_bo) = if is_crossed { ("b", "a") } else { ("a", "b") }
     ann = subscribe("a", "ann")
     bo = subscribe("b", "bo")
-    answer = "y".repeat(500)
+    answer = "y".repeat(answer_size)
     _ = tasks.all(
-      () => ann.follow(12_000, (_, text) => if text == "x" {
-        "PUB {for_ann} {answer}\n"
-      } else {
-        ""
+      () => ann.follow(12_000, (_, text) => {
+        if text == "x" { "PUB {for_ann} {answer}\n" } else { "" }
       }),
       () => bo.follow(12_000, (_, text) => if text == "x" {
         "PUB {for_bo} {answer}\n"
       } else {
         ""
       }),
-      () => flood("a", 2, 3_000),
-      () => flood("b", 2, 3_000),
+      () => flood("a", flooders, 6_000 / flooders),
+      () => flood("b", flooders, 6_000 / flooders),
     )
     expect_drained("a", "ann", 12_000)
     expect_drained("b", "bo", 12_000)
   })
+}
+
+test "relays that feed each other, or themselves, all get to the end" {
+  relay_in_a_ring(each(true, false), 2, 500)
+}
+
+test "they do so whatever floods them, and whatever the size of their answers" (
+  is_crossed: Bool,
+  flooders: Flooders,
+  answer_size: AnswerSize,
+) {
+  set_time_limit(120s)
+  relay_in_a_ring(is_crossed, flooders, answer_size)
 }
 
 // ## The publishers' side
