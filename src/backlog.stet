@@ -92,9 +92,10 @@ pub fn Backlog.remove_oldest(edit self) {
 }
 
 // A Deque doubles as it fills, and keeps its room as it empties. Called after each change, this
-// keeps the room at the size, rounded up to a power of two.
+// keeps the room at the size, rounded up to a power of two. The smallest sizes are fitted exactly,
+// since those grow by more than double.
 fn fit<T>(edit items: Deque<T>) {
   claim items.size == old items.size and identical(items.items(), (old items).items())
 
-  if u64(items.size).count_ones() <= 1 { items.shrink_to_fit() }
+  if items.size < 4 or u64(items.size).count_ones() <= 1 { items.shrink_to_fit() }
 }

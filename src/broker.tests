@@ -84,7 +84,9 @@ fn Broker.apply(edit self, change: Change) {
     :acknowledge(count) => {
       _ = @execute(:acknowledge(id("ann"), status.last - max(status.kept - count, 0)))
     }
-    :add(count) => for index in others..others + count { _ = @execute(:set_cap(id("s{index}"), 0)) }
+    :add(count) => for index in others..min(others + count, 9_999) {
+      _ = @execute(:set_cap(id("s{index}"), 0))
+    }
     :drop(count) => for index in max(others - count, 0)..others {
       _ = @execute(:drop(id("s{index}")))
     }
@@ -111,6 +113,11 @@ test "whatever its history, a topic takes no more memory after a restart" (
   logged: List<Change>,
 ) {
   expect memory_after(saved, logged, restarts: true) <= memory_after(saved, logged, restarts: false)
+}
+
+test "nor does one whose list of pages has shrunk to three" {
+  saved: List<Change> = [:publish(1_228), :publish(2_869), :acknowledge(2_048)]
+  expect memory_after(saved, [], restarts: true) <= memory_after(saved, [], restarts: false)
 }
 
 // ## A plain model
