@@ -139,10 +139,10 @@ written is ignored.
 - A request that lets a topic's oldest message go takes time for each of its subscribers, about
   20 microseconds for 10,000. So floods on dozens of such topics at once can still make
   a round long.
-- A subscriber's `ACK`s wait behind its other requests. While the broker is behind with those, and
-  the subscriber has used half of its cap, publishers to its topic are held to the pace of its
-  `ACK`s. One that sends a request at a time isn't held until three quarters of the cap are used.
-  The hold lasts for 2,048 of the subscriber's turns, which took about 1.5 seconds, and each message
+- A subscriber's `ACK`s wait behind its other requests. While the broker is behind with those, or with
+  sending it messages, and it has used half of its cap, publishers to its topic are held to the pace
+  of its `ACK`s. One that sends a request at a time isn't held until three quarters of the cap are used.
+  The hold lasts for 2,048 of the subscriber's turns, which took about 2 seconds, and each message
   that it acknowledges earns 4 of those back. A turn is a round's worth of its requests: up to 512
   publishes to a topic or about 64 KB of them, or one `STATUS`. Past that, it can be cut loose.
 - A hold can't help a subscriber whose own publishes to its topic take it over its cap before its

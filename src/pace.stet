@@ -1,6 +1,7 @@
-// A subscriber's acknowledgments wait behind its other requests, and a round takes only so many of
-// those. That mustn't cut it loose. So while the broker is behind with its requests, and it has
-// used half of its cap, it holds its topic to the pace of its acknowledgments.
+// A round takes only so many of a subscriber's requests, and its acknowledgments wait behind the
+// rest. A round also sends it only so many messages. Neither delay may cut it loose. So while the
+// broker is behind with it, and it has used half of its cap, it holds its topic to the pace of its
+// acknowledgments.
 import ./topic { Cap, Margin }
 
 // A subscriber's socket isn't read until its waiting requests have been taken. So it's two rounds
@@ -37,27 +38,18 @@ pub fn Hold.allowance(self, sender: Sender) -> Int {
   if sender.is_single { @from_singles } else { @from_floods }
 }
 
-// The topic takes half as many messages as were just acknowledged, so that the subscriber catches
-// up. A quiet publisher needn't wait for that until three quarters of the cap are used.
-fn hold_for(margin: Margin, acknowledged: Int) -> Hold? {
-  if margin.room > margin.cap / 2 { return none }
-  from_floods = min(acknowledged / 2, margin.room)
-  from_singles = max(from_floods, margin.room - margin.cap / 4)
-  Hold { room: margin.room, from_floods, from_singles }
-}
-
 // One subscriber's part in this.
 pub type Pace {
   pub readonly hold: Hold? = none,  // for this round
   margin: Margin? = none,           // for the next
-  acknowledged: Cap = 0,            // how many messages, in this round
+  kept_room: Cap = 0,               // While it holds its topic, floods can't take this.
   delayed_rounds: Size = 0,
   patience: Size = max_patience,
 }
 
 pub fn Pace.new() -> Pace { Pace {} }
 
-// Some of its requests have been left for a later round.
+// Some of its requests or messages have been left for a later round.
 pub fn Pace.note_delay(edit self) { @delayed_rounds = rounds_to_catch_up }
 
 // If so, look that up before the next round begins.
@@ -66,9 +58,17 @@ pub fn Pace.needs_margin(self) -> Bool { @delayed_rounds > 0 and @patience > 0 }
 pub fn Pace.note_margin(edit self, margin: Margin?) { @margin = margin }
 
 pub fn Pace.begin_round(edit self) {
-  @hold = if @margin.take() is some(margin) { hold_for(margin, @acknowledged) } else { none }
-  @acknowledged = 0
   if @delayed_rounds > 0 { @delayed_rounds -= 1 }
+  was_holding = @hold.take() is not none
+  Margin { room, cap } = @margin.take() else return
+  if room > cap / 2 { return }
+
+  // Floods get half of the room that it wins back, so that it catches up. A quiet publisher needn't
+  // wait for that until three quarters of the cap are used.
+  if not was_holding { @kept_room = room }
+  from_floods = max(room - @kept_room, 0) / 2
+  @kept_room += from_floods
+  @hold = Hold { room, from_floods, from_singles: max(from_floods, room - cap / 4) }
 }
 
 pub fn Pace.note_turn(edit self) {
@@ -76,6 +76,5 @@ pub fn Pace.note_turn(edit self) {
 }
 
 pub fn Pace.note_acknowledged(edit self, messages: Int) {
-  @acknowledged += messages
   @patience = min(@patience + min(messages, max_patience) * patience_per_message, max_patience)
 }

@@ -1,12 +1,20 @@
-fn hold(room: Cap, from_floods: Cap, from_singles: Cap) -> Hold {
-  Hold { room, from_floods, from_singles }
+// Begins a round in which it's delayed, and has that much room under a cap of 1,000.
+fn Pace.allowances(edit self, room: Cap) -> (Cap, Cap)? {
+  @note_margin(Margin { room, cap: 1_000 })
+  @begin_round()
+  @hold.map(hold => (hold.from_floods, hold.from_singles))
 }
 
-test "from half of its cap on, a topic takes half of what was acknowledged, and some singles" {
-  expect hold_for(Margin { room: 501, cap: 1_000 }, 100) is none
-  expect hold_for(Margin { room: 500, cap: 1_000 }, 100) == hold(500, 50, 250)
-  expect hold_for(Margin { room: 250, cap: 1_000 }, 0) == hold(250, 0, 0)
-  expect hold_for(Margin { room: 7, cap: 1_000 }, 100) == hold(7, 7, 7)
+test "from half of its cap on, floods get half of the room that it wins back, and singles more" {
+  var pace = Pace()
+  expect pace.allowances(501) is none
+  expect pace.allowances(300) == (0, 50)
+  expect pace.allowances(400) == (50, 150)
+
+  // Room that others have taken has to be won back first.
+  expect pace.allowances(200) == (0, 0)
+  expect pace.allowances(350) == (0, 100)
+  expect pace.allowances(500) == (75, 250)
 }
 
 // Returns whether it still holds its topic after that.

@@ -171,6 +171,18 @@ test "whatever else a prompt subscriber sends, a flood doesn't cut her loose" (
   })
 }
 
+// A batch has only three of them, while a round takes hundreds of the flood's.
+test "nor does it while she's being sent a backlog of large messages" {
+  with_broker(() => {
+    expect send("olga", "CAP in ann {cap}\n") == "OK 0\n"
+    for _ in 0..100 { _ = send("olga", "PUB in {"y".repeat(60_000)}\n") }
+    ann = Client()
+    ann.write("SUB in ann\n")
+    _ = tasks.all(() => ann.follow(5_100, (_, _) => ""), () => flood("in", 1, 5_000))
+    expect_drained("in", "ann", 5_100)
+  })
+}
+
 test "nor does a relay cut loose the next, whose own requests take longer" {
   with_broker(() => {
     ann = subscribe("in", "ann")

@@ -17,8 +17,9 @@ import ./round {
 }
 import ./topic { Batch, Cap, Message, Number, Skip, Topic }
 
-// A read takes at most 64 KB, so after one this large the system may well have more.
-const large_read_size = 32 << 10
+// A read takes at most 64 KB, and the network may have let through less while the socket was full.
+// So after one this large, the client may well have sent more.
+const large_read_size = 8 << 10
 
 // What the operator chose at startup.
 pub data Policy { default_cap: Cap, max_topics: TopicLimit, operators: config.Tokens }
@@ -37,6 +38,7 @@ pub type Session {
   input: Lines = Lines(protocol.max_line_size),
   has_input_ended: Bool = false,
   pub readonly output: Outbox = Outbox(),
+  pub readonly last_unsent: Size = 0,  // what waited for its socket as the last round ended
   has_said_goodbye: Bool = false,
   is_closing: Bool = false,
   subscription: Subscription? = none,
@@ -259,6 +261,11 @@ fn Session.sign_in(edit self, token: Str, policy: Policy) {
 
 // ## Holding its topic
 
+// The broker has left work for a later round that the client was ready for.
+pub fn Session.note_delay(edit self) { @pace.note_delay() }
+
+pub fn Session.note_unsent(edit self, bytes: Size) { @last_unsent = bytes }
+
 // The query to make before the next round, if any. Pass its reply to `reply`.
 pub fn Session.next_margin_query(self) -> Query? {
   if @pace.needs_margin() { :margin(try @attached_as()) } else { none }
@@ -339,6 +346,7 @@ fn Session.deliver(edit self, batch: Batch) {
   edit subscription = @subscription else panic("only an attached session reads")
   subscription.sent = batch.after + batch.messages.size
   subscription.may_be_behind = batch.has_more
+  if batch.has_more { @pace.note_delay() }
   var lines = List<u8>()
   for index, message in batch.messages {
     invariant lines == message_lines(batch.after, batch.messages[..index])
