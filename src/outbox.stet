@@ -88,20 +88,21 @@ pub fn Outbox.has_room_for_messages(self) -> Bool {
 
 pub fn Outbox.has_room_for_replies(self) -> Bool { @reply_bytes < @reply_room }
 
-pub fn Outbox.add_messages(edit self, lines: [u8]) {
-  claim @unsent() == (old self).unsent() + lines
+pub fn Outbox.add_messages(edit self, take lines: List<u8>) {
+  claim @unsent() == (old self).unsent() + old lines
 
   // Messages never stop a subscriber's acknowledgments.
   claim @has_room_for_replies() == (old self).has_room_for_replies()
 
-  if not lines.is_empty() { @add(lines, message_bytes: lines.size) }
+  size = lines.size
+  if size > 0 { @add(lines, message_bytes: size) }
 }
 
-pub fn Outbox.add_reply(edit self, lines: [u8]) {
-  claim @unsent() == (old self).unsent() + lines
+pub fn Outbox.add_reply(edit self, take lines: Text) {
+  claim @unsent() == (old self).unsent() + old lines.bytes
 
   @streak = 0
-  @add(lines, message_bytes: 0)
+  @add(lines.into_bytes(), message_bytes: 0)
 }
 
 // Answers an acknowledgment, which has moved the cursor past that many messages.
@@ -137,8 +138,8 @@ fn Outbox.add_unwritten(edit self, number: Number) -> Bool {
   true
 }
 
-fn Outbox.add(edit self, lines: [u8], message_bytes: Size) {
-  claim @unsent() == (old self).unsent() + lines
+fn Outbox.add(edit self, take lines: List<u8>, message_bytes: Size) {
+  claim @unsent() == (old self).unsent() + old lines
 
   @message_bytes += message_bytes
   @reply_bytes += lines.size - message_bytes

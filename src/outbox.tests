@@ -17,7 +17,7 @@ test "what's sent is just what was added, in order" (steps: List<Step>) {
   for step in steps {
     match step {
       :messages(count) => {
-        outbox.add_messages("MSG 1 x\n".repeat(count))
+        outbox.add_messages("MSG 1 x\n".repeat(count).bytes)
         added.add("MSG 1 x\n".repeat(count))
       }
       :reply(number) => {
@@ -45,7 +45,7 @@ test "what's sent is just what was added, in order" (steps: List<Step>) {
 
 test "the replies to a million acknowledgments in a row take almost no room" {
   var outbox = Outbox()
-  outbox.add_messages("x".repeat(300_000))
+  outbox.add_messages("x".repeat(300_000).bytes)
   for cursor in 1..=1_000_000 { outbox.add_cursor(cursor, moved_by: 1) }
   expect outbox.has_room_for_replies() and outbox.reply_bytes < 100 and outbox.pieces.size == 2
 }
