@@ -99,6 +99,26 @@ test "a removal that a full disk refuses frees no place" {
   })
 }
 
+test "a removal is refused at the limit on removed names, which may change at a restart" {
+  with_broker(default_cap: 10_000, options: ["--max-removed", "1"], () => {
+    sign_in("olga")
+    expect send("olga", "PUB a x\nPUB b x\nCAP c ann 5\n") == "OK 1\nOK 1\nOK 0\n"
+    expect send("olga", "REMOVE a\nREMOVE b\nREMOVE c\nREMOVE a\n")
+      == "OK\nERR too_many_removed\nERR in_use\nERR unknown_topic\n"
+    kill()
+    start(settings(10_000, ["--max-removed", "2"]))
+    sign_in("a")
+    expect send("a", "REMOVE b\nPUB a x\nREMOVE a\n") == "OK\nOK 2\nOK\n"
+
+    // It starts with more removed names than the limit allows, and they keep their numbers.
+    if each(true, false) { kill() } else { send_sigterm() }
+    start(settings(10_000, ["--max-removed", "0"]))
+    sign_in("b")
+    expect send("b", "REMOVE a\nPUB a x\nPUB b x\nREMOVE a\n")
+      == "ERR unknown_topic\nOK 3\nOK 2\nERR too_many_removed\n"
+  })
+}
+
 // ## Clients at the same time
 
 test "a subscriber that races a removal keeps the topic, or begins it again" {
