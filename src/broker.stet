@@ -27,14 +27,19 @@ pub type Command =
 
 pub Command is Bytes
 
-// How many topics there may be before only an operator can begin another.
+// How many topics there may be before only an operator can begin another, or how many removed ones
+// before no other can be removed.
 pub type TopicLimit = Int where it >= 0
 
 pub const no_topic_limit = Int.max_value()
 
-// What the log holds. A command is saved with the limit that it ran under, so that it has the same
+// What the log holds. A command is saved with the limits that it ran under, so that it has the same
 // outcome when it's run again, whatever options the broker has restarted with.
-pub data Entry { command: Command, max_topics: TopicLimit }
+pub data Entry {
+  command: Command,
+  max_topics: TopicLimit,
+  max_removed: TopicLimit = no_topic_limit,
+}
 
 pub Entry is Bytes {
   is_saved = true
@@ -75,9 +80,13 @@ pub type Reply = state_machine.Reply<Answer, Refusal, QueryResult>
 pub fn is_out_of_room(failure: error.Error) -> Bool { failure.status == 507 }
 
 // The call as the engine takes it.
-pub fn with_limit(take call: Call, max_topics: TopicLimit) -> state_machine.Call<Entry, Query> {
+pub fn with_limits(
+  take call: Call,
+  max_topics: TopicLimit,
+  max_removed: TopicLimit,
+) -> state_machine.Call<Entry, Query> {
   match take call {
-    :execute(command) => :execute(Entry { command, max_topics })
+    :execute(command) => :execute(Entry { command, max_topics, max_removed })
     :look_up(query) => :look_up(query)
   }
 }
@@ -95,17 +104,18 @@ pub fn may_grow(entry: Entry) -> Bool {
 }
 
 pub fn Broker.execute_entry(edit self, entry: Entry) -> Answer fails Refusal {
-  claim before Broker.execute(_, command, max_topics) {
-    command == entry.command and max_topics == entry.max_topics
+  claim before Broker.execute(_, command, max_topics, max_removed) {
+    command == entry.command and max_topics == entry.max_topics and max_removed == entry.max_removed
   }
 
-  @execute(entry.command, entry.max_topics)
+  @execute(entry.command, entry.max_topics, entry.max_removed)
 }
 
 pub fn Broker.execute(
   edit self,
   command: Command,
   max_topics: TopicLimit = no_topic_limit,
+  max_removed: TopicLimit = no_topic_limit,
 ) -> Answer fails Refusal {
   // A command reaches only the topic that it names.
   claim every other: Name {
@@ -187,11 +197,15 @@ pub fn Broker.execute(
   // Only an operator's command takes the number of topics past the limit.
   claim command is :set_cap(_, _) or @topics.size <= max(old @topics.size, max_topics)
 
+  // No command takes the number of removed names past its limit, so they can't fill the memory.
+  claim removed_names(self) <= max(removed_names(old self), max_removed)
+
   // The limit never stops a topic that exists.
   claim if not is_new_topic { succeeds == is_permitted }
 
   // Any command that can run while memory is short adds no topic, message, subscriber or publisher.
-  claim if not may_grow(Entry { command, max_topics }) and not has_found_room(command) {
+  claim if not may_grow(Entry { command, max_topics, max_removed })
+      and not has_found_room(command) {
     lacks_topic_for(self, command) == (is_new_topic or (command is :remove(_) and succeeds))
       and adds_nothing(before, topic_for(self, command))
       and @roster.permits.size <= old @roster.permits.size
@@ -308,6 +322,10 @@ pub spec fn topic_in(broker: Broker, topic_name: Name) -> Topic {
 }
 
 pub spec fn last_of(state: Topic) -> Int { state.removed + state.kept.size }
+
+spec fn removed_names(broker: Broker) -> Int {
+  broker.topics.listings.values().count(listing => listing is :removed(_))
+}
 
 spec fn topic_named_by(command: Command) -> Name? {
   match command {

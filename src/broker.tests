@@ -2,7 +2,10 @@ import bytes
 import runtime
 import sim
 import tasks
-import ./model { Ledger, Model, Person, Small, Subject, default_cap, is_one_too_many, message_text }
+import ./model {
+  Ledger, Model, Person, Small, Subject, default_cap, has_most_removed, is_one_too_many,
+  message_text,
+}
 
 fn id(subscriber: Name) -> SubscriberId { SubscriberId { topic: "t", name: subscriber } }
 
@@ -42,6 +45,12 @@ test "a command that was saved before there was a limit on topics runs with none
   command: Command = :publish("t", "x".bytes)
   expect bytes.try_decode<Entry>(bytes.encode(command))
     == Entry { command, max_topics: no_topic_limit }
+}
+
+test "so does a removal that was saved before there was a limit on those" {
+  saved: List<u8> = [131, 0, 0, 232, 100, 235, 217, 2, 5, 193, 111, 206, 65, 116]
+  expect bytes.try_decode<Entry>(saved)
+    == Entry { command: :remove("t"), max_topics: 5, max_removed: no_topic_limit }
 }
 
 test "past 10,000 publishers only a known one registers, and full memory is reported first" {
@@ -133,7 +142,7 @@ type Step =
   | register(Person, has_room: Bool)
   | send(Person, choice: Small)
   | forget(Person)
-  | remove
+  | remove(max_removed: Small)
   | restart
 
 fn id_in(subject: Subject, person: Person) -> SubscriberId {
@@ -149,6 +158,7 @@ fn take_step(
   limit: Small,
 ) {
   is_refused = is_one_too_many(models, subject, limit)
+  is_at_limit = step is :remove(max_removed) and has_most_removed(models, max_removed)
   edit expected = models[Int(subject)]
   match step {
     :publish(_) if is_refused => {
@@ -231,10 +241,13 @@ fn take_step(
     } else {
       expect broker.execute(:forget(person.name), limit) fails :unknown_publisher
     }
-    :remove => match expected.remove() {
-      some("in_use") => expect broker.execute(:remove(subject.name), limit) fails :in_use
-      some(_) => expect broker.execute(:remove(subject.name), limit) fails :unknown_topic
-      none => expect broker.execute(:remove(subject.name), limit) == :removed
+    :remove(max_removed) => {
+      answer = broker.execute(:remove(subject.name), limit, max_removed) catch refusal {
+        expect expected.remove(is_at_limit) == refusal.name
+        return
+      }
+
+      expect expected.remove(is_at_limit) is none and answer == :removed
     }
     :restart => broker = broker.reloaded()
   }

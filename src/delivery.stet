@@ -53,6 +53,7 @@ pub fn command_step(
   round: Round,
   command: Command,
   max_topics: TopicLimit,
+  max_removed: TopicLimit,
 ) {
   proved require is_in_step_during(round, session, state)
   proved require if command is :publish(topic_name, _) | :send(_, _, topic_name, _) {
@@ -61,7 +62,7 @@ pub fn command_step(
 
   claim is_in_step_during(round, session, state)
 
-  _ = state.execute(command, max_topics)
+  _ = state.execute(command, max_topics, max_removed)
 }
 
 pub fn wake_step(edit session: Session, state: Broker, round: Round) {

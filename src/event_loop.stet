@@ -309,7 +309,10 @@ fn Server.call_broker(edit self, askers: [SessionId], take calls: List<Call>) {
   drops = calls.map(call => if call is :execute(:drop(subscriber)) { subscriber } else { none })
   dismissals = calls.map(call => dismissed_by(call))
   var limited = List<state_machine.Call<Entry, Query>>()
-  for call in take calls { limited.push(broker.with_limit(call, @policy.max_topics)) }
+  for call in take calls {
+    limited.push(broker.with_limits(call, @policy.max_topics, @policy.max_removed))
+  }
+
   for index, reply in state_machine.call_all(Engine, limited) {
     // The newer connection wins, since a client often reconnects before its old one is seen to die.
     if reply is :answered(:attached(subscriber, _, _)) { @detach(subscriber, :replaced) }

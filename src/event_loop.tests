@@ -2,7 +2,10 @@
 // plain model's.
 import random
 import server/scenarios { close, kill, power_loss, send_sigterm, start, write_bytes }
-import ./model { Ledger, Model, Person, Small, Subject, default_cap, is_one_too_many, message_text }
+import ./model {
+  Ledger, Model, Person, Small, Subject, default_cap, has_most_removed, is_one_too_many,
+  message_text,
+}
 import ./scenes { send, settings, token, with_broker }
 
 with scenarios
@@ -21,7 +24,7 @@ type Step =
   | forget(Person)
   | remove(Subject)
   | clear_away(Subject)  // This drops the subscribers first, or few removals would succeed.
-  | restart(Ending, max_topics: Small)
+  | restart(Ending, max_topics: Small, max_removed: Small)
 
 type Steps = List<Step> where it.size <= 20
 
@@ -30,6 +33,7 @@ data Link { connection: Text, reached: Int }
 
 type World {
   max_topics: Small,
+  max_removed: Small,
   models: [Model; 2] = [Model {}, Model {}],
   links: Map<(Subject, Person), Link> = Map(),
   ledger: Ledger = Ledger {},
@@ -42,6 +46,10 @@ type World {
 fn without_heartbeats(lines: Str) -> Text { lines.replace("PING\n", "") }
 
 fn ask(connection: Str, requests: Str) -> Text { without_heartbeats(send(connection, requests)) }
+
+fn limits(max_topics: Small, max_removed: Small) -> List<Text> {
+  ["--max-topics", "{max_topics}", "--max-removed", "{max_removed}"]
+}
 
 fn World.new_connection(edit self) -> Text {
   @connections += 1
@@ -163,7 +171,8 @@ fn World.take_step(edit self, step: Step) {
       if @named.swap_remove(person) is some(connection) { expect_last_line(connection, "dropped") }
     }
     :remove(subject) => {
-      expected = match @models[Int(subject)].remove() {
+      is_at_limit = has_most_removed(@models, @max_removed)
+      expected = match @models[Int(subject)].remove(is_at_limit) {
         some(reason) => "ERR {reason}\n"
         none => "OK\n"
       }
@@ -174,7 +183,7 @@ fn World.take_step(edit self, step: Step) {
       for person in Person.all { @take_step(:drop(subject, person)) }
       @take_step(:remove(subject))
     }
-    :restart(ending, max_topics) => {
+    :restart(ending, max_topics, max_removed) => {
       match ending {
         :kill => kill()
         :power_loss => power_loss()
@@ -182,7 +191,8 @@ fn World.take_step(edit self, step: Step) {
       }
 
       @max_topics = max_topics
-      start(settings(default_cap, ["--max-topics", "{max_topics}"]))
+      @max_removed = max_removed
+      start(settings(default_cap, limits(max_topics, max_removed)))
       @links.clear()
       @named.clear()
       @sign_in()
@@ -210,9 +220,9 @@ fn expected_publishers(ledger: Ledger) -> Text {
   lines
 }
 
-fn play(max_topics: Small, steps: [Step]) {
-  with_broker(default_cap, ["--max-topics", "{max_topics}"], () => {
-    var world = World { max_topics }
+fn play(max_topics: Small, max_removed: Small, steps: [Step]) {
+  with_broker(default_cap, limits(max_topics, max_removed), () => {
+    var world = World { max_topics, max_removed }
     world.sign_in()
     for step in steps {
       world.take_step(step)
@@ -229,16 +239,17 @@ fn play(max_topics: Small, steps: [Step]) {
 
 test "every connection gets just the lines that the plain model says" (
   max_topics: Small,
+  max_removed: Small,
   steps: Steps,
 ) {
-  play(max_topics, steps)
+  play(max_topics, max_removed, steps)
 }
 
 // Short lists seldom have a subscriber that's cut loose, comes back and then outlasts a restart.
 test "the same holds through a long, busy run" (seed: u64) {
   set_time_limit(120s)
   var rng = random.new(seed)
-  play(rng.below(5), List.filled_by(120, _ => draw_step(edit rng)))
+  play(rng.below(5), rng.below(5), List.filled_by(120, _ => draw_step(edit rng)))
 }
 
 fn draw_step(edit rng: random.Rng) -> Step {
@@ -257,6 +268,6 @@ fn draw_step(edit rng: random.Rng) -> Step {
     26 => :forget(person)
     27 => :remove(subject)
     28 => :clear_away(subject)
-    else => :restart(Ending.all[rng.below(3)], small)
+    else => :restart(Ending.all[rng.below(3)], small, rng.below(5))
   }
 }

@@ -1,5 +1,5 @@
 // broker --listen HOST:PORT --data FOLDER --default-cap COUNT [--max-topics COUNT]
-//        [--max-connections COUNT]
+//        [--max-removed COUNT] [--max-connections COUNT]
 //
 // A message broker with durable subscriber cursors. README.md describes its protocol.
 // OPERATORS lists who may set lag caps, as `name:token` pairs with commas between them.
@@ -23,6 +23,7 @@ data Options is cli.Cli {
   data: cli.File,  // the folder that holds the topics and cursors
   default_cap: Cap,  // the lag cap that a new subscriber starts with, in messages
   max_topics: TopicLimit = 100_000,  // from this many on, only an operator can begin a topic
+  max_removed: TopicLimit = 100_000,  // from this many removed names on, a removal is refused
   max_connections: ConnectionLimit = 1_000,  // how many clients are served at once
 }
 
@@ -34,6 +35,7 @@ fn main() {
   policy = Policy {
     default_cap: options.default_cap,
     max_topics: options.max_topics,
+    max_removed: options.max_removed,
     operators: read_operators(),
   }
 

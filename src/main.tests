@@ -248,6 +248,8 @@ test "a bad limit ends the program" {
     "--max-topics -1",
     "--max-topics many",
     "--max-topics 1.5",
+    "--max-removed -1",
+    "--max-removed many",
     "--max-connections 0",
     "--max-connections 1001",
   )

@@ -12,6 +12,7 @@ pub data Member { cursor: Int, cap: Int, excused: Int = 0 }
 // One topic. A message is known by its number.
 pub data Model {
   has_begun: Bool = false,
+  was_ever_removed: Bool = false,
   last: Int = 0,
   kept: List<Int> = [],
   members: Map<Person, Member> = Map(),
@@ -47,6 +48,11 @@ pub fn Model.gap_after(self, reached: Int) -> (Int, Int)? {
 // Whether a publish or an attach is refused, since it would begin one topic too many.
 pub fn is_one_too_many(models: [Model], subject: Subject, max_topics: Int) -> Bool {
   not models[Int(subject)].has_begun and models.count(model => model.has_begun) >= max_topics
+}
+
+// Whether there are too many removed names for another. One that's been used again doesn't count.
+pub fn has_most_removed(models: [Model], max_removed: Int) -> Bool {
+  models.count(model => model.was_ever_removed and not model.has_begun) >= max_removed
 }
 
 pub fn Model.publish(edit self) -> Int {
@@ -86,10 +92,12 @@ pub fn Model.drop(edit self, person: Person) -> Bool {
 }
 
 // Returns the reason for a refusal, or none if the topic is removed. Its numbers stay used.
-pub fn Model.remove(edit self) -> Text? {
+pub fn Model.remove(edit self, is_at_limit: Bool) -> Text? {
   if not @has_begun { return "unknown_topic" }
   if @members.size > 0 { return "in_use" }
+  if is_at_limit { return "too_many_removed" }
   @has_begun = false
+  @was_ever_removed = true
   none
 }
 

@@ -22,7 +22,12 @@ import ./topic { Batch, Cap, Message, Number, Skip, Topic }
 const large_read_size = 8 << 10
 
 // What the operator chose at startup.
-pub data Policy { default_cap: Cap, max_topics: TopicLimit, operators: config.Tokens }
+pub data Policy {
+  default_cap: Cap,
+  max_topics: TopicLimit,
+  max_removed: TopicLimit,
+  operators: config.Tokens,
+}
 
 type Subscription {
   id: SubscriberId,

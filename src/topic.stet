@@ -26,6 +26,7 @@ pub type Refusal =
   | out_of_order
   | unknown_topic
   | in_use
+  | too_many_removed
 
 // How many messages a subscriber may be behind.
 pub type Cap = Int where it >= 0

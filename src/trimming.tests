@@ -100,7 +100,13 @@ fn Ledger.keeps_the_rules(self) -> Bool {
 // It runs what the real main does, with a task beside the event loop, since `always` can't call the
 // engine.
 fn main() {
-  policy = Policy { default_cap: 0, max_topics: 1, operators: config.tokens_from_env("OPERATORS") }
+  policy = Policy {
+    default_cap: 0,
+    max_topics: 1,
+    max_removed: 0,
+    operators: config.tokens_from_env("OPERATORS"),
+  }
+
   with Engine = state_machine.new() {
     state_machine.run(
       Engine,
