@@ -3,12 +3,8 @@
 ## Open questions
 - How long should publishers wait for a subscriber that floods the broker with other requests?
   Rules 7 and 13 clash there, since the broker can't see whether an `ACK` lies further on in the
-  flood. It gives rule 13 the benefit of the doubt up to the limit in README.md, which is a second or
-  two without an `ACK`, and then lets the subscriber be cut loose.
-- Should a removed topic's name begin at 1 when it's used again? The request for `REMOVE` didn't
-  say, and that would break rule 5: a service that remembers the numbers it has handled would take
-  the new messages for old ones. So the name goes on from its last number. The price is that each
-  removed name keeps a little memory and disk for good.
+  flood. It gives rule 13 the benefit of the doubt up to the limit in README.md, which is a second
+  or two without an `ACK`, and then lets the subscriber be cut loose.
 
 ## Rules that must always hold
 1. My cursor only moves forward, and never passes the topic's last number.
@@ -32,6 +28,7 @@
 13. If I read and acknowledge promptly, the broker's own delay never cuts me loose or resets me,
     whatever else I send.
 14. What fitted in the memory limit before a restart fits after it.
+15. No removal takes the number of removed names past the limit.
 
 ## Other rules
 - A topic with no subscribers keeps nothing. An operator can add a subscriber before it attaches.
@@ -59,7 +56,8 @@
 - A client with a single request goes ahead of those that flood its topic, in every other round. So
   does a subscriber that publishers are waiting for.
 - A subscriber that publishers are waiting for can still publish to a topic that's waiting for
-  another, if it's at least as near to being cut loose. So relays never wait for each other in a ring.
+  another, if it's at least as near to being cut loose. So relays never wait for each other in a
+  ring.
 - While there's a free place, a new client is answered within 2 seconds.
 - A client that closes its sending side still gets its replies and its backlog. An unfinished last
   line is ignored.

@@ -13,6 +13,7 @@ A publisher that numbers its messages can pick up where it left off too, with no
 |-|-|-|
 | `--default-cap` | It's required | The lag cap, in messages, that a new subscriber has until an operator changes it |
 | `--max-topics` | 100,000 | While there are this many topics or more, only an operator's `CAP` can begin another. It may be 0 |
+| `--max-removed` | 100,000 | While there are this many removed topics' names or more, `REMOVE` is refused. A name stops counting once it's used again. It may be 0 |
 | `--max-connections` | 1,000 | How many connections are served at once, from 1 to 1,000 |
 
 `OPERATORS` is optional, and has `name:token` pairs with commas between them. SIGTERM stops the
@@ -55,8 +56,11 @@ The memory limit is set as in `STET_MEMORY=2G`, and is otherwise the machine's.
   broker had 12 of its own. It raises its soft limit to the hard one (`ulimit -Hn`). If files run
   out before places do, new clients wait, and no room is made for them.
 
-**Topics.** 100,000 empty ones took about 20 MB, or up to 45 MB with long names. 100,000 removed
-ones took about 8 MB, or 19 MB with long names.
+**Topics.** 100,000 empty ones took about 20 MB, or up to 45 MB with long names.
+
+**Removed names.** 100,000 took about 8 MB, or 19 MB with long names, and nothing frees that. So set
+`--max-removed` to at most 500 for each MB of the memory limit, or 1,000 if names are short. That
+keeps them to about a tenth of it. Data with more names than the limit still opens, and keeps them.
 
 **Disk.** Allow three times the memory limit. The data is two files, each with a snapshot and the
 changes since. These are the most that they took, as the broker was filled with messages of 64 KB,
@@ -106,9 +110,11 @@ are `past_the_end`, `not_attached`, `attached` (a connection can be only one sub
 `out_of_order` (it's more than one past the last), `not_operator`, `unknown_subscriber`,
 `unknown_publisher`, `unknown_topic` (it was never begun, or is removed), `in_use` (the topic has a
 subscriber, even one that's away or loose, so `DROP` those first), `too_many_subscribers`,
-`too_many_publishers`, `too_many_topics`, and `full` (of memory or disk). `attached` and `full` come
-before `too_many_topics`, and `named` and `full` before `too_many_publishers`. A `SEND` gets the
-first that applies of `not_named`, `full`, `duplicate`, `out_of_order` and `too_many_topics`.
+`too_many_removed`, `too_many_publishers`, `too_many_topics`, and `full` (of memory or disk).
+`attached` and `full` come before `too_many_topics`, and `named` and `full` before
+`too_many_publishers`. A `SEND` gets the first that applies of `not_named`, `full`, `duplicate`,
+`out_of_order` and `too_many_topics`. A `REMOVE` gets `too_many_removed` only if it would otherwise
+have got `OK`.
 
 `BYE reason` comes just before the broker closes the connection. The reasons are `bad_request`,
 `too_long`, `bad_token`, `replaced` (another connection took your name by `SUB` or `AS`),
@@ -139,12 +145,13 @@ written is ignored.
 - A request that lets a topic's oldest message go takes time for each of its subscribers, about
   20 microseconds for 10,000. So floods on dozens of such topics at once can still make
   a round long.
-- A subscriber's `ACK`s wait behind its other requests. While the broker is behind with those, or with
-  sending it messages, and it has used half of its cap, publishers to its topic are held to the pace
-  of its `ACK`s. One that sends a request at a time isn't held until three quarters of the cap are used.
-  The hold lasts for 2,048 of the subscriber's turns, which took about 2 seconds, and each message
-  that it acknowledges earns 4 of those back. A turn is a round's worth of its requests: up to 512
-  publishes to a topic or about 64 KB of them, or one `STATUS`. Past that, it can be cut loose.
+- A subscriber's `ACK`s wait behind its other requests. While the broker is behind with those, or
+  with sending it messages, and it has used half of its cap, publishers to its topic are held to the
+  pace of its `ACK`s. One that sends a request at a time isn't held until three quarters of the cap
+  are used. The hold lasts for 2,048 of the subscriber's turns, which took about 2 seconds, and each
+  message that it acknowledges earns 4 of those back. A turn is a round's worth of its requests: up
+  to 512 publishes to a topic or about 64 KB of them, or one `STATUS`. Past that, it can be cut
+  loose.
 - A hold can't help a subscriber whose own publishes to its topic take it over its cap before its
   `ACK`s are reached, or one whose cap is under about 2,000, which a flood fills before the first
   `ACK` can arrive.
@@ -165,9 +172,9 @@ written is ignored.
   the next start, as the log says.
 - A topic counts toward `--max-topics` until an operator removes it, even with nothing kept. If
   operators have taken the count past the limit, a removal only lowers it by one.
-- A removed topic's name and last number stay for good, in memory and on disk, and no option limits
-  how many there are. So don't make a topic for each job. `REMOVE` works while memory is full, but
-  what it frees may not count as room until the next start.
+- A removed topic's name and last number stay for good, in memory and on disk. Once there are
+  `--max-removed` of them, topics can't be removed, so don't make a topic for each job. `REMOVE`
+  works while memory is full, but what it frees may not count as room until the next start.
 - While the disk is full, every request that changes anything is refused, even `SUB`, `ACK`, `AS`,
   `DROP` and `REMOVE`. So clients can't drain it, and someone has to free some room.
 
@@ -189,12 +196,14 @@ don't rule out a panic, and for every rule below, these parts are only tested:
 - Messages are kept only if a subscriber within its cap has yet to acknowledge the oldest of them.
 - Each message gets the next number, and a kept message never changes. A topic's last number never
   goes back, even if it's removed and begun again.
-- Only `REMOVE` removes a topic, and it succeeds just when the topic exists and has no subscribers.
-  It frees exactly one place, and a topic takes exactly one whenever it begins.
+- Only `REMOVE` removes a topic, and it succeeds just when the topic exists, has no subscribers, and
+  there are fewer removed names than the limit. No command takes those past the limit. That it's the
+  one from `--max-removed` is only tested. A removal frees exactly one place, and a topic takes
+  exactly one whenever it begins.
 - A command or a query reaches the topic that it names, and a command leaves all others alone.
-- The rules refuse a command only for an unknown subscriber, publisher or topic, a topic in use, a
-  number past the end, a serial that isn't the next, or a new subscriber, publisher or topic that
-  there's no room for, and it then changes nothing.
+- The rules refuse a command only for an unknown subscriber, publisher or topic, a topic in use, too
+  many removed names, a number past the end, a serial that isn't the next, or a new subscriber,
+  publisher or topic that there's no room for, and it then changes nothing.
 - Only a `CAP` takes the number of topics past the limit, and the limit never stops a topic that
   exists. That the limit is the one from `--max-topics` is only tested.
 - A `SUB` or `CAP` adds a topic or a subscriber only if there was memory to spare as the request was
@@ -272,6 +281,6 @@ Besides the parts named above:
 As a snapshot is loaded, its cursors and skips are checked against its messages at run time, and
 its publishers against each other.
 
-The scripts in slow/ take minutes or need the machine to themselves, so `stet test --scripts` doesn't
-run them. After `stet build`, run each from an empty folder, with `PORT` set to a free port and
-`PROGRAM` to the path of tmp/main.
+The scripts in slow/ take minutes or need the machine to themselves, so `stet test --scripts`
+doesn't run them. After `stet build`, run each from an empty folder, with `PORT` set to a free port
+and `PROGRAM` to the path of tmp/main.

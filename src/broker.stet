@@ -135,7 +135,7 @@ pub fn Broker.execute(
     and old @topics.size >= max_topics
   spec is_permitted = is_allowed(before, command)
     and roster_allows(old @roster, command)
-    and not (command is :remove(_) and is_new_topic)
+    and not (command is :remove(_) and (is_new_topic or removed_names(old self) >= max_removed))
   claim keeps_the_rules(before, topic_for(self, command), command)
   claim succeeds == (is_permitted and not is_over_limit)
   claim if fails {
@@ -183,6 +183,8 @@ pub fn Broker.execute(
       fails Refusal.unknown_topic
     } else if before.subscribers.size > 0 {
       fails Refusal.in_use
+    } else if removed_names(old self) >= max_removed {
+      fails Refusal.too_many_removed
     } else {
       succeeds and lacks_topic_for(self, command) and @topics.size == old @topics.size - 1
     }
@@ -245,7 +247,7 @@ pub fn Broker.execute(
       :forgotten(publisher)
     }
     :remove(topic) => {
-      @topics.remove(topic)
+      @topics.remove(topic, max_removed)
       :removed
     }
   }
@@ -323,9 +325,8 @@ pub spec fn topic_in(broker: Broker, topic_name: Name) -> Topic {
 
 pub spec fn last_of(state: Topic) -> Int { state.removed + state.kept.size }
 
-spec fn removed_names(broker: Broker) -> Int {
-  broker.topics.listings.values().count(listing => listing is :removed(_))
-}
+// `Catalog.removed_names` proves that this is how many there are.
+spec fn removed_names(broker: Broker) -> Int { broker.topics.listings.size - broker.topics.size }
 
 spec fn topic_named_by(command: Command) -> Name? {
   match command {

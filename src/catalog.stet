@@ -17,6 +17,12 @@ pub fn Catalog.new() -> Catalog { Catalog {} }
 
 pub fn Catalog.has(self, topic_name: Name) -> Bool { @listings.get(topic_name) is some(:open(_)) }
 
+pub fn Catalog.removed_names(self) -> Int {
+  claim result == @listings.values().count(listing => listing is :removed(_))
+
+  @listings.size - @size
+}
+
 pub fn Catalog.get(self, topic_name: Name) -> edit Topic? {
   if edit @listings.get(topic_name) is some(:open(boxed)) { boxed.value } else { none }
 }
@@ -41,9 +47,10 @@ pub fn Catalog.open(edit self, topic_name: Name) -> edit Topic {
   if edit listing is :open(boxed) { boxed.value } else { panic("it has just been opened") }
 }
 
-pub fn Catalog.remove(edit self, topic_name: Name) fails Refusal {
+pub fn Catalog.remove(edit self, topic_name: Name, max_removed: Int) fails Refusal {
   found = @get(topic_name) else fail Refusal.unknown_topic
   if not found.subscribers.is_empty() { fail Refusal.in_use }
+  if @removed_names() >= max_removed { fail Refusal.too_many_removed }
   @listings[topic_name] = :removed(found.last())
   @size -= 1
 }
