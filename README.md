@@ -50,8 +50,10 @@ The memory limit is set as in `STET_MEMORY=2G`, and is otherwise the machine's.
 
 **Connections.** Set `--max-connections` to the smaller of these, if that's under 1,000:
 - One for each 2 MB of the memory limit, so 256 for 512 MB. A subscriber that reads nothing took
-  about 0.5 MB of buffers, and 0.8 MB if it kept sending too. Those count toward the 70% at which
-  publishes are refused, but aren't stopped by it, so this leaves the messages nearly half of that.
+  about 0.5 MB of buffers, and 1 MB if it kept sending too. Those count toward the 70% at which
+  publishes are refused, but aren't stopped by it, so this leaves the messages over a quarter of
+  that. Allow 16 MB for each subscriber that makes other requests as it works through a backlog of
+  very short messages, since its replies wait behind those. One that was 100,000 ahead took 4 MB.
 - The limit on open files, less 32, so 480 for `ulimit -n 512`. Each connection takes one, and the
   broker had 12 of its own. It raises its soft limit to the hard one (`ulimit -Hn`). If files run
   out before places do, new clients wait, and no room is made for them.
