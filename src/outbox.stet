@@ -133,7 +133,6 @@ fn Outbox.add_unwritten(edit self, number: Number) -> Bool {
   }
 
   proof lines_end_with_last(before)
-  proof lines_end_with_last(@pieces.items())
   prove identical(@pieces.items()[..before.size - 1], before[..before.size - 1])
   true
 }
@@ -178,11 +177,7 @@ fn write_ok_lines(after: Number, last: Number) -> List<u8> {
   claim result == ok_lines(after, last)
 
   var lines = List<u8>()
-  for number in after..last {
-    invariant lines == ok_lines(after, number)
-
-    lines.extend("OK {number + 1}\n")
-  }
+  for number in after..last { lines.extend("OK {number + 1}\n") }
 
   lines
 }
