@@ -5,6 +5,9 @@
   Rules 7 and 13 clash there, since the broker can't see whether an `ACK` lies further on in the
   flood. It gives rule 13 the benefit of the doubt up to the limit in README.md, which is a second
   or two without an `ACK`, and then lets the subscriber be cut loose.
+- Should rule 13 outrank the rule below that a burst larger than the cap can cut loose an attached
+  subscriber? It doesn't today, so a flood can still do that to one whose cap is under about 2,000,
+  and so can a subscriber's own publishes to its topic.
 
 ## Rules that must always hold
 1. My cursor only moves forward, and never passes the topic's last number.

@@ -227,8 +227,8 @@ don't rule out a panic, and for every rule below, these parts are only tested:
   is gone, the subscriber gets the exact `SKIP` and `BYE cut_loose`.
 - A publish wakes its topic's subscribers, and a batch leaves one awake until it has been sent
   everything. Each that's awake and has under 64 KiB of output waiting gets one batch in a round.
-- A connection's output is handed to its socket in the order it was written, with nothing lost or
-  changed. Waiting messages don't use up the room for replies.
+- A connection's outbox gives back just the bytes that were put in it, in order, and adding messages
+  doesn't use up its room for replies. Passing those bytes to the socket is only tested.
 - No two connections are attached as one subscriber. A connection acknowledges only as itself, and
   not after a `SUB` or `DROP` of its name in the same round.
 - Input is split into lines without losing or changing a byte. A message is the rest of its `PUB`
@@ -241,10 +241,10 @@ or a `FORGET` ends the name's connection, and that a connection acknowledges not
 lost its publisher's name.
 
 **Rounds** (src/event_loop.stet, src/round.stet):
-- A round runs at most 16,384 commands and queries, and 16 more for each connection. How long those
-  take is only tested.
-- A round in which a topic is held takes no more messages for it than the hold has room for, or one
-  if that's none. That the room is the least that its delayed subscribers have is only tested.
+- A round runs at most 16,384 of its clients' commands and queries, and 16 more for each connection.
+  How long those take is only tested.
+- The room that a subscriber is found to have is just its cap less its lag. Holding its topic within
+  that room is only tested.
 
 **Operators** (src/session.stet):
 - A connection can use `CAP`, `DROP`, `REMOVE`, `STATUS`, `PUBLISHERS` or `FORGET` only once its
@@ -257,8 +257,8 @@ That the right tokens are accepted, and that none reaches the log or the disk, i
 Besides the parts named above:
 - That what was confirmed or delivered outlasts crashes, power failures and a bad disk. That covers
   messages, cursors, caps, drops, freed places, removed topics' numbers, names, serials and what a
-  skip excuses, and that a restart with another `--max-topics` brings in nothing that was refused
-  (src/main.tests).
+  skip excuses, and that a restart with another `--max-topics` or `--max-removed` brings in nothing
+  that was refused (src/main.tests, src/removal.tests).
 - That a topic takes no more memory after a stop or a kill than before (src/broker.tests,
   test/backlogs.py).
 - That a publisher that resumes has each message published once and in order, from end to end,
