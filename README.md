@@ -149,11 +149,11 @@ written is ignored.
   a round long.
 - A subscriber's `ACK`s wait behind its other requests. While the broker is behind with those, or
   with sending it messages, and it has used half of its cap, publishers to its topic are held to the
-  pace of its `ACK`s. One that sends a request at a time isn't held until three quarters of the cap
-  are used. The hold lasts for 2,048 of the subscriber's turns, which took about 2 seconds, and each
-  message that it acknowledges earns 4 of those back. A turn is a round's worth of its requests: up
-  to 512 publishes to a topic or about 64 KB of them, or one `STATUS`. Past that, it can be cut
-  loose.
+  pace of its `ACK`s. A publisher that sends one request at a time isn't held until three quarters
+  of the cap are used. The hold lasts for 2,048 of the subscriber's turns, which took about 2
+  seconds, and each message that it acknowledges earns 4 of those back. Once they run out, it can be
+  cut loose. A turn is a round's worth of its requests: up to 512 publishes to a topic or about 64
+  KB of them, or one `STATUS`.
 - A hold can't help a subscriber whose own publishes to its topic take it over its cap before its
   `ACK`s are reached, or one whose cap is under about 2,000, which a flood fills before the first
   `ACK` can arrive.

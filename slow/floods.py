@@ -69,7 +69,7 @@ def a_subscriber_that_only_floods_is_cut_loose():
 
 
 def catch_up(names, seconds):
-    """Connects them all at once. Each has to be attached in that time, and acknowledges each message."""
+    """They connect at once, and acknowledge each message. All must be attached in that time."""
     began = time.monotonic()
     selector = selectors.DefaultSelector()
     waiting = set(names)
@@ -77,7 +77,8 @@ def catch_up(names, seconds):
         connection = socket.create_connection(("127.0.0.1", PORT))
         connection.sendall(b"SUB t %s\n" % name)
         connection.setblocking(False)
-        selector.register(connection, selectors.EVENT_READ, {"name": name, "done": 0, "unsent": b""})
+        reader = {"name": name, "done": 0, "unsent": b""}
+        selector.register(connection, selectors.EVENT_READ, reader)
 
     while time.monotonic() - began < seconds:
         for key, _ in selector.select(0.1):
@@ -85,7 +86,8 @@ def catch_up(names, seconds):
             assert received.startswith(b"OK 0\n") if reader["name"] in waiting else received
             waiting.discard(reader["name"])
             first, reader["done"] = reader["done"], reader["done"] + received.count(b"m\n")
-            reader["unsent"] += b"".join(b"ACK %d\n" % (n + 1) for n in range(first, reader["done"]))
+            reader["unsent"] += b"".join(b"ACK %d\n" % (index + 1)
+                                         for index in range(first, reader["done"]))
             with suppress(BlockingIOError):
                 reader["unsent"] = reader["unsent"][key.fileobj.send(reader["unsent"]):]
             if time.monotonic() - began > seconds:
