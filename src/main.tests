@@ -169,6 +169,23 @@ test "messages that a subscriber acknowledges before they're sent aren't a skip"
   })
 }
 
+test "a subscriber keeps the cap that it began with when the default changes" {
+  with_broker(default_cap: 2, () => {
+    expect send("first", "SUB t ann\n") == "OK 0\n"
+    close("first")
+    if each(true, false) { kill() } else { send_sigterm() }
+    start(settings(5))
+    for name in ["ann", "bo"] {
+      expect send(name, "SUB t {name}\n") == "OK 0\n"
+      close(name)
+    }
+
+    expect send("publisher", "PUB t x\n".repeat(3)) == "OK 1\nOK 2\nOK 3\n"
+    expect send("olga", "AUTH {token}\nSTATUS t\n")
+      == "OK\nOK 3 3 2\nSUBSCRIBER ann 0 2 loose\nSUBSCRIBER bo 0 5 holding\n"
+  })
+}
+
 // ## The limit on topics
 
 fn start_with_max_topics(count: Int) { start(settings(10, ["--max-topics", "{count}"])) }
@@ -416,6 +433,24 @@ test "a status shows what's kept, and who holds it back" {
     _ = send("olga", "CAP t bo 9\nCAP t ann 1\nPUB t a\nPUB t b\nPUB t c\nSUB t bo\nACK 1\n")
     expect send("olga", "STATUS t\n")
       == "OK 3 2 2\nSUBSCRIBER ann 0 1 loose\nSUBSCRIBER bo 1 9 holding\n"
+  })
+}
+
+test "a status is sorted by its names' bytes, and a capital letter makes another name" {
+  with_broker(default_cap: 10, () => {
+    expect send("olga", "AUTH {token}\n") == "OK\n"
+    for name in ["s9", "ann", "s10", "Ann"] { expect send("olga", "CAP t {name} 5\n") == "OK 0\n" }
+    expect send("olga", "PUB T x\n") == "OK 1\n"
+    lines = ["Ann", "ann", "s10", "s9"].map(name => "SUBSCRIBER {name} 0 5 holding\n")
+    expect send("olga", "STATUS t\n") == "OK 0 0 4\n{lines.join("")}"
+  })
+}
+
+test "an operator that drops its own subscription gets only the goodbye" {
+  with_broker(default_cap: 10, () => {
+    expect send("olga", "AUTH {token}\nSUB t me\n") == "OK\nOK 0\n"
+    expect send("olga", "DROP t me\n") == "BYE dropped\n"
+    expect send("auditor", "AUTH {token}\nSTATUS t\n") == "OK\nOK 0 0 0\n"
   })
 }
 

@@ -119,6 +119,19 @@ test "a removal is refused at the limit on removed names, which may change at a 
   })
 }
 
+test "a restart keeps the counts of topics and of removed names, each under its own limit" {
+  with_broker(default_cap: 10, options: ["--max-topics", "3", "--max-removed", "1"], () => {
+    sign_in("olga")
+    expect send("olga", "PUB a x\nPUB b x\nPUB c x\nREMOVE a\nPUB d x\n")
+      == "OK 1\nOK 1\nOK 1\nOK\nOK 1\n"
+    if each(true, false) { kill() } else { send_sigterm() }
+    start([])
+    sign_in("olga-again")
+    expect send("olga-again", "PUB a x\nREMOVE b\nCAP a ann 5\nREMOVE b\nPUB e x\n")
+      == "ERR too_many_topics\nERR too_many_removed\nOK 1\nOK\nERR too_many_topics\n"
+  })
+}
+
 // ## Clients at the same time
 
 test "a subscriber that races a removal keeps the topic, or begins it again" {

@@ -13,8 +13,8 @@ TOKEN = "0123456789abcdef"
 
 
 class Broker:
-    def __init__(self, data, *options, default_cap=1_000_000, **settings):
-        self.command = [os.environ["PROGRAM"], "--listen", f"127.0.0.1:{PORT}", "--data", data,
+    def __init__(self, data, *options, default_cap=1_000_000, port=PORT, **settings):
+        self.command = [os.environ["PROGRAM"], "--listen", f"127.0.0.1:{port}", "--data", data,
                         "--default-cap", str(default_cap), *options]
         self.environment = {**os.environ, "OPERATORS": f"olga:{TOKEN}", **settings}
 

@@ -3,12 +3,13 @@
 import resource
 import select
 import socket
+import subprocess
 import time
 from concurrent.futures import ThreadPoolExecutor
 from contextlib import suppress
 
-from harness import (Broker, Client, a_quiet_publisher_is_served, confirmations, named, operator,
-                     run, subscriber)
+from harness import (PORT, Broker, Client, a_quiet_publisher_is_served, confirmations, named,
+                     operator, run, subscriber)
 
 LARGEST_MESSAGE = b"x" * 65536
 
@@ -385,6 +386,15 @@ def a_client_that_has_finished_sending_gets_its_replies():
         assert client.input.read() == b"OK 0\nOK 1\nMSG 1 whole\n"
 
 
+def a_second_broker_leaves_the_data_to_the_first():
+    with Broker("taken"):
+        client = Client()
+        assert client.ask(b"PUB t x") == b"OK 1"
+        second = Broker("taken", port=PORT + 1)
+        assert subprocess.run(second.command, env=second.environment, timeout=60).returncode == 3
+        assert client.ask(b"PUB t x") == b"OK 2"
+
+
 run([
     a_large_backlog_outlasts_a_kill_and_a_shutdown,
     the_largest_message_reaches_the_most_connections,
@@ -407,4 +417,5 @@ run([
     sends_take_at_most_half_as_long_again_as_publishes,
     no_flood_of_publishers_requests_holds_up_a_quiet_client,
     a_client_that_has_finished_sending_gets_its_replies,
+    a_second_broker_leaves_the_data_to_the_first,
 ])
