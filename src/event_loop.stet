@@ -7,7 +7,7 @@ import tasks
 import server/state_machine
 import ./broker { Call, Engine, Entry, Query, SubscriberId }
 import ./name { Name }
-import ./pace { Hold }
+import ./pace { Brake }
 import ./protocol { Farewell }
 import ./round { Round, has_no_stale_acknowledgment, notes_detaches, notes_publishes }
 import ./session { Policy, Session }
@@ -85,7 +85,7 @@ pub fn serve(listening: net.ConnId, policy: Policy, max_connections: Size) {
 
     // A round isn't cut short, or its clients wouldn't learn what became of their requests.
     tasks.uncanceled(forever, () => {
-      server.run_requests(server.find_holds())
+      server.run_requests(server.find_brakes())
       server.deliver_messages()
     })
 
@@ -200,7 +200,7 @@ fn Server.reset(edit self, id: SessionId) {
 }
 
 // The topics that have to wait in this round for a subscriber that the broker is behind with.
-fn Server.find_holds(edit self) -> Map<Name, Hold> {
+fn Server.find_brakes(edit self) -> Map<Name, Brake> {
   var askers = List<SessionId>(), calls = List<Call>()
   for id, session in @sessions {
     query = session.next_margin_query() else continue
@@ -209,16 +209,16 @@ fn Server.find_holds(edit self) -> Map<Name, Hold> {
   }
 
   @call_broker(askers, calls)
-  var holds = Map<Name, Hold>()
+  var brakes = Map<Name, Brake>()
   for _, edit session in @sessions {
-    (topic_name, hold) = session.begin_round() else continue
-    holds[topic_name] = hold.and_also(holds.get(topic_name) else hold)
+    (topic_name, brake) = session.begin_round() else continue
+    brakes[topic_name] = brake.and_also(brakes.get(topic_name) else brake)
   }
 
-  holds
+  brakes
 }
 
-fn Server.run_requests(edit self, take holds: Map<Name, Hold>) {
+fn Server.run_requests(edit self, take brakes: Map<Name, Brake>) {
   claim before Server.call_broker(_, _, made) { has_no_stale_acknowledgment(made) }
 
   // However much its clients have sent, a round is short.
@@ -235,7 +235,7 @@ fn Server.run_requests(edit self, take holds: Map<Name, Hold>) {
     }
   }
 
-  var round = @last_round.next(holds), askers = List<SessionId>(), calls = List<Call>()
+  var round = @last_round.next(brakes), askers = List<SessionId>(), calls = List<Call>()
   for index, id in @sessions_in_turn() {
     invariant calls.size <= round.requests <= 16_384 + 16 * index
     invariant notes_publishes(round, calls) and notes_detaches(round, calls)
@@ -273,7 +273,7 @@ fn Server.sessions_in_turn(self) -> List<SessionId> {
   waiting.sorted_by(id => {
     client = @sessions[id]
     goes_first = some_go_first and client.is_lone_request_waiting
-    goes_next = some_go_first and client.holds_topic()
+    goes_next = some_go_first and client.is_braking()
     (not goes_first, not goes_next, client.last_turn, client.last_long_turn, id)
   })
 }

@@ -1,6 +1,6 @@
 // A round takes only so many of a subscriber's requests, and its acknowledgments wait behind the
 // rest. A round also sends it only so many messages. Neither delay may cut it loose. So while the
-// broker is behind with it, and it has used half of its cap, it holds its topic to the pace of its
+// broker is behind with it, and it has used half of its cap, it brakes its topic to the pace of its
 // acknowledgments.
 import ./topic { Cap, Margin }
 
@@ -8,31 +8,31 @@ import ./topic { Cap, Margin }
 // before the loop can tell whether a subscriber that was delayed has caught up.
 pub const rounds_to_catch_up = 2
 
-// The broker can't see whether an acknowledgment lies further on in a flood of requests. So a hold
+// The broker can't see whether an acknowledgment lies further on in a flood of requests. So a brake
 // lasts for only this many of the subscriber's turns, and each message that it acknowledges earns a
 // few of them back. Otherwise one that only floods would stop its topic for good.
 const max_patience = 2_048
 const patience_per_message = 4
 
 // How many messages a topic may take in one round.
-pub data Hold {
+pub data Brake {
   room: Cap,  // Any more would cut a subscriber loose.
   from_floods: Cap,
   from_singles: Cap,  // from clients that have just one request waiting
 } where from_floods <= from_singles <= room
 
-// A client whose next request is a publish, and the room that it has if it holds a topic itself.
+// A client whose next request is a publish, and the room that it has if it brakes a topic itself.
 pub data Sender { is_single: Bool = false, room: Cap? = none }
 
-pub fn Hold.and_also(self, other: Hold) -> Hold {
-  Hold {
+pub fn Brake.and_also(self, other: Brake) -> Brake {
+  Brake {
     room: min(@room, other.room),
     from_floods: min(@from_floods, other.from_floods),
     from_singles: min(@from_singles, other.from_singles),
   }
 }
 
-pub fn Hold.allowance(self, sender: Sender) -> Int {
+pub fn Brake.allowance(self, sender: Sender) -> Int {
   // Subscribers that publish to each other's topics, or their own, would otherwise wait forever.
   if sender.room is some(own) and own <= @room { return max(@room, 1) }
   if sender.is_single { @from_singles } else { @from_floods }
@@ -40,9 +40,9 @@ pub fn Hold.allowance(self, sender: Sender) -> Int {
 
 // One subscriber's part in this.
 pub type Pace {
-  pub readonly hold: Hold? = none,  // for this round
-  margin: Margin? = none,           // for the next
-  kept_room: Cap = 0,               // While it holds its topic, floods can't take this.
+  pub readonly brake: Brake? = none,  // for this round
+  margin: Margin? = none,             // for the next
+  kept_room: Cap = 0,                 // While it brakes its topic, floods can't take this.
   delayed_rounds: Size = 0,
   patience: Size = max_patience,
 }
@@ -59,20 +59,20 @@ pub fn Pace.note_margin(edit self, margin: Margin?) { @margin = margin }
 
 pub fn Pace.begin_round(edit self) {
   if @delayed_rounds > 0 { @delayed_rounds -= 1 }
-  was_holding = @hold.take() is not none
+  was_braking = @brake.take() is not none
   Margin { room, cap } = @margin.take() else return
   if room > cap / 2 { return }
 
   // Floods get half of the room that it wins back, so that it catches up. A quiet publisher needn't
   // wait for that until three quarters of the cap are used.
-  if not was_holding { @kept_room = room }
+  if not was_braking { @kept_room = room }
   from_floods = max(room - @kept_room, 0) / 2
   @kept_room += from_floods
-  @hold = Hold { room, from_floods, from_singles: max(from_floods, room - cap / 4) }
+  @brake = Brake { room, from_floods, from_singles: max(from_floods, room - cap / 4) }
 }
 
 pub fn Pace.note_turn(edit self) {
-  if @hold is not none { @patience -= 1 }
+  if @brake is not none { @patience -= 1 }
 }
 
 pub fn Pace.note_acknowledged(edit self, messages: Int) {

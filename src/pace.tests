@@ -2,7 +2,7 @@
 fn Pace.allowances(edit self, room: Cap) -> (Cap, Cap)? {
   @note_margin(Margin { room, cap: 1_000 })
   @begin_round()
-  @hold.map(hold => (hold.from_floods, hold.from_singles))
+  @brake.map(brake => (brake.from_floods, brake.from_singles))
 }
 
 test "from half of its cap on, floods get half of the room that it wins back, and singles more" {
@@ -17,8 +17,8 @@ test "from half of its cap on, floods get half of the room that it wins back, an
   expect pace.allowances(500) == (75, 250)
 }
 
-// Returns whether it still holds its topic after that.
-fn keeps_its_hold(turns_per_message: Int, messages: Int) -> Bool {
+// Returns whether it still brakes its topic after that.
+fn keeps_braking(turns_per_message: Int, messages: Int) -> Bool {
   var pace = Pace()
   for _ in 0..messages {
     for _ in 0..turns_per_message {
@@ -36,6 +36,6 @@ fn keeps_its_hold(turns_per_message: Int, messages: Int) -> Bool {
 }
 
 test "a subscriber has four turns for each message that it acknowledges, and 2,048 to spare" {
-  expect keeps_its_hold(4, 10_000) and not keeps_its_hold(5, 10_000)
-  expect keeps_its_hold(2_048, 1) and not keeps_its_hold(2_049, 1)
+  expect keeps_braking(4, 10_000) and not keeps_braking(5, 10_000)
+  expect keeps_braking(2_048, 1) and not keeps_braking(2_049, 1)
 }

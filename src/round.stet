@@ -6,7 +6,7 @@
 // pace would cut it loose.
 import ./broker { Call, Command, SubscriberId }
 import ./name { Name }
-import ./pace { Hold, Sender, rounds_to_catch_up }
+import ./pace { Brake, Sender, rounds_to_catch_up }
 import ./topic
 
 // A topic is full for the round once it has reached either of these. The other half of a batch
@@ -41,12 +41,12 @@ pub type Round {
   detaching: Set<SubscriberId> = Set(),  // An attach or a drop may end their connections.
   dismissing: Set<Name> = Set(),         // These publishers' connections may be ended too.
   slowed_until: Map<Name, Int> = Map(),  // the last round in which each of these topics is slowed
-  holds: Map<Name, Hold> = Map(),
+  brakes: Map<Name, Brake> = Map(),
 }
-  // A topic that's held takes no more messages than keep the subscribers that hold it within their
-  // caps, or one if there's no room at all.
-  claim every topic_name, hold in @holds {
-    if @loads.get(topic_name) is some(load) { load.messages <= max(hold.room, 1) }
+  // A topic that's braked takes no more messages than keep the subscribers that brake it within
+  // their caps, or one if there's no room at all.
+  claim every topic_name, brake in @brakes {
+    if @loads.get(topic_name) is some(load) { load.messages <= max(brake.room, 1) }
   }
 
 // The round has noted the topic of each publish among these calls.
@@ -94,8 +94,8 @@ pub spec fn extends(before: Round, after: Round) -> Bool {
 
 pub fn Round.new(number: Int) -> Round { Round { number } }
 
-pub fn Round.next(self, take holds: Map<Name, Hold> = Map()) -> Round {
-  var next = Round { number: @number + 1, slowed_until: @slowed_until, holds }
+pub fn Round.next(self, take brakes: Map<Name, Brake> = Map()) -> Round {
+  var next = Round { number: @number + 1, slowed_until: @slowed_until, brakes }
   next.slowed_until.retain((_, last_round) => last_round > @number)
   next
 }
@@ -144,7 +144,7 @@ fn Round.admit_message(
   sender: Sender = Sender {},
 ) -> Bool {
   var limit = if @slowed_until.has(topic_name) { max_messages_when_slowed } else { max_messages }
-  if @holds.get(topic_name) is some(hold) { limit = min(limit, hold.allowance(sender)) }
+  if @brakes.get(topic_name) is some(brake) { limit = min(limit, brake.allowance(sender)) }
   edit load = @loads.get_or_insert(topic_name, Load {})
   if load.messages >= limit or load.bytes >= max_bytes { return false }
   load.messages += 1

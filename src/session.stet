@@ -8,7 +8,7 @@ import ./broker { Broker, Call, Command, Query, Reply, Status, SubscriberId, Top
 import ./lines { Lines }
 import ./name { Name }
 import ./outbox { Outbox }
-import ./pace { Hold, Pace, Sender }
+import ./pace { Brake, Pace, Sender }
 import ./protocol { Farewell }
 import ./roster { Permit, Publisher }
 import ./round {
@@ -163,7 +163,7 @@ pub fn Session.take_calls(edit self, edit round: Round, policy: Policy) -> List<
     // Replies go out in order, so the session's own have to wait for the calls before them.
     if plan is not :call(_) and not calls.is_empty() { break }
 
-    sender = Sender { is_single: @input.has_just_one(), room: @pace.hold?.room }
+    sender = Sender { is_single: @input.has_just_one(), room: @pace.brake?.room }
     if plan is :call(:execute(command)) and not round.admit(command, sender) { break }
     if plan is :call(:look_up(:status(_))) and not round.admit_status() { break }
     if plan is :call(:look_up(:publishers)) and not round.admit_listing() { break }
@@ -264,7 +264,7 @@ fn Session.sign_in(edit self, token: Str, policy: Policy) {
   }
 }
 
-// ## Holding its topic
+// ## Slowing publishers
 
 // The broker has left work for a later round that the client was ready for.
 pub fn Session.note_delay(edit self) { @pace.note_delay() }
@@ -276,13 +276,13 @@ pub fn Session.next_margin_query(self) -> Query? {
   if @pace.needs_margin() { :margin(try @attached_as()) } else { none }
 }
 
-// Returns the topic that it holds in this round, if any.
-pub fn Session.begin_round(edit self) -> (Name, Hold)? {
+// Returns the topic that it brakes in this round, if any.
+pub fn Session.begin_round(edit self) -> (Name, Brake)? {
   @pace.begin_round()
-  ((try @attached_as()).topic, try @pace.hold)
+  ((try @attached_as()).topic, try @pace.brake)
 }
 
-pub fn Session.holds_topic(self) -> Bool { @pace.hold is not none }
+pub fn Session.is_braking(self) -> Bool { @pace.brake is not none }
 
 // ## Delivery
 
