@@ -364,27 +364,22 @@ fn Server.send_heartbeats_if_due(edit self) {
 // Hands each session's output to its socket, if that has room, and closes those that are done.
 fn Server.flush(edit self) {
   for id, edit session in @sessions {
-    if session.has_attached and has_emptied_socket(session, @sockets.unsent_bytes(id)) {
-      session.note_delay()
+    if session.has_attached {
+      socket = session.socket
+      session.note_written(@sockets.unsent_bytes(id), () => Net.unacked_bytes(socket) == 0)
     }
 
     while session.output.peek() is some(bytes) and @sockets.send(id, bytes) is not :full {
       session.mark_sent()
     }
 
-    if session.has_attached { session.note_unsent(@sockets.unsent_bytes(id)) }
+    if session.has_attached { session.note_queued(@sockets.unsent_bytes(id)) }
     @sockets.pause(id, not session.wants_input())
     if session.is_due_to_close() {
       if session.waits_for_client_to_close() { @sockets.shutdown(id) } else { @sockets.close(id) }
       session.mark_closing(Clock.monotonic())
     }
   }
-}
-
-// A socket is written to only once in a round. Its client has taken all that fitted in it then, and
-// is waiting for the rest.
-fn has_emptied_socket(client: Session, unsent: Size) -> Bool {
-  0 < unsent < client.last_unsent and Net.unacked_bytes(client.socket) == 0
 }
 
 fn Server.shut_down(edit self) {

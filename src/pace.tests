@@ -39,3 +39,20 @@ test "a subscriber has four turns for each message that it acknowledges, and 2,0
   expect keeps_braking(4, 10_000) and not keeps_braking(5, 10_000)
   expect keeps_braking(2_048, 1) and not keeps_braking(2_049, 1)
 }
+
+test "a large read is a delay, and a small one isn't" {
+  var pace = Pace()
+  pace.note_read(8_191)
+  expect not pace.needs_margin()
+  pace.note_read(8_192)
+  expect pace.needs_margin()
+}
+
+test "unsent output is a delay only if some was written, and the client has taken that" {
+  unsent = each(0, 40, 100)
+  is_socket_empty = each(true, false)
+  var pace = Pace()
+  pace.note_queued(100)
+  pace.note_written(unsent, () => is_socket_empty)
+  expect pace.needs_margin() == (unsent == 40 and is_socket_empty)
+}

@@ -17,10 +17,6 @@ import ./round {
 }
 import ./topic { Batch, Cap, Message, Number, Skip, Topic }
 
-// A read takes at most 64 KB, and the network may have let through less while the socket was full.
-// So after one this large, the client may well have sent more.
-const large_read_size = 8 << 10
-
 // What the operator chose at startup.
 pub data Policy {
   default_cap: Cap,
@@ -43,7 +39,6 @@ pub type Session {
   input: Lines = Lines(protocol.max_line_size),
   has_input_ended: Bool = false,
   pub readonly output: Outbox = Outbox(),
-  pub readonly last_unsent: Size = 0,  // what waited for its socket as the last round ended
   has_said_goodbye: Bool = false,
   is_closing: Bool = false,
   subscription: Subscription? = none,
@@ -100,7 +95,7 @@ pub fn Session.new(socket: net.ConnId, round_number: Int, now: MonotonicTime) ->
 pub fn Session.receive(edit self, bytes: [u8]) {
   if @has_said_goodbye { return }
   @input.add(bytes)
-  if bytes.size >= large_read_size { @pace.note_delay() }
+  @pace.note_read(bytes.size)
   if @input.is_ready() { @unused_since = none }
 }
 
@@ -195,7 +190,7 @@ pub fn Session.take_calls(edit self, edit round: Round, policy: Policy) -> List<
   @is_lone_request_waiting = taken == 0 and @input.has_just_one()
   if @has_request() and @attached_as() is some(id) {
     round.note_waiting_subscriber(id.topic)
-    @pace.note_delay()
+    @pace.note_requests_left()
   }
 
   calls
@@ -266,10 +261,11 @@ fn Session.sign_in(edit self, token: Str, policy: Policy) {
 
 // ## Slowing publishers
 
-// The broker has left work for a later round that the client was ready for.
-pub fn Session.note_delay(edit self) { @pace.note_delay() }
+pub fn Session.note_written(edit self, unsent: Size, is_socket_empty: fn() -> Bool) {
+  @pace.note_written(unsent, is_socket_empty)
+}
 
-pub fn Session.note_unsent(edit self, bytes: Size) { @last_unsent = bytes }
+pub fn Session.note_queued(edit self, unsent: Size) { @pace.note_queued(unsent) }
 
 // The query to make before the next round, if any. Pass its reply to `reply`.
 pub fn Session.next_margin_query(self) -> Query? {
@@ -351,7 +347,7 @@ fn Session.deliver(edit self, batch: Batch) {
   edit subscription = @subscription else panic("only an attached session reads")
   subscription.sent = batch.after + batch.messages.size
   subscription.may_be_behind = batch.has_more
-  if batch.has_more { @pace.note_delay() }
+  @pace.note_batch(batch)
   var lines = List<u8>()
   for index, message in batch.messages {
     invariant lines == message_lines(batch.after, batch.messages[..index])
