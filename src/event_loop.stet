@@ -200,7 +200,7 @@ fn Server.reset(edit self, id: SessionId) {
 }
 
 // The topics that have to wait in this round for a subscriber that the broker is behind with.
-fn Server.find_brakes(edit self) -> Map<Name, Brake> {
+fn Server.find_brakes(edit self) -> List<(Name, Brake)> {
   var askers = List<SessionId>(), calls = List<Call>()
   for id, session in @sessions {
     query = session.next_margin_query() else continue
@@ -209,16 +209,13 @@ fn Server.find_brakes(edit self) -> Map<Name, Brake> {
   }
 
   @call_broker(askers, calls)
-  var brakes = Map<Name, Brake>()
-  for _, edit session in @sessions {
-    (topic_name, brake) = session.begin_round() else continue
-    brakes[topic_name] = brake.and_also(brakes.get(topic_name) else brake)
-  }
+  var brakes = List<(Name, Brake)>()
+  for _, edit session in @sessions { brakes.push(session.begin_round() else continue) }
 
   brakes
 }
 
-fn Server.run_requests(edit self, take brakes: Map<Name, Brake>) {
+fn Server.run_requests(edit self, brakes: [(Name, Brake)]) {
   claim before Server.call_broker(_, _, made) { has_no_stale_acknowledgment(made) }
 
   // However much its clients have sent, a round is short.

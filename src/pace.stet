@@ -1,12 +1,24 @@
-// A round takes only so many of a subscriber's requests, and its acknowledgments wait behind the
-// rest. A round also sends it only so many messages. Neither delay may cut it loose. So while the
-// broker is behind with it, and it has used half of its cap, it brakes its topic to the pace of its
-// acknowledgments.
+// When publishers wait for a subscriber. A round takes only so many of a subscriber's requests, and
+// its acknowledgments wait behind the rest. A round also sends it only so many messages. Neither
+// delay may cut it loose, so its topic is throttled in two ways:
+//
+// - A topic is *slowed* to a fixed pace while a crowded round gives its subscriber a short turn.
+//   That begins in the same round and whatever the lag, so the lag doesn't build up. It lasts for
+//   as long as the crowd does, which is safe because the topic never stops.
+// - A subscriber *brakes* its topic to the pace of its acknowledgments while it's delayed in any
+//   way, and has used half of its cap. No fixed pace would do for that, since there may be any
+//   number of other requests before an acknowledgment. But a brake can stop the topic, so it's
+//   kept for when the cap is near, and it runs out.
+import ./name { Name }
+import ./round { short_turn }
 import ./topic { Batch, Cap, Margin }
 
 // A subscriber's socket isn't read until its waiting requests have been taken. So it's two rounds
 // before the loop can tell whether a subscriber that was delayed has caught up.
-pub const rounds_to_catch_up = 2
+const rounds_to_catch_up = 2
+
+// A subscriber that acknowledges each message catches up at this pace, even with short turns.
+const max_messages_when_slowed = short_turn / 2
 
 // The broker can't see whether an acknowledgment lies further on in a flood of requests. So a brake
 // lasts for only this many of the subscriber's turns, and each message that it acknowledges earns a
@@ -18,7 +30,15 @@ const patience_per_message = 4
 // So after one this large, the client may well have sent more.
 const large_read_size = 8 << 10
 
-// How many messages a topic may take in one round.
+// ## Topics
+
+// The topics that are throttled in one round.
+pub type Throttle {
+  slowed_until: Map<Name, Int> = Map(),  // the last round in which each of these topics is slowed
+  pub readonly brakes: Map<Name, Brake> = Map(),
+}
+
+// How many messages a braked topic may take in one round.
 pub data Brake {
   room: Cap,  // Any more would cut a subscriber loose.
   from_floods: Cap,
@@ -28,7 +48,30 @@ pub data Brake {
 // A client whose next request is a publish, and the room that it has if it brakes a topic itself.
 pub data Sender { is_single: Bool = false, room: Cap? = none }
 
-pub fn Brake.and_also(self, other: Brake) -> Brake {
+pub fn Throttle.new() -> Throttle { Throttle {} }
+
+// A topic stays slowed for a few rounds, but its brakes are worked out afresh for each.
+pub fn Throttle.for_round(self, round_number: Int, brakes: [(Name, Brake)]) -> Throttle {
+  var next = Throttle { slowed_until: @slowed_until }
+  next.slowed_until.retain((_, last_round) => last_round >= round_number)
+  for (topic_name, brake) in brakes {
+    next.brakes[topic_name] = brake.and_also(next.brakes.get(topic_name) else brake)
+  }
+
+  next
+}
+
+pub fn Throttle.slow(edit self, topic_name: Name, round_number: Int) {
+  @slowed_until[topic_name] = round_number + rounds_to_catch_up
+}
+
+// The sender has to wait once the topic has taken this many messages in the round.
+pub fn Throttle.allowance(self, topic_name: Name, sender: Sender, at_full_pace: Int) -> Int {
+  limit = if @slowed_until.has(topic_name) { max_messages_when_slowed } else { at_full_pace }
+  if @brakes.get(topic_name) is some(brake) { min(limit, brake.allowance(sender)) } else { limit }
+}
+
+fn Brake.and_also(self, other: Brake) -> Brake {
   Brake {
     room: min(@room, other.room),
     from_floods: min(@from_floods, other.from_floods),
@@ -36,13 +79,15 @@ pub fn Brake.and_also(self, other: Brake) -> Brake {
   }
 }
 
-pub fn Brake.allowance(self, sender: Sender) -> Int {
+fn Brake.allowance(self, sender: Sender) -> Int {
   // Subscribers that publish to each other's topics, or their own, would otherwise wait forever.
   if sender.room is some(own) and own <= @room { return max(@room, 1) }
   if sender.is_single { @from_singles } else { @from_floods }
 }
 
-// One subscriber's part in this.
+// ## Subscribers
+
+// Whether one subscriber is delayed, and how hard it brakes.
 pub type Pace {
   pub readonly brake: Brake? = none,  // for this round
   margin: Margin? = none,             // for the next

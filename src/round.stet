@@ -3,10 +3,10 @@
 //
 // A topic takes no more in a round than each of its subscribers can be sent and can acknowledge in
 // one. Otherwise many publishers together would outrun a prompt subscriber, and the broker's own
-// pace would cut it loose.
+// pace would cut it loose. src/pace.stet lowers that limit while a subscriber is delayed.
 import ./broker { Call, Command, SubscriberId }
 import ./name { Name }
-import ./pace { Brake, Sender, rounds_to_catch_up }
+import ./pace { Brake, Sender, Throttle }
 import ./topic
 
 // A topic is full for the round once it has reached either of these. The other half of a batch
@@ -20,9 +20,6 @@ const long_turn = topic.max_batch_messages
 // A round is crowded once it has taken this many requests. The remaining sessions get short turns.
 const crowded_at = 16_384
 pub const short_turn = 16
-
-// A topic takes only this many messages in a round while a crowd delays one of its subscribers.
-const max_messages_when_slowed = short_turn / 2
 
 // A status has a line for each of a topic's subscribers, so it can take milliseconds.
 const max_statuses = 16
@@ -40,12 +37,11 @@ pub type Round {
   loads: Map<Name, Load> = Map(),
   detaching: Set<SubscriberId> = Set(),  // An attach or a drop may end their connections.
   dismissing: Set<Name> = Set(),         // These publishers' connections may be ended too.
-  slowed_until: Map<Name, Int> = Map(),  // the last round in which each of these topics is slowed
-  brakes: Map<Name, Brake> = Map(),
+  throttle: Throttle = Throttle(),
 }
   // A topic that's braked takes no more messages than keep the subscribers that brake it within
   // their caps, or one if there's no room at all.
-  claim every topic_name, brake in @brakes {
+  claim every topic_name, brake in @throttle.brakes {
     if @loads.get(topic_name) is some(load) { load.messages <= max(brake.room, 1) }
   }
 
@@ -94,10 +90,9 @@ pub spec fn extends(before: Round, after: Round) -> Bool {
 
 pub fn Round.new(number: Int) -> Round { Round { number } }
 
-pub fn Round.next(self, take brakes: Map<Name, Brake> = Map()) -> Round {
-  var next = Round { number: @number + 1, slowed_until: @slowed_until, brakes }
-  next.slowed_until.retain((_, last_round) => last_round > @number)
-  next
+// `brakes` has the topic and the brake of each subscriber that brakes in the new round.
+pub fn Round.next(self, brakes: [(Name, Brake)] = []) -> Round {
+  Round { number: @number + 1, throttle: @throttle.for_round(@number + 1, brakes) }
 }
 
 // How many requests the next session may take.
@@ -107,7 +102,7 @@ pub fn Round.count_requests(edit self, count: Size) { @requests += count }
 
 // One of the topic's subscribers has had its turn, and still has requests waiting.
 pub fn Round.note_waiting_subscriber(edit self, topic_name: Name) {
-  if @requests >= crowded_at { @slowed_until[topic_name] = @number + rounds_to_catch_up }
+  if @requests >= crowded_at { @throttle.slow(topic_name, @number) }
 }
 
 // Takes a command in, or returns false if it has to wait for a later round.
@@ -143,8 +138,7 @@ fn Round.admit_message(
   size: Size,
   sender: Sender = Sender {},
 ) -> Bool {
-  var limit = if @slowed_until.has(topic_name) { max_messages_when_slowed } else { max_messages }
-  if @brakes.get(topic_name) is some(brake) { limit = min(limit, brake.allowance(sender)) }
+  limit = @throttle.allowance(topic_name, sender, at_full_pace: max_messages)
   edit load = @loads.get_or_insert(topic_name, Load {})
   if load.messages >= limit or load.bytes >= max_bytes { return false }
   load.messages += 1
