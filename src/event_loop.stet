@@ -233,7 +233,7 @@ fn Server.run_requests(edit self, brakes: [(Name, Brake)]) {
   }
 
   var round = @last_round.next(brakes), askers = List<SessionId>(), calls = List<Call>()
-  for index, id in @sessions_in_turn() {
+  for index, id in @sessions_in_turn(round) {
     invariant calls.size <= round.requests <= 16_384 + 16 * index
     invariant notes_publishes(round, calls) and notes_detaches(round, calls)
     invariant has_no_stale_acknowledgment(calls)
@@ -258,21 +258,10 @@ fn Server.wake_subscribers(edit self, round: Round) {
   for _, edit session in @sessions { session.note_publishes(round) }
 }
 
-// The sessions that have requests. A round may not have room for them all, so the one that has
-// waited longest comes first. Those that are served in every round take turns at a long turn.
-fn Server.sessions_in_turn(self) -> List<SessionId> {
+// The sessions that have requests, in the order of their turns.
+fn Server.sessions_in_turn(self, round: Round) -> List<SessionId> {
   waiting = @sessions.filter_map((id, session) => if session.has_request() { id } else { none })
-
-  // A client with one request needn't wait for everyone who floods its topic, and nor should a
-  // subscriber that publishers are waiting for. They go ahead only in every other round, so that
-  // many such clients can't shut out the rest.
-  some_go_first = @last_round.number % 2 == 0
-  waiting.sorted_by(id => {
-    client = @sessions[id]
-    goes_first = some_go_first and client.is_lone_request_waiting
-    goes_next = some_go_first and client.is_braking()
-    (not goes_first, not goes_next, client.last_turn, client.last_long_turn, id)
-  })
+  waiting.sorted_by(id => (@sessions[id].rank(round), id))
 }
 
 fn Server.deliver_messages(edit self) {

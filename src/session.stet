@@ -16,6 +16,7 @@ import ./round {
   short_turn,
 }
 import ./topic { Batch, Cap, Message, Number, Skip, Topic }
+import ./turns { Rank, Turns }
 
 // What the operator chose at startup.
 pub data Policy {
@@ -46,9 +47,7 @@ pub type Session {
   publisher: Registration? = none,          // So does this.
   is_operator: Bool = false,
   pace: Pace = Pace(),
-  pub readonly last_turn: Int,  // the last round that took its requests, or the one it began in
-  pub readonly last_long_turn: Int = 0,  // the last that took more than a short turn's requests
-  pub readonly is_lone_request_waiting: Bool = false,  // A round had no room for its only request.
+  turns: Turns,
 
   // When it began, until its first line has arrived. Later, when its goodbye was sent.
   pub readonly unused_since: MonotonicTime?,
@@ -87,7 +86,7 @@ spec fn stays_in_place(before: Session, after: Session) -> Bool {
 pub fn Session.new(socket: net.ConnId, round_number: Int, now: MonotonicTime) -> Session {
   claim not result.is_operator and result.subscription is none and result.publisher is none
 
-  Session { socket, last_turn: round_number, unused_since: now }
+  Session { socket, turns: Turns(round_number), unused_since: now }
 }
 
 // ## Requests
@@ -180,19 +179,7 @@ pub fn Session.take_calls(edit self, edit round: Round, policy: Policy) -> List<
     if calls.last() is some(:execute(:attach(_, _, _) | :register(_, _)) | :look_up(_)) { break }
   }
 
-  round.count_requests(taken)
-  if taken > 0 {
-    @last_turn = round.number
-    @pace.note_turn()
-  }
-
-  if taken > short_turn { @last_long_turn = round.number }
-  @is_lone_request_waiting = taken == 0 and @input.has_just_one()
-  if @has_request() and @attached_as() is some(id) {
-    round.note_waiting_subscriber(id.topic)
-    @pace.note_requests_left()
-  }
-
+  @end_turn(edit round, taken)
   calls
 }
 
@@ -259,8 +246,26 @@ fn Session.sign_in(edit self, token: Str, policy: Policy) {
   }
 }
 
-// ## Slowing publishers
+// ## Turns
 
+pub fn Session.rank(self, round: Round) -> Rank {
+  @turns.rank(round.number, is_braking: @pace.brake is not none)
+}
+
+// The round has taken that many of its requests.
+fn Session.end_turn(edit self, edit round: Round, taken: Size) {
+  round.count_requests(taken)
+  @turns.note(round.number, taken, has_one_left: @input.has_just_one())
+  if taken > 0 { @pace.note_turn() }
+  if @has_request() and @attached_as() is some(id) {
+    round.note_waiting_subscriber(id.topic)
+    @pace.note_requests_left()
+  }
+}
+
+// ## Braking its topic
+
+// The event loop calls these two as it flushes. src/pace.stet says what they mean.
 pub fn Session.note_written(edit self, unsent: Size, is_socket_empty: fn() -> Bool) {
   @pace.note_written(unsent, is_socket_empty)
 }
@@ -277,8 +282,6 @@ pub fn Session.begin_round(edit self) -> (Name, Brake)? {
   @pace.begin_round()
   ((try @attached_as()).topic, try @pace.brake)
 }
-
-pub fn Session.is_braking(self) -> Bool { @pace.brake is not none }
 
 // ## Delivery
 
