@@ -105,8 +105,17 @@ pub fn Round.note_waiting_subscriber(edit self, topic_name: Name) {
   if @requests >= crowded_at { @throttle.slow(topic_name, @number) }
 }
 
-// Takes a command in, or returns false if it has to wait for a later round.
-pub fn Round.admit(edit self, command: Command, sender: Sender) -> Bool {
+// Takes a call in, or returns false if it has to wait for a later round.
+pub fn Round.admit(edit self, call: Call, sender: Sender) -> Bool {
+  match call {
+    :execute(command) => @admit_command(command, sender)
+    :look_up(:status(_)) => @admit_status()
+    :look_up(:publishers) => @admit_listing()
+    :look_up(:read(_, _) | :margin(_)) => true
+  }
+}
+
+fn Round.admit_command(edit self, command: Command, sender: Sender) -> Bool {
   claim if result and command is :publish(topic_name, _) | :send(_, _, topic_name, _) {
     @has_published_to(topic_name)
   }
@@ -146,13 +155,13 @@ fn Round.admit_message(
   true
 }
 
-pub fn Round.admit_status(edit self) -> Bool {
+fn Round.admit_status(edit self) -> Bool {
   if @statuses >= max_statuses { return false }
   @statuses += 1
   true
 }
 
-pub fn Round.admit_listing(edit self) -> Bool {
+fn Round.admit_listing(edit self) -> Bool {
   if @listings >= max_listings { return false }
   @listings += 1
   true

@@ -146,22 +146,7 @@ pub fn Session.take_calls(edit self, edit round: Round, policy: Policy) -> List<
     invariant notes_publishes(round, calls) and extends(old round, round)
     invariant notes_detaches(round, calls) and avoids_detached(old round, calls)
 
-    if not @has_request() { break }
-
-    // Its connection may have ended by the time that its request ran. The broker would refuse a
-    // message then, but not an acknowledgment.
-    if @publisher is some(own) and round.may_dismiss(own.name) { break }
-
-    plan = @plan_next(policy)
-
-    // Replies go out in order, so the session's own have to wait for the calls before them.
-    if plan is not :call(_) and not calls.is_empty() { break }
-
-    sender = Sender { is_single: @input.has_just_one(), room: @pace.brake?.room }
-    if plan is :call(:execute(command)) and not round.admit(command, sender) { break }
-    if plan is :call(:look_up(:status(_))) and not round.admit_status() { break }
-    if plan is :call(:look_up(:publishers)) and not round.admit_listing() { break }
-
+    plan = @admit_next(edit round, policy, follows_call: not calls.is_empty()) else break
     match take plan {
       :call(call) => calls.push(call)
       :reply(line) => @say(line)
@@ -174,13 +159,32 @@ pub fn Session.take_calls(edit self, edit round: Round, policy: Policy) -> List<
 
     @input.advance()
     taken += 1
-
-    // What later requests mean depends on whether it gets a name, and a query's reply may be long.
-    if calls.last() is some(:execute(:attach(_, _, _) | :register(_, _)) | :look_up(_)) { break }
+    if calls.last() is some(call) and ends_turn(call) { break }
   }
 
   @end_turn(edit round, taken)
   calls
+}
+
+// The plan for its next request, or none if it has no more for this round.
+fn Session.admit_next(self, edit round: Round, policy: Policy, follows_call: Bool) -> Plan? {
+  if not @has_request() { return none }
+
+  // Its connection may have ended by the time that its request ran. The broker would refuse a
+  // message then, but not an acknowledgment.
+  if @publisher is some(own) and round.may_dismiss(own.name) { return none }
+
+  plan = @plan_next(policy)
+  sender = Sender { is_single: @input.has_just_one(), room: @pace.brake?.room }
+
+  // Replies go out in order, so the session's own have to wait for the calls before them.
+  is_admitted = if plan is :call(call) { round.admit(call, sender) } else { not follows_call }
+  if is_admitted { plan } else { none }
+}
+
+// What later requests mean depends on whether it gets a name, and a query's reply may be long.
+fn ends_turn(call: Call) -> Bool {
+  call is :execute(:attach(_, _, _) | :register(_, _)) | :look_up(_)
 }
 
 fn Session.plan_next(self, policy: Policy) -> Plan {
