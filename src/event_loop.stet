@@ -5,7 +5,8 @@ import conns { Conns }
 import net
 import tasks
 import server/state_machine
-import ./broker { Call, Engine, Entry, Query, SubscriberId }
+import ./broker { Call, Engine, Entry, Query, Reply }
+import ./dismissal { Role }
 import ./name { Name }
 import ./pace { Brake }
 import ./protocol { Farewell }
@@ -292,51 +293,36 @@ fn Server.deliver_messages(edit self) {
 // Makes the calls, and passes each reply to the session at the same place in `askers`.
 fn Server.call_broker(edit self, askers: [SessionId], take calls: List<Call>) {
   if calls.is_empty() { return }
-  drops = calls.map(call => if call is :execute(:drop(subscriber)) { subscriber } else { none })
-  dismissals = calls.map(call => dismissed_by(call))
+  at_risk = calls.map(call => dismissal.role_at_risk(call))
   var limited = List<state_machine.Call<Entry, Query>>()
   for call in take calls {
     limited.push(broker.with_limits(call, @policy.max_topics, @policy.max_removed))
   }
 
   for index, reply in state_machine.call_all(Engine, limited) {
-    // The newer connection wins, since a client often reconnects before its old one is seen to die.
-    if reply is :answered(:attached(subscriber, _, _)) { @detach(subscriber, :replaced) }
-    if reply is :answered(:registered(publisher, _, _)) { @dismiss(publisher, :replaced) }
-    if reply is :answered(:dropped(subscriber)) { @detach(subscriber, :dropped) }
+    @pass_on(reply, askers[index], at_risk[index])
+  }
+}
 
-    // If a drop may have been saved, its connection mustn't carry on as a new subscriber. Nor can a
-    // publisher's, if its permit may have ended.
-    if reply is :failed(failure) and not broker.is_out_of_room(failure) {
-      if drops[index] is some(subscriber) { @detach(subscriber, :unavailable) }
-      if dismissals[index] is some(publisher) { @dismiss(publisher, :unavailable) }
+fn Server.pass_on(edit self, reply: Reply, asker: SessionId, at_risk: Role?) {
+  match dismissal.caused_by(reply, at_risk) {
+    none => @sessions[asker].reply(reply)
+    some(ending) if ending.follows_reply => {
+      @sessions[asker].reply(reply)
+      @dismiss(ending.role, ending.reason)
     }
-
-    @sessions[askers[index]].reply(reply)
-
-    // This follows the reply, since an operator may forget its own name.
-    if reply is :answered(:forgotten(publisher)) { @dismiss(publisher, :dropped) }
+    some(ending) => {
+      @dismiss(ending.role, ending.reason)
+      @sessions[asker].reply(reply)
+    }
   }
 }
 
-fn Server.detach(edit self, subscriber: SubscriberId, reason: Farewell) {
-  claim every _, client in @sessions { client.attached_as() != subscriber }
+fn Server.dismiss(edit self, role: Role, reason: Farewell) {
+  claim every _, client in @sessions { not client.has_role(role) }
 
   for _, edit session in @sessions {
-    if session.attached_as() == subscriber { session.say_goodbye(reason) }
-  }
-}
-
-// The publisher whose connection is ended if the call succeeds.
-fn dismissed_by(call: Call) -> Name? {
-  if call is :execute(:register(publisher, _) | :forget(publisher)) { publisher } else { none }
-}
-
-fn Server.dismiss(edit self, publisher: Name, reason: Farewell) {
-  claim every _, client in @sessions { not client.is_named(publisher) }
-
-  for _, edit session in @sessions {
-    if session.is_named(publisher) { session.say_goodbye(reason) }
+    if session.has_role(role) { session.say_goodbye(reason) }
   }
 }
 

@@ -5,6 +5,7 @@ import net
 import server/auth_throttle
 import server/config
 import ./broker { Broker, Call, Command, Query, Reply, Status, SubscriberId, TopicLimit }
+import ./dismissal { Role }
 import ./lines { Lines }
 import ./name { Name }
 import ./outbox { Outbox }
@@ -228,6 +229,13 @@ fn Session.plan_next(self, policy: Policy) -> Plan {
 
 pub fn Session.is_named(self, publisher: Name) -> Bool {
   not @has_said_goodbye and @publisher is some(own) and own.name == publisher
+}
+
+pub fn Session.has_role(self, role: Role) -> Bool {
+  match role {
+    :subscriber(id) => @attached_as() == id
+    :publisher(publisher) => @is_named(publisher)
+  }
 }
 
 fn Session.as_operator(self, take call: Call) -> Plan {
