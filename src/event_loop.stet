@@ -202,14 +202,7 @@ fn Server.reset(edit self, id: SessionId) {
 
 // The topics that have to wait in this round for a subscriber that the broker is behind with.
 fn Server.find_brakes(edit self) -> List<(Name, Brake)> {
-  var askers = List<SessionId>(), calls = List<Call>()
-  for id, session in @sessions {
-    query = session.next_margin_query() else continue
-    askers.push(id)
-    calls.push(:look_up(query))
-  }
-
-  @call_broker(askers, calls)
+  @look_up_for_each(client => client.next_margin_query())
   var brakes = List<(Name, Brake)>()
   for _, edit session in @sessions { brakes.push(session.begin_round() else continue) }
 
@@ -280,9 +273,14 @@ fn Server.deliver_messages(edit self) {
       }
   }
 
+  @look_up_for_each(client => client.next_read())
+}
+
+// Makes the query of each session that has one, and passes it the reply.
+fn Server.look_up_for_each(edit self, query_of: fn(Session) -> Query?) {
   var askers = List<SessionId>(), calls = List<Call>()
   for id, session in @sessions {
-    query = session.next_read() else continue
+    query = query_of(session) else continue
     askers.push(id)
     calls.push(:look_up(query))
   }
