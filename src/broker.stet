@@ -5,8 +5,9 @@ import error
 import server/state_machine
 import ./catalog { Catalog }
 import ./name { Name }
+import ./refusal { Refusal }
 import ./roster { Permit, Publisher, Roster, Serial, serial_of }
-import ./topic { Batch, Cap, Margin, Message, Number, Refusal, Skip, Subscriber, Topic }
+import ./topic { Batch, Cap, Margin, Message, Number, Skip, Subscriber, Topic }
 
 pub type Broker { pub readonly topics: Catalog = Catalog(), pub readonly roster: Roster = Roster() }
 

@@ -228,8 +228,8 @@ fn take_step(
       answer = broker.execute(
         :send(permit, serial, subject.name, message.bytes),
         limit,
-      ) catch refusal {
-        expect ledger.send(person, serial, is_refused) == refusal.name
+      ) catch reason {
+        expect ledger.send(person, serial, is_refused) == reason.name
         return
       }
 
@@ -242,8 +242,8 @@ fn take_step(
       expect broker.execute(:forget(person.name), limit) fails :unknown_publisher
     }
     :remove(max_removed) => {
-      answer = broker.execute(:remove(subject.name), limit, max_removed) catch refusal {
-        expect expected.remove(is_at_limit) == refusal.name
+      answer = broker.execute(:remove(subject.name), limit, max_removed) catch reason {
+        expect expected.remove(is_at_limit) == reason.name
         return
       }
 

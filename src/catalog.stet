@@ -1,7 +1,8 @@
 // Every name that a topic has had. A removed topic leaves its last number behind, so that no number
 // stands for a second message if the name is used again.
 import ./name { Name }
-import ./topic { Number, Refusal, Topic }
+import ./refusal { Refusal }
+import ./topic { Number, Topic }
 
 // A removal changes its listing in place, and frees the box. If it added to a Map instead, that
 // could double while memory is full, and the engine would then undo the removal.
@@ -38,6 +39,8 @@ pub fn Catalog.last(self, topic_name: Name) -> Number {
 
 // A topic begins when it's first used, and again when it's used after a removal.
 pub fn Catalog.open(edit self, topic_name: Name) -> edit Topic {
+  // A name that's new is like one that was removed before its first message: it has no place yet,
+  // and its next number is 1. Entering it as that lets both begin in one way, with one lookup.
   edit listing = @listings.get_or_insert(topic_name, :removed(0))
   if listing is :removed(last) {
     listing = :open(Box.of(Topic(last)))

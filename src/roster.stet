@@ -1,7 +1,7 @@
 // The publishers that have names, and the last serial that was published for each.
 import bytes { Bytes }
 import ./name { Name }
-import ./topic { Refusal }
+import ./refusal { Refusal }
 
 const max_publishers = 10_000
 

@@ -2,6 +2,7 @@
 import bytes { Bytes }
 import ./backlog { Backlog }
 import ./name { Name }
+import ./refusal { Refusal }
 
 // A change to a topic may visit all of its subscribers.
 const max_subscribers = 10_000
@@ -13,20 +14,6 @@ pub const max_batch_bytes = 128 << 10
 // A message's number, or 0 for the place before the first message.
 pub type Number = Int where it >= 0
 pub type Message = List<u8>
-
-pub type Refusal =
-  | unknown_subscriber
-  | past_the_end
-  | too_many_subscribers
-  | too_many_topics
-  | full
-  | too_many_publishers
-  | unknown_publisher
-  | duplicate
-  | out_of_order
-  | unknown_topic
-  | in_use
-  | too_many_removed
 
 // How many messages a subscriber may be behind.
 pub type Cap = Int where it >= 0
