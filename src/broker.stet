@@ -3,7 +3,7 @@
 import bytes { Bytes }
 import error
 import server/state_machine
-import ./catalog { Catalog }
+import ./catalog { Catalog, Limit, Limits, no_limit }
 import ./name { Name }
 import ./refusal { Refusal }
 import ./roster { Permit, Publisher, Roster, Serial, serial_of }
@@ -28,24 +28,25 @@ pub type Command =
 
 pub Command is Bytes
 
-// How many topics there may be before only an operator can begin another, or how many removed ones
-// before no other can be removed.
-pub type TopicLimit = Int where it >= 0
-
-pub const no_topic_limit = Int.max_value()
-
 // What the log holds. A command is saved with the limits that it ran under, so that it has the same
-// outcome when it's run again, whatever options the broker has restarted with.
-pub data Entry {
-  command: Command,
-  max_topics: TopicLimit,
-  max_removed: TopicLimit = no_topic_limit,
-}
+// outcome when it's run again, whatever options the broker has restarted with. They're two fields
+// here, and not a `Limits`, since that's how existing logs have them.
+pub data Entry { command: Command, max_topics: Limit, max_removed: Limit = no_limit }
 
 pub Entry is Bytes {
   is_saved = true
   version = 2
-  fn upgrade(take old: Command) -> Entry { Entry { command: old, max_topics: no_topic_limit } }
+  fn upgrade(take old: Command) -> Entry { Entry { command: old, max_topics: no_limit } }
+}
+
+fn Entry.new(take command: Command, limits: Limits) -> Entry {
+  claim result.limits() == limits
+
+  Entry { command, max_topics: limits.max_topics, max_removed: limits.max_removed }
+}
+
+fn Entry.limits(self) -> Limits {
+  Limits { max_topics: @max_topics, max_removed: @max_removed }
 }
 
 pub type Answer =
@@ -80,16 +81,17 @@ pub type Reply = state_machine.Reply<Answer, Refusal, QueryResult>
 // A command that failed for lack of room had no effect. After any other failure it may be saved.
 pub fn is_out_of_room(failure: error.Error) -> Bool { failure.status == 507 }
 
-// The call as the engine takes it.
-pub fn with_limits(
-  take call: Call,
-  max_topics: TopicLimit,
-  max_removed: TopicLimit,
-) -> state_machine.Call<Entry, Query> {
-  match take call {
-    :execute(command) => :execute(Entry { command, max_topics, max_removed })
-    :look_up(query) => :look_up(query)
+// Makes the calls in order, with one wait for the disk, and returns a reply for each.
+pub fn call_all(take calls: List<Call>, limits: Limits) -> List<Reply> {
+  var limited = List<state_machine.Call<Entry, Query>>()
+  for call in take calls {
+    limited.push(match take call {
+      :execute(command) => :execute(Entry(command, limits))
+      :look_up(query) => :look_up(query)
+    })
   }
+
+  state_machine.call_all(Engine, limited)
 }
 
 pub fn Broker.new() -> Broker { Broker {} }
@@ -105,19 +107,17 @@ pub fn may_grow(entry: Entry) -> Bool {
 }
 
 pub fn Broker.execute_entry(edit self, entry: Entry) -> Answer fails Refusal {
-  claim before Broker.execute(_, command, max_topics, max_removed) {
-    command == entry.command and max_topics == entry.max_topics and max_removed == entry.max_removed
+  claim before Broker.execute(_, command, limits) {
+    command == entry.command
+      and limits.max_topics == entry.max_topics
+      and limits.max_removed == entry.max_removed
   }
 
-  @execute(entry.command, entry.max_topics, entry.max_removed)
+  @execute(entry.command, entry.limits())
 }
 
-pub fn Broker.execute(
-  edit self,
-  command: Command,
-  max_topics: TopicLimit = no_topic_limit,
-  max_removed: TopicLimit = no_topic_limit,
-) -> Answer fails Refusal {
+pub fn Broker.execute(edit self, command: Command, limits: Limits = Limits {}) -> Answer
+    fails Refusal {
   // A command reaches only the topic that it names.
   claim every other: Name {
     topic_named_by(command) == other
@@ -133,10 +133,11 @@ pub fn Broker.execute(
   spec is_new_topic = lacks_topic_for(old self, command)
   spec is_over_limit = command is :publish(_, _) | :send(_, _, _, _) | :attach(_, _, _)
     and is_new_topic
-    and old @topics.size >= max_topics
+    and old @topics.size >= limits.max_topics
   spec is_permitted = is_allowed(before, command)
     and roster_allows(old @roster, command)
-    and not (command is :remove(_) and (is_new_topic or removed_names(old self) >= max_removed))
+    and not (command is :remove(_)
+      and (is_new_topic or removed_names(old self) >= limits.max_removed))
   claim keeps_the_rules(before, topic_for(self, command), command)
   claim succeeds == (is_permitted and not is_over_limit)
   claim if fails {
@@ -184,7 +185,7 @@ pub fn Broker.execute(
       fails Refusal.unknown_topic
     } else if before.subscribers.size > 0 {
       fails Refusal.in_use
-    } else if removed_names(old self) >= max_removed {
+    } else if removed_names(old self) >= limits.max_removed {
       fails Refusal.too_many_removed
     } else {
       succeeds and lacks_topic_for(self, command) and @topics.size == old @topics.size - 1
@@ -198,33 +199,32 @@ pub fn Broker.execute(
   }
 
   // Only an operator's command takes the number of topics past the limit.
-  claim command is :set_cap(_, _) or @topics.size <= max(old @topics.size, max_topics)
+  claim command is :set_cap(_, _) or @topics.size <= max(old @topics.size, limits.max_topics)
 
   // No command takes the number of removed names past its limit, so they can't fill the memory.
-  claim removed_names(self) <= max(removed_names(old self), max_removed)
+  claim removed_names(self) <= max(removed_names(old self), limits.max_removed)
 
   // The limit never stops a topic that exists.
   claim if not is_new_topic { succeeds == is_permitted }
 
   // Any command that can run while memory is short adds no topic, message, subscriber or publisher.
-  claim if not may_grow(Entry { command, max_topics, max_removed })
-      and not has_found_room(command) {
+  claim if not may_grow(Entry(command, limits)) and not has_found_room(command) {
     lacks_topic_for(self, command) == (is_new_topic or (command is :remove(_) and succeeds))
       and adds_nothing(before, topic_for(self, command))
       and @roster.permits.size <= old @roster.permits.size
   }
 
   match command {
-    :publish(topic, message) => :published(@publish(topic, message, max_topics))
+    :publish(topic, message) => :published(@publish(topic, message, limits))
     :send(permit, serial, topic, message) => {
       @roster.check_next(permit, serial)
-      number = @publish(topic, message, max_topics)
+      number = @publish(topic, message, limits)
       @roster.count_message(permit)
       :published(number)
     }
     :attach(id, cap_if_new, has_room_if_new) => {
       if not has_room_if_new and not @has_subscriber(id) { fail Refusal.full }
-      if not @may_open(id.topic, max_topics) { fail Refusal.too_many_topics }
+      if not @topics.may_open(id.topic, limits) { fail Refusal.too_many_topics }
       edit topic = @topics.open(id.topic)
       cursor = topic.attach(id.name, cap_if_new)
       :attached(id, cursor, topic.skip_after(cursor))
@@ -248,15 +248,15 @@ pub fn Broker.execute(
       :forgotten(publisher)
     }
     :remove(topic) => {
-      @topics.remove(topic, max_removed)
+      @topics.remove(topic, limits)
       :removed
     }
   }
 }
 
-fn Broker.publish(edit self, topic: Name, take message: Message, max_topics: TopicLimit) -> Number
+fn Broker.publish(edit self, topic: Name, take message: Message, limits: Limits) -> Number
     fails Refusal {
-  if not @may_open(topic, max_topics) { fail Refusal.too_many_topics }
+  if not @topics.may_open(topic, limits) { fail Refusal.too_many_topics }
   @topics.open(topic).publish(message)
 }
 
@@ -306,10 +306,6 @@ fn Broker.has_subscriber(self, id: SubscriberId) -> Bool {
 
 fn Broker.topic_of(self, id: SubscriberId) -> edit Topic fails Refusal {
   @topics.get(id.topic) else fail Refusal.unknown_subscriber
-}
-
-fn Broker.may_open(self, topic: Name, max_topics: TopicLimit) -> Bool {
-  @topics.size < max_topics or @topics.has(topic)
 }
 
 // ## What the claims say

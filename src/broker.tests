@@ -36,21 +36,20 @@ test "a removed topic frees its place and keeps its last number, in a snapshot t
   expect broker.execute(:remove("t")) == :removed
   if each(true, false) { broker = broker.reloaded() }
   expect broker.execute(:remove("t")) fails :unknown_topic
-  expect broker.execute(:publish("t", []), max_topics: 2) fails :too_many_topics
-  expect broker.execute(:publish("t", []), max_topics: 3) == :published(3)
-  expect broker.execute(:publish("new", []), max_topics: 3) fails :too_many_topics
+  expect broker.execute(:publish("t", []), Limits { max_topics: 2 }) fails :too_many_topics
+  expect broker.execute(:publish("t", []), Limits { max_topics: 3 }) == :published(3)
+  expect broker.execute(:publish("new", []), Limits { max_topics: 3 }) fails :too_many_topics
 }
 
 test "a command that was saved before there was a limit on topics runs with none" {
   command: Command = :publish("t", "x".bytes)
-  expect bytes.try_decode<Entry>(bytes.encode(command))
-    == Entry { command, max_topics: no_topic_limit }
+  expect bytes.try_decode<Entry>(bytes.encode(command)) == Entry { command, max_topics: no_limit }
 }
 
 test "so does a removal that was saved before there was a limit on those" {
   saved: List<u8> = [131, 0, 0, 232, 100, 235, 217, 2, 5, 193, 111, 206, 65, 116]
   expect bytes.try_decode<Entry>(saved)
-    == Entry { command: :remove("t"), max_topics: 5, max_removed: no_topic_limit }
+    == Entry { command: :remove("t"), max_topics: 5, max_removed: no_limit }
 }
 
 test "past 10,000 publishers only a known one registers, and full memory is reported first" {
@@ -155,22 +154,23 @@ fn take_step(
   edit ledger: Ledger,
   subject: Subject,
   step: Step,
-  limit: Small,
+  max_topics: Small,
 ) {
-  is_refused = is_one_too_many(models, subject, limit)
+  limits = Limits { max_topics }
+  is_refused = is_one_too_many(models, subject, max_topics)
   is_at_limit = step is :remove(max_removed) and has_most_removed(models, max_removed)
   edit expected = models[Int(subject)]
   match step {
     :publish(_) if is_refused => {
-      expect broker.execute(:publish(subject.name, []), limit) fails :too_many_topics
+      expect broker.execute(:publish(subject.name, []), limits) fails :too_many_topics
     }
     :attach(person, true) if is_refused => {
       command: Command = :attach(id_in(subject, person), default_cap, true)
-      expect broker.execute(command, limit) fails :too_many_topics
+      expect broker.execute(command, limits) fails :too_many_topics
     }
     :publish(count) => for _ in 0..count {
       number = expected.publish()
-      expect broker.execute(:publish(subject.name, message_text(subject, number).bytes), limit)
+      expect broker.execute(:publish(subject.name, message_text(subject, number).bytes), limits)
         == :published(number)
     }
     :attach(person, has_room) => {
@@ -178,56 +178,57 @@ fn take_step(
       if has_room or expected.members.has(person) {
         cursor = expected.attach(person)
         skip = expected.gap_after(cursor).map(((first, last)) => Skip { first, last })
-        expect broker.execute(command, limit) == :attached(id_in(subject, person), cursor, skip)
+        expect broker.execute(command, limits) == :attached(id_in(subject, person), cursor, skip)
       } else {
-        expect broker.execute(command, limit) fails :full
+        expect broker.execute(command, limits) fails :full
       }
     }
     :acknowledge(person, behind) => {
       number = max(expected.last - behind, 0)
       command: Command = :acknowledge(id_in(subject, person), number)
       if expected.members.has(person) {
-        expect broker.execute(command, limit) == :acknowledged(expected.acknowledge(person, number))
+        expect broker.execute(command, limits)
+          == :acknowledged(expected.acknowledge(person, number))
       } else {
-        expect broker.execute(command, limit) fails :unknown_subscriber
+        expect broker.execute(command, limits) fails :unknown_subscriber
       }
     }
     :acknowledge_too_far(person) => if expected.members.has(person) {
       expect broker.execute(
         :acknowledge(id_in(subject, person), expected.last + 1),
-        limit,
+        limits,
       ) fails :past_the_end
     }
     :set_cap(person, cap) => {
-      expect broker.execute(:set_cap(id_in(subject, person), cap), limit)
+      expect broker.execute(:set_cap(id_in(subject, person), cap), limits)
         == :capped(expected.set_cap(person, cap))
     }
     :change_cap(person, cap) => {
       command: Command = :change_cap(id_in(subject, person), cap)
       if expected.members.has(person) {
-        expect broker.execute(command, limit) == :capped(expected.set_cap(person, cap))
+        expect broker.execute(command, limits) == :capped(expected.set_cap(person, cap))
       } else {
-        expect broker.execute(command, limit) fails :full
+        expect broker.execute(command, limits) fails :full
       }
     }
     :drop(person) => if expected.drop(person) {
-      expect broker.execute(:drop(id_in(subject, person)), limit)
+      expect broker.execute(:drop(id_in(subject, person)), limits)
         == :dropped(id_in(subject, person))
     } else {
-      expect broker.execute(:drop(id_in(subject, person)), limit) fails :unknown_subscriber
+      expect broker.execute(:drop(id_in(subject, person)), limits) fails :unknown_subscriber
     }
     :register(person, has_room) => if has_room or ledger.published.has(person) {
-      expect broker.execute(:register(person.name, has_room), limit) is :registered(_, _, last)
+      expect broker.execute(:register(person.name, has_room), limits) is :registered(_, _, last)
         and last == ledger.register(person)
     } else {
-      expect broker.execute(:register(person.name, has_room), limit) fails :full
+      expect broker.execute(:register(person.name, has_room), limits) fails :full
     }
     :send(person, choice) => if broker.roster.permits.get(person.name) is some(permit) {
       serial = ledger.pick_serial(person, choice)
       message = message_text(subject, expected.last + 1)
       answer = broker.execute(
         :send(permit, serial, subject.name, message.bytes),
-        limit,
+        limits,
       ) catch reason {
         expect ledger.send(person, serial, is_refused) == reason.name
         return
@@ -237,12 +238,13 @@ fn take_step(
       expect answer == :published(expected.publish())
     }
     :forget(person) => if ledger.forget(person) {
-      expect broker.execute(:forget(person.name), limit) == :forgotten(person.name)
+      expect broker.execute(:forget(person.name), limits) == :forgotten(person.name)
     } else {
-      expect broker.execute(:forget(person.name), limit) fails :unknown_publisher
+      expect broker.execute(:forget(person.name), limits) fails :unknown_publisher
     }
     :remove(max_removed) => {
-      answer = broker.execute(:remove(subject.name), limit, max_removed) catch reason {
+      both_limits = Limits { max_topics, max_removed }
+      answer = broker.execute(:remove(subject.name), both_limits) catch reason {
         expect expected.remove(is_at_limit) == reason.name
         return
       }

@@ -4,6 +4,15 @@ import ./name { Name }
 import ./refusal { Refusal }
 import ./topic { Number, Topic }
 
+pub type Limit = Int where it >= 0
+
+pub const no_limit = Int.max_value()
+
+pub data Limits {
+  max_topics: Limit = no_limit,   // From this many topics on, only an operator can begin another.
+  max_removed: Limit = no_limit,  // From this many removed names on, no topic can be removed.
+}
+
 // A removal changes its listing in place, and frees the box. If it added to a Map instead, that
 // could double while memory is full, and the engine would then undo the removal.
 pub type Listing = open(Box<Topic>) | removed(last: Number)
@@ -37,6 +46,10 @@ pub fn Catalog.last(self, topic_name: Name) -> Number {
   }
 }
 
+pub fn Catalog.may_open(self, topic_name: Name, limits: Limits) -> Bool {
+  @size < limits.max_topics or @has(topic_name)
+}
+
 // A topic begins when it's first used, and again when it's used after a removal.
 pub fn Catalog.open(edit self, topic_name: Name) -> edit Topic {
   // A name that's new is like one that was removed before its first message: it has no place yet,
@@ -50,10 +63,10 @@ pub fn Catalog.open(edit self, topic_name: Name) -> edit Topic {
   if edit listing is :open(boxed) { boxed.value } else { panic("it has just been opened") }
 }
 
-pub fn Catalog.remove(edit self, topic_name: Name, max_removed: Int) fails Refusal {
+pub fn Catalog.remove(edit self, topic_name: Name, limits: Limits) fails Refusal {
   found = @get(topic_name) else fail Refusal.unknown_topic
   if not found.subscribers.is_empty() { fail Refusal.in_use }
-  if @removed_names() >= max_removed { fail Refusal.too_many_removed }
+  if @removed_names() >= limits.max_removed { fail Refusal.too_many_removed }
   @listings[topic_name] = :removed(found.last())
   @size -= 1
 }

@@ -27,7 +27,7 @@ pub fn attach_step(
   id: SubscriberId,
   cap: Cap,
   has_room: Bool,
-  max_topics: TopicLimit,
+  limits: Limits,
 ) {
   proved require not session.has_said_goodbye
 
@@ -43,7 +43,7 @@ pub fn attach_step(
       and is_in_step(session, state)
   }
 
-  session.reply(:answered(state.execute(:attach(id, cap, has_room), max_topics)))
+  session.reply(:answered(state.execute(:attach(id, cap, has_room), limits)))
 }
 
 // This is any client's command.
@@ -52,8 +52,7 @@ pub fn command_step(
   edit state: Broker,
   round: Round,
   command: Command,
-  max_topics: TopicLimit,
-  max_removed: TopicLimit,
+  limits: Limits,
 ) {
   proved require is_in_step_during(round, session, state)
   proved require if command is :publish(topic_name, _) | :send(_, _, topic_name, _) {
@@ -62,7 +61,7 @@ pub fn command_step(
 
   claim is_in_step_during(round, session, state)
 
-  _ = state.execute(command, max_topics, max_removed)
+  _ = state.execute(command, limits)
 }
 
 pub fn wake_step(edit session: Session, state: Broker, round: Round) {

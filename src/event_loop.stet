@@ -4,8 +4,7 @@
 import conns { Conns }
 import net
 import tasks
-import server/state_machine
-import ./broker { Call, Engine, Entry, Query, Reply }
+import ./broker { Call, Query, Reply }
 import ./dismissal { Role }
 import ./name { Name }
 import ./pace { Brake }
@@ -292,12 +291,7 @@ fn Server.look_up_for_each(edit self, query_of: fn(Session) -> Query?) {
 fn Server.call_broker(edit self, askers: [SessionId], take calls: List<Call>) {
   if calls.is_empty() { return }
   at_risk = calls.map(call => dismissal.role_at_risk(call))
-  var limited = List<state_machine.Call<Entry, Query>>()
-  for call in take calls {
-    limited.push(broker.with_limits(call, @policy.max_topics, @policy.max_removed))
-  }
-
-  for index, reply in state_machine.call_all(Engine, limited) {
+  for index, reply in broker.call_all(calls, @policy.limits) {
     @pass_on(reply, askers[index], at_risk[index])
   }
 }

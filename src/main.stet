@@ -11,7 +11,8 @@ import system
 import tasks
 import server/config
 import server/state_machine
-import ./broker { Broker, Engine, TopicLimit }
+import ./broker { Broker, Engine }
+import ./catalog { Limit, Limits }
 import ./event_loop
 import ./session { Policy }
 import ./topic { Cap }
@@ -22,8 +23,8 @@ data Options is cli.Cli {
   listen: net.Address,  // where clients connect
   data: cli.File,  // the folder that holds the topics and cursors
   default_cap: Cap,  // the lag cap that a new subscriber starts with, in messages
-  max_topics: TopicLimit = 100_000,  // from this many on, only an operator can begin a topic
-  max_removed: TopicLimit = 100_000,  // from this many removed names on, a removal is refused
+  max_topics: Limit = 100_000,  // from this many on, only an operator can begin a topic
+  max_removed: Limit = 100_000,  // from this many removed names on, a removal is refused
   max_connections: ConnectionLimit = 1_000,  // how many clients are served at once
 }
 
@@ -34,8 +35,7 @@ fn main() {
   options = cli.read<Options>("broker")
   policy = Policy {
     default_cap: options.default_cap,
-    max_topics: options.max_topics,
-    max_removed: options.max_removed,
+    limits: Limits { max_topics: options.max_topics, max_removed: options.max_removed },
     operators: read_operators(),
   }
 

@@ -4,7 +4,8 @@ part delivery
 import net
 import server/auth_throttle
 import server/config
-import ./broker { Broker, Call, Command, Query, Reply, Status, SubscriberId, TopicLimit }
+import ./broker { Broker, Call, Command, Query, Reply, Status, SubscriberId }
+import ./catalog { Limits }
 import ./dismissal { Role }
 import ./lines { Lines }
 import ./name { Name }
@@ -20,12 +21,7 @@ import ./topic { Batch, Cap, Message, Number, Skip, Topic }
 import ./turns { Rank, Turns }
 
 // What the operator chose at startup.
-pub data Policy {
-  default_cap: Cap,
-  max_topics: TopicLimit,
-  max_removed: TopicLimit,
-  operators: config.Tokens,
-}
+pub data Policy { default_cap: Cap, limits: Limits, operators: config.Tokens }
 
 type Subscription {
   id: SubscriberId,

@@ -7,6 +7,7 @@ import server/config
 import server/scenarios { close, wait, write_bytes }
 import server/state_machine
 import ./broker { Broker, Engine, Status }
+import ./catalog { Limits }
 import ./event_loop
 import ./scenes { send, token }
 import ./session { Policy }
@@ -102,8 +103,7 @@ fn Ledger.keeps_the_rules(self) -> Bool {
 fn main() {
   policy = Policy {
     default_cap: 0,
-    max_topics: 1,
-    max_removed: 0,
+    limits: Limits { max_topics: 1, max_removed: 0 },
     operators: config.tokens_from_env("OPERATORS"),
   }
 
