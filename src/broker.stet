@@ -120,101 +120,40 @@ pub fn Broker.execute_entry(edit self, entry: Entry) -> Answer fails Refusal {
 
 pub fn Broker.execute(edit self, command: Command, limits: Limits = Limits {}) -> Answer
     fails Refusal {
-  // A command reaches only the topic that it names.
-  claim every other: Name {
-    topic_named_by(command) == other
-      or identical(@topics.listings.get(other), (old @topics).listings.get(other))
-  }
-
-  // A topic is removed only by a command to remove it.
-  claim every topic_name: Name {
-    if (old @topics).has(topic_name) { @topics.has(topic_name) or command == :remove(topic_name) }
-  }
-
   spec before = topic_for(old self, command)
-  spec is_new_topic = lacks_topic_for(old self, command)
-  spec is_over_limit = command is :publish(_, _) | :send(_, _, _, _) | :attach(_, _, _)
-    and is_new_topic
-    and old @topics.size >= limits.max_topics
-  spec is_permitted = is_allowed(before, command)
-    and roster_allows(old @roster, command)
-    and not (command is :remove(_)
-      and (is_new_topic or removed_names(old self) >= limits.max_removed))
-  claim keeps_the_rules(before, topic_for(self, command), command)
-  claim succeeds == (is_permitted and not is_over_limit)
-  claim if fails {
-    identical(topic_for(self, command), before)
-      and @topics.size == old @topics.size
-      and identical(@roster, old @roster)
-  }
 
+  // ## The outcome
+  claim succeeds == is_allowed(old self, command, limits)
+  claim if fails { is_unchanged(old self, self, command) }
   claim if succeeds {
     was_carried_out(before, topic_for(self, command), command, result)
   }
 
   claim if succeeds { was_recorded(old @roster, @roster, command, result) }
-  claim @roster.permits.size <= max(old @roster.permits.size, 10_000)
-  claim roster.revives_no_permit(old @roster, @roster)
 
-  // A name is added or removed, or gets a new permit, only by a command about it.
-  claim every other: Name {
-    (command is :register(publisher, _) | :forget(publisher) and publisher == other)
-      or @roster.permits.get(other) == (old @roster).permits.get(other)
-  }
+  // ## Messages and subscribers
+  claim keeps_the_rules(before, topic_for(self, command), command)
+  claim leaves_other_topics_alone(old self, self, command)
 
-  // A serial moves just when a message of that publisher's is published, and then by one. So what a
-  // publisher is told is the count of its messages, with none lost or repeated.
-  claim every permit, was in (old @roster).holders {
-    spec is_its_own = command is :send(sender, _, _, _) and sender == permit
-    spec added = if is_its_own { last_of(topic_for(self, command)) - last_of(before) } else { 0 }
-    (command is :forget(forgotten) and forgotten == was.name)
-      or (serial_of(@roster, was.name) is some(now) and now == was.last + added)
-  }
-
-  // A wrong serial is reported ahead of the limit on topics.
-  claim if command is :send(permit, serial, _, _)
-      and (old @roster).holders.get(permit) is some(was) {
-    (if serial <= was.last { fails Refusal.duplicate })
-      and (if serial > was.last + 1 { fails Refusal.out_of_order })
-  }
-
-  // No command takes a topic from under a subscriber.
+  // ## Beginning and removing topics
+  claim removes_only_as_asked(old self, self, command)
   claim every _, _ in before.subscribers { not lacks_topic_for(self, command) }
+  claim if removal_refusal(old self, command, limits) is some(reason) { fails reason }
+  claim if succeeds { counts_its_place(old self, self, command) }
 
-  // A removal frees just one place, or says why it can't.
-  claim if command is :remove(_) {
-    if is_new_topic {
-      fails Refusal.unknown_topic
-    } else if before.subscribers.size > 0 {
-      fails Refusal.in_use
-    } else if removed_names(old self) >= limits.max_removed {
-      fails Refusal.too_many_removed
-    } else {
-      succeeds and lacks_topic_for(self, command) and @topics.size == old @topics.size - 1
-    }
-  }
-
-  // A topic takes a place as it begins, whether or not its name has been used before.
-  claim if succeeds and command is not :remove(_) {
-    not lacks_topic_for(self, command)
-      and @topics.size == old @topics.size + (if is_new_topic { 1 } else { 0 })
-  }
-
-  // Only an operator's command takes the number of topics past the limit.
+  // ## Limits
   claim command is :set_cap(_, _) or @topics.size <= max(old @topics.size, limits.max_topics)
-
-  // No command takes the number of removed names past its limit, so they can't fill the memory.
   claim removed_names(self) <= max(removed_names(old self), limits.max_removed)
-
-  // The limit never stops a topic that exists.
-  claim if not is_new_topic { succeeds == is_permitted }
-
-  // Any command that can run while memory is short adds no topic, message, subscriber or publisher.
-  claim if not may_grow(Entry(command, limits)) and not has_found_room(command) {
-    lacks_topic_for(self, command) == (is_new_topic or (command is :remove(_) and succeeds))
-      and adds_nothing(before, topic_for(self, command))
-      and @roster.permits.size <= old @roster.permits.size
+  claim @roster.permits.size <= max(old @roster.permits.size, 10_000)
+  claim if runs_when_memory_is_short(command, limits) {
+    needs_no_room(old self, self, command, succeeds)
   }
+
+  // ## Publishers
+  claim roster.revives_no_permit(old @roster, @roster)
+  claim leaves_other_publishers_alone(old @roster, @roster, command)
+  claim serials_count_messages(old self, self, command)
+  claim if serial_refusal(old @roster, command) is some(reason) { fails reason }
 
   match command {
     :publish(topic, message) => :published(@publish(topic, message, limits))
