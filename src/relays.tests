@@ -1,8 +1,7 @@
 // These tests run the real program with subscribers that make other requests during a flood.
-import net
 import tasks
 import server/scenarios { set_disk_fault, wait }
-import ./lines { Lines }
+import ./clients { Client }
 import ./scenes { send, token }
 
 with scenarios
@@ -18,35 +17,11 @@ fn with_broker(scene: fn()) {
   })
 }
 
-type Client { connection: net.Conn }
-
-fn Client.new() -> Client { Client { connection: net.connect("127.0.0.1", 8090) } }
-
-fn Client.write(self, requests: Str) { expect Net.write(@connection, requests) is :sent }
-
-// Waits for at least one line, and returns all that have arrived.
-fn Client.read(self, edit input: Lines) -> List<Text> {
-  while not input.is_ready() {
-    var bytes = List<u8>()
-    expect tasks.limit_waits(3m, () => Net.read(@connection, edit bytes, 64 << 10)) is :ok(_)
-    input.add(bytes)
-  }
-
-  var lines = List<Text>()
-  while input.is_ready() {
-    lines.push((input.peek() else panic("no line is that long")).utf8_lossy())
-    input.advance()
-  }
-
-  lines
-}
-
 fn subscribe(topic_name: Str, subscriber_name: Str) -> Client {
-  client = Client()
-  var input = Lines(100)
+  var client = Client()
   for request in ["AUTH {token}", "AS {subscriber_name}", "SUB {topic_name} {subscriber_name}"] {
     client.write("{request}\n")
-    expect client.read(edit input)[0].starts_with("OK")
+    expect client.read_lines()[0].starts_with("OK")
   }
 
   client
@@ -54,10 +29,10 @@ fn subscribe(topic_name: Str, subscriber_name: Str) -> Client {
 
 // Takes the messages up to `last`. For each, it sends its requests and then the acknowledgment,
 // without waiting for their replies.
-fn Client.follow(self, last: Int, requests_for: fn(Int, Str) -> Text) {
-  var input = Lines(1 << 20), received = 0, requests = ""
+fn Client.follow(edit self, last: Int, requests_for: fn(Int, Str) -> Text) {
+  var received = 0, requests = ""
   while received < last {
-    for line in @read(edit input) {
+    for line in @read_lines() {
       expect not line.starts_with("SKIP") and not line.starts_with("BYE")
       if not line.starts_with("MSG") { continue }
       received += 1
@@ -73,11 +48,9 @@ fn Client.follow(self, last: Int, requests_for: fn(Int, Str) -> Text) {
 // Each of the publishers sends that many messages without waiting.
 fn flood(topic_name: Str, publishers: Int, count: Int) {
   _ = tasks.map_index(publishers, _ => {
-    client = Client()
-    var input = Lines(100), confirmed = 0
-    client.write("PUB {topic_name} x\n".repeat(count))
+    var client = Client("PUB {topic_name} x\n".repeat(count)), confirmed = 0
     while confirmed < count {
-      for line in client.read(edit input) {
+      for line in client.read_lines() {
         expect line.starts_with("OK ")
         confirmed += 1
       }
@@ -98,7 +71,7 @@ fn expect_drained(topic_name: Str, subscriber_name: Str, last: Int) {
 
 test "a prompt subscriber that publishes to her topic during a flood gets every message" {
   with_broker(() => {
-    ann = subscribe("in", "ann")
+    var ann = subscribe("in", "ann")
     _ = tasks.all(
       () => ann.follow(20_001, (number, _) => if number == 6_000 { "PUB in y\n" } else { "" }),
       () => flood("in", 10, 2_000),
@@ -109,7 +82,7 @@ test "a prompt subscriber that publishes to her topic during a flood gets every 
 
 test "so does one that relays each message to another topic, and hers are all published" {
   with_broker(() => {
-    ann = subscribe("in", "ann")
+    var ann = subscribe("in", "ann")
     is_named = each(false, true)
     text = "y".repeat(300)
     _ = tasks.all(
@@ -157,7 +130,7 @@ test "whatever else a prompt subscriber sends, a flood doesn't cut her loose" (
 ) {
   set_time_limit(120s)
   with_broker(() => {
-    ann = subscribe("in", "ann")
+    var ann = subscribe("in", "ann")
     requests = extras.map(extra => extra.request()).join("")
 
     // The largest messages are sent less often, to keep the test quick.
@@ -176,8 +149,7 @@ test "nor does it while she's being sent a backlog of large messages" {
   with_broker(() => {
     expect send("olga", "CAP in ann {cap}\n") == "OK 0\n"
     for _ in 0..100 { _ = send("olga", "PUB in {"y".repeat(60_000)}\n") }
-    ann = Client()
-    ann.write("SUB in ann\n")
+    var ann = Client("SUB in ann\n")
     _ = tasks.all(() => ann.follow(5_100, (_, _) => ""), () => flood("in", 1, 5_000))
     expect_drained("in", "ann", 5_100)
   })
@@ -185,11 +157,12 @@ test "nor does it while she's being sent a backlog of large messages" {
 
 test "nor does a relay cut loose the next, whose own requests take longer" {
   with_broker(() => {
-    ann = subscribe("in", "ann")
-    bo = subscribe("between", "bo")
+    var relays = [subscribe("in", "ann"), subscribe("between", "bo")]
+    requests: List<Text> = ["PUB between x\n", "PUB out {"y".repeat(1_000)}\n"]
     _ = tasks.all(
-      () => ann.follow(8_000, (_, _) => "PUB between x\n"),
-      () => bo.follow(8_000, (_, _) => "PUB out {"y".repeat(1_000)}\n"),
+      () => tasks.each(edit relays, (index, relay) => {
+        relay.follow(8_000, (_, _) => requests[index])
+      }),
       () => flood("in", 1, 8_000),
     )
     expect_drained("in", "ann", 8_000)
@@ -203,18 +176,12 @@ type AnswerSize = Int where 2 <= it <= 1_000
 // Each answers the flood's messages on the other's topic, or both on their own.
 fn relay_in_a_ring(is_crossed: Bool, flooders: Flooders, answer_size: AnswerSize) {
   with_broker(() => {
-    (for_ann, for_bo) = if is_crossed { ("b", "a") } else { ("a", "b") }
-    ann = subscribe("a", "ann")
-    bo = subscribe("b", "bo")
-    answer = "y".repeat(answer_size)
+    var relays = [subscribe("a", "ann"), subscribe("b", "bo")]
+    targets = if is_crossed { ["b", "a"] } else { ["a", "b"] }
+    answers = targets.map(target => "PUB {target} {"y".repeat(answer_size)}\n")
     _ = tasks.all(
-      () => ann.follow(12_000, (_, text) => {
-        if text == "x" { "PUB {for_ann} {answer}\n" } else { "" }
-      }),
-      () => bo.follow(12_000, (_, text) => if text == "x" {
-        "PUB {for_bo} {answer}\n"
-      } else {
-        ""
+      () => tasks.each(edit relays, (index, relay) => {
+        relay.follow(12_000, (_, text) => if text == "x" { answers[index] } else { "" })
       }),
       () => flood("a", flooders, 6_000 / flooders),
       () => flood("b", flooders, 6_000 / flooders),

@@ -1,9 +1,7 @@
-// These tests run the real program with clients that read slowly or not at all. They use the
-// simulated network directly, since a scene's own connections read whenever they write.
-import net
+// These tests run the real program with clients that read slowly or not at all.
 import tasks
 import server/scenarios { close, set_disk_fault, wait, write_bytes }
-import ./lines { Lines }
+import ./clients { Client }
 import ./scenes { send, token }
 
 with scenarios
@@ -15,12 +13,11 @@ fn with_broker(scene: fn()) {
   scenes.with_broker(default_cap: 10_000, options: ["--max-connections", "{places}"], scene)
 }
 
-// Opens a connection and sends the requests, without reading anything.
-fn open(requests: Str) -> net.Conn {
-  connection = net.connect("127.0.0.1", 8090)
-  expect Net.write(connection, requests) is :sent
+// A new client, once the broker has had time to take its requests.
+fn settled_client(requests: Str) -> Client {
+  client = Client(requests)
   wait(100ms)
-  connection
+  client
 }
 
 fn publish(count: Int, size: Int) {
@@ -31,24 +28,14 @@ fn publish(count: Int, size: Int) {
 
 // It reads a bufferful, and works through all of that before it reads again. So it may go a long
 // time between reads, as a real client seems to, whose system reports them in large steps.
-type Worker { connection: net.Conn, input: Lines = Lines(1 << 20), done: Int = 0 }
+type Worker { client: Client, done: Int = 0 }
 
-fn Worker.new() -> Worker { Worker { connection: open("SUB t ann\n") } }
+fn Worker.new() -> Worker { Worker { client: settled_client("SUB t ann\n") } }
 
 // The next line that isn't a reply or a heartbeat, or none if the connection has ended.
 fn Worker.next_line(edit self) -> Text? {
   loop {
-    while not @input.is_ready() {
-      var bytes = List<u8>()
-      if tasks.limit_waits(5s, () => Net.read(@connection, edit bytes, 64 << 10)) is not :ok(_) {
-        return none
-      }
-
-      @input.add(bytes)
-    }
-
-    line = (@input.peek() else panic("no line is that long")).utf8_lossy()
-    @input.advance()
+    line = try @client.read_line(5s)
     if line != "PING" and not line.starts_with("OK ") { return line }
   }
 }
@@ -62,7 +49,7 @@ fn Worker.take_message(edit self) {
 fn Worker.work(edit self, pause: Duration) {
   @take_message()
   wait(pause)
-  expect Net.write(@connection, "ACK {@done}\n") is :sent
+  @client.write("ACK {@done}\n")
 }
 
 test "a subscriber that works slowly through a backlog stays attached" {
@@ -110,14 +97,14 @@ test "and so does one whose acknowledgments wait for over a minute behind her ot
     var ann = Worker()
     publish(15, 60_000)
     set_disk_fault(:slow(1s))
-    expect Net.write(ann.connection, "PUB other x\nAUTH {token}\n".repeat(100)) is :sent
+    ann.client.write("PUB other x\nAUTH {token}\n".repeat(100))
     ann.take_message()
     for _ in 0..12 {
-      expect Net.write(ann.connection, "ACK 1\n") is :sent
+      ann.client.write("ACK 1\n")
       wait(10s)
     }
 
-    expect Net.peek(ann.connection) is :has_input
+    expect Net.peek(ann.client.connection) is :has_input
   })
 }
 
@@ -127,9 +114,9 @@ test "one that neither reads nor acknowledges is reset after a minute" {
     publish(each(3, 15), 60_000)
     ann.work(each(0s, 45s))
     wait(55s)
-    expect Net.peek(ann.connection) is :has_input
+    expect Net.peek(ann.client.connection) is :has_input
     wait(20s)
-    expect Net.peek(ann.connection) is :broken
+    expect Net.peek(ann.client.connection) is :broken
   })
 }
 
@@ -141,7 +128,7 @@ test "acknowledgments take effect, however many short messages were read at once
     var ann = Worker()
     while ann.done < 70_000 { ann.take_message() }
     acknowledgments = List.filled_by(70_000, index => "ACK {index + 1}\n").join("")
-    _ = tasks.limit_waits(2s, () => Net.write(ann.connection, acknowledgments))
+    _ = tasks.limit_waits(2s, () => Net.write(ann.client.connection, acknowledgments))
     wait(1s)
     expect send("olga", "STATUS t\n") == "OK 100000 30000 1\nSUBSCRIBER ann 70000 100000 holding\n"
     while ann.done < 100_000 { ann.take_message() }
@@ -170,7 +157,7 @@ test "whatever the size of the messages and of a read, each acknowledgment takes
     while ann.done < read { ann.take_message() }
     relayed = if is_relay { "PUB out x\n" } else { "" }
     requests = List.filled_by(read, index => "{relayed}ACK {index + 1}\n").join("")
-    _ = tasks.limit_waits(2s, () => Net.write(ann.connection, requests))
+    _ = tasks.limit_waits(2s, () => Net.write(ann.client.connection, requests))
     wait(1s)
     expect send("olga", "STATUS t\n")
       == "OK {count} {count - read} 1\nSUBSCRIBER ann {read} {count} holding\n"
@@ -192,13 +179,13 @@ test "a subscriber that's cut loose while it works through its messages is told 
 
 type Ending = replaced | dropped | cut_loose | bad_request | finished_sending
 
-fn end(connection: net.Conn, ending: Ending) {
+fn end(client: Client, ending: Ending) {
   match ending {
     :replaced => _ = send("successor", "SUB t ann\n")
     :dropped => _ = send("olga", "AUTH {token}\nDROP t ann\n")
     :cut_loose => _ = send("olga", "AUTH {token}\nCAP t ann 0\nPUB t x\n")
-    :bad_request => expect Net.write(connection, "HELLO\n") is :sent
-    :finished_sending => Net.shutdown(connection)
+    :bad_request => client.write("HELLO\n")
+    :finished_sending => Net.shutdown(client.connection)
   }
 }
 
@@ -208,7 +195,7 @@ test "however a slow subscriber is ended, it gets whole messages in order, and t
     var ann = Worker()
     publish(each(3, 10, 90), 10_000)
     ending = each(Ending.replaced, Ending.dropped, Ending.cut_loose, Ending.bad_request)
-    end(ann.connection, ending)
+    end(ann.client, ending)
 
     pause = each(1s, 20s)
     var line = ann.next_line() else "the end"
@@ -216,7 +203,7 @@ test "however a slow subscriber is ended, it gets whole messages in order, and t
       ann.done += 1
       expect line == "MSG {ann.done} {"x".repeat(10_000)}"
       wait(pause)
-      expect Net.write(ann.connection, "ACK 0\n") is :sent
+      ann.client.write("ACK 0\n")
       line = ann.next_line() else "the end"
     }
 
@@ -231,41 +218,42 @@ test "however a slow subscriber is ended, it gets whole messages in order, and t
 
 test "an ended subscriber that never closes is closed once it has been silent for five minutes" {
   with_broker(() => {
-    ann = open("SUB t ann\n")
+    ann = settled_client("SUB t ann\n")
     end(ann, :replaced)
     wait(5m + 10s)
-    _ = Net.write(ann, "ACK 0\n")
+    _ = Net.write(ann.connection, "ACK 0\n")
     wait(1s)
-    expect Net.write(ann, "ACK 0\n") is :closed
+    expect Net.write(ann.connection, "ACK 0\n") is :closed
   })
 }
 
 // It too would take its name again, and if it had been forgotten, would send everything again.
 test "a publisher that's slow to read its replies gets them all, and then the reason" {
   with_broker(() => {
-    var shop = Worker { connection: open("AS shop\nSEND 1 t x\n") }
+    var shop = Worker { client: settled_client("AS shop\nSEND 1 t x\n") }
     (request, reason) = each(("AS shop", "replaced"), ("FORGET shop", "dropped"))
     _ = send("olga", "AUTH {token}\n{request}\n")
     for serial in 2..10 {
-      expect Net.write(shop.connection, "SEND {serial} t x\n") is :sent
+      shop.client.write("SEND {serial} t x\n")
       wait(1s)
     }
 
     var received = List<u8>()
-    expect tasks.limit_waits(5s, () => Net.read(shop.connection, edit received, 1 << 10)) is :ok(_)
+    expect tasks.limit_waits(5s, () => Net.read(shop.client.connection, edit received, 1 << 10))
+      is :ok(_)
     expect received == "OK 0\nOK 1\nBYE {reason}\n" and shop.next_line() is none
   })
 }
 
 test "any other client that goes on sending after its goodbye is soon reset" {
   with_broker(() => {
-    client = open("HELLO\n")
+    client = settled_client("HELLO\n")
     for _ in 0..4 {
-      _ = Net.write(client, "PUB t x\n")
+      _ = Net.write(client.connection, "PUB t x\n")
       wait(1s)
     }
 
-    expect Net.write(client, "PUB t x\n") is :closed
+    expect Net.write(client.connection, "PUB t x\n") is :closed
   })
 }
 
@@ -273,7 +261,7 @@ test "any other client that goes on sending after its goodbye is soon reset" {
 
 // Takes every place that's left with silent connections, and then makes a request on one more.
 fn expect_room_among_silent_connections() {
-  _silent = List.filled_by(places, _ => open(""))
+  _silent = List.filled_by(places, _ => settled_client(""))
   expect write_bytes("newcomer", "PUB other x\n", 5s).bytes() == "OK 1\n"
 }
 
@@ -301,10 +289,10 @@ test "whatever the limit, a silent connection gives up the last place after two 
       expect send("reader-{index}", "SUB t s{index}\n") == "OK 0\n"
     }
 
-    silent = open("")
+    silent = settled_client("")
     expect write_bytes("late", "PUB t x\n", 1800ms).bytes().is_empty()
     expect write_bytes("late", "", 300ms).bytes() == "OK 1\n"
-    expect Net.peek(silent) is :broken
+    expect Net.peek(silent.connection) is :broken
     for index in 1..limit {
       expect send("reader-{index}", "ACK 1\n") == "MSG 1 x\nOK 1\n"
     }
@@ -321,7 +309,7 @@ test "silent connections make room for a new client" {
 
 test "they do so while a replaced connection has yet to read its goodbye" {
   with_broker(() => {
-    _old = open("SUB t ann\n")
+    _old = settled_client("SUB t ann\n")
     publish(3, 60_000)
     _ = send("new", "SUB t ann\n")
     expect_room_among_silent_connections()
@@ -330,7 +318,7 @@ test "they do so while a replaced connection has yet to read its goodbye" {
 
 test "connections that have had their goodbye make room too, even if they stay open" {
   with_broker(() => {
-    _replaced = List.filled_by(places, _ => open("SUB t ann\n"))
+    _replaced = List.filled_by(places, _ => settled_client("SUB t ann\n"))
     expect write_bytes("newcomer", "PUB other x\n", 5s).bytes() == "OK 1\n"
   })
 }
@@ -338,7 +326,7 @@ test "connections that have had their goodbye make room too, even if they stay o
 // The backlogs reach into each buffer between the broker and the client, and past them all.
 test "there's room however another connection is ending, and whatever it has left unread" {
   with_broker(() => {
-    ann = open("SUB t ann\n")
+    ann = settled_client("SUB t ann\n")
     publish(each(1, 3, 6, 12), 60_000)
     end(ann, each(Ending.all))
     wait(each(0s, 10s))
@@ -352,20 +340,14 @@ test "there's room however another connection is ending, and whatever it has lef
 fn with_busy_broker(limit: Int, scene: fn()) {
   scenes.with_broker(options: ["--max-connections", "{limit}"], () => {
     set_disk_fault(:slow(300ms))
-    _flood = open("PUB flood x\nAUTH {token}\n".repeat(200))
+    _flood = settled_client("PUB flood x\nAUTH {token}\n".repeat(200))
     scene()
   })
 }
 
-fn connect(requests: Str) -> net.Conn {
-  connection = net.connect("127.0.0.1", 8090)
-  expect Net.write(connection, requests) is :sent
-  connection
-}
-
 test "a new client isn't kept out by a crowd that has just connected" {
   with_busy_broker(100, () => {
-    _crowd = List.filled_by(50, index => connect("SUB t s{index}\n"))
+    _crowd = List.filled_by(50, index => Client("SUB t s{index}\n"))
     expect write_bytes("newcomer", "PUB r x\n", 2s).bytes() == "OK 1\n"
   })
 }
@@ -385,11 +367,11 @@ test "whoever connects ahead of it, a client that has a place is answered in two
   ahead: [(Arrival, Arrivals); 3],
 ) {
   with_busy_broker(ahead.sum(((_, count)) => count) + 2, () => {
-    var crowd = List<net.Conn>()
+    var crowd = List<Client>()
     for (arrival, count) in ahead {
       for _ in 0..count {
-        connection = connect(arrival.requests)
-        if arrival is not :leaving { crowd.push(connection) }
+        client = Client(arrival.requests)
+        if arrival is not :leaving { crowd.push(client) }
       }
     }
 
@@ -400,7 +382,7 @@ test "whoever connects ahead of it, a client that has a place is answered in two
 // Each lot keeps the places for two seconds, and for what's left of a round.
 test "silent connections that wait for places make room a lot at a time" (places_left: Places) {
   with_busy_broker(places_left + 1, () => {
-    _silent = List.filled_by(3 * places_left, _ => connect(""))
+    _silent = List.filled_by(3 * places_left, _ => Client(""))
     expect write_bytes("newcomer", "PUB r x\n", 2300ms * 3 + 2s).bytes() == "OK 1\n"
   })
 }
