@@ -6,7 +6,7 @@ import ./model {
   Ledger, Model, Person, Small, Subject, default_cap, has_most_removed, is_one_too_many,
   message_text,
 }
-import ./scenes { send, settings, token, with_broker }
+import ./scenes { send, settings, sign_in, with_broker }
 
 with scenarios
 
@@ -58,7 +58,7 @@ fn World.new_connection(edit self) -> Text {
 
 fn World.sign_in(edit self) {
   @operator = @new_connection()
-  expect ask(@operator, "AUTH {token}\n") == "OK\n"
+  sign_in(@operator)
 }
 
 // The lines that a connection is owed, which it's then taken to have had.

@@ -4,7 +4,10 @@ import server/scenarios {
   checkpoint, close, count_files_containing, count_writes_containing, kill, power_loss, run_command,
   send_sigterm, set_disk_fault, start, wait, write_bytes,
 }
-import ./scenes { receive, send, settings, token, with_broker }
+import ./scenes {
+  connect, hold_up_a_round, mend_disk, receive, send, send_as_operator, settings, sign_in, token,
+  with_broker,
+}
 
 with scenarios
 
@@ -75,10 +78,9 @@ test "of connections that attach at once by one name, only one stays" {
 // waited longer, so it goes first.
 test "a replaced connection's last acknowledgment doesn't make its successor miss messages" {
   with_broker(() => {
-    _ = receive("new")  // This opens the connection.
+    connect("new")
     _ = send("old", "SUB t ann\nPUB t a\nPUB t b\nPUB t c\n")
-    set_disk_fault(:slow(1s))
-    _ = write_bytes("publisher", "PUB other x\n", 200ms)
+    hold_up_a_round()
     _ = write_bytes("old", "ACK 2\n", 0s)
     expect write_bytes("new", "SUB t ann\n", 10s).bytes() == "OK 0\nMSG 1 a\nMSG 2 b\nMSG 3 c\n"
     expect receive("old") == "BYE replaced\n"
@@ -87,10 +89,9 @@ test "a replaced connection's last acknowledgment doesn't make its successor mis
 
 test "a dropped connection can't acknowledge for a new subscriber of its name" {
   with_broker(() => {
-    _ = send("olga", "AUTH {token}\n")
+    sign_in("olga")
     _ = send("old", "SUB t ann\n")
-    set_disk_fault(:slow(1s))
-    _ = write_bytes("publisher", "PUB other x\n", 200ms)
+    hold_up_a_round()
     _ = write_bytes("old", "ACK 1\n", 0s)
     expect write_bytes("olga", "DROP t ann\nCAP t ann 9\nPUB t a\n", 10s).bytes()
       == "OK\nOK 0\nOK 1\n"
@@ -181,8 +182,8 @@ test "a subscriber keeps the cap that it began with when the default changes" {
     }
 
     expect send("publisher", "PUB t x\n".repeat(3)) == "OK 1\nOK 2\nOK 3\n"
-    expect send("olga", "AUTH {token}\nSTATUS t\n")
-      == "OK\nOK 3 3 2\nSUBSCRIBER ann 0 2 loose\nSUBSCRIBER bo 0 5 holding\n"
+    expect send_as_operator("olga", "STATUS t\n")
+      == "OK 3 3 2\nSUBSCRIBER ann 0 2 loose\nSUBSCRIBER bo 0 5 holding\n"
   })
 }
 
@@ -198,7 +199,7 @@ test "only an operator begins a topic past the limit, which may change at a rest
     expect receive("a") == "MSG 1 tea\n"
     expect send("a", "SUB job-1 ann\n") == "ERR attached\n"
 
-    expect send("olga", "AUTH {token}\nSTATUS job-1\nCAP job-1 ann 5\n") == "OK\nOK 0 0 0\nOK 0\n"
+    expect send_as_operator("olga", "STATUS job-1\nCAP job-1 ann 5\n") == "OK 0 0 0\nOK 0\n"
     expect send("b", "PUB job-1 b\nPUB job-2 a\n") == "OK 1\nERR too_many_topics\n"
 
     kill()
@@ -229,8 +230,7 @@ test "a full disk is reported ahead of the limit, and a topic that it refuses do
     for reply_afterward in ["OK 1\n", "OK 2\n"] {
       set_disk_fault(:full)
       expect write_bytes("client", request, 1m).bytes() == "ERR full\n"
-      set_disk_fault(:ok)
-      wait(10s)
+      mend_disk()
       expect send("client", "PUB t x\n") == reply_afterward
     }
   })
@@ -242,7 +242,7 @@ test "whatever fails, a restart with another limit keeps what was confirmed and 
       simulate(() => send("client", "PUB first x\nPUB second x\n")).lines().map(line => copy line)
     power_loss()
     start_with_max_topics(each(0, 2))
-    expect send("auditor", "AUTH {token}\n") == "OK\n"
+    sign_in("auditor")
     var begun = 0
     for index, topic_name in ["first", "second"] {
       fate: Fate = match replies.get(index) else "" {
@@ -330,7 +330,7 @@ test "nor does it cut loose any of a crowd that acknowledges each message" {
   with_broker(default_cap: 1_600, () => {
     names = List.filled_by(70, index => "reader-{index}")
     for name in names { _ = send(name, "SUB t {name}\n") }
-    for index in 0..100 { _ = receive("publisher-{index}") }  // This opens the connection.
+    for index in 0..100 { connect("publisher-{index}") }
     set_disk_fault(:slow(300ms))
     for index in 0..100 {
       _ = write_bytes("publisher-{index}", "PUB t x\n".repeat(50), 0s)
@@ -342,7 +342,7 @@ test "nor does it cut loose any of a crowd that acknowledges each message" {
 
 test "a backlog of several batches joins up with what's published meanwhile" {
   with_broker(() => {
-    _ = send("olga", "AUTH {token}\nCAP t ann 9000\n")
+    _ = send_as_operator("olga", "CAP t ann 9000\n")
     var requests = "", expected = "OK 0\n"
     for number in 1..=2_100 {
       requests.add("PUB t {number}\n")
@@ -360,7 +360,7 @@ test "a backlog of several batches joins up with what's published meanwhile" {
 
 test "a publisher gets its turn while another floods the topic" {
   with_broker(() => {
-    for connection in ["flood", "quiet"] { _ = receive(connection) }  // This opens them.
+    for connection in ["flood", "quiet"] { connect(connection) }
     set_disk_fault(:slow(1s))
     _ = write_bytes("flood", "PUB t x\n".repeat(3_000), 0s)
     expect write_bytes("quiet", "PUB t y\n", 20s).bytes() == "OK 513\n"
@@ -370,7 +370,7 @@ test "a publisher gets its turn while another floods the topic" {
 test "one with a single request doesn't wait for all who flood the topic" {
   with_broker(() => {
     names = List.filled_by(10, index => "flood-{index}")
-    for name in names + ["quiet"] { _ = receive(name) }  // This opens them.
+    for name in names + ["quiet"] { connect(name) }
     set_disk_fault(:slow(1s))
     for name in names { _ = write_bytes(name, "PUB t x\n".repeat(1_100), 0s) }
     wait(each(500ms, 1500ms))
@@ -384,7 +384,7 @@ test "one with a single request doesn't wait for all who flood the topic" {
 test "and clients that keep making single requests don't shut out one that makes many" {
   with_broker(() => {
     names = List.filled_by(8, index => "single-{index}")
-    for name in names + ["many"] { _ = receive(name) }  // This opens them.
+    for name in names + ["many"] { connect(name) }
     set_disk_fault(:slow(1s))
     request = "PUB t {"x".repeat(40_000)}\n"
     _ = tasks.all(
@@ -402,8 +402,7 @@ test "a crowd's clients are each served in every round, and take turns at a long
   with_broker(() => {
     names = List.filled_by(20, index => "reader-{index}")
     for name in names { _ = send(name, "SUB t {name}\n") }
-    set_disk_fault(:slow(1s))
-    _ = write_bytes("publisher", "PUB other x\n", 200ms)
+    hold_up_a_round()
     for name in names { _ = write_bytes(name, "ACK 0\n".repeat(2_100), 0s) }
     turns = tasks.map(names, name => {
       List.filled_by(2, _ => write_bytes(name, "", 10s).bytes().utf8_lossy().count("OK 0\n"))
@@ -419,7 +418,7 @@ test "a crowd's clients are each served in every round, and take turns at a long
 
 test "an operator gives each subscriber its own cap, even before it first attaches" {
   with_broker(default_cap: 0, () => {
-    expect send("olga", "AUTH {token}\nCAP t ann 1\nCAP t bo 3\n") == "OK\nOK 0\nOK 0\n"
+    expect send_as_operator("olga", "CAP t ann 1\nCAP t bo 3\n") == "OK 0\nOK 0\n"
     _ = send("publisher", "PUB t a\nPUB t b\n")
     expect send("bo", "SUB t bo\n") == "OK 0\nMSG 1 a\nMSG 2 b\n"
     expect send("bo", "ACK 1\n") == "OK 1\n"
@@ -429,7 +428,7 @@ test "an operator gives each subscriber its own cap, even before it first attach
 
 test "a status shows what's kept, and who holds it back" {
   with_broker(() => {
-    expect send("olga", "AUTH {token}\nSTATUS t\n") == "OK\nOK 0 0 0\n"
+    expect send_as_operator("olga", "STATUS t\n") == "OK 0 0 0\n"
     _ = send("olga", "CAP t bo 9\nCAP t ann 1\nPUB t a\nPUB t b\nPUB t c\nSUB t bo\nACK 1\n")
     expect send("olga", "STATUS t\n")
       == "OK 3 2 2\nSUBSCRIBER ann 0 1 loose\nSUBSCRIBER bo 1 9 holding\n"
@@ -438,7 +437,7 @@ test "a status shows what's kept, and who holds it back" {
 
 test "a status is sorted by its names' bytes, and a capital letter makes another name" {
   with_broker(default_cap: 10, () => {
-    expect send("olga", "AUTH {token}\n") == "OK\n"
+    sign_in("olga")
     for name in ["s9", "ann", "s10", "Ann"] { expect send("olga", "CAP t {name} 5\n") == "OK 0\n" }
     expect send("olga", "PUB T x\n") == "OK 1\n"
     lines = ["Ann", "ann", "s10", "s9"].map(name => "SUBSCRIBER {name} 0 5 holding\n")
@@ -448,17 +447,17 @@ test "a status is sorted by its names' bytes, and a capital letter makes another
 
 test "an operator that drops its own subscription gets only the goodbye" {
   with_broker(default_cap: 10, () => {
-    expect send("olga", "AUTH {token}\nSUB t me\n") == "OK\nOK 0\n"
+    expect send_as_operator("olga", "SUB t me\n") == "OK 0\n"
     expect send("olga", "DROP t me\n") == "BYE dropped\n"
-    expect send("auditor", "AUTH {token}\nSTATUS t\n") == "OK\nOK 0 0 0\n"
+    expect send_as_operator("auditor", "STATUS t\n") == "OK 0 0 0\n"
   })
 }
 
 test "a dropped subscriber is disconnected, and its messages are released" {
   with_broker(() => {
     _ = send("ann", "SUB t ann\nPUB t a\n")
-    expect send("olga", "AUTH {token}\nDROP t ann\nDROP t ann\nSTATUS t\n")
-      == "OK\nOK\nERR unknown_subscriber\nOK 1 0 0\n"
+    expect send_as_operator("olga", "DROP t ann\nDROP t ann\nSTATUS t\n")
+      == "OK\nERR unknown_subscriber\nOK 1 0 0\n"
     expect receive("ann") == "BYE dropped\n"
     expect send("ann-again", "SUB t ann\n") == "OK 1\n"
   })
@@ -475,7 +474,7 @@ test "only an operator may make an operator's requests" {
       "REMOVE t\n",
     )
     _ = send("ann", "SUB t ann\nPUB t a\n")
-    expect send("olga", "AUTH {token}\n") == "OK\n"
+    sign_in("olga")
     expect send("stranger", request) == "ERR not_operator\n"
     expect send("stranger", "AUTH wrong\n{request}") == "BYE bad_token\n"
     expect send("ann-again", "SUB t ann\n") == "OK 0\nMSG 1 a\n"
@@ -513,8 +512,7 @@ test "what can't be saved is refused and never delivered, and the broker recover
     _ = send("ann", "SUB t ann\n")
     set_disk_fault(:full)
     expect write_bytes("publisher", "PUB t lost\n", 1m).bytes() == "ERR full\n"
-    set_disk_fault(:ok)
-    wait(10s)
+    mend_disk()
     expect send("publisher", "PUB t saved\n") == "OK 1\n"
     expect receive("ann") == "MSG 1 saved\n"
   })
@@ -526,12 +524,11 @@ test "a drop that may have been saved ends the subscriber's connection" {
     _ = send("ann", "SUB t ann\n")
     message = "x".repeat(60_000)
     for _ in 0..12 { _ = send("publisher", "PUB t {message}\n") }  // Ann isn't reading these.
-    expect send("olga", "AUTH {token}\n") == "OK\n"
+    sign_in("olga")
     set_disk_fault(:error)
     expect write_bytes("olga", "DROP t ann\n", 10s).bytes() == "BYE unavailable\n"
-    set_disk_fault(:ok)
-    wait(10s)
-    expect send("olga-again", "AUTH {token}\nCAP t ann 9\nPUB t x\n") == "OK\nOK 12\nOK 13\n"
+    mend_disk()
+    expect send_as_operator("olga-again", "CAP t ann 9\nPUB t x\n") == "OK 12\nOK 13\n"
     expect receive("ann").lines().last() == "BYE unavailable"
   })
 }
@@ -539,11 +536,10 @@ test "a drop that may have been saved ends the subscriber's connection" {
 test "a drop that's refused leaves the subscriber attached" {
   with_broker(() => {
     _ = send("ann", "SUB t ann\n")
-    expect send("olga", "AUTH {token}\n") == "OK\n"
+    sign_in("olga")
     set_disk_fault(:full)
     expect write_bytes("olga", "DROP t ann\n", 1m).bytes() == "ERR full\n"
-    set_disk_fault(:ok)
-    wait(10s)
+    mend_disk()
     expect send("publisher", "PUB t a\n") == "OK 1\n"
     expect receive("ann") == "MSG 1 a\n"
   })
@@ -593,7 +589,7 @@ test "whatever fails, what was confirmed or delivered is kept, and nothing is sk
 
 test "whatever fails during a snapshot, it loses only the messages that were trimmed" {
   with_broker(() => {
-    _ = send("olga", "AUTH {token}\nCAP t ann 9\nCAP t bo 9\nCAP t loose 1\n")
+    _ = send_as_operator("olga", "CAP t ann 9\nCAP t bo 9\nCAP t loose 1\n")
     _ = send("publisher", "PUB t acknowledged-by-all\nPUB t awaited-by-bo\n")
     _ = send("ann", "SUB t ann\n")
     expect send("bo", "SUB t bo\nACK 1\n").ends_with("OK 1\n")
@@ -636,7 +632,7 @@ fn send_with_faults(connection: Str, request: Str, confirmation: Str) -> Fate {
   expect send("late-publisher", "PUB other x\n") == "OK 1\n"
   power_loss()
   start([])
-  expect send("auditor", "AUTH {token}\n") == "OK\n"
+  sign_in("auditor")
 
   // Some runs stop the broker with SIGTERM, before or after it has answered.
   answer = reply.trim_suffix("BYE stopping\n")
@@ -657,7 +653,7 @@ fn Fate.allows(self, found: Str, if_saved: Str, if_lost: Str) -> Bool {
 
 test "whatever fails, a subscriber that was told of its skip holds messages back afterward" {
   with_broker(() => {
-    _ = send("olga", "AUTH {token}\nCAP t ann 2\nPUB t a\nPUB t b\nPUB t c\n")
+    _ = send_as_operator("olga", "CAP t ann 2\nPUB t a\nPUB t b\nPUB t c\n")
     fate = send_with_faults("ann", "SUB t ann\n", "OK 0\nSKIP 1 3\n")
     expect send("publisher", "PUB t d\nPUB t e\n") == "OK 4\nOK 5\n"
     expect fate.allows(
@@ -670,7 +666,7 @@ test "whatever fails, a subscriber that was told of its skip holds messages back
 
 test "whatever fails, a subscriber is cut loose only by a message that's saved" {
   with_broker(() => {
-    _ = send("olga", "AUTH {token}\nCAP t ann 2\nPUB t a\nPUB t b\n")
+    _ = send_as_operator("olga", "CAP t ann 2\nPUB t a\nPUB t b\n")
     fate = send_with_faults("publisher", "PUB t c\n", "OK 3\n")
     expect fate.allows(
       send("ann", "SUB t ann\n"),
@@ -682,7 +678,7 @@ test "whatever fails, a subscriber is cut loose only by a message that's saved" 
 
 test "whatever fails, a higher cap that was confirmed holds messages back" {
   with_broker(() => {
-    _ = send("olga", "AUTH {token}\nCAP t ann 2\nPUB t a\nPUB t b\n")
+    _ = send_as_operator("olga", "CAP t ann 2\nPUB t a\nPUB t b\n")
     fate = send_with_faults("olga", "CAP t ann 3\n", "OK 0\n")
     expect send("publisher", "PUB t c\n") == "OK 3\n"
     expect fate.allows(
@@ -695,7 +691,7 @@ test "whatever fails, a higher cap that was confirmed holds messages back" {
 
 test "whatever fails, a lower cap releases messages only if it's saved" {
   with_broker(() => {
-    _ = send("olga", "AUTH {token}\nCAP t ann 9\nPUB t a\nCAP t bo 9\nPUB t b\n")
+    _ = send_as_operator("olga", "CAP t ann 9\nPUB t a\nCAP t bo 9\nPUB t b\n")
     fate = send_with_faults("olga", "CAP t ann 1\n", "OK 0\n")
     expect fate.allows(
       send("auditor", "STATUS t\n"),
@@ -708,7 +704,7 @@ test "whatever fails, a lower cap releases messages only if it's saved" {
 
 test "whatever fails, a drop releases messages only if it's saved" {
   with_broker(() => {
-    _ = send("olga", "AUTH {token}\nCAP t ann 9\nPUB t a\nCAP t bo 9\nPUB t b\n")
+    _ = send_as_operator("olga", "CAP t ann 9\nPUB t a\nCAP t bo 9\nPUB t b\n")
     fate = send_with_faults("olga", "DROP t ann\n", "OK\n")
     expect fate.allows(
       send("auditor", "STATUS t\n"),
@@ -721,7 +717,7 @@ test "whatever fails, a drop releases messages only if it's saved" {
 
 test "whatever fails, a topic that keeps nothing doesn't use a number again" {
   with_broker(() => {
-    _ = send("olga", "AUTH {token}\nCAP t ann 9\nPUB t a\nPUB t b\n")
+    _ = send_as_operator("olga", "CAP t ann 9\nPUB t a\nPUB t b\n")
     _ = send_with_faults("olga", "DROP t ann\n", "OK\n")
     expect send("publisher", "PUB t c\n") == "OK 3\n"
   })
@@ -729,7 +725,7 @@ test "whatever fails, a topic that keeps nothing doesn't use a number again" {
 
 test "whatever fails, a place is freed if that's confirmed, and the topic's numbers stay used" {
   with_broker(options: ["--max-topics", "2"], () => {
-    _ = send("olga", "AUTH {token}\nPUB t a\nPUB t b\n")
+    _ = send_as_operator("olga", "PUB t a\nPUB t b\n")
     fate = send_with_faults("olga", "REMOVE t\n", "OK\n")
     expect fate.allows(
       send("publisher", "PUB new x\n"),
@@ -742,7 +738,7 @@ test "whatever fails, a place is freed if that's confirmed, and the topic's numb
 
 test "whatever fails, a removed topic takes its place back only with a message that's saved" {
   with_broker(options: ["--max-topics", "2"], () => {
-    _ = send("olga", "AUTH {token}\nPUB t a\nREMOVE t\n")
+    _ = send_as_operator("olga", "PUB t a\nREMOVE t\n")
     fate = send_with_faults("olga", "PUB t b\n", "OK 2\n")
     expect fate.allows(
       send("auditor", "STATUS t\nPUB new x\n"),
@@ -767,7 +763,7 @@ test "whatever fails, a message and its serial are saved together or not at all"
 test "whatever fails, a name is added or forgotten if that's confirmed, and not if it's refused" {
   with_broker(() => {
     _ = send("shop", "AS shop\nSEND 1 t a\n")
-    _ = send("olga", "AUTH {token}\n")
+    sign_in("olga")
     (request, confirmation, if_saved) = each(
       ("AS till\n", "OK 0\n", "OK 2\nPUBLISHER shop 1\nPUBLISHER till 0\n"),
       ("FORGET shop\n", "OK\n", "OK 0\n"),
@@ -791,7 +787,7 @@ test "a client that never reads its replies delays nobody, and is disconnected" 
   with_broker(() => {
     var caps = ""
     for index in 0..100 { caps.add("CAP wide {index.zero_pad(128)} 1\n") }
-    _ = send("deaf", "AUTH {token}\n{caps}")
+    _ = send_as_operator("deaf", "{caps}")
 
     // The replies would come to 3 MB, so it's held up before it reaches the publish.
     _ = write_bytes("deaf", "STATUS wide\n".repeat(200) + "PUB t never\n", 0s)

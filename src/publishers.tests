@@ -2,7 +2,10 @@
 import sim
 import tasks
 import server/scenarios { kill, power_loss, send_sigterm, set_disk_fault, start, wait, write_bytes }
-import ./scenes { receive, send, settings, token, with_broker }
+import ./scenes {
+  connect, hold_up_a_round, mend_disk, receive, send, send_as_operator, settings, sign_in,
+  with_broker,
+}
 
 with scenarios
 
@@ -31,8 +34,7 @@ test "a connection that's refused a name replaces nobody, and may ask again" {
     expect send("old", "AS shop\n") == "OK 0\n"
     set_disk_fault(:full)
     expect write_bytes("new", "AS shop\n", 1m).bytes() == "ERR full\n"
-    set_disk_fault(:ok)
-    wait(10s)
+    mend_disk()
     expect send("old", "PUB t x\n") == "OK 1\n"
     expect send("new", "AS shop\n") == "OK 0\n"
     expect receive("old") == "BYE replaced\n"
@@ -72,8 +74,8 @@ test "a publisher's messages are taken once and in order, through a kill, until 
     expect receive("b") == "BYE replaced\n"
 
     expect send("d", "AS billing\nPUBLISHERS\n") == "OK 0\nERR not_operator\n"
-    expect send("olga", "AUTH {token}\nPUBLISHERS\n")
-      == "OK\nOK 2\nPUBLISHER billing 0\nPUBLISHER shop 5\n"
+    expect send_as_operator("olga", "PUBLISHERS\n")
+      == "OK 2\nPUBLISHER billing 0\nPUBLISHER shop 5\n"
     expect send("olga", "FORGET shop\nFORGET shop\n") == "OK\nERR unknown_publisher\n"
     expect receive("c") == "BYE dropped\n"
     send_sigterm()
@@ -97,8 +99,7 @@ test "a full disk is reported whatever the serial, and uses none up" {
     expect send("a", "AS shop\nSEND 1 t x\n") == "OK 0\nOK 1\n"
     set_disk_fault(:full)
     expect write_bytes("a", "SEND {each(1, 2, 3)} t x\n", 1m).bytes() == "ERR full\n"
-    set_disk_fault(:ok)
-    wait(10s)
+    mend_disk()
     expect send("a", "SEND 3 t x\nSEND 2 t x\n") == "ERR out_of_order\nOK 2\n"
   })
 }
@@ -117,13 +118,6 @@ test "a SEND has the limits of a PUB, and a bad line ends a connection with or w
 
 // ## Taking a name over
 
-// Holds up a round on the disk, so that the requests that come next arrive for the same one. The
-// connection that has waited longest goes first in it.
-fn hold_up_a_round() {
-  set_disk_fault(:slow(1s))
-  _ = write_bytes("bystander", "PUB other x\n", 200ms)
-}
-
 test "a message that comes just before its name is taken is counted" {
   with_broker(() => {
     _ = send("old", "AS shop\n")
@@ -137,7 +131,7 @@ test "a message that comes just before its name is taken is counted" {
 
 test "one that comes just after never takes effect, and nor does an acknowledgment" {
   with_broker(() => {
-    _ = receive("new")  // This opens the connection.
+    connect("new")
     _ = send("old", "AS shop\nSUB t ann\nPUB t first\n")
     hold_up_a_round()
     _ = write_bytes("old", each("SEND 1 t old\n", "ACK 1\n"), 0s)
@@ -157,7 +151,7 @@ fn sends(first: Int, last: Int) -> Text {
 
 test "a stream takes turns with other publishers, and ends where its successor is told" {
   with_broker(() => {
-    for connection in ["old", "quiet", "new"] { _ = receive(connection) }  // This opens them.
+    for connection in ["old", "quiet", "new"] { connect(connection) }
     _ = send("old", "AS shop\n")
     _ = send("quiet", "PUB other x\n")
     set_disk_fault(:slow(1s))
@@ -169,7 +163,7 @@ test "a stream takes turns with other publishers, and ends where its successor i
     expect receive("old").ends_with("OK 1536\nBYE replaced\n")
     expect send("new", sends(1_536, 1_536)) == "OK 1537\n"
     wait(10s)
-    expect send("olga", "AUTH {token}\nSTATUS t\n") == "OK\nOK 1537 0 0\n"
+    expect send_as_operator("olga", "STATUS t\n") == "OK 1537 0 0\n"
   })
 }
 
@@ -177,7 +171,7 @@ test "a stream takes turns with other publishers, and ends where its successor i
 
 test "a forgotten connection can't send for the next publisher of its name" {
   with_broker(() => {
-    _ = send("olga", "AUTH {token}\n")
+    sign_in("olga")
     _ = send("old", "AS shop\n")
     hold_up_a_round()
     _ = write_bytes("old", "SEND 1 t old\n", 0s)
@@ -189,8 +183,8 @@ test "a forgotten connection can't send for the next publisher of its name" {
 
 test "an operator that forgets its own name is answered, and its messages stay" {
   with_broker(() => {
-    expect send("olga", "AUTH {token}\nCAP t ann 9\nAS shop\nSEND 1 t a\nFORGET shop\nPUB t b\n")
-      == "OK\nOK 0\nOK 0\nOK 1\nOK\nBYE dropped\n"
+    expect send_as_operator("olga", "CAP t ann 9\nAS shop\nSEND 1 t a\nFORGET shop\nPUB t b\n")
+      == "OK 0\nOK 0\nOK 1\nOK\nBYE dropped\n"
     expect send("ann", "SUB t ann\n") == "OK 0\nMSG 1 a\n"
   })
 }
@@ -198,13 +192,12 @@ test "an operator that forgets its own name is answered, and its messages stay" 
 test "a FORGET or an AS ends the name's connection if it may have been saved, but not if refused" {
   with_broker(() => {
     _ = send("shop", "AS shop\n")
-    _ = send("olga", "AUTH {token}\n")
+    sign_in("olga")
     is_refused = each(true, false)
     set_disk_fault(if is_refused { :full } else { :error })
     expect write_bytes("olga", each("FORGET shop\n", "AS shop\n"), 10s).bytes()
       == if is_refused { "ERR full\n" } else { "BYE unavailable\n" }
-    set_disk_fault(:ok)
-    wait(10s)
+    mend_disk()
     expect send("shop", if is_refused { "SEND 1 t a\n" } else { "" })
       == if is_refused { "OK 1\n" } else { "BYE unavailable\n" }
   })
@@ -213,7 +206,7 @@ test "a FORGET or an AS ends the name's connection if it may have been saved, bu
 test "a flood of PUBLISHERS doesn't hold up a status" {
   with_broker(() => {
     names = List.filled_by(20, index => "flood-{index}")
-    for name in names + ["olga"] { _ = send(name, "AUTH {token}\n") }
+    for name in names + ["olga"] { sign_in(name) }
     hold_up_a_round()
     for name in names { _ = write_bytes(name, "PUBLISHERS\n".repeat(100), 0s) }
     expect write_bytes("olga", "STATUS t\n", 2s).bytes() == "OK 0 0 0\n"
@@ -250,7 +243,7 @@ fn resume(connection: Str, last: Int) -> Int {
 test "whatever fails, a publisher that resumes has each message published once and in order" {
   set_time_limit(120s)
   with_broker(() => {
-    _ = send("olga", "AUTH {token}\nCAP t ann 99\n")
+    _ = send_as_operator("olga", "CAP t ann 99\n")
     confirmed = simulate(() => {
       rivals = tasks.map_index(2, index => {
         wait(Sim.below(3) * 60ms)

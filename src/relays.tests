@@ -2,7 +2,7 @@
 import tasks
 import server/scenarios { set_disk_fault, wait }
 import ./clients { Client }
-import ./scenes { send, token }
+import ./scenes { send, sign_in, token }
 
 with scenarios
 
@@ -11,7 +11,7 @@ const cap = 3_000
 // The slow disk makes each round take 10 ms, so a client that takes no time is a prompt one.
 fn with_broker(scene: fn()) {
   scenes.with_broker(default_cap: cap, () => {
-    expect send("olga", "AUTH {token}\n") == "OK\n"
+    sign_in("olga")
     set_disk_fault(:slow(10ms))
     scene()
   })

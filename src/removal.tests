@@ -1,15 +1,13 @@
 // These tests run the real main while an operator removes topics.
 import tasks
 import server/scenarios {
-  close, kill, power_loss, send_sigterm, set_disk_fault, start, wait, write_bytes,
+  close, kill, power_loss, send_sigterm, set_disk_fault, start, write_bytes,
 }
-import ./scenes { receive, send, settings, token, with_broker }
+import ./scenes { mend_disk, receive, send, send_as_operator, settings, sign_in, with_broker }
 
 with scenarios
 
 const two_topics: List<Text> = ["--max-topics", "2"]
-
-fn sign_in(connection: Str) { expect send(connection, "AUTH {token}\n") == "OK\n" }
 
 test "an operator clears away mistakes, and their places are used again" {
   with_broker(default_cap: 10, options: two_topics, () => {
@@ -90,11 +88,10 @@ test "with no free place, only an operator's CAP uses a removed name" {
 
 test "a removal that a full disk refuses frees no place" {
   with_broker(options: ["--max-topics", "1"], () => {
-    expect send("olga", "AUTH {token}\nPUB t a\n") == "OK\nOK 1\n"
+    expect send_as_operator("olga", "PUB t a\n") == "OK 1\n"
     set_disk_fault(:full)
     expect write_bytes("olga", "REMOVE t\n", 1m).bytes() == "ERR full\n"
-    set_disk_fault(:ok)
-    wait(10s)
+    mend_disk()
     expect send("olga", "PUB new x\nREMOVE t\nPUB new x\n") == "ERR too_many_topics\nOK\nOK 1\n"
   })
 }

@@ -1,5 +1,5 @@
 // Helpers for the tests that run the real main on a simulated network, disk and clock.
-import server/scenarios { write_bytes }
+import server/scenarios { set_disk_fault, wait, write_bytes }
 import ./main
 
 pub const token = "0123456789abcdef"
@@ -26,3 +26,28 @@ pub fn send(connection: Str, text: Str) -> Text {
 }
 
 pub fn receive(connection: Str) -> Text { send(connection, "") }
+
+// Connects without making a request. The connection's wait for its first turn begins now.
+pub fn connect(connection: Str) { _ = receive(connection) }
+
+// Signs in and makes the requests, all in one write. Returns the replies to the requests.
+pub fn send_as_operator(connection: Str, requests: Str) -> Text {
+  replies = send(connection, "AUTH {token}\n{requests}")
+  expect replies.starts_with("OK\n")
+  replies.trim_prefix("OK\n")
+}
+
+pub fn sign_in(connection: Str) { expect send_as_operator(connection, "") == "" }
+
+// Holds up a round on the disk, so that the requests that come next arrive for the same one. The
+// connection that has waited longest goes first in it.
+pub fn hold_up_a_round() {
+  set_disk_fault(:slow(1s))
+  _ = write_bytes("bystander", "PUB other x\n", 200ms)
+}
+
+// Ends the disk's fault, and gives the broker time to recover.
+pub fn mend_disk() {
+  set_disk_fault(:ok)
+  wait(10s)
+}

@@ -2,7 +2,7 @@
 import tasks
 import server/scenarios { close, set_disk_fault, wait, write_bytes }
 import ./clients { Client }
-import ./scenes { send, token }
+import ./scenes { send, send_as_operator, token }
 
 with scenarios
 
@@ -123,7 +123,7 @@ test "one that neither reads nor acknowledges is reset after a minute" {
 // The replies queue up behind messages that the subscriber has yet to read.
 test "acknowledgments take effect, however many short messages were read at once" {
   with_broker(() => {
-    _ = send("olga", "AUTH {token}\nCAP t ann 100000\n")
+    _ = send_as_operator("olga", "CAP t ann 100000\n")
     for _ in 0..20 { publish(5_000, 1) }
     var ann = Worker()
     while ann.done < 70_000 { ann.take_message() }
@@ -150,7 +150,7 @@ test "whatever the size of the messages and of a read, each acknowledgment takes
     line_size = size + 11
     read = (read_size << 10).ceil_div(line_size)
     count = read + (400 << 10).ceil_div(line_size)
-    _ = send("olga", "AUTH {token}\nCAP t ann {count}\n")
+    _ = send_as_operator("olga", "CAP t ann {count}\n")
     for first in 0..count by 5_000 { publish(min(count - first, 5_000), size) }
 
     var ann = Worker()
@@ -171,7 +171,7 @@ test "a subscriber that's cut loose while it works through its messages is told 
   with_broker(() => {
     var ann = Worker()
     publish(100, 1_000)
-    _ = send("olga", "AUTH {token}\nCAP t ann 100\nPUB t x\n")
+    _ = send_as_operator("olga", "CAP t ann 100\nPUB t x\n")
     for _ in 0..100 { ann.work(100ms) }
     expect ann.next_line() == "SKIP 101 101" and ann.next_line() == "BYE cut_loose"
   })
@@ -182,8 +182,8 @@ type Ending = replaced | dropped | cut_loose | bad_request | finished_sending
 fn end(client: Client, ending: Ending) {
   match ending {
     :replaced => _ = send("successor", "SUB t ann\n")
-    :dropped => _ = send("olga", "AUTH {token}\nDROP t ann\n")
-    :cut_loose => _ = send("olga", "AUTH {token}\nCAP t ann 0\nPUB t x\n")
+    :dropped => _ = send_as_operator("olga", "DROP t ann\n")
+    :cut_loose => _ = send_as_operator("olga", "CAP t ann 0\nPUB t x\n")
     :bad_request => client.write("HELLO\n")
     :finished_sending => Net.shutdown(client.connection)
   }
@@ -232,7 +232,7 @@ test "a publisher that's slow to read its replies gets them all, and then the re
   with_broker(() => {
     var shop = Worker { client: settled_client("AS shop\nSEND 1 t x\n") }
     (request, reason) = each(("AS shop", "replaced"), ("FORGET shop", "dropped"))
-    _ = send("olga", "AUTH {token}\n{request}\n")
+    _ = send_as_operator("olga", "{request}\n")
     for serial in 2..10 {
       shop.client.write("SEND {serial} t x\n")
       wait(1s)

@@ -9,7 +9,7 @@ import server/state_machine
 import ./broker { Broker, Engine, Status }
 import ./catalog { Limits }
 import ./event_loop
-import ./scenes { send, token }
+import ./scenes { send, send_as_operator, token }
 import ./session { Policy }
 
 with scenarios, Shared = Ledger {}
@@ -213,7 +213,7 @@ fn with_watched_broker(scene: fn()) {
     () => Shared.keeps_the_rules(),
     () => scenarios.run(main, settings: ["OPERATORS=olga:{token}"], () => {
       caps = Reader.all.map(reader => "CAP t {reader.name} {reader.cap}\n").join("")
-      expect send("olga", "AUTH {token}\n{caps}") == "OK\nOK 0\nOK 0\nOK 0\n"
+      expect send_as_operator("olga", "{caps}") == "OK 0\nOK 0\nOK 0\n"
       scene()
       wait(10s)
     }),
