@@ -2,6 +2,7 @@
 import sim
 import tasks
 import server/scenarios { kill, power_loss, send_sigterm, set_disk_fault, start, wait, write_bytes }
+import ./faults { send_with_faults }
 import ./scenes {
   connect, hold_up_a_round, mend_disk, receive, send, send_as_operator, settings, sign_in,
   with_broker,
@@ -214,6 +215,31 @@ test "a flood of PUBLISHERS doesn't hold up a status" {
 }
 
 // ## Failures
+
+test "whatever fails, a message and its serial are saved together or not at all" {
+  with_broker(() => {
+    _ = send("shop", "AS shop\nSEND 1 t a\n")
+    fate = send_with_faults("shop", "SEND 2 t b\n", "OK 2\n")
+    expect fate.allows(
+      send("auditor", "STATUS t\nPUBLISHERS\n"),
+      if_saved: "OK 2 0 0\nOK 1\nPUBLISHER shop 2\n",
+      if_lost: "OK 1 0 0\nOK 1\nPUBLISHER shop 1\n",
+    )
+  })
+}
+
+test "whatever fails, a name is added or forgotten if that's confirmed, and not if it's refused" {
+  with_broker(() => {
+    _ = send("shop", "AS shop\nSEND 1 t a\n")
+    sign_in("olga")
+    (request, confirmation, if_saved) = each(
+      ("AS till\n", "OK 0\n", "OK 2\nPUBLISHER shop 1\nPUBLISHER till 0\n"),
+      ("FORGET shop\n", "OK\n", "OK 0\n"),
+    )
+    fate = send_with_faults("olga", request, confirmation)
+    expect fate.allows(send("auditor", "PUBLISHERS\n"), if_saved, "OK 1\nPUBLISHER shop 1\n")
+  })
+}
 
 // Takes the name, and sends from the serial after the one that it's told up to `last`. Returns the
 // highest serial that the broker confirmed.

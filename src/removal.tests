@@ -3,6 +3,7 @@ import tasks
 import server/scenarios {
   close, kill, power_loss, send_sigterm, set_disk_fault, start, write_bytes,
 }
+import ./faults { send_with_faults }
 import ./scenes { mend_disk, receive, send, send_as_operator, settings, sign_in, with_broker }
 
 with scenarios
@@ -155,5 +156,32 @@ test "of operators that remove a topic at once, only one succeeds, and one place
     ).join("")
     expect replies.count("OK\n") == 1 and replies.count("ERR unknown_topic\n") == 2
     expect replies.count("OK 1\n") == 1 and replies.count("ERR too_many_topics\n") == 2
+  })
+}
+
+// ## Failures
+
+test "whatever fails, a place is freed if that's confirmed, and the topic's numbers stay used" {
+  with_broker(options: ["--max-topics", "2"], () => {
+    _ = send_as_operator("olga", "PUB t a\nPUB t b\n")
+    fate = send_with_faults("olga", "REMOVE t\n", "OK\n")
+    expect fate.allows(
+      send("publisher", "PUB new x\n"),
+      if_saved: "OK 1\n",
+      if_lost: "ERR too_many_topics\n",
+    )
+    expect send("auditor", "CAP t ann 9\nPUB t c\n") == "OK 2\nOK 3\n"
+  })
+}
+
+test "whatever fails, a removed topic takes its place back only with a message that's saved" {
+  with_broker(options: ["--max-topics", "2"], () => {
+    _ = send_as_operator("olga", "PUB t a\nREMOVE t\n")
+    fate = send_with_faults("olga", "PUB t b\n", "OK 2\n")
+    expect fate.allows(
+      send("auditor", "STATUS t\nPUB new x\n"),
+      if_saved: "OK 2 0 0\nERR too_many_topics\n",
+      if_lost: "OK 1 0 0\nOK 1\n",
+    )
   })
 }
