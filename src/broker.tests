@@ -46,7 +46,7 @@ test "a command that was saved before there was a limit on topics runs with none
   expect bytes.try_decode<Entry>(bytes.encode(command)) == Entry { command, max_topics: no_limit }
 }
 
-test "so does a removal that was saved before there was a limit on those" {
+test "a removal that was saved before there was a limit on removed names runs with none" {
   saved: List<u8> = [131, 0, 0, 232, 100, 235, 217, 2, 5, 193, 111, 206, 65, 116]
   expect bytes.try_decode<Entry>(saved)
     == Entry { command: :remove("t"), max_topics: 5, max_removed: no_limit }
@@ -123,7 +123,7 @@ test "whatever its history, a topic takes no more memory after a restart" (
   expect memory_after(saved, logged, restarts: true) <= memory_after(saved, logged, restarts: false)
 }
 
-test "nor does one whose list of pages has shrunk to three" {
+test "a topic whose list of pages has shrunk to three takes no more memory after a restart" {
   saved: List<Change> = [:publish(1_228), :publish(2_869), :acknowledge(2_048)]
   expect memory_after(saved, [], restarts: true) <= memory_after(saved, [], restarts: false)
 }

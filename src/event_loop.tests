@@ -246,7 +246,7 @@ test "every connection gets just the lines that the plain model says" (
 }
 
 // Short lists seldom have a subscriber that's cut loose, comes back and then outlasts a restart.
-test "the same holds through a long, busy run" (seed: u64) {
+test "every connection gets the plain model's lines through a long, busy run" (seed: u64) {
   set_time_limit(120s)
   var rng = random.new(seed)
   play(rng.below(5), rng.below(5), List.filled_by(120, _ => draw_step(edit rng)))

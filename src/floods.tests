@@ -52,7 +52,7 @@ fn acknowledge_each(connection: Str, last: Int) {
   }
 }
 
-test "nor does it cut loose any of a crowd that acknowledges each message" {
+test "a flood doesn't cut loose any of a crowd of subscribers that acknowledge each message" {
   set_time_limit(120s)
   with_broker(default_cap: 1_600, () => {
     names = List.filled_by(70, index => "reader-{index}")
@@ -94,7 +94,7 @@ test "a publisher gets its turn while another floods the topic" {
   })
 }
 
-test "one with a single request doesn't wait for all who flood the topic" {
+test "a publisher with a single request doesn't wait for all who flood the topic" {
   with_broker(() => {
     names = List.filled_by(10, index => "flood-{index}")
     for name in names + ["quiet"] { connect(name) }
@@ -108,7 +108,7 @@ test "one with a single request doesn't wait for all who flood the topic" {
 }
 
 // Two of these messages fill the topic for a round.
-test "and clients that keep making single requests don't shut out one that makes many" {
+test "clients that keep making single requests don't shut out one that makes many" {
   with_broker(() => {
     names = List.filled_by(8, index => "single-{index}")
     for name in names + ["many"] { connect(name) }

@@ -50,7 +50,7 @@ test "the replies to a million acknowledgments in a row take almost no room" {
   expect outbox.has_room_for_replies() and outbox.reply_bytes < 100 and outbox.pieces.size == 2
 }
 
-test "other replies have 256 KB, and 32 bytes more for each message acknowledged, up to 8 MB" {
+test "waiting replies have 256 KB, and 32 bytes more for each message acknowledged, up to 8 MB" {
   (acknowledged, room) = each((0, 256 << 10), (1_024, 288 << 10), (Int.max_value(), 8 << 20))
   var outbox = Outbox(), sent = List<u8>()
   outbox.add_cursor(acknowledged, moved_by: acknowledged)

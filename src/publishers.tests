@@ -130,7 +130,7 @@ test "a message that comes just before its name is taken is counted" {
   })
 }
 
-test "one that comes just after never takes effect, and nor does an acknowledgment" {
+test "a SEND or an ACK that comes just after its publisher's name is taken never takes effect" {
   with_broker(() => {
     connect("new")
     _ = send("old", "AS shop\nSUB t ann\nPUB t first\n")

@@ -80,7 +80,7 @@ test "a prompt subscriber that publishes to her topic during a flood gets every 
   })
 }
 
-test "so does one that relays each message to another topic, and hers are all published" {
+test "a relay to another topic gets every message of a flood, and hers are all published" {
   with_broker(() => {
     var ann = subscribe("in", "ann")
     is_named = each(false, true)
@@ -144,8 +144,8 @@ test "whatever else a prompt subscriber sends, a flood doesn't cut her loose" (
   })
 }
 
-// A batch has only three of them, while a round takes hundreds of the flood's.
-test "nor does it while she's being sent a backlog of large messages" {
+// A batch has only three large messages, while a round takes hundreds of the flood's.
+test "a flood doesn't cut loose a subscriber that's being sent a backlog of large messages" {
   with_broker(() => {
     expect send("olga", "CAP in ann {cap}\n") == "OK 0\n"
     for _ in 0..100 { _ = send("olga", "PUB in {"y".repeat(60_000)}\n") }
@@ -155,7 +155,7 @@ test "nor does it while she's being sent a backlog of large messages" {
   })
 }
 
-test "nor does a relay cut loose the next, whose own requests take longer" {
+test "a relay doesn't cut loose the next in its chain, whose own requests take longer" {
   with_broker(() => {
     var relays = [subscribe("in", "ann"), subscribe("between", "bo")]
     requests: List<Text> = ["PUB between x\n", "PUB out {"y".repeat(1_000)}\n"]
@@ -195,7 +195,7 @@ test "relays that feed each other, or themselves, all get to the end" {
   relay_in_a_ring(each(true, false), 2, 500)
 }
 
-test "they do so whatever floods them, and whatever the size of their answers" (
+test "relays in a ring get to the end, whatever floods them and whatever their answers' size" (
   is_crossed: Bool,
   flooders: Flooders,
   answer_size: AnswerSize,
@@ -219,7 +219,7 @@ test "a subscriber that only floods holds up publishers for a while, and is then
   })
 }
 
-test "a quiet publisher doesn't wait for her meanwhile, and nor does another topic" {
+test "a subscriber that only floods holds up neither a quiet publisher nor another topic" {
   with_broker(() => {
     ann = subscribe("in", "ann")
     ann.write("PUB out y\nSTATUS out\n".repeat(3_000))

@@ -66,7 +66,7 @@ type Seconds = Int where 1 <= it <= 59
 // It's more than all the buffers between the broker and a client hold.
 const backlog_size = 900_000
 
-test "whatever its pace, one that acknowledges each minute gets every message" (
+test "whatever its pace, a subscriber that acknowledges each minute gets every message" (
   size: MessageSize,
   seconds: Seconds,
 ) {
@@ -79,7 +79,7 @@ test "whatever its pace, one that acknowledges each minute gets every message" (
   })
 }
 
-test "so does one that reads each minute and never acknowledges" {
+test "a subscriber that reads each minute and never acknowledges gets every message" {
   with_broker(() => {
     var ann = Worker()
     publish(15, 60_000)
@@ -92,7 +92,7 @@ test "so does one that reads each minute and never acknowledges" {
 
 // Each pair of her first requests takes a round, and nothing more is read from her until they're
 // done.
-test "and so does one whose acknowledgments wait for over a minute behind her other requests" {
+test "a subscriber stays attached while her ACKs wait for over a minute behind other requests" {
   with_broker(() => {
     var ann = Worker()
     publish(15, 60_000)
@@ -108,7 +108,7 @@ test "and so does one whose acknowledgments wait for over a minute behind her ot
   })
 }
 
-test "one that neither reads nor acknowledges is reset after a minute" {
+test "a subscriber that neither reads nor acknowledges is reset after a minute" {
   with_broker(() => {
     var ann = Worker()
     publish(each(3, 15), 60_000)
@@ -227,7 +227,8 @@ test "an ended subscriber that never closes is closed once it has been silent fo
   })
 }
 
-// It too would take its name again, and if it had been forgotten, would send everything again.
+// A publisher that took its goodbye for a broken connection would take its name again. If it had
+// been forgotten, it would then send everything again.
 test "a publisher that's slow to read its replies gets them all, and then the reason" {
   with_broker(() => {
     var shop = Worker { client: settled_client("AS shop\nSEND 1 t x\n") }
@@ -245,7 +246,7 @@ test "a publisher that's slow to read its replies gets them all, and then the re
   })
 }
 
-test "any other client that goes on sending after its goodbye is soon reset" {
+test "a client with no name that goes on sending after its goodbye is soon reset" {
   with_broker(() => {
     client = settled_client("HELLO\n")
     for _ in 0..4 {
@@ -307,7 +308,7 @@ test "silent connections make room for a new client" {
   })
 }
 
-test "they do so while a replaced connection has yet to read its goodbye" {
+test "silent connections make room while a replaced connection has yet to read its goodbye" {
   with_broker(() => {
     _old = settled_client("SUB t ann\n")
     publish(3, 60_000)
