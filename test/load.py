@@ -34,6 +34,15 @@ def add_subscribers(topic, count):
     assert operator().ask_all(caps) == [b"OK 0"] * count
 
 
+def flood(clients, requests, replies):
+    """Each client sends the requests, with # for its own number, and has to get those replies."""
+    with a_quiet_publisher_is_served():
+        for index, client in enumerate(clients):
+            client.socket.sendall(requests.replace(b"#", b"%d" % index))
+        for client in clients:
+            assert client.input.read(len(replies)) == replies, requests[:40]
+
+
 def a_large_backlog_outlasts_a_kill_and_a_shutdown():
     count = 500_000
     message = b"m" * 100
@@ -242,7 +251,7 @@ def no_kind_of_flood_holds_up_a_quiet_client():
         sorted(b"SUBSCRIBER away-%d 0 1000000 holding\n" % index for index in range(10_000)))
     numbers = b"".join(b"OK %d\n" % number for number in range(1, 1_001))
 
-    # Each has its number of clients, what they send with # for their own number, and what they get.
+    # Each has its number of clients, what they send, and what they get.
     floods = {
         "publishes": (900, b"PUB own-# m\n" * 1_000, numbers),
         "caps": (300, b"CAP wide away-# 1000000\n" * 1_000, b"OK 0\n" * 1_000),
@@ -255,12 +264,7 @@ def no_kind_of_flood_holds_up_a_quiet_client():
     for kind, (count, requests, replies) in floods.items():
         with Broker(kind):
             add_subscribers(b"wide", 10_000)
-            clients = [operator() for _ in range(count)]
-            with a_quiet_publisher_is_served():
-                for index, client in enumerate(clients):
-                    client.socket.sendall(requests.replace(b"#", b"%d" % index))
-                for client in clients:
-                    assert client.input.read(len(replies)) == replies, kind
+            flood([operator() for _ in range(count)], requests, replies)
 
 
 def a_flood_of_its_own_topic_does_not_hold_up_a_quiet_publisher():
@@ -348,13 +352,6 @@ def sends_take_at_most_half_as_long_again_as_publishes():
 
 
 def no_flood_of_publishers_requests_holds_up_a_quiet_client():
-    def flood(clients, requests, replies):
-        with a_quiet_publisher_is_served():
-            for index, client in enumerate(clients):
-                client.socket.sendall(requests.replace(b"#", b"%d" % index))
-            for client in clients:
-                assert client.input.read(len(replies)) == replies
-
     with Broker("publisher-floods"):
         names = add_publishers(10_000)
         clients = [operator() for _ in range(900)]
