@@ -5,8 +5,8 @@ import sys
 import time
 
 sys.path.insert(0, os.path.join(os.path.dirname(__file__), "..", "test"))
-from harness import (Broker, Worker, a_backlog_fits_after_a_restart, becomes_true, keep_for_ann,
-                     run, status)
+from harness import Broker, Worker, becomes_true, keep_for_ann, run, status
+from memory import a_backlog_fits_after_a_restart
 
 
 def a_subscriber_that_slows_down_stays_attached():

@@ -1,7 +1,6 @@
 #!/usr/bin/env python3
 """Runs the built broker with large backlogs, and near its memory limit."""
-from harness import (Broker, Client, Worker, a_backlog_fits_after_a_restart, becomes_true,
-                     keep_for_ann, operator, run, status)
+from harness import Broker, Client, Worker, becomes_true, keep_for_ann, run, status
 
 
 def acknowledgments_of_short_messages_take_effect():
@@ -17,30 +16,6 @@ def acknowledgments_of_short_messages_take_effect():
             ann.take_message()
 
 
-def a_backlog_that_fitted_in_128_mb_still_does():
-    a_backlog_fits_after_a_restart(128, b"m" * 8, 1_200_000, 920_000, 1_870_000)
-
-
-def removed_names_do_not_fill_the_broker():
-    with Broker("removed", default_cap=10_000, STET_MEMORY="100M") as broker:
-        olga = operator()
-        assert olga.ask(b"PUB orders x") == b"OK 1"
-        published, removed = [], []
-        for first in range(0, 1_200_000, 20_000):
-            jobs = [b"job-%d" % index for index in range(first, first + 20_000)]
-            published += olga.ask_all([b"PUB %s x" % job for job in jobs])
-            removed += olga.ask_all([b"REMOVE " + job for job in jobs])
-        assert olga.ask(b"PUB orders x") == b"OK 2"
-        assert published == [b"OK 1"] * 199_999 + [b"ERR too_many_topics"] * 1_000_001
-        assert removed == ([b"OK"] * 100_000 + [b"ERR too_many_removed"] * 99_999
-                           + [b"ERR unknown_topic"] * 1_000_001)
-        broker.stop()
-        broker.start()
-        assert Client().ask(b"PUB orders x") == b"OK 3"
-
-
 run([
     acknowledgments_of_short_messages_take_effect,
-    a_backlog_that_fitted_in_128_mb_still_does,
-    removed_names_do_not_fill_the_broker,
 ])

@@ -10,6 +10,7 @@ from contextlib import contextmanager
 
 PORT = int(os.environ["PORT"])
 TOKEN = "0123456789abcdef"
+LARGEST_MESSAGE = b"x" * 65536
 
 
 class Broker:
@@ -86,6 +87,10 @@ def named(name, serial=0):
     return client
 
 
+def sends(topic, count):
+    return b"".join(b"SEND %d %s m\n" % (serial, topic) for serial in range(1, count + 1))
+
+
 def confirmations(first, last):
     return [b"OK %d" % number for number in range(first, last + 1)]
 
@@ -134,36 +139,6 @@ class Worker:
 def keep_for_ann(count, message):
     assert operator().ask(b"CAP t ann %d" % count) == b"OK 0"
     assert Client().publish(b"t", message, count)[-1] == b"OK %d" % count
-
-
-def publish_in_parts(message, first, last):
-    client = Client()
-    for number in range(first, last + 1, 100_000):
-        count = min(100_000, last + 1 - number)
-        assert client.publish(b"t", message, count)[-1] == b"OK %d" % (number + count - 1)
-
-
-def a_backlog_fits_after_a_restart(megabytes, message, before, acknowledged, after):
-    last = before + after
-    for ending in [Broker.stop, Broker.kill]:
-        with Broker(ending.__name__, default_cap=10_000, STET_MEMORY=f"{megabytes}M") as broker:
-            assert operator().ask(b"CAP t ann 100000000") == b"OK 0"
-            publish_in_parts(message, 1, before)
-            ann = subscriber(b"t", b"ann")
-            ann.socket.sendall(b"ACK %d\n" % acknowledged)
-            while ann.line() != b"OK %d" % acknowledged:
-                pass
-            ann.socket.shutdown(socket.SHUT_RDWR)
-            publish_in_parts(message, before + 1, last)
-            assert Client().ask(b"PUB q x") == b"OK 1"
-            assert broker.most_memory() <= megabytes << 20
-
-            ending(broker)
-            broker.start()
-            replies = Client().ask_all([b"AS new", b"PUB q x", b"SUB q new"])
-            assert replies == [b"OK 0", b"OK 2", b"OK 2"], replies
-            assert status(b"t")[0] == b"OK %d %d 1" % (last, last - acknowledged)
-            assert broker.most_memory() <= megabytes << 20
 
 
 @contextmanager

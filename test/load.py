@@ -8,14 +8,8 @@ import time
 from concurrent.futures import ThreadPoolExecutor
 from contextlib import suppress
 
-from harness import (PORT, Broker, Client, a_quiet_publisher_is_served, confirmations, named,
-                     operator, run, subscriber)
-
-LARGEST_MESSAGE = b"x" * 65536
-
-
-def sends(topic, count):
-    return b"".join(b"SEND %d %s m\n" % (serial, topic) for serial in range(1, count + 1))
+from harness import (LARGEST_MESSAGE, PORT, Broker, Client, a_quiet_publisher_is_served,
+                     confirmations, named, operator, run, sends, subscriber)
 
 
 def add_publishers(count):
@@ -102,18 +96,6 @@ def a_new_client_waits_while_every_connection_is_in_use():
         assert all(client.line() == b"MSG 1 a" for client in clients)
 
 
-def stuck_subscribers_do_not_fill_a_small_broker():
-    with Broker("stuck", "--max-connections", "256", STET_MEMORY="512M"):
-        publisher = operator()
-        stuck = [Client() for _ in range(990)]
-        for index, client in enumerate(stuck):
-            client.socket.sendall(b"SUB t reader-%d\n" % index)
-        assert all(client.line() == b"OK 0" for client in stuck[:255])
-        assert publisher.publish(b"t", b"m" * 1_000, 20_000) == confirmations(1, 20_000)
-        assert publisher.ask(b"PUB other x") == b"OK 1"
-        assert publisher.ask(b"STATUS t") == b"OK 20000 20000 255"
-
-
 def silent_connections_make_room_when_files_are_few():
     with Broker("files", "--max-connections", "480") as broker:
         resource.prlimit(broker.process.pid, resource.RLIMIT_NOFILE, (512, 512))
@@ -133,63 +115,6 @@ def a_topic_takes_the_most_subscribers():
             assert olga.line() == b"SUBSCRIBER %0128d 0 5000 holding" % index
 
 
-def a_full_broker_refuses_more_and_can_be_drained():
-    with Broker("full", STET_MEMORY="128M") as broker:
-        assert operator().ask(b"CAP t ann 1000000") == b"OK 0"
-        assert named(b"shop").ask(b"SEND 1 t " + LARGEST_MESSAGE) == b"OK 1"
-        publisher = Client()
-        count = 1
-        while (reply := publisher.ask(b"PUB t " + LARGEST_MESSAGE)) != b"ERR full":
-            count += 1
-            assert reply == b"OK %d" % count and count < 2_048
-        assert count > 512
-
-        # The refused message took memory too, so there may be a little room again. With a lower
-        # limit there's none.
-        broker.kill()
-        broker.environment["STET_MEMORY"] = "120M"
-        broker.command += ["--max-topics", "1"]
-        broker.start()
-        assert Client().ask_all([b"PUB new x", b"SUB new ann"]) == [b"ERR full"] * 2
-        assert Client().ask(b"SUB t newcomer") == b"ERR full"
-        assert operator().ask(b"CAP t newcomer 9") == b"ERR full"
-        assert operator().ask(b"CAP t ann 2000000") == b"OK 0"
-        assert Client().ask(b"AS newcomer") == b"ERR full"
-        assert named(b"shop", 1).ask_all(sends(b"t", 3).splitlines()) == [b"ERR full"] * 3
-        assert operator().ask(b"FORGET shop") == b"OK"
-
-        ann = subscriber(b"t", b"ann")
-        for number in range(1, count + 1):
-            assert ann.line() == b"MSG %d %s" % (number, LARGEST_MESSAGE)
-        assert ann.ask(b"ACK %d" % count) == b"OK %d" % count
-        assert Client().publish(b"t", LARGEST_MESSAGE, 100) == confirmations(count + 1, count + 100)
-
-
-def a_broker_full_of_small_messages_has_room_once_most_are_acknowledged():
-    with Broker("small", STET_MEMORY="32M"):
-        olga = operator()
-        assert olga.ask(b"CAP t ann 1000000") == b"OK 0"
-        while olga.publish(b"t", b"", 10_000)[-1] != b"ERR full":
-            pass
-        count = int(operator().ask(b"STATUS t").split()[1])
-
-        ann = subscriber(b"t", b"ann")
-        for number in range(1, count + 1):
-            assert ann.line() == b"MSG %d " % number
-        for number in range(100, count - 200, 100):
-            assert ann.ask(b"ACK %d" % number) == b"OK %d" % number
-        assert olga.publish(b"t", LARGEST_MESSAGE, 20) == confirmations(count + 1, count + 20)
-
-
-def a_topic_for_each_job_does_not_fill_the_broker():
-    with Broker("jobs", STET_MEMORY="128M"):
-        client = Client()
-        assert client.ask(b"PUB orders x") == b"OK 1"
-        replies = client.ask_all([b"PUB job-%d x" % index for index in range(600_000)])
-        assert client.ask(b"PUB orders y") == b"OK 2"
-        assert replies == [b"OK 1"] * 99_999 + [b"ERR too_many_topics"] * 500_001
-
-
 def a_topic_for_each_job_can_be_cleared_away():
     jobs = [b"job-%d" % index for index in range(1, 100_001)]
     with Broker("cleared") as broker:
@@ -204,28 +129,6 @@ def a_topic_for_each_job_can_be_cleared_away():
         broker.stop()
         broker.start()
         assert Client().ask_all([b"PUB orders x", b"PUB job-100000 x"]) == [b"OK 1", b"OK 2"]
-
-
-def topics_are_removed_while_memory_is_full():
-    jobs = [b"%0128d" % index for index in range(100_000)]
-    with Broker("full-of-topics", STET_MEMORY="64M") as broker:
-        olga = operator()
-        assert olga.ask_all([b"PUB %s x" % job for job in jobs]) == [b"OK 1"] * 100_000
-        assert olga.ask(b"CAP t ann 1000000") == b"OK 0"
-        while olga.ask(b"PUB t " + LARGEST_MESSAGE) != b"ERR full":
-            pass
-
-        # With a lower limit, there's no room at all.
-        broker.stop()
-        broker.environment["STET_MEMORY"] = "60M"
-        broker.start()
-        assert Client().ask(b"PUB t x") == b"ERR full"
-        assert operator().ask_all([b"REMOVE " + job for job in jobs]) == [b"OK"] * 100_000
-
-        # These names stay among the freed blocks, so their pages come back only at the next start.
-        broker.stop()
-        broker.start()
-        assert Client().ask(b"PUB orders x") == b"OK 1"
 
 
 def acknowledging_each_message_stalls_nobody():
@@ -397,14 +300,9 @@ run([
     the_largest_message_reaches_the_most_connections,
     silent_connections_do_not_shut_out_a_new_client,
     a_new_client_waits_while_every_connection_is_in_use,
-    stuck_subscribers_do_not_fill_a_small_broker,
     silent_connections_make_room_when_files_are_few,
     a_topic_takes_the_most_subscribers,
-    a_full_broker_refuses_more_and_can_be_drained,
-    a_broker_full_of_small_messages_has_room_once_most_are_acknowledged,
-    a_topic_for_each_job_does_not_fill_the_broker,
     a_topic_for_each_job_can_be_cleared_away,
-    topics_are_removed_while_memory_is_full,
     acknowledging_each_message_stalls_nobody,
     no_kind_of_flood_holds_up_a_quiet_client,
     a_flood_of_its_own_topic_does_not_hold_up_a_quiet_publisher,
