@@ -6,7 +6,7 @@ import ./scenes { send, send_as_operator, token }
 
 with scenarios
 
-// A thousand simulated connections would be slow. test/load.py tries the real number.
+// A thousand simulated connections would be slow. test/connections.py tries the real number.
 const places = 8
 
 fn with_broker(scene: fn()) {
