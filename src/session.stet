@@ -15,7 +15,6 @@ import ./protocol { Farewell }
 import ./roster { Permit, Publisher }
 import ./round {
   Round, avoids_detached, extends, has_no_stale_acknowledgment, notes_detaches, notes_publishes,
-  short_turn,
 }
 import ./topic { Batch, Cap, Message, Number, Skip, Topic }
 import ./turns { Rank, Turns }
@@ -171,12 +170,12 @@ fn Session.admit_next(self, edit round: Round, policy: Policy, follows_call: Boo
   // message then, but not an acknowledgment.
   if @publisher is some(own) and round.may_dismiss(own.name) { return none }
 
-  plan = @plan_next(policy)
-  sender = Sender { is_single: @input.has_just_one(), room: @pace.brake?.room }
-
   // Replies go out in order, so the session's own have to wait for the calls before them.
-  is_admitted = if plan is :call(call) { round.admit(call, sender) } else { not follows_call }
-  if is_admitted { plan } else { none }
+  plan = @plan_next(policy)
+  :call(call) = plan else return if follows_call { none } else { plan }
+
+  sender = Sender { is_single: @input.has_just_one(), room: @pace.brake?.room }
+  if round.admit(call, sender) { plan } else { none }
 }
 
 // What later requests mean depends on whether it gets a name, and a query's reply may be long.
