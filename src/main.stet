@@ -2,7 +2,8 @@
 //        [--max-removed COUNT] [--max-connections COUNT]
 //
 // A message broker with durable subscriber cursors. README.md describes its protocol.
-// OPERATORS lists who may set lag caps, as `name:token` pairs with commas between them.
+// OPERATORS has `name:token` pairs with commas between them. It lists who may set lag caps, see
+// statuses and publishers, drop subscribers, forget publishers and remove topics.
 import cli
 import net
 import serving
@@ -28,8 +29,7 @@ data Options is cli.Cli {
   max_connections: ConnectionLimit = 1_000,  // how many clients are served at once
 }
 
-// The exit code is 2 for a bad option, 3 if the data is in use, 4 if it's damaged, and 1 for any
-// other failure.
+// The libraries choose the exit code for each failure. README.md lists them.
 fn main() {
   system.private_file_modes()  // so that this machine's other users can't read what it saves
   options = cli.read<Options>("broker")
