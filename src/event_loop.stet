@@ -311,7 +311,12 @@ fn Server.pass_on(edit self, reply: Reply, asker: SessionId, at_risk: Role?) {
 }
 
 fn Server.dismiss(edit self, role: Role, reason: Farewell) {
-  claim every _, client in @sessions { not client.has_role(role) }
+  claim every _, client in @sessions {
+    match role {
+      :subscriber(id) => client.attached_as() != id
+      :publisher(publisher) => not client.is_named(publisher)
+    }
+  }
 
   for _, edit session in @sessions {
     if session.has_role(role) { session.say_goodbye(reason) }

@@ -141,6 +141,7 @@ pub fn Session.take_calls(edit self, edit round: Round, policy: Policy) -> List<
   for _ in 0..round.turn_size() {
     invariant notes_publishes(round, calls) and extends(old round, round)
     invariant notes_detaches(round, calls) and avoids_detached(old round, calls)
+    invariant has_no_stale_acknowledgment(calls)
 
     plan = @admit_next(edit round, policy, follows_call: not calls.is_empty()) else break
     match take plan {
