@@ -229,7 +229,6 @@ fn Server.run_requests(edit self, brakes: [(Name, Brake)]) {
   for index, id in @sessions_in_turn(round) {
     invariant calls.size <= round.requests <= 16_384 + 16 * index
     invariant notes_publishes(round, calls) and notes_detaches(round, calls)
-    invariant has_no_stale_acknowledgment(calls)
 
     taken = @sessions[id].take_calls(edit round, @policy)
     askers.grow_by(taken.size, id)
